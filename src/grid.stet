@@ -1,0 +1,25 @@
+// A rectangle of square cells. Cells are numbered along each row from the northwest corner, which
+// is the order of an ESRI ASCII grid.
+
+pub data Point { x: F64, y: F64 }
+
+pub data Grid { west: F64, south: F64, cell_size: F64, columns: Size, rows: Size }
+  where cell_size > 0.0, columns >= 1, rows >= 1
+
+pub fn Grid.cell_count(self) -> Size { @columns * @rows }
+pub fn Grid.width(self) -> F64 { F64(@columns) * @cell_size }
+pub fn Grid.height(self) -> F64 { F64(@rows) * @cell_size }
+
+// The west and south edges are inside the grid, and the other two are outside.
+pub fn Grid.holds(self, point: Point) -> Bool {
+  0.0 <= point.x - @west < @width() and 0.0 <= point.y - @south < @height()
+}
+
+// Returns the cell that holds a point, or for a point outside the grid, the nearest on its edge.
+pub fn Grid.nearest_cell(self, point: Point) -> Size {
+  claim result < @columns * @rows
+
+  column = ((point.x - @west) / @cell_size).to_int_clamped(0, @columns - 1)
+  from_south = ((point.y - @south) / @cell_size).to_int_clamped(0, @rows - 1)
+  (@rows - 1 - from_south) * @columns + column
+}

@@ -1,0 +1,15 @@
+const three_by_two = Grid { west: 100.0, south: -50.0, cell_size: 10.0, columns: 3, rows: 2 }
+
+test "cells are numbered from the northwest corner" {
+  expect three_by_two.nearest_cell(Point { x: 101.0, y: -31.0 }) == 0
+  expect three_by_two.nearest_cell(Point { x: 129.0, y: -31.0 }) == 2
+  expect three_by_two.nearest_cell(Point { x: 100.0, y: -50.0 }) == 3
+  expect three_by_two.nearest_cell(Point { x: 110.0, y: -40.0 }) == 1
+  expect three_by_two.nearest_cell(Point { x: 900.0, y: -900.0 }) == 5
+}
+
+test "a grid holds its west and south edges, and nothing beyond it" {
+  expect three_by_two.holds(Point { x: 100.0, y: -50.0 })
+  (x, y) = each((99.9, -40.0), (130.0, -40.0), (110.0, -50.1), (110.0, -30.0))
+  expect not three_by_two.holds(Point { x, y })
+}

@@ -1,0 +1,94 @@
+// The height of the ground, read from an ESRI ASCII grid.
+import ./grid { Grid, Point }
+import ./input { BadInput, Coordinate }
+
+// No ground on Earth is higher, so a grid that is must be in feet or have a wrong NODATA_value.
+const highest_ground = 9000.0
+
+pub type Terrain { pub readonly grid: Grid, pub readonly peak: F64, elevations: List<F32> }
+
+// Each cell is flat. Beyond the grid, the ground keeps the height of the nearest edge.
+pub fn Terrain.elevation(self, point: Point) -> F64 { @elevations[@grid.nearest_cell(point)] }
+
+type Header { values: Map<Text, F64> = Map() }
+
+const header_names: List<Text> = [
+  "ncols", "nrows", "xllcorner", "yllcorner", "xllcenter", "yllcenter", "cellsize", "nodata_value",
+]
+
+fn Header.set(edit self, name: Str, value: Str?) {
+  if @values.has(name) { fail BadInput { reason: "the header has {name} twice" } }
+  number = value?.to_float() else fail BadInput { reason: "{name} must be a number" }
+  @values[name] = number
+}
+
+fn Header.get(self, name: Str) -> F64 {
+  @values.get(name) else fail BadInput { reason: "the header has no {name}" }
+}
+
+fn Header.count(self, name: Str) -> Size {
+  number = @get(name)
+  if number == number.floor() and number.to_int(1, 1 << 24) is some(count) { return count }
+  fail BadInput { reason: "{name} must be a whole number from 1 to {1 << 24}" }
+}
+
+// A header places the grid by either the corner or the center of its southwest cell.
+fn Header.edge(self, axis: Str, cell_size: F64) -> F64 {
+  edge = if @values.get("{axis}llcenter") is some(center) {
+    center - cell_size / 2.0
+  } else {
+    @get("{axis}llcorner")
+  }
+
+  Coordinate.of(edge) else fail BadInput { reason: "{axis}llcorner must be a coordinate in meters" }
+}
+
+fn Header.grid(self) -> Grid {
+  cell_size = @get("cellsize")
+  if not (1.0 <= cell_size <= 1e6) {
+    fail BadInput { reason: "cellsize must be 1 to 1000000 meters, so project a grid in degrees" }
+  }
+
+  Grid {
+    west: @edge("x", cell_size),
+    south: @edge("y", cell_size),
+    cell_size,
+    columns: @count("ncols"),
+    rows: @count("nrows"),
+  }
+}
+
+// Ash lands on the surface of the sea, which a grid shows either by its depth or by a gap.
+fn read_elevation(word: Str, gap: F64?) -> F32? {
+  number = try word.to_float()
+  if number == gap or number < 0.0 { return 0.0 }
+  if number <= highest_ground { F32(number) } else { none }
+}
+
+pub fn parse(text: Str) -> Terrain {
+  var header = Header {}, elevations = List<F32>(), peak = F32(0), gap: F64? = none
+  for index, line in text.trim_prefix("\u{feff}").lines() {
+    name = (line.words().first() else continue).lower_ascii()
+    if elevations.is_empty() and header_names.has(name) {
+      header.set(name, line.words().get(1))
+      gap = header.values.get("nodata_value")
+      continue
+    }
+
+    for word in line.words() {
+      elevation = read_elevation(word, gap) else fail BadInput {
+        reason: "line {index + 1}: {word.first_bytes(20)} isn't an elevation of up to 9000 meters",
+      }
+
+      elevations.push(elevation)
+      peak = max(peak, elevation)
+    }
+  }
+
+  grid = header.grid()
+  if elevations.size != grid.cell_count() {
+    fail BadInput { reason: "expected {grid.cell_count()} elevations, but found {elevations.size}" }
+  }
+
+  Terrain { grid, peak, elevations }
+}

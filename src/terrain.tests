@@ -1,0 +1,44 @@
+const header =
+  "NCOLS 3\nnrows 2\nxllcorner 1000\nyllcorner 2000\ncellsize 100\nNODATA_value 99999\n"
+
+const valley = "{header}10 20 30.5\n-40 99999 60\n"
+
+fn refusal(text: Str) -> Text {
+  _ = parse(text) catch e { return e.reason }
+  "accepted"
+}
+
+test "the first row is the northern one" {
+  terrain = parse(valley)
+  expect terrain.grid == Grid { west: 1000.0, south: 2000.0, cell_size: 100.0, columns: 3, rows: 2 }
+  expect terrain.elevation(Point { x: 1250.0, y: 2150.0 }) == 30.5
+  expect terrain.elevation(Point { x: 1250.0, y: 2050.0 }) == 60.0
+  expect terrain.peak == 60.0
+}
+
+test "depths and gaps are the surface of the sea" {
+  expect parse(valley).elevation(Point { x: each(1050.0, 1150.0), y: 2050.0 }) == 0.0
+}
+
+test "a grid may be placed by a cell's center, and come from Windows" {
+  text = valley.replace("xllcorner 1000", "xllcenter 1050").replace("\n", "\r\n\r\n")
+  expect parse("\u{feff}{text}") == parse(valley)
+}
+
+test "a damaged grid is refused with the reason" {
+  expect refusal("") == "the header has no cellsize"
+  expect refusal("{header}1 2 3 4 5") == "expected 6 elevations, but found 5"
+  expect refusal("{valley}7") == "expected 6 elevations, but found 7"
+  expect refusal("{header}1 2 nan") == "line 7: nan isn't an elevation of up to 9000 meters"
+  expect refusal("{header}14000") == "line 7: 14000 isn't an elevation of up to 9000 meters"
+  expect refusal("nrows 2\n{valley}") == "the header has nrows twice"
+  expect refusal("nrows\n") == "nrows must be a number"
+  expect refusal(valley.replace("NCOLS 3", "ncols 2.5")).starts_with("ncols must be a whole number")
+  expect refusal(valley.replace("cellsize 100", "cellsize 0.001")).ends_with("a grid in degrees")
+  expect refusal(valley.replace("2000", "1e300")) == "yllcorner must be a coordinate in meters"
+}
+
+test "no change to a grid makes its reader panic" (at: u8, inserted: Text) {
+  split = Int(at) % valley.size
+  _ = refusal("{valley[..split]}{inserted}{valley[split + 1..]}")
+}
