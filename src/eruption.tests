@@ -1,0 +1,66 @@
+const sample = """
+  \{
+    "vent_x_m": 500, "vent_y_m": -700, "mass_kg": 2e9, "plume_height_m": 10000, "duration_hours": 2,
+    "grains": [
+      \{"diameter_mm": 1, "density_kg_m3": 1000, "percent": 25},
+      \{"diameter_mm": 0.5, "density_kg_m3": 1500, "percent": 0},
+      \{"diameter_mm": 0.1, "density_kg_m3": 2000, "percent": 75}
+    ]
+  }
+  """
+
+fn refusal(from: Str, to: Str) -> Text {
+  _ = parse(sample.replace(from, to)) catch e { return e.reason }
+  "accepted"
+}
+
+test "a bad description is refused with the reason" {
+  expect refusal("2e9", "0").contains("must be 1 to 1e17")
+  expect refusal("10000", "10").contains("must be 100 to 60000")
+  expect refusal("75", "65").contains("the grains' percents must add up to 100")
+  expect refusal(`"duration_hours"`, `"suzki": 4, "duration_hours"`).contains("suzki")
+  expect refusal(`"mass_kg": 2e9,`, "").contains("mass_kg")
+  expect refusal("75", "74.5") == "accepted"
+}
+
+const count = 40_000
+
+fn released() -> List<Parcel> {
+  eruption = parse(sample)
+  var rng = random.new(1)
+  List.filled_by(count, _ => eruption.release(2000.0, edit rng))
+}
+
+fn share(parcels: [Parcel], passes: fn(Parcel) -> Bool) -> F64 {
+  F64(parcels.count(passes)) / F64(parcels.size)
+}
+
+test "grain sizes are released in proportion to their mass" {
+  parcels = released()
+  expect share(parcels, parcel => parcel.grain == 0).is_near(0.25, 0.01)
+  expect parcels.all(parcel => parcel.grain is 0 | 2)
+}
+
+test "parcels leave evenly for as long as the eruption lasts" {
+  parcels = released()
+  expect parcels.all(parcel => 0.0 <= parcel.time < 7200.0)
+  expect share(parcels, parcel => parcel.time < 1800.0).is_near(0.25, 0.01)
+}
+
+test "parcels leave between the vent and the plume's top, as Suzuki's curve says" {
+  parcels = released()
+  expect parcels.all(parcel => 2000.0 <= parcel.height <= 12_000.0)
+  for depth in [0.1, 0.25, 0.5, 0.9] {
+    expected = (1.0 - (1.0 + 4.0 * depth) * (-4.0 * depth).exp()) / (1.0 - 5.0 * (-4.0).exp())
+    found = share(parcels, parcel => parcel.height > 12_000.0 - depth * 10_000.0)
+    expect found.is_near(expected, 0.01)
+  }
+}
+
+test "the plume is a cone above the vent" {
+  inside = share(released(), parcel => {
+    (parcel.position.x - 500.0).hypot(parcel.position.y + 700.0) < 0.33 * (parcel.height - 2000.0)
+  })
+
+  expect inside.is_near(0.989, 0.003)
+}
