@@ -15,6 +15,14 @@ pub fn Grid.holds(self, point: Point) -> Bool {
   0.0 <= point.x - @west < @width() and 0.0 <= point.y - @south < @height()
 }
 
+// Returns how far a point is outside the grid, along the axis where that's farther, or 0 if it
+// isn't.
+pub fn Grid.gap_to(self, point: Point) -> F64 {
+  across = max(@west - point.x, point.x - @west - @width())
+  along = max(@south - point.y, point.y - @south - @height())
+  max(max(across, along), 0.0)
+}
+
 // Returns the cell that holds a point, or for a point outside the grid, the nearest on its edge.
 pub fn Grid.nearest_cell(self, point: Point) -> Size {
   claim result < @columns * @rows

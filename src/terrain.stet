@@ -5,7 +5,7 @@ import ./input { BadInput, Coordinate }
 // No ground on Earth is higher, so a grid that is must be in feet or have a wrong NODATA_value.
 const highest_ground = 9000.0
 
-pub type Terrain { pub readonly grid: Grid, pub readonly peak: F64, elevations: List<F32> }
+pub type Terrain { pub readonly grid: Grid, elevations: List<F32> }
 
 // Each cell is flat. Beyond the grid, the ground keeps the height of the nearest edge.
 pub fn Terrain.elevation(self, point: Point) -> F64 { @elevations[@grid.nearest_cell(point)] }
@@ -66,7 +66,7 @@ fn read_elevation(word: Str, gap: F64?) -> F32? {
 }
 
 pub fn parse(text: Str) -> Terrain {
-  var header = Header {}, elevations = List<F32>(), peak = F32(0), gap: F64? = none
+  var header = Header {}, elevations = List<F32>(), gap: F64? = none
   for index, line in text.trim_prefix("\u{feff}").lines() {
     name = (line.words().first() else continue).lower_ascii()
     if elevations.is_empty() and header_names.has(name) {
@@ -81,7 +81,6 @@ pub fn parse(text: Str) -> Terrain {
       }
 
       elevations.push(elevation)
-      peak = max(peak, elevation)
     }
   }
 
@@ -90,5 +89,5 @@ pub fn parse(text: Str) -> Terrain {
     fail BadInput { reason: "expected {grid.cell_count()} elevations, but found {elevations.size}" }
   }
 
-  Terrain { grid, peak, elevations }
+  Terrain { grid, elevations }
 }

@@ -13,7 +13,6 @@ test "the first row is the northern one" {
   expect terrain.grid == Grid { west: 1000.0, south: 2000.0, cell_size: 100.0, columns: 3, rows: 2 }
   expect terrain.elevation(Point { x: 1250.0, y: 2150.0 }) == 30.5
   expect terrain.elevation(Point { x: 1250.0, y: 2050.0 }) == 60.0
-  expect terrain.peak == 60.0
 }
 
 test "depths and gaps are the surface of the sea" {

@@ -1,0 +1,114 @@
+// One parcel's flight through wind, turbulence and settling, from its release to its fate.
+import random
+import ./air
+import ./eruption { Eruption, Hours, Parcel }
+import ./grid { Grid, Point }
+import ./terrain { Terrain }
+import ./winds { Profile, Wind }
+
+// A landing has a cell of the map, and a time in seconds since the eruption began.
+pub type Fate = landed(cell: Size, time: F64) | airborne | off_map
+
+// No step takes longer than this, or falls or mixes through more of the air than this.
+const max_step_seconds = 1800.0
+const max_step_depth = 200.0
+
+// All that the parcels of one run fly through.
+pub type Sky {
+  eruption: read Eruption,
+  terrain: read Terrain,
+  map: Grid,
+  winds: List<Wind>,                 // by layer
+  settling_speeds: List<List<F64>>,  // by grain, and then by layer
+  end_time: F64,
+}
+
+// The run goes on for `hours` after the eruption ends, so that every parcel gets released.
+pub fn Sky.new(
+  eruption: Eruption,
+  terrain: Terrain,
+  map: Grid,
+  profile: Profile,
+  hours: Hours,
+) -> Sky {
+  layers = air.by_layer(height => air.at_height(height))
+  Sky {
+    eruption,
+    terrain,
+    map,
+    winds: air.by_layer(height => profile.wind_at(height)),
+    settling_speeds: eruption.grains.map(grain => {
+      layers.map(layer => layer.settling_speed(grain.diameter_mm / 1000.0, grain.density_kg_m3))
+    }),
+    end_time: (eruption.duration_hours + hours) * 3600.0,
+  }
+}
+
+pub fn Sky.release_and_fly(self, edit rng: random.Rng) -> Fate {
+  @fly(@eruption.release(@terrain.elevation(@eruption.vent()), edit rng), edit rng)
+}
+
+// A parcel is followed past the map's edge, since the winds lower down may bring it back. It's off
+// the map only if that's where its flight ends.
+fn Sky.fly(self, take parcel: Parcel, edit rng: random.Rng) -> Fate {
+  var step_seconds = 0.0
+  loop {
+    ground = @terrain.elevation(parcel.position)
+    has_landed = parcel.height <= ground
+    if has_landed or parcel.time >= @end_time {
+      if not @map.holds(parcel.position) { return :off_map }
+      if not has_landed { return :airborne }
+      return :landed(@map.nearest_cell(parcel.position), parcel.time)
+    }
+
+    // The last step's vertical mixing comes after the test for landing, and bounces off the
+    // ground. So ash lands by settling or by meeting a slope, at a rate that no step size affects.
+    mixing = diffusion_distance(@eruption.vertical_diffusion_m2_s, step_seconds)
+    parcel.height = ground + (parcel.height + mixing * rng.normal() - ground).abs()
+    step_seconds = @step(edit parcel, ground, edit rng)
+  }
+}
+
+// The standard deviation of a random walk along one axis.
+fn diffusion_distance(diffusion: F64, seconds: F64) -> F64 { (2.0 * diffusion * seconds).sqrt() }
+
+// Returns how long a parcel can fly before it needs another look at the air and the ground.
+fn Sky.step_limit(self, parcel: Parcel, ground: F64) -> F64 {
+  layer = air.layer_at(parcel.height)
+  wind = @winds[layer]
+  wind_speed = (wind.east * wind.east + wind.north * wind.north).sqrt()
+
+  // A step goes no farther than the parcel's clearance, or one cell, so it can't jump a mountain.
+  // Far from the map, it only mustn't jump onto it.
+  reach = max(max(parcel.height - ground, @terrain.grid.cell_size), @map.gap_to(parcel.position))
+
+  // With no wind or no mixing, a division gives infinity, which is no limit. The `abs` is for a
+  // diffusion that was written as -0.
+  to_drift = reach / wind_speed
+  to_mix = max_step_depth * max_step_depth / (2.0 * @eruption.vertical_diffusion_m2_s.abs())
+  to_fall = max_step_depth / @settling_speeds[parcel.grain][layer]
+  min(min(max_step_seconds, @end_time - parcel.time), min(to_fall, min(to_drift, to_mix)))
+}
+
+// Moves a parcel on by the wind and the settling speed halfway down the step, and returns the
+// seconds that took. A step ends early at the height of the ground where it began.
+fn Sky.step(self, edit parcel: Parcel, ground: F64, edit rng: random.Rng) -> F64 {
+  speeds = @settling_speeds[parcel.grain]
+  clearance = parcel.height - ground
+  limit = @step_limit(parcel, ground)
+  expected_drop = min(speeds[air.layer_at(parcel.height)] * limit, clearance)
+  middle = air.layer_at(parcel.height - expected_drop / 2.0)
+  reaches_ground = speeds[middle] * limit >= clearance
+  seconds = if reaches_ground { clearance / speeds[middle] } else { limit }
+
+  spread = diffusion_distance(@eruption.horizontal_diffusion_m2_s, seconds)
+  (east, north) = rng.normal32_pair()
+  parcel.position = Point {
+    x: parcel.position.x + @winds[middle].east * seconds + spread * F64(east),
+    y: parcel.position.y + @winds[middle].north * seconds + spread * F64(north),
+  }
+
+  parcel.height = if reaches_ground { ground } else { parcel.height - speeds[middle] * seconds }
+  parcel.time += seconds
+  seconds
+}

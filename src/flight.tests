@@ -1,0 +1,121 @@
+import ./eruption { Grain }
+import ./samples
+
+// The samples' ground, in cells that are small enough to show just where a parcel lands.
+const fine_map = Grid {
+  west: -50_000.0,
+  south: -50_000.0,
+  cell_size: 10.0,
+  columns: 10_000,
+  rows: 10_000,
+}
+
+data Landing { x: F64, y: F64, time: F64 }
+
+fn landing(fate: Fate) -> Landing {
+  :landed(cell, time) = fate else panic("the parcel didn't land")
+  Landing { x: F64(cell % 10_000) * 10.0 - 49_995.0, y: 49_995.0 - F64(cell / 10_000) * 10.0, time }
+}
+
+// Drops parcels from a height above (0, 0).
+fn drop_many(
+  count: Size,
+  height: F64,
+  wind_rows: Str,
+  source: Eruption = samples.blast(),
+  land: Terrain = samples.plain(),
+  hours: Hours = 48.0,
+) -> List<Fate> {
+  sky = Sky.new(source, land, fine_map, samples.profiles(wind_rows)[0], hours)
+  parcel = Parcel { grain: 0, position: Point { x: 0.0, y: 0.0 }, height, time: 0.0 }
+  var rng = random.new(1)
+  List.filled_by(count, _ => sky.fly(parcel, edit rng))
+}
+
+// The slow and obvious flight, which falls a meter at a time and uses no tables.
+fn model_landing(profile: Profile, millimeters: F64, height: Int) -> Landing {
+  var x = 0.0, y = 0.0, time = 0.0
+  for meter in 0..height {
+    middle = F64(meter) + 0.5
+    seconds = 1.0 / air.at_height(middle).settling_speed(millimeters / 1000.0, 2000.0)
+    x += profile.wind_at(middle).east * seconds
+    y += profile.wind_at(middle).north * seconds
+    time += seconds
+  }
+
+  Landing { x, y, time }
+}
+
+test "a flight through layered winds matches a slow model" {
+  millimeters = each(0.25, 1.0, 16.0)
+  height = each(150, 4000, 25_000)
+  rows = "a,0,2,90\na,3000,5,180\na,9000,12,270\na,15000,3,340"
+  grain = Grain { diameter_mm: millimeters, density_kg_m3: 2000.0, percent: 100.0 }
+  source = Eruption { ..samples.blast(), grains: [grain] }
+
+  found = landing(drop_many(1, F64(height), rows, source)[0])
+  expected = model_landing(samples.profiles(rows)[0], millimeters, height)
+  expect (found.time / expected.time).is_near(1.0, 0.001)
+
+  // That's half a map cell's diagonal, and half a percent of the way.
+  miss = (found.x - expected.x).hypot(found.y - expected.y)
+  expect miss < 7.1 + 0.005 * expected.x.hypot(expected.y)
+}
+
+test "turbulence spreads parcels as far as the diffusion equation says" {
+  source = Eruption { ..samples.blast(), horizontal_diffusion_m2_s: 500.0 }
+  landings = drop_many(4000, 3000.0, "a,0,0,0", source).map(fate => landing(fate))
+  variance = 2.0 * 500.0 * landings[0].time
+  expect (landings.sum(at => at.x * at.x) / 4000.0 / variance).is_near(1.0, 0.07)
+  expect (landings.sum(at => at.y * at.y) / 4000.0 / variance).is_near(1.0, 0.07)
+  expect (landings.sum(at => at.x * at.y) / 4000.0 / variance).is_near(0.0, 0.07)
+}
+
+test "vertical mixing spreads the landing times, and hardly moves their mean" {
+  still = landing(drop_many(1, 3000.0, "a,0,0,0")[0]).time
+  source = Eruption { ..samples.blast(), vertical_diffusion_m2_s: 20.0 }
+  times = drop_many(4000, 3000.0, "a,0,0,0", source).map(fate => landing(fate).time)
+  expect (times.sum() / 4000.0 / still).is_near(1.0, 0.01)
+
+  deviation = (times.sum(time => (time - still).powi(2)) / 4000.0).sqrt()
+  expect (deviation / ((2.0 * 20.0 * still).sqrt() / (3000.0 / still))).is_near(1.0, 0.1)
+}
+
+test "a ridge catches a parcel that would have flown past it" {
+  ridge = samples.ground(kilometer => if kilometer == 8 { 2000 } else { 0 })
+  expect landing(drop_many(1, 3000.0, "a,0,15,270")[0]).x > 15_000.0
+  expect 8000.0 <= landing(drop_many(1, 3000.0, "a,0,15,270", land: ridge)[0]).x < 9000.0
+}
+
+test "a parcel that's blown off a plateau falls on to the ground below" {
+  plateau = samples.ground(kilometer => if kilometer < 1 { 2000 } else { 0 })
+  found = landing(drop_many(1, 2300.0, "a,0,15,270", land: plateau)[0])
+  expect found.x.is_near(landing(drop_many(1, 2300.0, "a,0,15,270")[0]).x, 20.0)
+}
+
+test "a parcel is off the map past any edge, and airborne if the run ends first" {
+  expect drop_many(1, 5000.0, "a,0,60,{each(0, 90, 180, 270)}") == [:off_map]
+  expect drop_many(1, 5000.0, "a,0,5,270", hours: 0.1) == [:airborne]
+}
+
+test "every flight ends, whatever the eruption" (source: Eruption, seed: Int) {
+  land = samples.ground(kilometer => 100 * kilometer.abs())
+  centered = Eruption { ..source, vent_x_m: 0.0, vent_y_m: 0.0 }
+  sky = Sky.new(centered, land, land.grid, samples.profiles("a,0,0,0\na,9000,30,45")[0], 1.0)
+  var rng = random.new(seed)
+  if sky.release_and_fly(edit rng) is :landed(cell, time) {
+    expect cell < 10_000 and 0.0 <= time <= (source.duration_hours + 1.0) * 3600.0
+  }
+}
+
+test "a parcel that leaves the map can be blown back onto it" {
+  // It goes some 80 km east in the upper winds, and most of the way back in the lower ones.
+  rows = "a,5000,40,90\na,5500,60,270"
+  expected = model_landing(samples.profiles(rows)[0], 0.5, 10_000)
+  expect landing(drop_many(1, 10_000.0, rows)[0]).x.is_near(expected.x, 400.0)
+}
+
+test "a diffusion of -0 is the same as none" {
+  source = Eruption { ..samples.blast(), vertical_diffusion_m2_s: -0.0 }
+  expect drop_many(1, 3000.0, "a,0,5,270", source) == drop_many(1, 3000.0, "a,0,5,270")
+}
