@@ -17,7 +17,7 @@ const max_step_depth = 200.0
 pub type Sky {
   eruption: read Eruption,
   terrain: read Terrain,
-  map: Grid,
+  pub readonly map: Grid,
   winds: List<Wind>,                 // by layer
   settling_speeds: List<List<F64>>,  // by grain, and then by layer
   end_time: F64,
@@ -50,8 +50,8 @@ pub fn Sky.release_and_fly(self, edit rng: random.Rng) -> Fate {
 
 // A parcel is followed past the map's edge, since the winds lower down may bring it back. It's off
 // the map only if that's where its flight ends.
-fn Sky.fly(self, take parcel: Parcel, edit rng: random.Rng) -> Fate {
-  var step_seconds = 0.0
+fn Sky.fly(self, released: Parcel, edit rng: random.Rng) -> Fate {
+  var parcel = released, step_seconds = 0.0
   loop {
     ground = @terrain.elevation(parcel.position)
     has_landed = parcel.height <= ground

@@ -1,0 +1,87 @@
+// Where all the parcels of one run ended up.
+import parallel
+import random
+import ./flight { Fate, Sky }
+
+pub type Deposit {
+  pub readonly released: Size,
+  pub readonly landed: List<Size>,  // by cell
+  pub readonly airborne: Size,
+  pub readonly off_map: Size,
+  pub readonly first_landing: List<F64?>,  // by cell, in seconds since the eruption began
+}
+  // Every parcel is counted exactly once.
+  claim @landed.sum() + @airborne + @off_map == @released
+  claim @first_landing.size == @landed.size
+
+pub fn Deposit.new(cell_count: Size) -> Deposit {
+  claim result.released == 0 and result.landed.size == cell_count
+
+  Deposit {
+    released: 0,
+    landed: List.filled(cell_count, 0),
+    airborne: 0,
+    off_map: 0,
+    first_landing: List.filled(cell_count, none),
+  }
+}
+
+pub fn Deposit.record(edit self, fate: Fate) {
+  // A parcel is counted under its own fate, and no other.
+  claim @released == old @released + 1
+  claim @airborne == old @airborne + Int(fate is :airborne)
+  claim @off_map == old @off_map + Int(fate is :off_map)
+  claim @landed.size == (old @landed).size
+  claim every at in 0..@landed.size {
+    @landed[at] == (old @landed)[at] + Int(fate is :landed(cell, _) and cell == at)
+  }
+
+  @released += 1
+  match fate {
+    :landed(cell, time) => {
+      @landed[cell] += 1
+      @first_landing[cell] = earlier(@first_landing[cell], time)
+    }
+    :airborne => @airborne += 1
+    :off_map => @off_map += 1
+  }
+}
+
+pub fn earlier(first: F64?, second: F64?) -> F64? {
+  if first is some(a) and second is some(b) { min(a, b) } else { first else second }
+}
+
+// Fates are worked out a batch at a time, so memory doesn't grow with the number of parcels.
+const usual_batch_size = 1 << 18
+
+// Flies the parcels on all cores. Each has its own stream of random numbers, so the result doesn't
+// depend on how the work is divided.
+pub fn drop_parcels(
+  sky: Sky,
+  parcels: Size,
+  seed: u64,
+  batch_size: Size = usual_batch_size,
+) -> Deposit {
+  require batch_size >= 1
+
+  claim result.landed.sum() + result.airborne + result.off_map == parcels
+
+  var deposit = Deposit.new(sky.map.cell_count())
+  while deposit.released < parcels {
+    invariant deposit.released <= parcels
+
+    first = deposit.released
+    fates = parallel.filled_by(min(batch_size, parcels - first), at => {
+      var rng = random.stream(seed, first + at)
+      sky.release_and_fly(edit rng)
+    })
+
+    for at, fate in fates {
+      invariant deposit.released == first + at
+
+      deposit.record(fate)
+    }
+  }
+
+  deposit
+}
