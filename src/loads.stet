@@ -1,0 +1,62 @@
+// What a count of parcels says about a load. Parcels all weigh the same and cells all have the same
+// area, so comparing a load with a threshold takes only whole numbers, and never rounds.
+
+// A load in kilograms per square meter, so its units are grams.
+type Load = Decimal(3)
+pub type Threshold = Load where 0.001 <= it <= 1_000_000
+
+pub type Kilograms = Int where 1 <= it <= 100_000_000_000_000_000
+pub type ParcelCount = Int where 1 <= it <= 1_000_000_000
+pub type CellSize = Int where 1 <= it <= 1_000_000
+
+// An eruption's mass, how many parcels share it, and the side of a map cell in meters.
+pub data Scale { mass: Kilograms, parcels: ParcelCount, cell_size: CellSize }
+
+// Whether `count` parcels in a cell are a load over the threshold. It says that
+// count * (mass / parcels) / area > threshold, in grams and with the divisions multiplied out.
+pub spec fn Scale.is_over(self, count: Int, threshold: Threshold) -> Bool {
+  count * (@mass * 1000) > threshold.units * (@cell_size * @cell_size * @parcels)
+}
+
+// Returns the most parcels that a cell can hold without being over the threshold.
+pub fn Scale.limit(self, threshold: Threshold) -> i128 {
+  claim result >= 0
+  claim every count: Int { (count > result) == @is_over(count, threshold) }
+
+  area = i128(@cell_size) * @cell_size
+  i128(threshold.units) * (area * @parcels) / (i128(@mass) * 1000)
+}
+
+// Returns the load of `count` parcels in one cell, in kilograms per square meter.
+pub fn Scale.load(self, count: Size) -> F64 {
+  F64(count) * F64(@mass) / F64(@parcels) / F64(@cell_size * @cell_size)
+}
+
+// A count is a Poisson sample of the count that endless repeats would average. Its square root has
+// a standard deviation near 1/2, so the 95% range of that average is within (sqrt(count) - 1)^2 to
+// (sqrt(count + 1) + 1)^2. These two functions round that range outward.
+pub fn fewest_plausible(count: Size) -> Int {
+  claim 0 <= result <= count
+
+  max(count + 1 - twice_root_of_next(count), 0)
+}
+
+pub fn most_plausible(count: Size) -> Int {
+  // Even an empty cell may have just missed a few parcels.
+  claim result >= count + 4
+
+  count + 2 + twice_root_of_next(count)
+}
+
+// Returns 2 * sqrt(count + 1), rounded up.
+fn twice_root_of_next(count: Size) -> Int { (4 * count + 3).isqrt() + 1 }
+
+// Returns how many parcels the eruption needs before an empty cell is surely within the threshold.
+pub fn Scale.parcels_to_clear(self, threshold: Threshold) -> i128 {
+  cell_grams = i128(threshold.units) * @cell_size * @cell_size
+  (i128(most_plausible(0)) * @mass * 1000 + cell_grams - 1) / cell_grams
+}
+
+// A load or an arrival time that rests on fewer parcels than this is uncertain. With ten, a load is
+// known to within a factor of about two.
+pub const enough_parcels = 10
