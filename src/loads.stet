@@ -2,7 +2,7 @@
 // area, so comparing a load with a threshold takes only whole numbers, and never rounds.
 
 // A load in kilograms per square meter, so its units are grams.
-type Load = Decimal(3)
+pub type Load = Decimal(3)
 pub type Threshold = Load where 0.001 <= it <= 1_000_000
 
 pub type Kilograms = Int where 1 <= it <= 100_000_000_000_000_000

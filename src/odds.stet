@@ -1,0 +1,126 @@
+// A place's chance of a load over each threshold, and how far that chance can be trusted.
+import ./loads { Scale, Threshold }
+
+pub type Percent = Decimal(1)
+
+// Returns the nearest tenth of a percent, except that what happened at all is never 0.
+pub fn percent(count: Size, runs: Size) -> Percent {
+  require count <= runs
+
+  claim 0 <= result <= 100
+  claim (result == 0) == (count == 0)
+  claim result.units == 1 or 2 * (result.units * runs - 1000 * count).abs() <= runs
+  claim if result.units == 1 { 2000 * count < 3 * runs }
+
+  if count == 0 { return 0 }
+  Percent.units(max((2000 * count + runs) / (2 * runs), 1))
+}
+
+pub proof fn percent_keeps_order(fewer: Size, more: Size, runs: Size) {
+  require fewer <= more <= runs
+
+  claim percent(fewer, runs) <= percent(more, runs)
+}
+
+// How many runs put a load over one threshold at one place. `over` goes by each run's count of
+// parcels, and the other two by the ends of that count's plausible range.
+pub type Tally {
+  pub readonly threshold: Threshold,
+  limit: i128,
+  pub readonly runs: Size = 0,
+  pub readonly surely_over: Size = 0,
+  pub readonly over: Size = 0,
+  pub readonly maybe_over: Size = 0,
+}
+  claim @surely_over <= @over <= @maybe_over <= @runs
+
+pub fn Tally.chance(self) -> Percent { percent(@over, @runs) }
+pub fn Tally.lowest_chance(self) -> Percent { percent(@surely_over, @runs) }
+pub fn Tally.highest_chance(self) -> Percent { percent(@maybe_over, @runs) }
+
+pub type Status = clear | exposed | uncertain
+
+pub fn Tally.status(self) -> Status {
+  // A place is called clear exactly when there were runs, and none might have been over.
+  claim (result == :clear) == (@runs > 0 and @maybe_over == 0)
+
+  // A chance is given without a warning only if some run was surely over, and the doubtful runs
+  // could move it by ten points at most.
+  claim (result == :exposed) == (@surely_over > 0 and 10 * (@maybe_over - @surely_over) <= @runs)
+
+  // So nobody reads 0% beside a place that may be at risk, unless it's marked uncertain.
+  claim if @chance() == 0 and result != :uncertain { @highest_chance() == 0 }
+
+  if @runs > 0 and @maybe_over == 0 { return :clear }
+  unsettled = @maybe_over - @surely_over
+  if @surely_over == 0 or unsettled > @runs / 10 { :uncertain } else { :exposed }
+}
+
+// A place's tallies, with one for each threshold.
+pub type Odds { pub readonly scale: Scale, pub readonly tallies: List<Tally> }
+  claim every tally in @tallies { tally.limit == @scale.limit(tally.threshold) }
+  claim every low in @tallies {
+    every high in @tallies {
+      low.runs == high.runs
+        and if low.threshold <= high.threshold {
+          high.surely_over <= low.surely_over
+            and high.over <= low.over
+            and high.maybe_over <= low.maybe_over
+        }
+    }
+  }
+
+pub fn Odds.new(scale: Scale, thresholds: [Threshold]) -> Odds {
+  claim result.scale == scale and result.tallies.size == thresholds.size
+  claim every at, tally in result.tallies { tally.threshold == thresholds[at] and tally.runs == 0 }
+
+  Odds {
+    scale,
+    tallies: thresholds.map(threshold => Tally { threshold, limit: scale.limit(threshold) }),
+  }
+}
+
+// Adds a run in which `landed` parcels fell on this place. `airborne` parcels were still somewhere
+// over the map at its end, and nothing rules out that they'd all land here.
+pub fn Odds.record(edit self, landed: Size, airborne: Size) {
+  claim @scale == old @scale and @tallies.size == (old @tallies).size
+  claim every at, before in old @tallies {
+    @tallies[at].threshold == before.threshold
+      and @tallies[at].runs == before.runs + 1
+      and @tallies[at].over == before.over + Int(@scale.is_over(landed, before.threshold))
+  }
+
+  // No place is clear if the ash in the air, and four more parcels, would have put it over.
+  claim every tally in @tallies {
+    if @scale.is_over(landed + airborne + 4, tally.threshold) { tally.status() != :clear }
+  }
+
+  // Later runs can't clear a place that an earlier one put in doubt.
+  claim every at, before in old @tallies {
+    if before.runs > 0 and before.status() != :clear { @tallies[at].status() != :clear }
+  }
+
+  fewest = loads.fewest_plausible(landed)
+  most = loads.most_plausible(landed + airborne)
+  for edit tally in @tallies {
+    tally = Tally {
+      ..tally,
+      runs: tally.runs + 1,
+      surely_over: tally.surely_over + Int(fewest > tally.limit),
+      over: tally.over + Int(landed > tally.limit),
+      maybe_over: tally.maybe_over + Int(most > tally.limit),
+    }
+  }
+}
+
+pub proof fn higher_threshold_never_shows_higher_chance(odds: Odds, low: Tally, high: Tally) {
+  require odds.tallies.has(low), odds.tallies.has(high), low.threshold <= high.threshold
+
+  claim high.chance() <= low.chance()
+  claim high.lowest_chance() <= low.lowest_chance()
+  claim high.highest_chance() <= low.highest_chance()
+
+  percent_keeps_order(high.over, low.over, low.runs)
+  percent_keeps_order(high.surely_over, low.surely_over, low.runs)
+  percent_keeps_order(high.maybe_over, low.maybe_over, low.runs)
+}
