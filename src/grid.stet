@@ -31,3 +31,34 @@ pub fn Grid.nearest_cell(self, point: Point) -> Size {
   from_south = ((point.y - @south) / @cell_size).to_int_clamped(0, @rows - 1)
   (@rows - 1 - from_south) * @columns + column
 }
+
+// Returns the cells that a straight line between two points of the grid passes through, in order.
+// A cell may be repeated.
+pub fn Grid.cells_along(self, from: Point, to: Point) -> List<Size> {
+  // Cut the line wherever it crosses a cell's side. Then each piece lies in one cell.
+  var cuts: List<F64> = [0.0, 1.0]
+  cuts.append(crossings((from.x - @west) / @cell_size, (to.x - @west) / @cell_size))
+  cuts.append(crossings((from.y - @south) / @cell_size, (to.y - @south) / @cell_size))
+  cuts.sort_by(cut => cut)
+
+  var cells: List<Size> = [@nearest_cell(from)]
+  for at in 1..cuts.size {
+    part = (cuts[at - 1] + cuts[at]) / 2.0
+    middle = Point { x: from.x + part * (to.x - from.x), y: from.y + part * (to.y - from.y) }
+    cells.push(@nearest_cell(middle))
+  }
+
+  cells.push(@nearest_cell(to))
+  cells
+}
+
+// Returns how far along the way from one number to another each whole number between them is.
+fn crossings(from: F64, to: F64) -> List<F64> {
+  var parts = List<F64>(), whole = min(from, to).floor() + 1.0
+  while whole < max(from, to) {
+    parts.push((whole - from) / (to - from))
+    whole += 1.0
+  }
+
+  parts
+}
