@@ -1,0 +1,39 @@
+// Each parcel adds 2 kg/m2 to a cell.
+const scale = Scale { mass: 2000, parcels: 1000, cell_size: 1 }
+
+// Each landing is a cell, a number of parcels and their time in seconds.
+fn run_with(landings: [(Size, Size, F64)]) -> Deposit {
+  var run = Deposit.new(3)
+  for (cell, count, time) in landings {
+    for _ in 0..count { run.record(:landed(cell, time)) }
+  }
+
+  run
+}
+
+test "a road has its worst cell's load and its earliest cell's arrival, over all the runs" {
+  var road = Exposure.new(scale, [25, 70])
+  road.record(run_with([(0, 30, 900.0), (1, 20, 179.0), (2, 99, 1.0)]), [0, 1])
+  road.record(run_with([(1, 10, 500.0)]), [0, 1])
+  expect road.mean_load() == Estimate { value: 40.0, is_uncertain: false }
+  expect road.worst_load() == Estimate { value: 60.0, is_uncertain: false }
+  expect road.earliest_arrival() == Estimate { value: 2.0, is_uncertain: false }
+  expect road.odds.tallies.map(tally => tally.over) == [1, 0]
+}
+
+test "the worst load rests on one run's parcels, and the others on all of them" {
+  var town = Exposure.new(scale, [100])
+  town.record(run_with([(0, 9, 60.0)]), [0])
+  expect town.mean_load().is_uncertain and town.earliest_arrival().is_uncertain
+  town.record(run_with([(0, 1, 60.0)]), [0])
+  expect not town.mean_load().is_uncertain and not town.earliest_arrival().is_uncertain
+  expect town.worst_load().is_uncertain
+}
+
+test "getting no ash is uncertain unless every threshold is ruled out" {
+  (lowest, is_uncertain): (Threshold, Bool) = each((1, true), (8, false))
+  var town = Exposure.new(scale, [lowest, 100])
+  town.record(run_with([]), [0])
+  expect town.mean_load() == Estimate { value: 0.0, is_uncertain }
+  expect town.earliest_arrival() == Estimate { value: none, is_uncertain }
+}
