@@ -1,5 +1,8 @@
 // Inputs that several modules' tests share.
 import ./eruption { Eruption, Grain }
+import ./loads { ParcelCount, Scale }
+import ./places
+import ./study { Plan }
 import ./terrain { Terrain }
 import ./winds { Profile }
 
@@ -29,5 +32,26 @@ pub fn blast() -> Eruption {
     grains: [Grain { diameter_mm: 0.5, density_kg_m3: 2000.0, percent: 100.0 }],
     horizontal_diffusion_m2_s: 0.0,
     vertical_diffusion_m2_s: 0.0,
+  }
+}
+
+// The blast, on three dates with a west wind and one with an east wind. No date blows it north.
+pub fn plan(parcels: ParcelCount) -> Plan {
+  map = study.map_over(plain().grid, 10_000) catch e { panic("{e.reason}") }
+  towns = "name,x_m,y_m\nEastby,15000,5000\nWestby,-15000,5000\nNorthby,5000,45000"
+  roads = "name,x_m,y_m\nCrossing,-15000,5000\nCrossing,15000,5000"
+  Plan {
+    eruption: Eruption { ..blast(), vent_y_m: 5000.0 },
+    terrain: plain(),
+    profiles: profiles("a,0,12,270\nb,0,12,270\nc,0,12,270\nd,0,12,90"),
+    places: (places.parse_towns(towns, map) + places.parse_roads(roads, map)) catch e {
+      panic("{e.reason}")
+    },
+    map,
+    scale: Scale { mass: 10_000_000_000, parcels, cell_size: 10_000 },
+    thresholds: [1, 200],
+    runs: 4,
+    hours: 48.0,
+    seed: 1,
   }
 }
