@@ -70,3 +70,14 @@ pub fn Exposure.earliest_arrival(self) -> Estimate {
 
   @estimate(@first_landing.map(seconds => (seconds / 60.0).floor()), @total_parcels)
 }
+
+// The cases' names are used in the results.
+pub type Measure = mean_load_kg_m2 | worst_load_kg_m2 | earliest_arrival_minutes
+
+pub fn Exposure.measure(self, measure: Measure) -> Estimate {
+  match measure {
+    :mean_load_kg_m2 => @mean_load()
+    :worst_load_kg_m2 => @worst_load()
+    :earliest_arrival_minutes => @earliest_arrival()
+  }
+}

@@ -1,8 +1,10 @@
 // Inputs that several modules' tests share.
+import ./deposit { Deposit }
 import ./eruption { Eruption, Grain }
+import ./exposure { Exposure }
 import ./loads { ParcelCount, Scale }
 import ./places
-import ./study { Plan }
+import ./study { Plan, Run, Study }
 import ./terrain { Terrain }
 import ./winds { Profile }
 
@@ -54,4 +56,27 @@ pub fn plan(parcels: ParcelCount) -> Plan {
     hours: 48.0,
     seed: 1,
   }
+}
+
+// Results for `plan(1000)` that are set by hand, so that tests of the output don't depend on the
+// flights. Each parcel is 0.1 kg/m2. Eastby gets 600 on three dates, and Westby gets 8 on the last.
+pub fn results() -> Study {
+  given = plan(1000)
+  unexposed = Exposure.new(given.scale, given.thresholds)
+  var found = Study {
+    runs: [],
+    cells: List.filled(100, unexposed),
+    places: List.filled(4, unexposed),
+  }
+
+  for profile in 0..4 {
+    (town, landed, time) = if profile < 3 { (0, 600, 930.0) } else { (1, 8, 4000.0) }
+    var fallen = Deposit.new(100)
+    for _ in 0..landed { fallen.record(:landed(given.places[town].cells[0], time)) }
+    for cell, edit at_cell in found.cells { at_cell.record(fallen, [cell]) }
+    for at, edit at_place in found.places { at_place.record(fallen, given.places[at].cells) }
+    found.runs.push(Run { profile, landed, airborne: 0, off_map: 1000 - landed })
+  }
+
+  found
 }
