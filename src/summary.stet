@@ -1,0 +1,95 @@
+// A study's main results and its caveats, for a person to read.
+import unicode
+import ./exposure { Estimate }
+import ./odds { Tally }
+import ./study { Plan, Study }
+import ./tables { threshold_text }
+
+pub fn text(plan: Plan, found: Study) -> Text {
+  notes = caveats(plan, found).map(note => "- {note}\n").join("")
+  "{overview(plan, found)}\n{chances(plan, found)}\n{notes}"
+}
+
+fn dates_used(found: Study) -> Size { Set.of(found.runs.map(run => run.profile)).size }
+
+fn overview(plan: Plan, found: Study) -> Text {
+  runs = plan.runs.with_noun("run", "runs")
+  parcels = plan.scale.parcels.with_noun("parcel", "parcels")
+  dates = "{dates_used(found)} of {plan.profiles.size.with_noun("date", "dates")}"
+  released = (plan.runs * plan.scale.parcels).with_commas()
+  landed = found.runs.sum(run => run.landed).with_commas()
+  airborne = found.runs.sum(run => run.airborne).with_commas()
+  off_map = found.runs.sum(run => run.off_map).with_commas()
+  """
+    {runs} of {parcels}, on {dates}, with seed {plan.seed} and cells of {plan.scale.cell_size} m.
+    {released} released = {landed} landed + {airborne} airborne + {off_map} off the map.
+
+    """
+}
+
+fn chances(plan: Plan, found: Study) -> Text {
+  loads = plan.thresholds.map(threshold => "{threshold_text(threshold)} kg/m2")
+  var rows: List<List<Text>> = [["Chance of a load over"] + loads + ["Earliest ash"]]
+  for index, place in plan.places {
+    exposure = found.places[index]
+    var row: List<Text> = [if place.kind == :road { "{place.name} (road)" } else { place.name }]
+    for tally in exposure.odds.tallies { row.push(chance_text(tally)) }
+    row.push(arrival_text(exposure.earliest_arrival()))
+    rows.push(row)
+  }
+
+  unicode.format_table(rows, [])
+}
+
+fn chance_text(tally: Tally) -> Text {
+  match tally.status() {
+    :clear => "clear"
+    :exposed => "{tally.chance()}%"
+    :uncertain => "uncertain, {tally.lowest_chance()}-{tally.highest_chance()}%"
+  }
+}
+
+fn arrival_text(arrival: Estimate) -> Text {
+  minutes = arrival.value else return if arrival.is_uncertain { "uncertain" } else { "none" }
+  time = if minutes < 60.0 {
+    "{minutes} min"
+  } else {
+    "{(minutes / 60.0).floor()} h {minutes.floor_mod(60.0)} min"
+  }
+
+  if arrival.is_uncertain { "uncertain, {time}" } else { time }
+}
+
+fn caveats(plan: Plan, found: Study) -> List<Text> {
+  tried = dates_used(found).with_noun("date", "dates")
+  var notes: List<Text> = [
+    "Clear means that no run was over the load. Weather unlike the {tried} tried still could.",
+  ]
+
+  if found.places.any(place => place.odds.tallies.any(tally => tally.status() == :uncertain)) {
+    notes.push("Uncertain means that too few parcels landed to tell. More --parcels will help.")
+  }
+
+  for threshold in plan.thresholds {
+    needed = plan.scale.parcels_to_clear(threshold)
+    if needed > plan.scale.parcels {
+      load = threshold_text(threshold)
+      notes.push("Nowhere can be clear of {load} kg/m2 without --parcels {needed} or larger cells.")
+    }
+  }
+
+  unfinished = found.runs.count(run => run.airborne > 0)
+  if unfinished > 0 {
+    runs = unfinished.with_noun("run", "runs")
+    notes.push("{runs} ended with ash in the air, which adds doubt. More --hours will let it land.")
+  }
+
+  plume_top = plan.terrain.elevation(plan.eruption.vent()) + plan.eruption.plume_height_m
+  low = plan.profiles.count(profile => profile.top() < plume_top)
+  if low > 0 {
+    dates = low.with_noun("date", "dates")
+    notes.push("On {dates} the winds stop below the plume's top. The highest is used above that.")
+  }
+
+  notes
+}

@@ -1,0 +1,31 @@
+import ./samples
+
+test "the summary has the counts, the chances and the caveats" {
+  expect text(samples.plan(1000), samples.results()) == """
+    4 runs of 1,000 parcels, on 4 of 4 dates, with seed 1 and cells of 10000 m.
+    4,000 released = 1,808 landed + 0 airborne + 2,192 off the map.
+
+    Chance of a load over  1 kg/m2                 200 kg/m2  Earliest ash
+    Eastby                 75.0%                   clear      15 min
+    Westby                 uncertain, 0.0-25.0%    clear      uncertain, 1 h 6 min
+    Northby                clear                   clear      none
+    Crossing (road)        uncertain, 75.0-100.0%  clear      15 min
+
+    - Clear means that no run was over the load. Weather unlike the 4 dates tried still could.
+    - Uncertain means that too few parcels landed to tell. More --parcels will help.
+    - On 4 dates the winds stop below the plume's top. The highest is used above that.
+
+    """
+}
+
+test "a study that's too small or too short says what it needs" {
+  plan = Plan { ..samples.plan(100), hours: 0.01, profiles: samples.profiles("a,5000,12,270") }
+  found = study.carry_out(plan)
+  expect caveats(plan, found)[2..] == [
+    "Nowhere can be clear of 1 kg/m2 without --parcels 400 or larger cells.",
+    "4 runs ended with ash in the air, which adds doubt. More --hours will let it land.",
+  ]
+
+  expect chances(plan, found).lines()[3].words().list()
+    == ["Northby", "uncertain,", "0.0-100.0%", "clear", "uncertain"]
+}
