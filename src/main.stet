@@ -108,7 +108,7 @@ fn main() -> u8 {
   options = cli.read<Options>("ashfall") catch e { return cli.report(e) }
   plan = read_plan(options) catch e { return report_error(2, e.reason) }
   report = study_into(options.out.path(), plan) catch e {
-    return report_error(3, "can't save the results: {e}")
+    return report_error(3, "can't save the results in {options.out.text()}: {e}")
   }
 
   Console.print(report.trim_end())

@@ -38,6 +38,7 @@ diff -r first second
 
 # A folder that can't be used is refused at once, and not after a study that would take years.
 expect_exit 3 study --runs 1000000 --parcels 1000000000 --out first
+expect_text err "can't save the results in first: it already exists"
 expect_exit 3 study --runs 1000000 --parcels 1000000000 --out missing/third
 diff -r first second
 
