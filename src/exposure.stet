@@ -81,3 +81,11 @@ pub fn Exposure.measure(self, measure: Measure) -> Estimate {
     :earliest_arrival_minutes => @earliest_arrival()
   }
 }
+
+// In percent, for the threshold at this index.
+pub fn Exposure.chance(self, threshold: Size) -> Estimate {
+  claim result.is_uncertain == (@odds.tallies[threshold].status() == :uncertain)
+
+  tally = @odds.tallies[threshold]
+  Estimate { value: F64(tally.chance().units) / 10.0, is_uncertain: tally.status() == :uncertain }
+}

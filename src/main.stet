@@ -7,6 +7,7 @@ import ./eruption { Hours }
 import ./input { BadInput }
 import ./loads { CellSize, ParcelCount, Scale, Threshold }
 import ./places
+import ./rasters { Raster }
 import ./study { Plan, RunCount, Study }
 import ./summary
 import ./tables
@@ -78,6 +79,12 @@ fn write_results(plan: Plan, found: Study, edit folder: TreeWriter) {
   folder.add_file("odds.csv", fill: add => add(tables.odds(plan, found)))
   folder.add_file("places.csv", fill: add => add(tables.measures(plan, found)))
   folder.add_file("runs.csv", fill: add => add(tables.runs(plan, found)))
+  for subject in rasters.subjects(plan) {
+    raster = Raster.new(plan, found, subject)
+    stem = subject.file_stem()
+    folder.add_file("{stem}.asc", fill: add => add(raster.values()))
+    folder.add_file("{stem}.uncertain.asc", fill: add => add(raster.uncertainty()))
+  }
 }
 
 // Returns the summary. The folder appears whole or not at all, and never replaces anything, so it

@@ -29,7 +29,7 @@ fn with_tool(scene: fn()) {
   )
 }
 
-test "a study saves its tables, and prints its summary" with scenarios {
+test "a study saves its tables and maps, and prints its summary" with scenarios {
   with_tool(() => {
     result = run_command("{small} --roads roads.csv --out o")
     expect result == CommandResult { stdout: read_file("o/summary.txt") else "no summary" }
@@ -38,6 +38,8 @@ test "a study saves its tables, and prints its summary" with scenarios {
       == ["town,Eastby,1,exposed,50.0,50.0,50.0", "road,Coast,1,exposed,100.0,100.0,100.0"]
     expect read_file("o/runs.csv")?.lines().size == 3
     expect read_file("o/places.csv")?.lines().size == 7
+    expect read_file("o/chance_over_1_kg_m2.asc")?.lines().last() == "50.0 100.0 50.0 50.0"
+    expect read_file("o/chance_over_100_kg_m2.uncertain.asc")?.lines().last() == "0 0 0 0"
   })
 }
 

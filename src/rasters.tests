@@ -1,0 +1,38 @@
+import ./samples
+
+const header =
+  "ncols 10\nnrows 10\nxllcorner -50000\nyllcorner -50000\ncellsize 10000\nNODATA_value -9999\n"
+
+// The samples' results only have ash in Westby's and Eastby's cells, which are in the fifth row.
+fn sample_grid(elsewhere: Str, westby: Str, eastby: Str) -> Text {
+  var rows = List.filled(10, List.filled(10, "{elsewhere}"))
+  rows[4][3] = westby
+  rows[4][6] = eastby
+  "{header}{rows.map(row => "{row.join(" ")}\n").join("")}"
+}
+
+fn sample(subject: Subject) -> Raster { Raster.new(samples.plan(1000), samples.results(), subject) }
+
+expect subjects(samples.plan(1000)).map(subject => subject.file_stem()) == [
+  "chance_over_1_kg_m2",
+  "chance_over_200_kg_m2",
+  "mean_load_kg_m2",
+  "worst_load_kg_m2",
+  "earliest_arrival_minutes",
+]
+
+test "an uncertain chance of 0 is a gap, and is marked" {
+  expect sample(:chance(0, 1)).values() == sample_grid("0.0", "-9999", "75.0")
+  expect sample(:chance(0, 1)).uncertainty() == sample_grid("0", "1", "0")
+  expect sample(:chance(1, 200)).values() == sample_grid("0.0", "0.0", "0.0")
+}
+
+test "an uncertain load keeps its value, and is marked" {
+  expect sample(:measure(:mean_load_kg_m2)).values() == sample_grid("0", "0.200", "45.0")
+  expect sample(:measure(:worst_load_kg_m2)).values() == sample_grid("0", "0.800", "60.0")
+  expect sample(:measure(:worst_load_kg_m2)).uncertainty() == sample_grid("0", "1", "0")
+}
+
+test "a cell that got no ash has no arrival time" {
+  expect sample(:measure(:earliest_arrival_minutes)).values() == sample_grid("-9999", "66", "15")
+}
