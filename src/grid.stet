@@ -32,6 +32,13 @@ pub fn Grid.nearest_cell(self, point: Point) -> Size {
   (@rows - 1 - from_south) * @columns + column
 }
 
+pub fn Grid.center(self, cell: Size) -> Point {
+  Point {
+    x: @west + (F64(cell % @columns) + 0.5) * @cell_size,
+    y: @south + (F64(@rows - cell / @columns) - 0.5) * @cell_size,
+  }
+}
+
 // Returns the cells that a straight line between two points of the grid passes through, in order.
 // A cell may be repeated.
 pub fn Grid.cells_along(self, from: Point, to: Point) -> List<Size> {

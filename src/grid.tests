@@ -43,3 +43,5 @@ test "a line along a side, or of no length, still has cells" {
   expect Set.of(three_by_two.cells_along(corner, corner)).keys() == [1]
   expect Set.of(three_by_two.cells_along(corner, Point { x: 120.0, y: -40.0 })).keys() == [1, 2]
 }
+
+expect three_by_two.center(2) == Point { x: 125.0, y: -35.0 }

@@ -6,6 +6,7 @@ import system
 import ./eruption { Hours }
 import ./input { BadInput }
 import ./loads { CellSize, ParcelCount, Scale, Threshold }
+import ./picture
 import ./places
 import ./rasters { Raster }
 import ./study { Plan, RunCount, Study }
@@ -84,6 +85,7 @@ fn write_results(plan: Plan, found: Study, edit folder: TreeWriter) {
     stem = subject.file_stem()
     folder.add_file("{stem}.asc", fill: add => add(raster.values()))
     folder.add_file("{stem}.uncertain.asc", fill: add => add(raster.uncertainty()))
+    folder.add_file("{stem}.svg", fill: add => add(picture.draw(plan, raster)))
   }
 }
 

@@ -40,6 +40,7 @@ test "a study saves its tables and maps, and prints its summary" with scenarios 
     expect read_file("o/places.csv")?.lines().size == 7
     expect read_file("o/chance_over_1_kg_m2.asc")?.lines().last() == "50.0 100.0 50.0 50.0"
     expect read_file("o/chance_over_100_kg_m2.uncertain.asc")?.lines().last() == "0 0 0 0"
+    expect read_file("o/earliest_arrival_minutes.svg")?.contains(">Eastby</text>") == true
   })
 }
 

@@ -1,0 +1,31 @@
+import ./samples
+
+fn draw_sample(plan: Plan) -> Text {
+  draw(plan, Raster.new(plan, samples.results(), :chance(0, 1)))
+}
+
+test "a town's cell is colored by its chance, or hatched if that's uncertain" {
+  svg = draw_sample(samples.plan(1000))
+  expect svg.contains("<circle cx='520' cy='360'")  // Eastby
+  expect svg.contains("<path d='M480 320H560V400H480Z' fill='#67001f'")
+  expect svg.contains("<circle cx='280' cy='360'")  // Westby
+  expect svg.contains("<path d='M240 320H320V400H240Z' fill='url(#hatch)'")
+  expect svg.contains(`<polyline points="280,360 520,360"`)
+}
+
+test "neighbors in a row are one rectangle, which ends with the row" {
+  grid = Grid { west: 0.0, south: 0.0, cell_size: 1.0, columns: 4, rows: 2 }
+  expect Frame.new(grid).outline(grid, cell => cell is 0 | 2 | 3 | 4)
+    == "M0 0H200V200H0ZM400 0H800V200H400ZM0 200H200V400H0Z"
+}
+
+test "the scale bar is a round distance, at the map's scale" {
+  bar = scale_bar(Frame.new(Grid { west: 0.0, south: 0.0, cell_size: 2e3, columns: 60, rows: 9 }))
+  expect bar.text().contains(`width="133.3"`) and bar.text().contains(">20 km<")
+}
+
+test "a name can't add markup" {
+  var plan = samples.plan(1000)
+  plan.places[0].name = "<b>&"
+  expect draw_sample(plan).contains(">&lt;b&gt;&amp;</text>")
+}
