@@ -7,7 +7,8 @@ import ./tables { threshold_text }
 
 pub fn text(plan: Plan, found: Study) -> Text {
   notes = caveats(plan, found).map(note => "- {note}\n").join("")
-  "{overview(plan, found)}\n{chances(plan, found)}\n{notes}"
+  table_of_places = if plan.places.is_empty() { "" } else { "{chances(plan, found)}\n" }
+  "{overview(plan, found)}\n{table_of_places}{notes}"
 }
 
 fn dates_used(found: Study) -> Size { Set.of(found.runs.map(run => run.profile)).size }

@@ -29,3 +29,8 @@ test "a study that's too small or too short says what it needs" {
   expect chances(plan, found).lines()[3].words().list()
     == ["Northby", "uncertain,", "0.0-100.0%", "clear", "uncertain"]
 }
+
+test "a study with no towns or roads has no table" {
+  plan = Plan { ..samples.plan(10), places: [] }
+  expect text(plan, study.carry_out(plan)).lines()[3].starts_with("- Clear means")
+}
