@@ -1,0 +1,47 @@
+#!/bin/sh
+# Runs the largest map, a large terrain and wind collection, and the ends of the inputs' ranges.
+set -eu
+
+# Takes a mass, a plume height, a duration, a diameter, a density and the two diffusions.
+eruption() {
+  cat > e.json <<END
+{"vent_x_m": 0, "vent_y_m": 0, "mass_kg": $1, "plume_height_m": $2, "duration_hours": $3,
+ "grains": [{"diameter_mm": $4, "density_kg_m3": $5, "percent": 100}],
+ "horizontal_diffusion_m2_s": $6, "vertical_diffusion_m2_s": $7}
+END
+}
+
+# Runs a study, and checks that its parcels add up and that every number it wrote is finite.
+study() {
+  rm -rf results
+  "$PROGRAM" --eruption e.json --terrain t.asc --winds w.csv --out results "$@" > printed
+  awk -F, 'NR > 1 && $4 + $5 + $6 != $3 { bad = 1 } END { exit bad || NR < 2 }' results/runs.csv
+  if grep -lE 'NaN|inf' results/*; then exit 1; fi
+}
+
+# Hills of 2,000 by 2,000 cells, and ten years of daily winds on 37 levels.
+awk 'BEGIN {
+  print "ncols 2000\nnrows 2000\nxllcorner -30000\nyllcorner -30000\ncellsize 30"
+  for (column = 0; column < 2000; column++) row = row int(800 + 700 * sin(column / 100)) " "
+  for (line = 0; line < 2000; line++) print row
+}' > t.asc
+awk 'BEGIN {
+  print "date,height_m,speed_m_s,from_degrees"
+  for (day = 0; day < 3650; day++)
+    for (level = 0; level < 37; level++)
+      print day "," level * 800 "," 3 + level % 20 "," (day * 7 + level * 3) % 360
+}' > w.csv
+eruption 1e10 12000 3 0.5 1500 1000 10
+study --cell 30 --runs 2 --threshold 10
+grep -q '^ncols 2000$' results/chance_over_10_kg_m2.asc
+
+# One cell of the highest ground, under a dead calm and under the strongest wind.
+printf 'date,height_m,speed_m_s,from_degrees\ncalm,0,0,0\ngale,90000,300,360\n' > w.csv
+for side in 1 1000000; do
+  printf 'ncols 1\nnrows 1\nxllcenter 0\nyllcenter 0\ncellsize %s\n9000\n' "$side" > t.asc
+  eruption 1e17 60000 10000 0.0001 100 1e6 1000
+  study --parcels 2 --hours 10000 --threshold 0.001 --threshold 1000000
+  eruption 1 100 0 1000 10000 0 0
+  study --parcels 1 --hours 0
+  study --parcels 1000 --cell 1000000 --threshold 1000000
+done
