@@ -20,3 +20,25 @@ SPEC.md is a brief, so these were decided without the owner.
 5. Ash goes where the wind blows it, and falls as fast as its size and the air allow.
 6. The same files, options and seed give the same results.
 7. Input that makes no sense is refused with its reason, and no results are left half written.
+
+## Other rules
+- A load that equals a threshold isn't over it.
+- A town's load is the average over the map cell that it's in, so it depends on `--cell`.
+- A vent outside the terrain is refused, and so is a town or any point of a road that's off the map.
+- Neighboring rows of a road's name are one line. If the name comes again later, that's another part.
+- The map starts at the terrain's southwest corner and is rounded up to whole cells. One of over
+  4,000,000 cells is refused, since it would take gigabytes and usually means a slip in `--cell`.
+- Gaps in the terrain, and ground below sea level, are at sea level. Beyond the terrain, the ground
+  keeps the height of its edge.
+- A parcel that leaves the map may be blown back. It's off the map only if it's outside when it lands
+  or the run ends, and then it adds no doubt to any place.
+- Loads count only the ash that has landed when a run ends.
+- An arrival time is the first landing in any run, from the start of the eruption, rounded down to a
+  minute. A parcel takes no time to rise up the plume.
+- A place that got no parcels has a firm load of 0 only if it's clear of every threshold.
+- In an `.asc` grid, an uncertain 0 is written as NODATA, and so is an arrival that never came.
+- Chances are rounded to the nearest 0.1%, and loads to three digits or a whole kg/m².
+- No date is used twice until all have been used once.
+- Winds are blended between levels. Above or below a profile, its nearest level holds.
+- The grains' percents have to add up to between 99 and 101, and are scaled to 100.
+- Numbers beyond what nature allows, such as a wind of -9999 m/s, are refused with the allowed range.
