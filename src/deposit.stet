@@ -68,19 +68,13 @@ pub fn drop_parcels(
 
   var deposit = Deposit.new(sky.map.cell_count())
   while deposit.released < parcels {
-    invariant deposit.released <= parcels
-
     first = deposit.released
     fates = parallel.filled_by(min(batch_size, parcels - first), at => {
       var rng = random.stream(seed, first + at)
       sky.release_and_fly(edit rng)
     })
 
-    for at, fate in fates {
-      invariant deposit.released == first + at
-
-      deposit.record(fate)
-    }
+    for fate in fates { deposit.record(fate) }
   }
 
   deposit

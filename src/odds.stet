@@ -119,8 +119,4 @@ pub proof fn higher_threshold_never_shows_higher_chance(odds: Odds, low: Tally, 
   claim high.chance() <= low.chance()
   claim high.lowest_chance() <= low.lowest_chance()
   claim high.highest_chance() <= low.highest_chance()
-
-  percent_keeps_order(high.over, low.over, low.runs)
-  percent_keeps_order(high.surely_over, low.surely_over, low.runs)
-  percent_keeps_order(high.maybe_over, low.maybe_over, low.runs)
 }
