@@ -34,7 +34,13 @@ pub type Tally {
 }
   claim @surely_over <= @over <= @maybe_over <= @runs
 
-pub fn Tally.chance(self) -> Percent { percent(@over, @runs) }
+pub fn Tally.chance(self) -> Percent {
+  claim (result == 0) == (@over == 0)
+  claim @lowest_chance() <= result <= @highest_chance()
+
+  percent(@over, @runs)
+}
+
 pub fn Tally.lowest_chance(self) -> Percent { percent(@surely_over, @runs) }
 pub fn Tally.highest_chance(self) -> Percent { percent(@maybe_over, @runs) }
 
