@@ -95,5 +95,6 @@ test "results never replace earlier ones, or an input" with scenarios {
 }
 
 test "whatever fails, the results are all there or not there at all" with scenarios {
+  set_time_limit(120s)
   with_tool(() => check_all_or_nothing("{files} --cell 10000 --parcels 2 --threshold 1 --out o"))
 }
