@@ -108,6 +108,14 @@ pub fn Odds.record(edit self, landed: Size, airborne: Size) {
 
   fewest = loads.fewest_plausible(landed)
   most = loads.most_plausible(landed + airborne)
+
+  // A higher threshold has a higher limit, so a count that's over it is over the lower ones too.
+  prove every low in @tallies {
+    every high in @tallies {
+      if low.threshold <= high.threshold { low.limit <= high.limit }
+    }
+  }
+
   for edit tally in @tallies {
     tally = Tally {
       ..tally,
