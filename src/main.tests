@@ -9,7 +9,8 @@ const eruption_json = """
   """
 
 const terrain_asc = "ncols 4\nnrows 1\nxllcorner 0\nyllcorner 0\ncellsize 10000\n0 500 0 0\n"
-const winds_csv = "date,height_m,speed_m_s,from_degrees\nwest,9000,12,270\neast,9000,12,90\n"
+const winds_header = "date,height_m,speed_m_s,from_degrees\n"
+const winds_csv = "{winds_header}west,9000,12,270\neast,9000,12,90\n"
 
 const files = "--eruption e.json --terrain t.asc --winds w.csv --towns towns.csv"
 const small = "{files} --cell 10000 --parcels 200"
@@ -41,6 +42,68 @@ test "a study saves its tables and maps, and prints its summary" with scenarios 
     expect read_file("o/chance_over_1_kg_m2.asc")?.lines().last() == "50.0 100.0 50.0 50.0"
     expect read_file("o/chance_over_100_kg_m2.uncertain.asc")?.lines().last() == "0 0 0 0"
     expect read_file("o/earliest_arrival_minutes.svg")?.contains(">Eastby</text>") == true
+  })
+}
+
+// Runs a study into a folder, and returns the rows of its runs.csv without the header.
+fn run_rows(options: Str, out: Str = "o") -> List<Text> {
+  expect run_command("{options} --out {out}").exit_code == 0
+  (read_file("{out}/runs.csv") else "").lines()[1..].map(row => "{row}")
+}
+
+test "--seed chooses the dates and the turbulence, and is 1 if it's left out" with scenarios {
+  with_tool(() => {
+    expect run_rows("{small} --seed 1", "first") == run_rows(small, "usual")
+
+    // With one date, only the parcels' own random numbers are left to differ.
+    write_file("w.csv", "{winds_header}west,9000,30,270\n")
+    expect run_rows("{small} --seed 1", "one") != run_rows("{small} --seed -7", "other")
+    expect read_file("other/summary.txt")?.contains("with seed -7 ") == true
+
+    // With no wind, every parcel lands, so only the dates are left to differ.
+    write_file("w.csv", calm_dates(20))
+    expect run_rows("{small} --runs 3", "calm") != run_rows("{small} --runs 3 --seed 2", "calm2")
+  })
+}
+
+fn calm_dates(count: Size) -> Text {
+  "{winds_header}{List.filled_by(count, day => "{day},9000,0,0\n").join("")}"
+}
+
+test "--runs sets the number of runs, even to more or fewer than the dates" with scenarios {
+  (runs, overview) = each(
+    (1, "1 run of 200 parcels, on 1 of 2 dates"),
+    (5, "5 runs of 200 parcels, on 2 of 2 dates"),
+  )
+
+  with_tool(() => {
+    expect run_rows("{small} --runs {runs}").size == runs
+    expect read_file("o/summary.txt")?.starts_with(overview) == true
+  })
+}
+
+test "--hours counts from the end of the eruption" with scenarios {
+  with_tool(() => {
+    // The eruption lasts an hour, and its ash takes about a quarter of an hour to fall.
+    write_file("w.csv", calm_dates(1))
+    expect run_rows("{small} --hours 0.5", "long") == ["1,0,200,200,0,0"]
+
+    airborne = run_rows("{small} --hours 0", "short")[0].split(',').get(4)?.to_int() else -1
+    expect 25 <= airborne <= 75
+  })
+}
+
+test "--hours is 48 if it's left out" with scenarios {
+  with_tool(() => {
+    // Some of this dust lands in each hour around the 48th.
+    write_file("e.json", eruption_json.replace("0.5,", "0.025,"))
+    write_file("t.asc", "ncols 1\nnrows 1\nxllcenter 0\nyllcenter 0\ncellsize 1000000\n0\n")
+    write_file("w.csv", calm_dates(1))
+    dust = "{files} --cell 1000000 --parcels 500"
+    usual = run_rows(dust)
+    for hours in [47, 48, 49] {
+      expect (run_rows("{dust} --hours {hours}", "o{hours}") == usual) == (hours == 48)
+    }
   })
 }
 

@@ -36,6 +36,14 @@ mkdir second
 expect_exit 0 study --towns towns.csv --out second
 diff -r first second
 
+# Left to itself, a study has 200 runs at most, and cells of a size that suits the terrain.
+awk 'BEGIN {
+  print "date,height_m,speed_m_s,from_degrees"
+  for (day = 0; day < 201; day++) print day ",9000,12," day
+}' > many.csv
+expect_exit 0 "$PROGRAM" --eruption e.json --terrain t.asc --winds many.csv --parcels 9 --out usual
+expect_text out '200 runs of 9 parcels, on 200 of 201 dates, with seed 1 and cells of 500 m.'
+
 # A folder that can't be used is refused at once, and not after a study that would take years.
 expect_exit 3 study --runs 1000000 --parcels 1000000000 --out first
 expect_text err "can't save the results in first: it already exists"
