@@ -98,6 +98,32 @@ test "a parcel is off the map past any edge, and airborne if the run ends first"
   expect drop_many(1, 5000.0, "a,0,5,270", hours: 0.1) == [:airborne]
 }
 
+test "the map's edge decides what's off the map, and not the terrain's" {
+  // The terrain ends 50 km to the east, and this parcel lands some 65 km away.
+  (source, land, profile) = (samples.blast(), samples.plain(), samples.profiles("a,0,36,270")[0])
+  wide = Grid { ..land.grid, columns: 150 }
+  parcel = Parcel { grain: 0, position: Point { x: 0.0, y: 0.0 }, height: 5000.0, time: 0.0 }
+  expected = model_landing(profile, 0.5, 5000)
+  expect 51_000.0 < expected.x < 99_000.0
+
+  var rng = random.new(1)
+  expect Sky.new(source, land, land.grid, profile, 48.0).fly(parcel, edit rng) == :off_map
+  expect Sky.new(source, land, wide, profile, 48.0).fly(parcel, edit rng) is :landed(cell, _)
+    and (wide.center(cell).x - expected.x).abs() < 600.0
+
+  // The same goes for a parcel that's still in the air there.
+  hours = 0.98 * expected.time / 3600.0
+  expect Sky.new(source, land, land.grid, profile, hours).fly(parcel, edit rng) == :off_map
+  expect Sky.new(source, land, wide, profile, hours).fly(parcel, edit rng) == :airborne
+}
+
+test "a run ends the given hours after the eruption does" {
+  fall_hours = landing(drop_many(1, 5000.0, "a,0,0,0")[0]).time / 3600.0
+  source = Eruption { ..samples.blast(), duration_hours: 0.25 }
+  expect drop_many(1, 5000.0, "a,0,0,0", source, hours: fall_hours - 0.249)[0] is :landed(_, _)
+  expect drop_many(1, 5000.0, "a,0,0,0", source, hours: fall_hours - 0.251) == [:airborne]
+}
+
 test "every flight ends, whatever the eruption" (source: Eruption, seed: Int) {
   land = samples.ground(kilometer => 100 * kilometer.abs())
   centered = Eruption { ..source, vent_x_m: 0.0, vent_y_m: 0.0 }

@@ -107,6 +107,44 @@ test "--hours is 48 if it's left out" with scenarios {
   })
 }
 
+test "each row of runs.csv has the date whose wind that run met" with scenarios {
+  with_tool(() => {
+    // In whatever order these are dealt, two rounds of them aren't in sorted order.
+    write_file("w.csv", "{winds_header}calm,9000,0,0\ngale,9000,100,0\n")
+    rows = run_rows("{small} --runs 4").map(row => row.split(',').list())
+    expect rows.map(row => row[0]) == ["1", "2", "3", "4"]
+    expect rows.count(row => row[1] == "calm") == 2
+    for row in rows {
+      expect if row[1] == "calm" { row[3] == "200" } else { (row[5].to_int() else 0) > 190 }
+    }
+  })
+}
+
+// These cells make a map of 60 by 30 km, from a terrain of 40 by 10 km.
+const overhanging = "{files} --cell 30000 --parcels 200"
+
+test "ash that lands past the terrain's edge, but within the map's, is on the map" with scenarios {
+  with_tool(() => {
+    // This wind carries most of the ash 5 to 20 km north, and the terrain ends after 5.
+    write_file("w.csv", "{winds_header}south,9000,15,180\n")
+    expect run_rows(overhanging) == ["1,south,200,200,0,0"]
+  })
+}
+
+test "places may be anywhere on the map, but the vent has to be on the terrain" with scenarios {
+  with_tool(() => {
+    write_file("towns.csv", "name,x_m,y_m\nOuter,59999,29999\n")
+    write_file("roads.csv", "name,x_m,y_m\nSpur,5000,5000\nSpur,5000,29999\n")
+    expect run_command("{overhanging} --roads roads.csv --out o").exit_code == 0
+
+    write_file("towns.csv", "name,x_m,y_m\nOuter,60000,29999\n")
+    expect run_command("{overhanging} --out p").stderr.contains("Outer is off the map")
+
+    write_file("e.json", eruption_json.replace("15000", "45000"))
+    expect run_command("{overhanging} --out p").stderr.contains("the vent is outside the terrain")
+  })
+}
+
 test "thresholds are sorted, and each is used once" with scenarios {
   with_tool(() => {
     _ = run_command("{small} --threshold 20 --threshold 0.5 --threshold 20.0 --out o")
