@@ -27,6 +27,20 @@ pub fn Scale.limit(self, threshold: Threshold) -> i128 {
   i128(threshold.units) * (area * @parcels) / (i128(@mass) * 1000)
 }
 
+// Whether `count` parcels are over the threshold even at the low end of their plausible range. They
+// have to pass the limit by at least 2 * sqrt(count + 1), which is squared here to keep it exact.
+pub spec fn Scale.is_surely_over(self, count: Int, threshold: Threshold) -> Bool {
+  excess = count - @limit(threshold)
+  excess > 0 and excess * excess >= 4 * (count + 1)
+}
+
+// Whether they're over it at the high end. To escape that, they have to fall short of the limit by
+// at least 2 + 2 * sqrt(count + 1).
+pub spec fn Scale.may_be_over(self, count: Int, threshold: Threshold) -> Bool {
+  room = @limit(threshold) - count - 2
+  not (room > 0 and room * room >= 4 * (count + 1))
+}
+
 // Returns the load of `count` parcels in one cell, in kilograms per square meter.
 pub fn Scale.load(self, count: Size) -> F64 {
   F64(count) * F64(@mass) / F64(@parcels) / F64(@cell_size * @cell_size)
@@ -50,6 +64,12 @@ pub fn most_plausible(count: Size) -> Int {
 
 // Returns 2 * sqrt(count + 1), rounded up.
 fn twice_root_of_next(count: Size) -> Int { (4 * count + 3).isqrt() + 1 }
+
+// The two ends of a count's range are over a threshold just when the rules above say so.
+pub proof fn range_follows_the_rules(scale: Scale, count: Size, threshold: Threshold) {
+  claim (fewest_plausible(count) > scale.limit(threshold)) == scale.is_surely_over(count, threshold)
+  claim (most_plausible(count) > scale.limit(threshold)) == scale.may_be_over(count, threshold)
+}
 
 // Returns how many parcels the eruption needs before an empty cell is surely within the threshold.
 pub fn Scale.parcels_to_clear(self, threshold: Threshold) -> i128 {

@@ -35,14 +35,24 @@ pub type Tally {
   claim @surely_over <= @over <= @maybe_over <= @runs
 
 pub fn Tally.chance(self) -> Percent {
+  claim result == percent(@over, @runs)
   claim (result == 0) == (@over == 0)
   claim @lowest_chance() <= result <= @highest_chance()
 
   percent(@over, @runs)
 }
 
-pub fn Tally.lowest_chance(self) -> Percent { percent(@surely_over, @runs) }
-pub fn Tally.highest_chance(self) -> Percent { percent(@maybe_over, @runs) }
+pub fn Tally.lowest_chance(self) -> Percent {
+  claim result == percent(@surely_over, @runs)
+
+  percent(@surely_over, @runs)
+}
+
+pub fn Tally.highest_chance(self) -> Percent {
+  claim result == percent(@maybe_over, @runs)
+
+  percent(@maybe_over, @runs)
+}
 
 pub type Status = clear | exposed | uncertain
 
@@ -96,6 +106,22 @@ pub fn Odds.record(edit self, landed: Size, airborne: Size) {
       and @tallies[at].over == before.over + Int(@scale.is_over(landed, before.threshold))
   }
 
+  // The low end of the range goes by the ash that landed, and the high end adds what's airborne.
+  claim every at, before in old @tallies {
+    @tallies[at].surely_over
+      == before.surely_over + Int(@scale.is_surely_over(landed, before.threshold))
+  }
+
+  claim every at, before in old @tallies {
+    @tallies[at].maybe_over
+      == before.maybe_over + Int(@scale.may_be_over(landed + airborne, before.threshold))
+  }
+
+  // A handful of stray parcels never makes a place surely exposed, however heavy they are.
+  claim every at, before in old @tallies {
+    if landed <= 4 { @tallies[at].surely_over == before.surely_over }
+  }
+
   // No place is clear if the ash in the air, and four more parcels, would have put it over.
   claim every tally in @tallies {
     if @scale.is_over(landed + airborne + 4, tally.threshold) { tally.status() != :clear }
@@ -114,6 +140,14 @@ pub fn Odds.record(edit self, landed: Size, airborne: Size) {
     every high in @tallies {
       if low.threshold <= high.threshold { low.limit <= high.limit }
     }
+  }
+
+  prove every tally in @tallies {
+    (fewest > tally.limit) == @scale.is_surely_over(landed, tally.threshold)
+      and (most > tally.limit) == @scale.may_be_over(landed + airborne, tally.threshold)
+  } by {
+    loads.range_follows_the_rules(@scale, landed, tally.threshold)
+    loads.range_follows_the_rules(@scale, landed + airborne, tally.threshold)
   }
 
   for edit tally in @tallies {

@@ -33,6 +33,20 @@ test "ash that's still in the air keeps a place from being clear" {
   expect outcome(50, [0], airborne: 100) == "0.0 (0.0 to 100.0) uncertain"
 }
 
+test "a run is settled only once its count is far enough from the threshold" {
+  expect outcome(50, [35]) == "0.0 (0.0 to 0.0) clear"
+  expect outcome(50, [36]) == "0.0 (0.0 to 100.0) uncertain"
+  expect outcome(50, [66]) == "100.0 (0.0 to 100.0) uncertain"
+  expect outcome(50, [67]) == "100.0 (100.0 to 100.0) exposed"
+}
+
+test "airborne ash raises the high end of the range, and nothing else" {
+  expect outcome(50, [20], airborne: 15) == "0.0 (0.0 to 0.0) clear"
+  expect outcome(50, [20], airborne: 16) == "0.0 (0.0 to 100.0) uncertain"
+  expect outcome(50, [66], airborne: 500) == "100.0 (0.0 to 100.0) uncertain"
+  expect outcome(50, [67], airborne: 500) == "100.0 (100.0 to 100.0) exposed"
+}
+
 test "a chance is uncertain once over a tenth of the runs are unsettled" {
   expect outcome(50, [200, 55, 0, 0, 0, 0, 0, 0, 0, 0]) == "20.0 (10.0 to 20.0) exposed"
   expect outcome(50, [200, 55, 0, 0, 0, 0, 0, 0, 0]) == "22.2 (11.1 to 22.2) uncertain"
