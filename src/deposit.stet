@@ -47,6 +47,18 @@ pub fn Deposit.record(edit self, fate: Fate) {
   }
 }
 
+// The most parcels that landed in any one of these cells.
+pub spec fn Deposit.worst_count(self, cells: [Size]) -> Int {
+  claim result >= 0
+  claim every cell in cells { @count_in(cell) <= result }
+  claim cells.is_empty() or any cell in cells { @count_in(cell) == result }
+
+  last = cells.last() else return 0
+  max(@worst_count(cells[..cells.size - 1]), @count_in(last))
+}
+
+pub spec fn Deposit.count_in(self, cell: Size) -> Int { @landed.get(cell) else 0 }
+
 pub fn earlier(first: F64?, second: F64?) -> F64? {
   if first is some(a) and second is some(b) { min(a, b) } else { first else second }
 }

@@ -6,23 +6,72 @@ import ./odds { Odds }
 // A number for a table or a map, which always comes with whether it can be trusted.
 pub data Estimate { value: F64?, is_uncertain: Bool }
 
+// What one run did to one place: the parcels in its worst cell, and those left in the air.
+pub data Dose { landed: Size, airborne: Size }
+
 pub type Exposure {
   pub readonly odds: Odds,
   runs: Size = 0,
   pub readonly total_parcels: Size = 0,
   pub readonly worst_parcels: Size = 0,  // in any one run
   first_landing: F64? = none,
+  pub readonly doses: ProofOnly<List<Dose>> = proof_only([]),  // one for each run
+}
+  // Each run counts once toward each threshold, and toward each end of its range.
+  claim every tally in @odds.tallies {
+    tally.runs == @doses.size
+      and tally.over == @doses.count(dose => @odds.scale.is_over(dose.landed, tally.threshold))
+  }
+  claim every tally in @odds.tallies {
+    tally.surely_over
+      == @doses.count(dose => @odds.scale.is_surely_over(dose.landed, tally.threshold))
+  }
+  claim every tally in @odds.tallies {
+    tally.maybe_over
+      == @doses.count(dose => @odds.scale.may_be_over(dose.landed + dose.airborne, tally.threshold))
+  }
+  // The loads come from the same runs.
+  claim @runs == @doses.size and @total_parcels == @doses.sum(dose => dose.landed)
+  claim every dose in @doses { dose.landed <= @worst_parcels }
+  claim @worst_parcels == 0 or any dose in @doses { dose.landed == @worst_parcels }
+
+// `doses` exists only for proofs, so there's nothing of it to compare.
+pub Exposure is Equal {
+  fn equals(self, other: Exposure) -> Bool {
+    @odds == other.odds
+      and @runs == other.runs
+      and @total_parcels == other.total_parcels
+      and @worst_parcels == other.worst_parcels
+      and @first_landing == other.first_landing
+  }
+}
+
+// Whether it has a tally for just these thresholds, in their order and at this scale.
+pub spec fn Exposure.is_judged_by(self, scale: Scale, thresholds: [Threshold]) -> Bool {
+  @odds.scale == scale
+    and @odds.tallies.size == thresholds.size
+    and every at, tally in @odds.tallies { tally.threshold == thresholds[at] }
 }
 
 pub fn Exposure.new(scale: Scale, thresholds: [Threshold]) -> Exposure {
+  claim result.is_judged_by(scale, thresholds) and result.doses.is_empty()
+
   Exposure { odds: Odds.new(scale, thresholds) }
 }
 
 // Adds a run. A place that lies in several cells has the load of its worst one, and the arrival
 // time of its earliest.
 pub fn Exposure.record(edit self, run: Deposit, cells: [Size]) {
+  claim @doses.size == (old @doses).size + 1 and (old @doses).is_prefix_of(@doses)
+  claim @doses[@doses.size - 1].landed == run.worst_count(cells)
+  claim @doses[@doses.size - 1].airborne == run.airborne
+  claim @odds.scale == old @odds.scale and @odds.tallies.size == (old @odds.tallies).size
+  claim every at, tally in @odds.tallies { tally.threshold == (old @odds.tallies)[at].threshold }
+
   var landed: Size = 0
-  for cell in cells {
+  for at, cell in cells {
+    invariant landed == run.worst_count(cells[..at])
+
     landed = max(landed, run.landed[cell])
     @first_landing = deposit.earlier(@first_landing, run.first_landing[cell])
   }
@@ -31,6 +80,7 @@ pub fn Exposure.record(edit self, run: Deposit, cells: [Size]) {
   @runs += 1
   @total_parcels += landed
   @worst_parcels = max(@worst_parcels, landed)
+  @doses = proof_only(@doses + [Dose { landed, airborne: run.airborne }])
 }
 
 // An estimate that rests on no parcels at all is firm only if the place is clear of every

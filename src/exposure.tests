@@ -1,3 +1,5 @@
+import ./flight { Fate }
+
 // Each parcel adds 2 kg/m2 to a cell.
 const scale = Scale { mass: 2000, parcels: 1000, cell_size: 1 }
 
@@ -36,4 +38,13 @@ test "getting no ash is uncertain unless every threshold is ruled out" {
   town.record(run_with([]), [0])
   expect town.mean_load() == Estimate { value: 0.0, is_uncertain }
   expect town.earliest_arrival() == Estimate { value: none, is_uncertain }
+}
+
+test "a run's airborne ash keeps a place from being clear, and ash off the map doesn't" {
+  (fate, maybe_over): (Fate, Size) = each((:airborne, 1), (:off_map, 0))
+  var town = Exposure.new(scale, [100]), run = run_with([])
+  for _ in 0..100 { run.record(fate) }
+  town.record(run, [0])
+  town.record(run_with([]), [0])
+  expect town.odds.tallies.map(tally => (tally.over, tally.maybe_over)) == [(0, maybe_over)]
 }
