@@ -30,6 +30,14 @@ pub type Exposure {
     tally.maybe_over
       == @doses.count(dose => @odds.scale.may_be_over(dose.landed + dose.airborne, tally.threshold))
   }
+  // No place is clear if a run's ash, with all that was in the air, came near to the threshold.
+  claim every tally in @odds.tallies {
+    every dose in @doses {
+      if @odds.scale.is_over(dose.landed + dose.airborne + 4, tally.threshold) {
+        tally.maybe_over > 0
+      }
+    }
+  }
   // The loads come from the same runs.
   claim @runs == @doses.size and @total_parcels == @doses.sum(dose => dose.landed)
   claim every dose in @doses { dose.landed <= @worst_parcels }
@@ -59,14 +67,21 @@ pub fn Exposure.new(scale: Scale, thresholds: [Threshold]) -> Exposure {
   Exposure { odds: Odds.new(scale, thresholds) }
 }
 
+// Whether this is `before` with one more dose, and the same scale and thresholds.
+pub spec fn Exposure.follows(self, before: Exposure, landed: Int, airborne: Int) -> Bool {
+  @doses.size == before.doses.size + 1
+    and before.doses.is_prefix_of(@doses)
+    and @doses[before.doses.size].landed == landed
+    and @doses[before.doses.size].airborne == airborne
+    and @odds.scale == before.odds.scale
+    and @odds.tallies.size == before.odds.tallies.size
+    and every at, tally in @odds.tallies { tally.threshold == before.odds.tallies[at].threshold }
+}
+
 // Adds a run. A place that lies in several cells has the load of its worst one, and the arrival
 // time of its earliest.
 pub fn Exposure.record(edit self, run: Deposit, cells: [Size]) {
-  claim @doses.size == (old @doses).size + 1 and (old @doses).is_prefix_of(@doses)
-  claim @doses[@doses.size - 1].landed == run.worst_count(cells)
-  claim @doses[@doses.size - 1].airborne == run.airborne
-  claim @odds.scale == old @odds.scale and @odds.tallies.size == (old @odds.tallies).size
-  claim every at, tally in @odds.tallies { tally.threshold == (old @odds.tallies)[at].threshold }
+  claim @follows(old self, run.worst_count(cells), run.airborne)
 
   var landed: Size = 0
   for at, cell in cells {

@@ -75,7 +75,7 @@ pub fn results() -> Study {
     for _ in 0..landed { fallen.record(:landed(given.places[town].cells[0], time)) }
     for cell, edit at_cell in found.cells { at_cell.record(fallen, [cell]) }
     for at, edit at_place in found.places { at_place.record(fallen, given.places[at].cells) }
-    found.runs.push(Run { profile, landed, airborne: 0, off_map: 1000 - landed })
+    found.runs.push(Run { profile, seed: 0, landed, airborne: 0, off_map: 1000 - landed })
   }
 
   found

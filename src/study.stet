@@ -1,6 +1,6 @@
 // Repeats an eruption under seeded choices of weather, and gathers the results.
 import random
-import ./deposit
+import ./deposit { Deposit }
 import ./eruption { Eruption, Hours }
 import ./exposure { Exposure }
 import ./flight { Sky }
@@ -58,16 +58,57 @@ pub data Plan {
   seed: Int,
 } where map.cell_size == F64(scale.cell_size)
 
-// One run's weather, and the fates of its parcels. `profile` is an index into the plan's.
-pub data Run { profile: Size, landed: Size, airborne: Size, off_map: Size }
+// Flies the parcels of one run. `profile` is an index into the plan's.
+fn Plan.drop_ash(self, profile: Size, seed: u64) -> Deposit {
+  sky = Sky.new(@eruption, @terrain, @map, @profiles[profile], @hours)
+  deposit.drop_parcels(sky, @scale.parcels, seed)
+}
+
+// One run's weather, the seed of its turbulence, and the fates of its parcels.
+pub data Run { profile: Size, seed: u64, landed: Size, airborne: Size, off_map: Size }
 
 // `cells` follows the order of the plan's map, and `places` that of its places.
 pub data Study { runs: List<Run>, cells: List<Exposure>, places: List<Exposure> }
 
-pub fn carry_out(plan: Plan) -> Study {
+pub fn carry_out(plan: Plan) -> Study uses nothing {
   claim result.runs.size == plan.runs
   claim every run in result.runs {
     run.landed + run.airborne + run.off_map == plan.scale.parcels
+  }
+
+  // A run's counts are those of the ash that fell in its own weather.
+  claim every run in result.runs {
+    fallen = plan.drop_ash(run.profile, run.seed)
+    run.landed == fallen.landed.sum()
+      and run.airborne == fallen.airborne
+      and run.off_map == fallen.off_map
+  }
+
+  // Each cell and place is judged by the plan's thresholds, and has one dose for each run.
+  claim result.cells.size == plan.map.columns * plan.map.rows
+  claim result.places.size == plan.places.size
+  claim every at_cell in result.cells {
+    at_cell.is_judged_by(plan.scale, plan.thresholds) and at_cell.doses.size == plan.runs
+  }
+
+  claim every at_place in result.places {
+    at_place.is_judged_by(plan.scale, plan.thresholds) and at_place.doses.size == plan.runs
+  }
+
+  // That dose has the count in its own cells, and the ash that its run left in the air.
+  claim every number, run in result.runs {
+    every cell, at_cell in result.cells {
+      at_cell.doses[number].landed == plan.drop_ash(run.profile, run.seed).count_in(cell)
+        and at_cell.doses[number].airborne == run.airborne
+    }
+  }
+
+  claim every number, run in result.runs {
+    every index, at_place in result.places {
+      cells = plan.places[index].cells
+      at_place.doses[number].landed == plan.drop_ash(run.profile, run.seed).worst_count(cells)
+        and at_place.doses[number].airborne == run.airborne
+    }
   }
 
   unexposed = Exposure.new(plan.scale, plan.thresholds)
@@ -75,13 +116,40 @@ pub fn carry_out(plan: Plan) -> Study {
   var at_cells = List.filled(plan.map.cell_count(), unexposed)
   var at_places = List.filled(plan.places.size, unexposed)
   var rng = random.new(plan.seed)
-  for profile in winds.deal(plan.profiles.size, plan.runs, edit rng) {
-    sky = Sky.new(plan.eruption, plan.terrain, plan.map, plan.profiles[profile], plan.hours)
-    fallen = deposit.drop_parcels(sky, plan.scale.parcels, rng.next())
-    for cell, edit at_cell in at_cells { at_cell.record(fallen, [cell]) }
-    for index, edit at_place in at_places { at_place.record(fallen, plan.places[index].cells) }
+  for done, profile in winds.deal(plan.profiles.size, plan.runs, edit rng) {
+    invariant runs.size == done
+    invariant at_cells.size == plan.map.columns * plan.map.rows
+      and at_places.size == plan.places.size
+    invariant every at_cell in at_cells {
+      at_cell.is_judged_by(plan.scale, plan.thresholds) and at_cell.doses.size == done
+    }
+
+    invariant every at_place in at_places {
+      at_place.is_judged_by(plan.scale, plan.thresholds) and at_place.doses.size == done
+    }
+
+    invariant every number, run in runs {
+      every cell, at_cell in at_cells {
+        at_cell.doses[number].landed == plan.drop_ash(run.profile, run.seed).count_in(cell)
+          and at_cell.doses[number].airborne == run.airborne
+      }
+    }
+
+    invariant every number, run in runs {
+      every index, at_place in at_places {
+        cells = plan.places[index].cells
+        at_place.doses[number].landed == plan.drop_ash(run.profile, run.seed).worst_count(cells)
+          and at_place.doses[number].airborne == run.airborne
+      }
+    }
+
+    seed = rng.next()
+    fallen = plan.drop_ash(profile, seed)
+    record_at_cells(edit at_cells, fallen)
+    record_at_places(edit at_places, plan.places, fallen)
     runs.push(Run {
       profile,
+      seed,
       landed: fallen.landed.sum(),
       airborne: fallen.airborne,
       off_map: fallen.off_map,
@@ -89,4 +157,58 @@ pub fn carry_out(plan: Plan) -> Study {
   }
 
   Study { runs, cells: at_cells, places: at_places }
+}
+
+fn record_at_cells(edit at_cells: List<Exposure>, fallen: Deposit) {
+  claim at_cells.size == (old at_cells).size
+  claim every cell, at_cell in at_cells {
+    at_cell.follows((old at_cells)[cell], fallen.count_in(cell), fallen.airborne)
+  }
+
+  for cell, edit at_cell in at_cells { at_cell.record(fallen, [cell]) }
+}
+
+fn record_at_places(edit at_places: List<Exposure>, places: [Place], fallen: Deposit) {
+  require at_places.size == places.size
+
+  claim at_places.size == (old at_places).size
+  claim every index, at_place in at_places {
+    at_place.follows(
+      (old at_places)[index],
+      fallen.worst_count(places[index].cells),
+      fallen.airborne,
+    )
+  }
+
+  for index, edit at_place in at_places { at_place.record(fallen, places[index].cells) }
+}
+
+// Nobody is told that a place is clear if any run could have put any part of it over the threshold,
+// with all of the ash that was still in the air and four more parcels.
+pub proof fn no_place_at_risk_is_clear(plan: Plan, index: Size, at: Size) {
+  require index < plan.places.size, at < plan.thresholds.size
+
+  claim if carry_out(plan) returns found {
+    every run in found.runs {
+      fallen = plan.drop_ash(run.profile, run.seed)
+      most = fallen.worst_count(plan.places[index].cells) + run.airborne + 4
+      if plan.scale.is_over(most, plan.thresholds[at]) {
+        found.places[index].odds.tallies[at].status() != :clear
+      }
+    }
+  }
+}
+
+// The same goes for each cell of a map.
+pub proof fn no_cell_at_risk_is_clear(plan: Plan, cell: Size, at: Size) {
+  require cell < plan.map.columns * plan.map.rows, at < plan.thresholds.size
+
+  claim if carry_out(plan) returns found {
+    every run in found.runs {
+      most = plan.drop_ash(run.profile, run.seed).count_in(cell) + run.airborne + 4
+      if plan.scale.is_over(most, plan.thresholds[at]) {
+        found.cells[cell].odds.tallies[at].status() != :clear
+      }
+    }
+  }
 }
