@@ -76,6 +76,13 @@ pub fn carry_out(plan: Plan) -> Study uses nothing {
     run.landed + run.airborne + run.off_map == plan.scale.parcels
   }
 
+  // No date is used twice until all have been used once.
+  claim every later, run in result.runs {
+    every earlier in later - later % plan.profiles.size..later {
+      result.runs[earlier].profile != run.profile
+    }
+  }
+
   // A run's counts are those of the ash that fell in its own weather.
   claim every run in result.runs {
     fallen = plan.drop_ash(run.profile, run.seed)
@@ -116,8 +123,9 @@ pub fn carry_out(plan: Plan) -> Study uses nothing {
   var at_cells = List.filled(plan.map.cell_count(), unexposed)
   var at_places = List.filled(plan.places.size, unexposed)
   var rng = random.new(plan.seed)
-  for done, profile in winds.deal(plan.profiles.size, plan.runs, edit rng) {
-    invariant runs.size == done
+  picks = winds.deal(plan.profiles.size, plan.runs, edit rng)
+  for done, profile in picks {
+    invariant runs.size == done and every number, run in runs { run.profile == picks[number] }
     invariant at_cells.size == plan.map.columns * plan.map.rows
       and at_places.size == plan.places.size
     invariant every at_cell in at_cells {

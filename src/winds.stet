@@ -67,9 +67,26 @@ pub fn deal(profile_count: Size, runs: Size, edit rng: random.Rng) -> List<Int> 
   require profile_count >= 1
 
   claim result.size == runs
+  claim every pick in result { 0 <= pick < profile_count }
+
+  // No date comes twice in one round of `profile_count` runs.
+  claim every later in 0..runs {
+    every earlier in later - later % profile_count..later { result[earlier] != result[later] }
+  }
 
   var deck = List.filled_by(profile_count, at => at), picks = List<Int>()
   for run in 0..runs {
+    invariant picks.size == run and deck.size == profile_count
+    invariant is_permutation(deck, range_list(0, profile_count))
+    invariant every pick in picks { 0 <= pick < profile_count }
+    invariant every at in run - run % profile_count..run {
+      picks[at] == deck[at - (run - run % profile_count)]
+    }
+
+    invariant every later in 0..run {
+      every earlier in later - later % profile_count..later { picks[earlier] != picks[later] }
+    }
+
     if run % profile_count == 0 { rng.shuffle(edit deck) }
     picks.push(deck[run % profile_count])
   }

@@ -44,6 +44,13 @@ test "dates are used as evenly as the runs allow" (extra_dates: u8, runs: u8, se
   expect uses.all(count => Int(runs) / dates <= count <= Int(runs).ceil_div(dates))
 }
 
+test "each round uses every date once, in a new order" {
+  var rng = random.new(1)
+  rounds = deal(20, 60, edit rng).chunks(20).map(round => copy round)
+  expect rounds.all(round => round.sorted() == List.filled_by(20, date => date))
+  expect Set.of(rounds).size == 3
+}
+
 test "another seed picks other dates" {
   var first = random.new(1), second = random.new(2)
   expect deal(100, 5, edit first) != deal(100, 5, edit second)
