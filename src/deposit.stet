@@ -47,6 +47,15 @@ pub fn Deposit.record(edit self, fate: Fate) {
   }
 }
 
+// Whether each count is the number of these fates that are of its kind.
+spec fn Deposit.counts(self, fates: [Fate]) -> Bool {
+  @airborne == fates.count(fate => fate is :airborne)
+    and @off_map == fates.count(fate => fate is :off_map)
+    and every at, count in @landed {
+      count == fates.count(fate => fate is :landed(cell, _) and cell == at)
+    }
+}
+
 // The most parcels that landed in any one of these cells.
 pub spec fn Deposit.worst_count(self, cells: [Size]) -> Int {
   claim result >= 0
@@ -66,8 +75,14 @@ pub fn earlier(first: F64?, second: F64?) -> F64? {
 // Fates are worked out a batch at a time, so memory doesn't grow with the number of parcels.
 const usual_batch_size = 1 << 18
 
-// Flies the parcels on all cores. Each has its own stream of random numbers, so the result doesn't
-// depend on how the work is divided.
+// Each parcel has its own stream of random numbers, so its fate doesn't depend on how the work is
+// divided.
+fn fate_of(sky: Sky, seed: u64, parcel: Int) -> Fate {
+  var rng = random.stream(seed, parcel)
+  sky.release_and_fly(edit rng)
+}
+
+// Flies the parcels on all cores.
 pub fn drop_parcels(
   sky: Sky,
   parcels: Size,
@@ -77,17 +92,31 @@ pub fn drop_parcels(
   require batch_size >= 1
 
   claim result.landed.sum() + result.airborne + result.off_map == parcels
+  claim result.landed.size == sky.map.columns * sky.map.rows
+
+  // No parcel is skipped or counted twice, even where the totals wouldn't show it.
+  claim result.counts(range_list(0, parcels).map(parcel => fate_of(sky, seed, parcel)))
 
   var deposit = Deposit.new(sky.map.cell_count())
+  spec var flown: [Fate] = []
   while deposit.released < parcels {
-    first = deposit.released
-    fates = parallel.filled_by(min(batch_size, parcels - first), at => {
-      var rng = random.stream(seed, first + at)
-      sky.release_and_fly(edit rng)
-    })
+    invariant flown.size == deposit.released <= parcels and deposit.counts(flown)
+    invariant deposit.landed.size == sky.map.columns * sky.map.rows
+    invariant every parcel, fate in flown { identical(fate, fate_of(sky, seed, parcel)) }
 
-    for fate in fates { deposit.record(fate) }
+    first = deposit.released
+    fates =
+      parallel.filled_by(min(batch_size, parcels - first), at => fate_of(sky, seed, first + at))
+    for at, fate in fates {
+      invariant deposit.released == first + at and deposit.counts(flown + fates[..at])
+      invariant deposit.landed.size == sky.map.columns * sky.map.rows
+
+      deposit.record(fate)
+    }
+
+    spec flown = flown + fates
   }
 
+  prove identical(flown, range_list(0, parcels).map(parcel => fate_of(sky, seed, parcel)))
   deposit
 }
