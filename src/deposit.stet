@@ -13,6 +13,8 @@ pub type Deposit {
   // Every parcel is counted exactly once.
   claim @landed.sum() + @airborne + @off_map == @released
   claim @first_landing.size == @landed.size
+  // A cell has an arrival time exactly when it has ash.
+  claim every cell, count in @landed { (@first_landing[cell] is none) == (count == 0) }
 
 pub fn Deposit.new(cell_count: Size) -> Deposit {
   claim result.released == 0 and result.landed.size == cell_count

@@ -42,6 +42,7 @@ pub type Exposure {
   claim @runs == @doses.size and @total_parcels == @doses.sum(dose => dose.landed)
   claim every dose in @doses { dose.landed <= @worst_parcels }
   claim @worst_parcels == 0 or any dose in @doses { dose.landed == @worst_parcels }
+  claim (@first_landing is none) == (@total_parcels == 0)
 
 // `doses` exists only for proofs, so there's nothing of it to compare.
 pub Exposure is Equal {
@@ -86,6 +87,7 @@ pub fn Exposure.record(edit self, run: Deposit, cells: [Size]) {
   var landed: Size = 0
   for at, cell in cells {
     invariant landed == run.worst_count(cells[..at])
+    invariant (@first_landing is none) == (@total_parcels + landed == 0)
 
     landed = max(landed, run.landed[cell])
     @first_landing = deposit.earlier(@first_landing, run.first_landing[cell])
@@ -116,15 +118,22 @@ fn Exposure.estimate(self, value: F64?, parcels: Size) -> Estimate {
   Estimate { value, is_uncertain: not is_firm }
 }
 
+// Whether a load or an arrival time that rests on this many parcels has to be marked uncertain.
+spec fn Exposure.is_too_few(self, parcels: Int) -> Bool {
+  1 <= parcels <= 9 or (parcels == 0 and any tally in @odds.tallies { tally.status() != :clear })
+}
+
 // In kilograms per square meter.
 pub fn Exposure.mean_load(self) -> Estimate {
   claim if 1 <= @total_parcels <= 9 { result.is_uncertain }
+  claim result.is_uncertain == @is_too_few(@total_parcels)
 
   @estimate(@odds.scale.load(@total_parcels) / F64(@runs), @total_parcels)
 }
 
 pub fn Exposure.worst_load(self) -> Estimate {
   claim if 1 <= @worst_parcels <= 9 { result.is_uncertain }
+  claim result.is_uncertain == @is_too_few(@worst_parcels)
 
   @estimate(@odds.scale.load(@worst_parcels), @worst_parcels)
 }
@@ -132,6 +141,8 @@ pub fn Exposure.worst_load(self) -> Estimate {
 // In whole minutes since the eruption began. It's rounded down, so that it's never too late.
 pub fn Exposure.earliest_arrival(self) -> Estimate {
   claim if 1 <= @total_parcels <= 9 { result.is_uncertain }
+  claim result.is_uncertain == @is_too_few(@total_parcels)
+  claim (result.value is none) == (@total_parcels == 0)
 
   @estimate(@first_landing.map(seconds => (seconds / 60.0).floor()), @total_parcels)
 }
@@ -150,6 +161,7 @@ pub fn Exposure.measure(self, measure: Measure) -> Estimate {
 // In percent, for the threshold at this index.
 pub fn Exposure.chance(self, threshold: Size) -> Estimate {
   claim result.is_uncertain == (@odds.tallies[threshold].status() == :uncertain)
+  claim result.value is some(value) and (value == 0.0) == (@odds.tallies[threshold].over == 0)
 
   tally = @odds.tallies[threshold]
   Estimate { value: F64(tally.chance().units) / 10.0, is_uncertain: tally.status() == :uncertain }

@@ -26,6 +26,15 @@ pub fn Subject.file_stem(self) -> Text {
 pub data Raster { subject: Subject, grid: Grid, estimates: List<Estimate> }
 
 pub fn Raster.new(plan: Plan, found: Study, subject: Subject) -> Raster {
+  // A map of chances shows 0 only where a cell is clear.
+  claim if subject is :chance(index, _) {
+    every cell, estimate in result.estimates {
+      if value_to_show(estimate) == 0.0 { found.cells[cell].odds.tallies[index].status() == :clear }
+    }
+  }
+
+  claim result.estimates.size == found.cells.size
+
   estimates = found.cells.map(cell => match subject {
     :chance(index, _) => cell.chance(index)
     :measure(measure) => cell.measure(measure)
