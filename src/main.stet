@@ -45,7 +45,26 @@ fn load<T: Owned>(file: cli.File, parse: fn(Str) -> T fails BadInput) -> T {
   parse(text) catch e { fail BadInput { reason: "{file.text()}: {e.reason}" } }
 }
 
+// Whether the plan has each number that the options give, or the usual one where they give none.
+spec fn obeys(plan: Plan, options: Options) -> Bool {
+  asked = if options.thresholds.is_empty() { usual_thresholds } else { options.thresholds }
+  plan.seed == options.seed
+    and identical(plan.hours, options.hours)
+    and plan.runs == (options.runs else min(plan.profiles.size, 200))
+    and plan.scale.parcels == options.parcels
+    and (if options.cell is some(size) { plan.scale.cell_size == size })
+    and (every threshold in asked { plan.thresholds.has(threshold) })
+    and (every threshold in plan.thresholds { asked.has(threshold) })
+}
+
+// No study is carried out but the one that the command line asks for.
+claim before study.carry_out(plan) {
+  any cli.read<Options>(_, _, _, _, _) returned options { obeys(plan, options) }
+}
+
 fn read_plan(options: Options) -> Plan {
+  claim if succeeds { obeys(result, options) }
+
   source = load(options.eruption, text => eruption.parse(text))
   land = load(options.terrain, text => terrain.parse(text))
   if not land.grid.holds(source.vent()) {
