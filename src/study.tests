@@ -1,3 +1,6 @@
+import ./eruption { Grain }
+import ./flight { Fate }
+import ./places
 import ./samples
 
 fn outcomes(found: Study, threshold: Size) -> List<Text> {
@@ -58,4 +61,121 @@ test "a map covers the terrain in whole cells" {
   expect map_over(land, 2) fails BadInput {
     reason: "cells of 2 m make a map of over 4000000 cells",
   }
+}
+
+type Parcels = Int where 1 <= it <= 150
+type Runs = Int where 1 <= it <= 5
+type Minutes = Int where 0 <= it <= 90
+type Grams = Int where 1 <= it <= 60_000
+
+// A small study in which parcels meet all three fates. Its map, of 4 by 4 cells, overhangs the
+// terrain, and its thresholds are unsorted and may be equal.
+fn mixed_plan(seed: Int, parcels: Parcels, runs: Runs, minutes: Minutes, grams: [Grams]) -> Plan {
+  map = map_over(samples.plain().grid, 30_000)
+  stones = Grain { diameter_mm: 2.0, density_kg_m3: 2000.0, percent: 50.0 }
+  towns = "name,x_m,y_m\nVent,0,0\nEast,20000,0\nOuter,65000,0"
+  roads = "name,x_m,y_m\nLong,-45000,0\nLong,65000,0\nBent,20000,0\nBent,20000,30000\nBent,0,30000"
+  Plan {
+    eruption: Eruption {
+      ..samples.blast(),
+      duration_hours: 0.5,
+      grains: [stones, Grain { ..stones, diameter_mm: 0.25 }],
+      horizontal_diffusion_m2_s: 20_000.0,
+    },
+    terrain: samples.plain(),
+    profiles: samples.profiles("a,0,25,270\nb,0,20,90\nc,0,5,270\nc,5000,20,200"),
+    places: places.parse_towns(towns, map) + places.parse_roads(roads, map),
+    map,
+    scale: Scale { mass: 90_000_000_000, parcels, cell_size: 30_000 },  // 100 kg/m2 in all
+    thresholds: grams.map(count => Threshold.units(count)),
+    runs,
+    hours: F64(minutes) / 60.0,
+    seed,
+  }
+}
+
+// The slow and obvious run, which keeps every parcel's fate.
+fn model_fates(plan: Plan, run: Run) -> List<Fate> {
+  sky = Sky.new(plan.eruption, plan.terrain, plan.map, plan.profiles[run.profile], plan.hours)
+  List.filled_by(plan.scale.parcels, parcel => {
+    var rng = random.stream(run.seed, parcel)
+    sky.release_and_fly(edit rng)
+  })
+}
+
+// Works out a place's results from the fates, by the rules in NOTES.md and README.md.
+fn expect_model_results(found: Exposure, plan: Plan, runs: [List<Fate>], cells: [Size]) {
+  landed = runs.map(fates => {
+    cells.map(cell => fates.count(fate => fate is :landed(at, _) and at == cell)).max() else 0
+  })
+
+  expect found.odds.tallies.map(tally => tally.threshold) == plan.thresholds
+  var is_all_clear = true
+  for tally in found.odds.tallies {
+    var surely = 0, over = 0, maybe = 0
+    for at, count in landed {
+      reach = count + runs[at].count(fate => fate is :airborne)
+      fewest = F64(count + 1) - (2.0 * F64(count + 1).sqrt()).ceil()
+      most = F64(reach + 2) + (2.0 * F64(reach + 1).sqrt()).ceil()
+      limit = F64(tally.threshold.units * plan.scale.parcels) / 100_000.0
+      surely += Int(fewest > limit)
+      over += Int(F64(count) > limit)
+      maybe += Int(most > limit)
+    }
+
+    expect (tally.runs, tally.surely_over, tally.over, tally.maybe_over)
+      == (runs.size, surely, over, maybe)
+    is_all_clear = is_all_clear and maybe == 0
+  }
+
+  (total, worst) = (landed.sum(), landed.max() else 0)
+  per_parcel = 100.0 / F64(plan.scale.parcels)
+  expect (found.mean_load().value else -1.0).is_near(F64(total) * per_parcel / F64(runs.size), 1e-9)
+  expect (found.worst_load().value else -1.0).is_near(F64(worst) * per_parcel, 1e-9)
+
+  times = runs.flat_map(fates => fates.filter_map(fate => {
+    if fate is :landed(cell, time) and cells.has(cell) { time } else { none }
+  }))
+
+  expect found.earliest_arrival().value == times.min_by(time => time).map(at => (at / 60.0).floor())
+  for (estimate, parcels) in [
+    (found.mean_load(), total),
+    (found.worst_load(), worst),
+    (found.earliest_arrival(), total),
+  ] {
+    expect estimate.is_uncertain == if parcels == 0 { not is_all_clear } else { parcels < 10 }
+  }
+}
+
+fn expect_model_study(plan: Plan) -> Study {
+  found = carry_out(plan)
+  runs = found.runs.map(run => model_fates(plan, run))
+  for at, run in found.runs {
+    expect run.airborne == runs[at].count(fate => fate is :airborne)
+    expect run.off_map == runs[at].count(fate => fate is :off_map)
+  }
+
+  for cell in 0..16 { expect_model_results(found.cells[cell], plan, runs, [cell]) }
+  for at, place in plan.places {
+    expect_model_results(found.places[at], plan, runs, place.cells)
+  }
+
+  found
+}
+
+test "a study matches a slow model" (
+  seed: Int,
+  parcels: Parcels,
+  runs: Runs,
+  minutes: Minutes,
+  grams: [Grams; 3],
+) {
+  _ = expect_model_study(mixed_plan(seed, parcels, runs, minutes, grams))
+}
+
+test "a study with every fate and every status matches the slow model" {
+  found = expect_model_study(mixed_plan(1, 150, 5, 40, [40_000, 2000, 12_000]))
+  expect found.runs.any(run => run.airborne > 0) and found.runs.any(run => run.off_map > 0)
+  statuses = found.places.flat_map(place => place.odds.tallies.map(tally => tally.status()))
+  expect Set.of(statuses).size == 3
 }
