@@ -39,6 +39,7 @@ test "a study saves its tables and maps, and prints its summary" with scenarios 
       == ["town,Eastby,1,exposed,50.0,50.0,50.0", "road,Coast,1,exposed,100.0,100.0,100.0"]
     expect read_file("o/runs.csv")?.lines().size == 3
     expect read_file("o/places.csv")?.lines().size == 7
+    expect read_file("o/places.csv")?.starts_with("kind,name,measure,value,status\n") == true
     expect read_file("o/chance_over_1_kg_m2.asc")?.lines().last() == "50.0 100.0 50.0 50.0"
     expect read_file("o/chance_over_100_kg_m2.uncertain.asc")?.lines().last() == "0 0 0 0"
     expect read_file("o/earliest_arrival_minutes.svg")?.contains(">Eastby</text>") == true

@@ -36,3 +36,13 @@ test "an uncertain load keeps its value, and is marked" {
 test "a cell that got no ash has no arrival time" {
   expect sample(:measure(:earliest_arrival_minutes)).values() == sample_grid("-9999", "66", "15")
 }
+
+test "a grid says where it is, and each threshold's map has that threshold's chances" {
+  (plan, found) = (samples.lopsided_plan(), samples.lopsided_results())
+  placed = "ncols 3\nnrows 2\nxllcorner -10000\nyllcorner -5000\ncellsize 10000\nNODATA_value -9999"
+  maps = subjects(plan).map(subject => Raster.new(plan, found, subject))
+  expect maps[0].values() == "{placed}\n19.0 0.0 0.0\n0.0 0.0 14.3\n"
+  expect maps[0].uncertainty() == "{placed}\n0 0 0\n0 0 1\n"
+  expect maps[1].values() == "{placed}\n14.3 0.0 0.0\n0.0 0.0 0.0\n"
+  expect maps[1].uncertainty() == "{placed}\n0 0 0\n0 0 0\n"
+}

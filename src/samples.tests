@@ -2,6 +2,7 @@
 import ./deposit { Deposit }
 import ./eruption { Eruption, Grain }
 import ./exposure { Exposure }
+import ./grid { Grid }
 import ./loads { ParcelCount, Scale }
 import ./places
 import ./study { Plan, Run, Study }
@@ -79,4 +80,39 @@ pub fn results() -> Study {
   }
 
   found
+}
+
+// A plan whose map isn't square and isn't centered, so that a swapped axis shows. Upton is in the
+// first of its six cells, and Downham in the last.
+pub fn lopsided_plan() -> Plan {
+  map = Grid { west: -10_000.0, south: -5000.0, cell_size: 10_000.0, columns: 3, rows: 2 }
+  towns = "name,x_m,y_m\nUpton,-7000,12000\nDownham,17000,-2000"
+  Plan {
+    ..plan(1000),
+    places: places.parse_towns(towns, map) catch e { panic("{e.reason}") },
+    map,
+    thresholds: [5, 20],
+    runs: 21,
+  }
+}
+
+// Its results, set by hand so that a chance and the two ends of its range all differ. A load of
+// 5 kg/m2 is 50 parcels, so 45 and 55 leave a run unsettled.
+pub fn lopsided_results() -> Study {
+  given = lopsided_plan()
+  var cells = List.filled(6, Exposure.new(given.scale, given.thresholds)), runs = List<Run>()
+  counts = [(300, 100), (300, 55), (300, 55), (55, 45), (45, 45)]
+  for number in 0..21 {
+    (upton, downham) = counts.get(number) else (0, 0)
+    (landed, airborne) = (upton + downham, Int(number == 20))
+    var fallen = Deposit.new(6)
+    for _ in 0..upton { fallen.record(:landed(0, 3599.0)) }
+    for _ in 0..downham { fallen.record(:landed(5, 3600.0)) }
+    for _ in 0..airborne { fallen.record(:airborne) }
+    for cell, edit at_cell in cells { at_cell.record(fallen, [cell]) }
+    off_map = 1000 - landed - airborne
+    runs.push(Run { profile: number % 4, seed: 0, landed, airborne, off_map })
+  }
+
+  Study { runs, places: [cells[0], cells[5]], cells }
 }

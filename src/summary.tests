@@ -34,3 +34,29 @@ test "a study with no towns or roads has no table" {
   plan = Plan { ..samples.plan(10), places: [] }
   expect text(plan, study.carry_out(plan)).lines()[3].starts_with("- Clear means")
 }
+
+test "a firm chance is shown without its range, and one airborne parcel is reported" {
+  expect text(samples.lopsided_plan(), samples.lopsided_results()).lines()[..6] == [
+    "21 runs of 1,000 parcels, on 4 of 4 dates, with seed 1 and cells of 10000 m.",
+    "21,000 released = 1,300 landed + 1 airborne + 19,699 off the map.",
+    "",
+    "Chance of a load over  5 kg/m2               20 kg/m2  Earliest ash",
+    "Upton                  19.0%                 14.3%     59 min",
+    "Downham                uncertain, 4.8-23.8%  clear     1 h 0 min",
+  ]
+
+  expect caveats(samples.lopsided_plan(), samples.lopsided_results())
+    .has("1 run ended with ash in the air, which adds doubt. More --hours will let it land.")
+}
+
+test "more parcels are advised only until there are enough" {
+  parcels = each(399, 400)
+  notes = caveats(samples.plan(parcels), samples.results())
+  expect notes.any(note => note.starts_with("Nowhere can be clear")) == (parcels == 399)
+}
+
+test "the plume's top is measured from the vent's height, to see if the winds reach it" {
+  profiles = samples.profiles("a,5999,12,270\nb,6000,12,270")
+  plan = Plan { ..samples.plan(1000), terrain: samples.ground(_ => 1000), profiles }
+  expect caveats(plan, samples.results()).last()?.starts_with("On 1 date the winds stop") == true
+}

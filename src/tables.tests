@@ -55,3 +55,14 @@ test "a name can't break a row or run as a formula" {
   plan.places[0].name = "=1,2"
   expect odds(plan, samples.results()).lines()[1].starts_with(`"town","'=1,2","1",`)
 }
+
+test "a chance and the two ends of its range each have their own column" {
+  expect odds(samples.lopsided_plan(), samples.lopsided_results()) == """
+    kind,name,threshold_kg_m2,status,chance_percent,low_percent,high_percent
+    town,Upton,5,exposed,19.0,14.3,23.8
+    town,Upton,20,exposed,14.3,14.3,14.3
+    town,Downham,5,uncertain,14.3,4.8,23.8
+    town,Downham,20,clear,0.0,0.0,0.0
+
+    """
+}
