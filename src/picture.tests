@@ -1,3 +1,4 @@
+import ./places
 import ./samples
 
 fn draw_sample(plan: Plan) -> Text {
@@ -28,4 +29,21 @@ test "a name can't add markup" {
   var plan = samples.plan(1000)
   plan.places[0].name = "<b>&"
   expect draw_sample(plan).contains(">&lt;b&gt;&amp;</text>")
+}
+
+test "on a lopsided map, everything is in its place, and a colored cell can be hatched too" {
+  var plan = samples.lopsided_plan()
+  parts = "name,x_m,y_m\nA,-7000,0\nA,-4000,0\nB,0,0\nB,0,3000\nA,2000,0\nA,5000,0\nA,5000,9000"
+  plan.places += places.parse_roads(parts, plan.map)
+  svg = draw(plan, Raster.new(plan, samples.lopsided_results(), :chance(0, 5)))
+  expect svg.contains(">Chance of over 5 kg/m² of ash<")
+  expect svg.contains("<circle cx='80' cy='80'")      // Upton
+  expect svg.contains("<circle cx='720' cy='453.3'")  // Downham
+  expect svg.contains("<path d='M266.7 266.7m")       // the vent
+  expect svg.contains(`points="80,400 160,400"`)
+    and svg.contains(`points="320,400 400,400 400,160"`)
+
+  (upton, downham) = ("M0 0H266.67V266.67H0Z", "M533.33 266.67H800V533.33H533.33Z")
+  expect svg.contains("<path d='{upton}{downham}' fill='#fd8d3c'")
+  expect svg.contains("<path d='{downham}' fill='url(#hatch)'")
 }
