@@ -25,8 +25,8 @@ test "a bad description is refused with the reason" {
 
 const count = 40_000
 
-fn released() -> List<Parcel> {
-  eruption = parse(sample)
+fn released(description: Str = sample) -> List<Parcel> {
+  eruption = parse(description)
   var rng = random.new(1)
   List.filled_by(count, _ => eruption.release(2000.0, edit rng))
 }
@@ -63,4 +63,20 @@ test "the plume is a cone above the vent" {
   })
 
   expect inside.is_near(0.989, 0.003)
+}
+
+test "a larger suzuki puts more of the ash near the plume's top" {
+  parcels = released(sample.replace(`"grains"`, `"suzuki": 20, "grains"`))
+  expect share(parcels, parcel => parcel.height > 11_000.0).is_near(1.0 - 3.0 * (-2.0).exp(), 0.01)
+}
+
+test "percents that add up to a little over 100 are scaled, so the last grain keeps its share" {
+  parcels = released(sample.replace("25", "100").replace("75", "1"))
+  expect share(parcels, parcel => parcel.grain == 2).is_near(1.0 / 101.0, 0.002)
+}
+
+test "what's left out of a description has the values that README.md gives" {
+  eruption = parse(sample)
+  expect eruption.vent() == Point { x: 500.0, y: -700.0 } and eruption.suzuki == 4.0
+  expect eruption.horizontal_diffusion_m2_s == 1000.0 and eruption.vertical_diffusion_m2_s == 10.0
 }

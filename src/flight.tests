@@ -62,6 +62,23 @@ test "a flight through layered winds matches a slow model" {
   expect miss < 7.1 + 0.005 * expected.x.hypot(expected.y)
 }
 
+test "a parcel falls at the speed of its own grain's size and density" {
+  pumice = Grain { diameter_mm: 2.0, density_kg_m3: 600.0, percent: 50.0 }
+  crystal = Grain { diameter_mm: 0.5, density_kg_m3: 3200.0, percent: 50.0 }
+  (source, land) = (Eruption { ..samples.blast(), grains: [pumice, crystal] }, samples.plain())
+  sky = Sky.new(source, land, fine_map, samples.profiles("a,0,0,0")[0], 48.0)
+  (grain, diameter, density) = each((0, 0.002, 600.0), (1, 0.0005, 3200.0))
+  parcel = Parcel { grain, position: Point { x: 0.0, y: 0.0 }, height: 100.0, time: 0.0 }
+  var rng = random.new(1)
+  speed = 100.0 / landing(sky.fly(parcel, edit rng)).time
+  expect (speed / air.at_height(50.0).settling_speed(diameter, density)).is_near(1.0, 0.001)
+}
+
+test "a wind's height is above sea level, however high the ground is" {
+  rows = "a,2000,30,270\na,2100,0,0"
+  expect landing(drop_many(1, 4000.0, rows, land: samples.ground(_ => 2200))[0]).x.abs() < 10.0
+}
+
 test "turbulence spreads parcels as far as the diffusion equation says" {
   source = Eruption { ..samples.blast(), horizontal_diffusion_m2_s: 500.0 }
   landings = drop_many(4000, 3000.0, "a,0,0,0", source).map(fate => landing(fate))
@@ -79,6 +96,25 @@ test "vertical mixing spreads the landing times, and hardly moves their mean" {
 
   deviation = (times.sum(time => (time - still).powi(2)) / 4000.0).sqrt()
   expect (deviation / ((2.0 * 20.0 * still).sqrt() / (3000.0 / still))).is_near(1.0, 0.1)
+}
+
+// Grains of a tenth of a millimeter, which fall slowly enough for long steps.
+fn fine_ash() -> Eruption {
+  grain = Grain { diameter_mm: 0.1, density_kg_m3: 2000.0, percent: 100.0 }
+  Eruption { ..samples.blast(), grains: [grain] }
+}
+
+test "mixing bounces off the ground, and keeps fine ash up as long as diffusion says" {
+  // Where only settling takes ash out of the air, it stays up for height / v + diffusion / v^2.
+  source = Eruption { ..fine_ash(), vertical_diffusion_m2_s: 200.0 }
+  speed = air.at_height(500.0).settling_speed(0.0001, 2000.0)
+  times = drop_many(4000, 300.0, "a,0,0,0", source).map(fate => landing(fate).time)
+  expect (times.sum() / 4000.0 / (300.0 / speed + 200.0 / (speed * speed))).is_near(1.0, 0.1)
+}
+
+test "fine ash near the ground doesn't step over a narrow ridge" {
+  ridge = samples.ground(kilometer => if kilometer == 3 { 2000 } else { 0 })
+  expect 3000.0 <= landing(drop_many(1, 500.0, "a,0,14,270", fine_ash(), ridge)[0]).x < 4000.0
 }
 
 test "a ridge catches a parcel that would have flown past it" {
