@@ -23,6 +23,41 @@ test "a bad description is refused with the reason" {
   expect refusal("75", "74.5") == "accepted"
 }
 
+test "each number is accepted to the ends of its range, and refused beyond them" {
+  (name, low, high) = each(
+    ("vent_x_m", -1e8, 1e8),
+    ("vent_y_m", -1e8, 1e8),
+    ("mass_kg", 1.0, 1e17),
+    ("plume_height_m", 100.0, 60_000.0),
+    ("duration_hours", 0.0, 10_000.0),
+    ("suzuki", 1.0, 100.0),
+    ("horizontal_diffusion_m2_s", 0.0, 1e6),
+    ("vertical_diffusion_m2_s", 0.0, 1000.0),
+    ("diameter_mm", 0.0001, 1000.0),
+    ("density_kg_m3", 100.0, 10_000.0),
+  )
+
+  expect refusal_of(name, each(low, high)) == "accepted"
+  expect refusal_of(name, each(low - 0.00001, high * 1.00001)).contains("must be")
+}
+
+// Sets one field of a description that has them all.
+fn refusal_of(name: Str, value: F64) -> Text {
+  full = """
+    \{"vent_x_m": 100, "vent_y_m": 100, "mass_kg": 100, "plume_height_m": 100, "duration_hours": 100,
+    "suzuki": 100, "horizontal_diffusion_m2_s": 100, "vertical_diffusion_m2_s": 100,
+    "grains": [\{"diameter_mm": 100, "density_kg_m3": 100, "percent": 100}]}
+    """
+
+  refusal(sample, full.replace("{name}\": 100", "{name}\": {value}"))
+}
+
+test "the percents add up to between 99 and 101, and none is negative" {
+  expect refusal("75", each("74", "76")) == "accepted"
+  expect refusal("75", each("73.9", "76.1")).contains("must add up to 100")
+  expect refusal(`"percent": 0`, `"percent": -0.5`).contains("must be 0 to 100")
+}
+
 const count = 40_000
 
 fn released(description: Str = sample) -> List<Parcel> {

@@ -63,6 +63,17 @@ test "a map covers the terrain in whole cells" {
   }
 }
 
+test "the usual cell size goes by the terrain's longer side" {
+  tall = Grid { west: 0.0, south: 0.0, cell_size: 1000.0, columns: 3, rows: 500 }
+  expect usual_cell_size(tall) == 5000 and usual_cell_size(Grid { ..tall, rows: 501 }) == 10_000
+}
+
+test "a map may have 4,000,000 cells, and no more" {
+  strip = Grid { west: 0.0, south: 0.0, cell_size: 1.0, columns: 4_000_000, rows: 1 }
+  expect map_over(strip, 1) == strip
+  expect map_over(Grid { ..strip, columns: 4_000_001 }, 1) fails BadInput { .. }
+}
+
 type Parcels = Int where 1 <= it <= 150
 type Runs = Int where 1 <= it <= 5
 type Minutes = Int where 0 <= it <= 90

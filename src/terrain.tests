@@ -17,11 +17,13 @@ test "the first row is the northern one" {
 
 test "depths and gaps are the surface of the sea" {
   expect parse(valley).elevation(Point { x: each(1050.0, 1150.0), y: 2050.0 }) == 0.0
+  expect parse(valley.replace("-40", "-0.5")).elevation(Point { x: 1050.0, y: 2050.0 }) == 0.0
 }
 
 test "a grid may be placed by a cell's center, and come from Windows" {
   text = valley.replace("xllcorner 1000", "xllcenter 1050").replace("\n", "\r\n\r\n")
   expect parse("\u{feff}{text}") == parse(valley)
+  expect parse(valley.replace("yllcorner 2000", "yllcenter 2050")) == parse(valley)
 }
 
 test "a damaged grid is refused with the reason" {

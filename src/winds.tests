@@ -35,6 +35,19 @@ test "a bad table is refused with the reason" {
   expect refusal(" ,500,1,0").contains("date")
 }
 
+test "a wind is accepted to the ends of its ranges, and refused beyond them" {
+  expect refusal("a,-1000,0,0\na,90000,300,360") == "accepted"
+  (row, reason) = each(
+    ("a,-1001,1,0", "height_m: must be -1000 to 90000"),
+    ("a,90001,1,0", "height_m: must be -1000 to 90000"),
+    ("a,0,-0.1,0", "speed_m_s: must be 0 to 300"),
+    ("a,0,300.1,0", "speed_m_s: must be 0 to 300"),
+    ("a,0,1,-0.1", "from_degrees: must be 0 to 360"),
+  )
+
+  expect refusal(row) == "{reason}, on line 2"
+}
+
 test "dates are used as evenly as the runs allow" (extra_dates: u8, runs: u8, seed: Int) {
   dates = 1 + Int(extra_dates)
   var rng = random.new(seed)
