@@ -28,6 +28,7 @@ SPEC.md is a brief, so these were decided without the owner.
 - Neighboring rows of a road's name are one line. If the name comes again later, that's another part.
 - The map starts at the terrain's southwest corner and is rounded up to whole cells. One of over
   4,000,000 cells is refused, since it would take gigabytes and usually means a slip in `--cell`.
+- A terrain's header is refused if a line has two numbers, or it gives both a corner and a center.
 - Gaps in the terrain, and ground below sea level, are at sea level. Beyond the terrain, the ground
   keeps the height of its edge.
 - A parcel that leaves the map may be blown back. It's off the map only if it's outside when it lands

@@ -34,6 +34,10 @@ fn Header.count(self, name: Str) -> Size {
 
 // A header places the grid by either the corner or the center of its southwest cell.
 fn Header.edge(self, axis: Str, cell_size: F64) -> F64 {
+  if @values.has("{axis}llcorner") and @values.has("{axis}llcenter") {
+    fail BadInput { reason: "the header has both {axis}llcorner and {axis}llcenter" }
+  }
+
   edge = if @values.get("{axis}llcenter") is some(center) {
     center - cell_size / 2.0
   } else {
@@ -70,6 +74,7 @@ pub fn parse(text: Str) -> Terrain {
   for index, line in text.trim_prefix("\u{feff}").lines() {
     name = (line.words().first() else continue).lower_ascii()
     if elevations.is_empty() and header_names.has(name) {
+      if line.words().count() > 2 { fail BadInput { reason: "{name} must be one number" } }
       header.set(name, line.words().get(1))
       gap = header.values.get("nodata_value")
       continue

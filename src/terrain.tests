@@ -39,6 +39,12 @@ test "a damaged grid is refused with the reason" {
   expect refusal(valley.replace("2000", "1e300")) == "yllcorner must be a coordinate in meters"
 }
 
+test "a header that says two things is refused, and not read as one of them" {
+  expect refusal(valley.replace("cellsize 100", "cellsize 100 250"))
+    == "cellsize must be one number"
+  expect refusal("yllcenter 7000\n{valley}") == "the header has both yllcorner and yllcenter"
+}
+
 test "no change to a grid makes its reader panic" (at: u8, inserted: Text) {
   split = Int(at) % valley.size
   _ = refusal("{valley[..split]}{inserted}{valley[split + 1..]}")
