@@ -3,6 +3,10 @@
 ## Open questions
 SPEC.md is a brief, so these were decided without the owner.
 
+- **What of ash that's in the air beyond the map's edge when a run ends?** If the winds below it would
+  carry it back over the map, it counts as airborne. Otherwise a short `--hours` could call a town
+  clear that the ash then buries. That look ahead leaves out turbulence. Counting all such ash as
+  airborne would be safer still, but then fine ash far downwind would keep most places from being clear.
 - **How few parcels are too few?** A run settles a threshold only if the whole 95% range of its
   parcel count lies on one side of it. A chance is uncertain if over a tenth of the runs are
   unsettled, or if some are unsettled and none is surely over. A load or an arrival time is
@@ -31,8 +35,9 @@ SPEC.md is a brief, so these were decided without the owner.
 - A terrain's header is refused if a line has two numbers, or it gives both a corner and a center.
 - Gaps in the terrain, and ground below sea level, are at sea level. Beyond the terrain, the ground
   keeps the height of its edge.
-- A parcel that leaves the map may be blown back. It's off the map only if it's outside when it lands
-  or the run ends, and then it adds no doubt to any place.
+- A parcel that leaves the map may be blown back. It's off the map if it lands outside, or if it's
+  outside when the run ends and the winds below it wouldn't bring it back. Then it adds no doubt to any
+  place.
 - Loads count only the ash that has landed when a run ends.
 - An arrival time is the first landing in any run, from the start of the eruption, rounded down to a
   minute. A parcel takes no time to rise up the plume.

@@ -49,16 +49,18 @@ pub fn Sky.release_and_fly(self, edit rng: random.Rng) -> Fate {
 }
 
 // A parcel is followed past the map's edge, since the winds lower down may bring it back. It's off
-// the map only if that's where its flight ends.
+// the map only if it lands there, or if the run ends while it's there and not on its way back.
 fn Sky.fly(self, released: Parcel, edit rng: random.Rng) -> Fate {
   var parcel = released, step_seconds = 0.0
   loop {
     ground = @terrain.elevation(parcel.position)
-    has_landed = parcel.height <= ground
-    if has_landed or parcel.time >= @end_time {
+    if parcel.height <= ground {
       if not @map.holds(parcel.position) { return :off_map }
-      if not has_landed { return :airborne }
       return :landed(@map.nearest_cell(parcel.position), parcel.time)
+    }
+
+    if parcel.time >= @end_time {
+      return if @map.holds(parcel.position) or @may_return(parcel) { :airborne } else { :off_map }
     }
 
     // The last step's vertical mixing comes after the test for landing, and bounces off the
@@ -67,6 +69,25 @@ fn Sky.fly(self, released: Parcel, edit rng: random.Rng) -> Fate {
     parcel.height = ground + (parcel.height + mixing * rng.normal() - ground).abs()
     step_seconds = @step(edit parcel, ground, edit rng)
   }
+}
+
+// Whether the winds below a parcel would carry it over the map as it settles to sea level. This
+// leaves out turbulence, and ground that would catch it first.
+fn Sky.may_return(self, parcel: Parcel) -> Bool {
+  speeds = @settling_speeds[parcel.grain]
+  var from = parcel.position, height = parcel.height
+  while height > 0.0 {
+    drop = min(max_step_depth, height)
+    layer = air.layer_at(height - drop / 2.0)
+    seconds = drop / speeds[layer]
+    wind = @winds[layer]
+    to = Point { x: from.x + wind.east * seconds, y: from.y + wind.north * seconds }
+    if @map.meets_box(from, to) { return true }
+    from = to
+    height -= drop
+  }
+
+  false
 }
 
 // The standard deviation of a random walk along one axis.

@@ -177,6 +177,20 @@ test "a parcel that leaves the map can be blown back onto it" {
   expect landing(drop_many(1, 10_000.0, rows)[0]).x.is_near(expected.x, 400.0)
 }
 
+test "a parcel that would land on the map is never off it, whenever the run ends" {
+  (there, back) = each((270, 90), (90, 270), (0, 180), (225, 45))
+  rows = "a,5000,40,{back}\na,5500,60,{there}"
+  hours = landing(drop_many(1, 10_000.0, rows)[0]).time / 3600.0
+  for tenths in 0..10 {
+    expect drop_many(1, 10_000.0, rows, hours: hours * F64(tenths) / 10.0) == [:airborne]
+  }
+}
+
+test "a parcel beyond the edge is off the map if the winds below turn aside, or are too weak" {
+  rows = "a,5000,{each("40,180", "5,90")}\na,5500,60,270"
+  expect drop_many(1, 10_000.0, rows, hours: each(0.35, 48.0)) == [:off_map]
+}
+
 test "a diffusion of -0 is the same as none" {
   source = Eruption { ..samples.blast(), vertical_diffusion_m2_s: -0.0 }
   expect drop_many(1, 3000.0, "a,0,5,270", source) == drop_many(1, 3000.0, "a,0,5,270")

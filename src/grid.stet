@@ -15,6 +15,14 @@ pub fn Grid.holds(self, point: Point) -> Bool {
   0.0 <= point.x - @west < @width() and 0.0 <= point.y - @south < @height()
 }
 
+// Whether the grid overlaps the rectangle that has these opposite corners.
+pub fn Grid.meets_box(self, one: Point, other: Point) -> Bool {
+  max(one.x, other.x) >= @west
+    and min(one.x, other.x) < @west + @width()
+    and max(one.y, other.y) >= @south
+    and min(one.y, other.y) < @south + @height()
+}
+
 // Returns how far a point is outside the grid, along the axis where that's farther, or 0 if it
 // isn't.
 pub fn Grid.gap_to(self, point: Point) -> F64 {

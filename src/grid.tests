@@ -14,6 +14,14 @@ test "a grid holds its west and south edges, and nothing beyond it" {
   expect not three_by_two.holds(Point { x, y })
 }
 
+test "a box meets a grid if it spans it, and not if it's wholly to one side" {
+  expect three_by_two.meets_box(Point { x: 900.0, y: -900.0 }, Point { x: -900.0, y: 900.0 })
+  (x, y) = each((99.9, -40.0), (130.0, -40.0), (110.0, -50.1), (110.0, -30.0))
+  farther = Point { x: x + (x - 110.0), y: y + (y + 40.0) }
+  expect not three_by_two.meets_box(Point { x, y }, farther)
+  expect three_by_two.meets_box(farther, Point { x: 110.0, y: -40.0 })
+}
+
 expect three_by_two.gap_to(Point { x: 110.0, y: -40.0 }) == 0.0
 expect three_by_two.gap_to(Point { x: 90.0, y: -25.0 }) == 10.0
 expect three_by_two.gap_to(Point { x: 135.0, y: -70.0 }) == 20.0

@@ -146,6 +146,20 @@ test "places may be anywhere on the map, but the vent has to be on the terrain" 
   })
 }
 
+test "a town isn't clear while ash beyond the map's edge is on its way back" with scenarios {
+  with_tool(() => {
+    // The upper wind takes the ash off the map's west edge, and the lower one returns it.
+    blast = eruption_json.replace(`"duration_hours": 1`, `"duration_hours": 0, "suzuki": 30`)
+    write_file("e.json", blast)
+    write_file("w.csv", "{winds_header}a,1500,60,270\na,1600,60,90\n")
+    write_file("towns.csv", "name,x_m,y_m\nHome,15000,5000\n")
+    for (hours, status) in [("48", "exposed"), ("0.1", "uncertain")] {
+      _ = run_command("{small} --hours {hours} --out o{hours}")
+      expect read_file("o{hours}/odds.csv")?.contains("town,Home,1,{status},") == true
+    }
+  })
+}
+
 test "thresholds are sorted, and each is used once" with scenarios {
   with_tool(() => {
     _ = run_command("{small} --threshold 20 --threshold 0.5 --threshold 20.0 --out o")

@@ -96,8 +96,8 @@ pub fn Odds.new(scale: Scale, thresholds: [Threshold]) -> Odds {
   }
 }
 
-// Adds a run in which `landed` parcels fell on this place. `airborne` parcels were still somewhere
-// over the map at its end, and nothing rules out that they'd all land here.
+// Adds a run in which `landed` parcels fell on this place. `airborne` parcels were still over the
+// map at its end, or on their way back to it, and nothing rules out that they'd all land here.
 pub fn Odds.record(edit self, landed: Size, airborne: Size) {
   claim @scale == old @scale and @tallies.size == (old @tallies).size
   claim every at, before in old @tallies {
