@@ -142,6 +142,7 @@ pub fn Odds.record(edit self, landed: Size, airborne: Size) {
     }
   }
 
+  // One lemma gives both ends: the low one for what landed, and the high one with what's airborne.
   prove every tally in @tallies {
     (fewest > tally.limit) == @scale.is_surely_over(landed, tally.threshold)
       and (most > tally.limit) == @scale.may_be_over(landed + airborne, tally.threshold)

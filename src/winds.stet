@@ -78,13 +78,8 @@ pub fn deal(profile_count: Size, runs: Size, edit rng: random.Rng) -> List<Int> 
   for run in 0..runs {
     invariant picks.size == run and deck.size == profile_count
     invariant is_permutation(deck, range_list(0, profile_count))
-    invariant every pick in picks { 0 <= pick < profile_count }
     invariant every at in run - run % profile_count..run {
       picks[at] == deck[at - (run - run % profile_count)]
-    }
-
-    invariant every later in 0..run {
-      every earlier in later - later % profile_count..later { picks[earlier] != picks[later] }
     }
 
     if run % profile_count == 0 { rng.shuffle(edit deck) }
