@@ -61,7 +61,9 @@ roads are optional. example/ has a file of each kind.
 | chance_over_LOAD_kg_m2, mean_load_kg_m2, worst_load_kg_m2, earliest_arrival_minutes | Maps. Each is an `.svg` picture with uncertain cells hatched, an `.asc` grid, and an `.uncertain.asc` grid with 1 for those cells |
 
 A chance is the share of the runs that were over the threshold. A count of parcels is noisy, so its
-range goes from the runs that were surely over to those that may have been. Its status is one of:
+range goes from the runs that were surely over to those that may have been. A run was surely over if
+its n parcels would still be with 2√(n+1) − 1 fewer. It may have been if, with the airborne ones
+counted in n, it would be with 2√(n+1) + 2 more. Both are rounded up. A chance's status is one of:
 
 - `clear`: no run may have been over.
 - `exposed`: some run surely was, and the range is ten points wide at most.
@@ -78,20 +80,38 @@ umbrella cloud, rain or clumping of fine ash, which can all bring down ash where
 It hasn't been compared with a real deposit.
 
 ## What's proved and what's tested
-Proved, for all inputs, of the numbers before they're written out:
-- In every run, the landed, airborne and off-map parcels add up to the number asked for, and recording
-  a parcel adds one to its own fate's count and to no other.
+Proved for all inputs, whenever a study finishes, of the numbers before they're written out:
+- The study has the seed, hours, runs, parcels, cell size and thresholds that the command line gives.
+  That the seed and the hours then have the right effect is only tested.
+- In every run, each parcel is counted once, under its own fate, so the landed, airborne and off-map
+  parcels add up to the number asked for. Which fate a flight ends in is only tested.
+- No date is used twice until all have been used once.
+- Each place and each cell gets every run once, with the count in its worst cell and that run's
+  airborne count, and is judged by the study's thresholds. Which cells a place lies in is only tested.
+- A run counts toward a chance exactly when that count is a load over the threshold, and toward the
+  ends of its range exactly as Results says. A run with four parcels or fewer is never surely over.
+- A chance and its range are those counts' shares of the runs, to the nearest 0.1%, and are 0 only if
+  no run counted. Its status follows from the counts as Results says.
 - At any one place or cell, a higher threshold never has a higher chance, or a higher end to its
   range, even after rounding.
-- A run counts toward a chance exactly when the parcels recorded for that place are a load over the
-  threshold. A chance is 0 only if no run counted.
-- A place isn't clear if, in any run, its parcels with those still airborne and four more would have
-  been over the threshold. A chance of 0 that isn't marked uncertain has a range of just 0.
-- A load or an arrival time that rests on one to nine parcels is marked uncertain.
+- A place or a cell isn't clear if, in any run, its parcels with those still airborne and four more
+  would have been over the threshold. Ash that's counted as off the map is left out of this.
+- A map of chances has a 0 to write only where the cell is clear.
+- A load or an arrival time is marked uncertain exactly when it rests on one to nine parcels, or on
+  none at a place that isn't clear of every threshold. An arrival time is missing only if no ash landed.
 
 Only tested:
 - The physics, against the published atmosphere, Stokes's law, the diffusion equation and a slow flight.
-- That a count's range covers the exact 95% Poisson interval.
-- Finding the cells of a town or a road and its worst one, and the values of loads and arrival times.
-- Reading the inputs, and that the tables, grids and pictures show the right numbers and marks.
+- That each run flies in its own date's wind, ends `--hours` after the eruption does, and goes by the
+  map's edge, and that ash on its way back to the map counts as airborne.
+- That a count's range covers the exact 95% Poisson interval, for counts below 300. For a road, that's
+  the range of its worst cell alone.
+- The values of loads and arrival times, against a slow model of generated studies.
+- Finding the cells of a town or a road.
+- Reading the inputs and the options' defaults, and that the tables, grids and pictures show the right
+  numbers and marks.
 - That a seed repeats a study, and that the results' folder is whole or absent after a crash.
+
+Checked as it runs:
+- The range of each number in the inputs and options, as it's read.
+- Indexes and overflows that the compiler hasn't ruled out. A failure there stops the program.
