@@ -160,6 +160,19 @@ test "a town isn't clear while ash beyond the map's edge is on its way back" wit
   })
 }
 
+test "a hole in the terrain, at the vent or at a town, doesn't clear the town" with scenarios {
+  header = "ncols 5\nnrows 3\nxllcorner 0\nyllcorner -10000\ncellsize 10000\nNODATA_value -9999\n"
+  plateau = "3000 3000 3000 3000 3000\n"
+  holed = each("3000 -9999 3000 3000 3000\n", "3000 3000 3000 -9999 3000\n")
+  with_tool(() => {
+    write_file("t.asc", "{header}{plateau}{holed}{plateau}")
+    write_file("w.csv", "{winds_header}west,9000,24,270\n")
+    write_file("towns.csv", "name,x_m,y_m\nHighby,35000,5000\n")
+    expect run_command("{small} --out o").exit_code == 0
+    expect read_file("o/odds.csv")?.lines().get(1) == "town,Highby,1,exposed,100.0,100.0,100.0"
+  })
+}
+
 test "thresholds are sorted, and each is used once" with scenarios {
   with_tool(() => {
     _ = run_command("{small} --threshold 20 --threshold 0.5 --threshold 20.0 --out o")
