@@ -20,6 +20,55 @@ test "depths and gaps are the surface of the sea" {
   expect parse(valley.replace("-40", "-0.5")).elevation(Point { x: 1050.0, y: 2050.0 }) == 0.0
 }
 
+// The ways in which grids mark a gap: a line for the header, and the word in its cells.
+const gap_marks: List<(Text, Text)> = [
+  ("NODATA_value 99999", "99999"),
+  ("NODATA_value -32768", "-32768.0"),
+  ("NODATA_value -3.4028234663852886e+38", "-3.4028235e+38"),
+  ("", "-9999"),
+]
+
+// These three functions are about a grid of 6 by 5 cells.
+fn is_on_edge(cell: Int) -> Bool { cell % 6 is 0 | 5 or cell / 6 is 0 | 4 }
+
+fn steps_between(one: Int, other: Int) -> Int {
+  (one % 6 - other % 6).abs() + (one / 6 - other / 6).abs()
+}
+
+fn gaps_open_to_the_edge(gaps: [Int]) -> List<Int> {
+  var open = gaps.filter(is_on_edge)
+  for _ in gaps {
+    open = gaps.filter(gap => open.any(other => steps_between(gap, other) <= 1))
+  }
+
+  open
+}
+
+test "a gap is the sea if it reaches the edge, and otherwise as high as the nearest ground" (
+  is_gap: [Bool; 30],
+  is_walled: Bool,
+) {
+  (mark_line, mark) = gap_marks[each(0..gap_marks.size)]
+
+  // A wall of ground around the edge makes large inland gaps likely. No two heights are the same.
+  cells = List.filled_by(30, cell => cell)
+  gaps = cells.filter(cell => is_gap[cell] and not (is_walled and is_on_edge(cell)))
+  ground = cells.filter(cell => not gaps.has(cell))
+  words = cells.map(cell => if gaps.has(cell) { mark } else { "{1000 + cell}" }).join(" ")
+  land = parse("ncols 6\nnrows 5\nxllcorner 0\nyllcorner 0\ncellsize 30\n{mark_line}\n{words}")
+
+  sea = gaps_open_to_the_edge(gaps)
+  for cell in cells {
+    found = land.elevation(land.grid.center(cell))
+    if sea.has(cell) {
+      expect found == 0.0
+    } else {
+      least = ground.map(other => steps_between(cell, other)).min()
+      expect ground.any(other => steps_between(cell, other) == least and found == F64(1000 + other))
+    }
+  }
+}
+
 test "a grid may be placed by a cell's center, and come from Windows" {
   text = valley.replace("xllcorner 1000", "xllcenter 1050").replace("\n", "\r\n\r\n")
   expect parse("\u{feff}{text}") == parse(valley)
