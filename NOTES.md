@@ -33,8 +33,9 @@ SPEC.md is a brief, so these were decided without the owner.
 - The map starts at the terrain's southwest corner and is rounded up to whole cells. One of over
   4,000,000 cells is refused, since it would take gigabytes and usually means a slip in `--cell`.
 - A terrain's header is refused if a line has two numbers, or it gives both a corner and a center.
-- Gaps in the terrain, and ground below sea level, are at sea level. Beyond the terrain, the ground
-  keeps the height of its edge.
+- Ground below sea level is at sea level, and so is a gap in the terrain that reaches its edge. Any
+  other gap has the height of the nearest ground. A height of -9999 or less is a gap, whatever the
+  header says. Beyond the terrain, the ground keeps the height of its edge.
 - A parcel that leaves the map may be blown back. It's off the map if it lands outside, or if it's
   outside when the run ends and the winds below it wouldn't bring it back. Then it adds no doubt to any
   place.

@@ -40,6 +40,20 @@ pub fn Grid.nearest_cell(self, point: Point) -> Size {
   (@rows - 1 - from_south) * @columns + column
 }
 
+// Returns the cells to the west, east, north and south. The cell itself stands in for any that
+// would be past the edge.
+pub fn Grid.neighbors(self, cell: Size) -> [Size; 4] {
+  (row, column) = (cell / @columns, cell % @columns)
+  [
+    if column > 0 { cell - 1 } else { cell },
+    if column < @columns - 1 { cell + 1 } else { cell },
+    if row > 0 { cell - @columns } else { cell },
+    if row < @rows - 1 { cell + @columns } else { cell },
+  ]
+}
+
+pub fn Grid.is_on_edge(self, cell: Size) -> Bool { @neighbors(cell).has(cell) }
+
 pub fn Grid.center(self, cell: Size) -> Point {
   Point {
     x: @west + (F64(cell % @columns) + 0.5) * @cell_size,

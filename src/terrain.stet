@@ -1,4 +1,5 @@
 // The height of the ground, read from an ESRI ASCII grid.
+import ./gaps
 import ./grid { Grid, Point }
 import ./input { BadInput, Coordinate }
 
@@ -62,31 +63,35 @@ fn Header.grid(self) -> Grid {
   }
 }
 
-// Ash lands on the surface of the sea, which a grid shows either by its depth or by a gap.
-fn read_elevation(word: Str, gap: F64?) -> F32? {
-  number = try word.to_float()
-  if number == gap or number < 0.0 { return 0.0 }
-  if number <= highest_ground { F32(number) } else { none }
+// The format's usual mark for a gap. A lower number is taken for one too, since a header may round
+// the lowest float differently from the cells. A real depth there is filled from the sea around it.
+const usual_gap_mark = -9999.0
+
+// Returns none for a gap. Where a grid gives the sea's depth, ash lands on its surface.
+fn read_elevation(word: Str, gap_mark: F64?, line_number: Int) -> F32? {
+  if word.to_float() is some(number) {
+    if number == gap_mark or number <= usual_gap_mark { return none }
+    if number < 0.0 { return 0.0 }
+    if number <= highest_ground { return F32(number) }
+  }
+
+  fail BadInput {
+    reason: "line {line_number}: {word.first_bytes(20)} isn't an elevation of up to 9000 meters",
+  }
 }
 
 pub fn parse(text: Str) -> Terrain {
-  var header = Header {}, elevations = List<F32>(), gap: F64? = none
+  var header = Header {}, elevations = List<F32?>(), gap_mark: F64? = none
   for index, line in text.trim_prefix("\u{feff}").lines() {
     name = (line.words().first() else continue).lower_ascii()
     if elevations.is_empty() and header_names.has(name) {
       if line.words().count() > 2 { fail BadInput { reason: "{name} must be one number" } }
       header.set(name, line.words().get(1))
-      gap = header.values.get("nodata_value")
+      gap_mark = header.values.get("nodata_value")
       continue
     }
 
-    for word in line.words() {
-      elevation = read_elevation(word, gap) else fail BadInput {
-        reason: "line {index + 1}: {word.first_bytes(20)} isn't an elevation of up to 9000 meters",
-      }
-
-      elevations.push(elevation)
-    }
+    for word in line.words() { elevations.push(read_elevation(word, gap_mark, index + 1)) }
   }
 
   grid = header.grid()
@@ -94,5 +99,5 @@ pub fn parse(text: Str) -> Terrain {
     fail BadInput { reason: "expected {grid.cell_count()} elevations, but found {elevations.size}" }
   }
 
-  Terrain { grid, elevations }
+  Terrain { grid, elevations: gaps.fill(grid, elevations) }
 }

@@ -15,7 +15,7 @@ test "the first row is the northern one" {
   expect terrain.elevation(Point { x: 1250.0, y: 2050.0 }) == 60.0
 }
 
-test "depths and gaps are the surface of the sea" {
+test "depths, and gaps at the edge, are the surface of the sea" {
   expect parse(valley).elevation(Point { x: each(1050.0, 1150.0), y: 2050.0 }) == 0.0
   expect parse(valley.replace("-40", "-0.5")).elevation(Point { x: 1050.0, y: 2050.0 }) == 0.0
 }
