@@ -46,6 +46,13 @@ test "ash can't arrive sooner than the wind could bring it" {
   expect 11.0 <= minutes <= 14.0
 }
 
+test "a month-long eruption's first ash takes only as long as the wind needs to bring it" {
+  plan = samples.plan(1000)
+  month = Plan { ..plan, eruption: Eruption { ..plan.eruption, duration_hours: 720.0 } }
+  arrival = carry_out(month).places[0].earliest_arrival()
+  expect not arrival.is_uncertain and 11.0 <= (arrival.value else panic("no ash")) <= 14.0
+}
+
 test "a seed repeats a study, and two runs of one date differ" {
   plan = Plan { ..samples.plan(200), profiles: samples.profiles("a,0,30,270") }
   expect carry_out(plan) == carry_out(plan)
