@@ -191,6 +191,20 @@ test "a study matches a slow model" (
   _ = expect_model_study(mixed_plan(seed, parcels, runs, minutes, grams))
 }
 
+// A date's winds are steady, so the ash of an eruption's first moment flies as a blast's does.
+test "the first ash arrives as early everywhere, however long the eruption goes on" (
+  seed: Int,
+  parcels: Parcels,
+  runs: Runs,
+  duration_hours: Hours,
+) {
+  plan = Plan { ..mixed_plan(seed, parcels, runs, 0, [1000]), hours: 48.0 }
+  blast = carry_out(Plan { ..plan, eruption: Eruption { ..plan.eruption, duration_hours: 0.0 } })
+  long = carry_out(Plan { ..plan, eruption: Eruption { ..plan.eruption, duration_hours } })
+  expect (long.cells + long.places).map(exposure => exposure.earliest_arrival())
+    == (blast.cells + blast.places).map(exposure => exposure.earliest_arrival())
+}
+
 test "a study with every fate and every status matches the slow model" {
   found = expect_model_study(mixed_plan(1, 150, 5, 40, [40_000, 2000, 12_000]))
   expect found.runs.any(run => run.airborne > 0) and found.runs.any(run => run.off_map > 0)
