@@ -40,8 +40,8 @@ SPEC.md is a brief, so these were decided without the owner.
   outside when the run ends and the winds below it wouldn't bring it back. Then it adds no doubt to any
   place.
 - Loads count only the ash that has landed when a run ends.
-- An arrival time is the first landing in any run, from the start of the eruption, rounded down to a
-  minute. A parcel takes no time to rise up the plume.
+- An arrival time is the quickest flight to that place in any run, rounded down to a minute, since ash
+  leaves from the eruption's first moment. A parcel takes no time to rise up the plume.
 - A place that got no parcels has a firm load of 0 only if it's clear of every threshold.
 - In an `.asc` grid, an uncertain 0 is written as NODATA, and so is an arrival that never came.
 - Chances are rounded to the nearest 0.1%, and loads to three digits or a whole kg/m².

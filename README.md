@@ -13,14 +13,14 @@ The example's volcano is made up. It takes about six seconds on four cores, and 
     4,800,000 released = 3,147,145 landed + 0 airborne + 1,652,855 off the map.
 
     Chance of a load over  1 kg/m2              10 kg/m2  100 kg/m2  Earliest ash
-    Ashford                37.5%                29.2%     4.2%       13 min
-    Brookvale              29.2%                22.9%     clear      28 min
-    Eastgate               8.3%                 2.1%      clear      1 h 8 min
-    Northmoor              10.4%                8.3%      clear      29 min
-    Southwick              8.3%                 2.1%      clear      40 min
-    Port Lorn              uncertain, 0.0-2.1%  clear     clear      uncertain, 1 h 46 min
-    Coast Road (road)      29.2%                20.8%     clear      25 min
-    Pass Road (road)       68.8%                62.5%     14.6%      12 min
+    Ashford                37.5%                29.2%     4.2%       11 min
+    Brookvale              29.2%                22.9%     clear      26 min
+    Eastgate               8.3%                 2.1%      clear      52 min
+    Northmoor              10.4%                8.3%      clear      20 min
+    Southwick              8.3%                 2.1%      clear      33 min
+    Port Lorn              uncertain, 0.0-2.1%  clear     clear      uncertain, 1 h 10 min
+    Coast Road (road)      29.2%                20.8%     clear      20 min
+    Pass Road (road)       68.8%                62.5%     14.6%      10 min
 
     - Clear means that no run was over the load. Weather unlike the 48 dates tried still could.
     - Uncertain means that too few parcels landed to tell. More --parcels will help.

@@ -8,7 +8,7 @@ pub type Deposit {
   pub readonly landed: List<Size>,  // by cell
   pub readonly airborne: Size,
   pub readonly off_map: Size,
-  pub readonly first_landing: List<F64?>,  // by cell, in seconds since the eruption began
+  pub readonly first_landing: List<F64?>,  // by cell, the seconds of its quickest flight
 }
   // Every parcel is counted exactly once.
   claim @landed.sum() + @airborne + @off_map == @released
@@ -40,9 +40,9 @@ pub fn Deposit.record(edit self, fate: Fate) {
 
   @released += 1
   match fate {
-    :landed(cell, time) => {
+    :landed(cell, flight_seconds) => {
       @landed[cell] += 1
-      @first_landing[cell] = earlier(@first_landing[cell], time)
+      @first_landing[cell] = earlier(@first_landing[cell], flight_seconds)
     }
     :airborne => @airborne += 1
     :off_map => @off_map += 1

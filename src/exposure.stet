@@ -138,7 +138,7 @@ pub fn Exposure.worst_load(self) -> Estimate {
   @estimate(@odds.scale.load(@worst_parcels), @worst_parcels)
 }
 
-// In whole minutes since the eruption began. It's rounded down, so that it's never too late.
+// In whole minutes since the eruption began. It's rounded down, to err on the early side.
 pub fn Exposure.earliest_arrival(self) -> Estimate {
   claim if 1 <= @total_parcels <= 9 { result.is_uncertain }
   claim result.is_uncertain == @is_too_few(@total_parcels)

@@ -6,8 +6,10 @@ import ./grid { Grid, Point }
 import ./terrain { Terrain }
 import ./winds { Profile, Wind }
 
-// A landing has a cell of the map, and a time in seconds since the eruption began.
-pub type Fate = landed(cell: Size, time: F64) | airborne | off_map
+// A landing has a cell of the map, and the seconds that the flight took. Winds are steady, so
+// that's when ash from the eruption's first moment gets there by the same path. The parcel's own
+// landing time would add its wait to be released, which may be days where few parcels land.
+pub type Fate = landed(cell: Size, flight_seconds: F64) | airborne | off_map
 
 // No step takes longer than this, or falls or mixes through more of the air than this.
 const max_step_seconds = 1800.0
@@ -56,7 +58,7 @@ fn Sky.fly(self, released: Parcel, edit rng: random.Rng) -> Fate {
     ground = @terrain.elevation(parcel.position)
     if parcel.height <= ground {
       if not @map.holds(parcel.position) { return :off_map }
-      return :landed(@map.nearest_cell(parcel.position), parcel.time)
+      return :landed(@map.nearest_cell(parcel.position), parcel.time - released.time)
     }
 
     if parcel.time >= @end_time {
