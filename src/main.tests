@@ -160,6 +160,28 @@ test "a town isn't clear while ash beyond the map's edge is on its way back" wit
   })
 }
 
+test "a town isn't clear while turbulence may bring ash back from beyond the edge" with scenarios {
+  with_tool(() => {
+    // The low wind takes the ash off the map's east edge, and some mixes up into one that returns
+    // it.
+    write_file(
+      "e.json",
+      """
+        \{"vent_x_m": 39900, "vent_y_m": 5000, "mass_kg": 1e11, "plume_height_m": 1000, "suzuki": 100,
+        "duration_hours": 0, "horizontal_diffusion_m2_s": 100, "vertical_diffusion_m2_s": 200,
+        "grains": [\{"diameter_mm": 0.08, "density_kg_m3": 2000, "percent": 100}]}
+        """,
+    )
+    write_file("w.csv", "{winds_header}a,1800,6,270\na,1900,30,90\n")
+    write_file("towns.csv", "name,x_m,y_m\nHome,35000,5000\n")
+    options = "{files} --cell 10000 --parcels 2000 --threshold 5"
+    for (hours, status) in [("48", "exposed"), ("0.05", "uncertain")] {
+      expect run_command("{options} --hours {hours} --out o{hours}").exit_code == 0
+      expect read_file("o{hours}/odds.csv")?.contains("town,Home,5,{status},") == true
+    }
+  })
+}
+
 test "a hole in the terrain, at the vent or at a town, doesn't clear the town" with scenarios {
   header = "ncols 5\nnrows 3\nxllcorner 0\nyllcorner -10000\ncellsize 10000\nNODATA_value -9999\n"
   plateau = "3000 3000 3000 3000 3000\n"
