@@ -186,6 +186,40 @@ test "a parcel that would land on the map is never off it, whenever the run ends
   }
 }
 
+type Speed = Int where 0 <= it <= 12
+type Bearing = Int where 0 <= it <= 360
+type Mixing = Int where 0 <= it <= 200
+type Minutes = Int where 0 <= it <= 120
+
+test "a short run loses no ash that the usual one lands on the map, in any wind and turbulence" (
+  levels: [(Speed, Bearing); 3],
+  horizontal: Mixing,
+  vertical: Mixing,
+  minutes: Minutes,
+  seed: u64,
+) {
+  source = Eruption {
+    ..fine_ash(),
+    plume_height_m: 2000.0,
+    duration_hours: 0.5,
+    horizontal_diffusion_m2_s: 100.0 * F64(horizontal),
+    vertical_diffusion_m2_s: F64(vertical),
+  }
+
+  rows = List.filled_by(3, at => "a,{1000 * at},{levels[at].0},{levels[at].1}\n").join("")
+  (land, profile) = (samples.plain(), samples.profiles(rows)[0])
+  small = Grid { west: -5000.0, south: -5000.0, cell_size: 1000.0, columns: 10, rows: 10 }
+  usual = Sky.new(source, land, small, profile, 48.0)
+  short = Sky.new(source, land, small, profile, F64(minutes) / 60.0)
+  for parcel in 0..100 {
+    var rng = random.stream(seed, parcel), same_rng = random.stream(seed, parcel)
+    in_full = usual.release_and_fly(edit rng)
+    cut_short = short.release_and_fly(edit same_rng)
+    if in_full is :landed(_, _) { expect cut_short is :landed(_, _) | :airborne }
+    if cut_short is :landed(_, _) { expect cut_short == in_full }
+  }
+}
+
 test "a parcel beyond the edge is off the map if the winds below turn aside, or are too weak" {
   rows = "a,5000,{each("40,180", "5,90")}\na,5500,60,270"
   expect drop_many(1, 10_000.0, rows, hours: each(0.35, 48.0)) == [:off_map]
