@@ -3,10 +3,11 @@
 ## Open questions
 SPEC.md is a brief, so these were decided without the owner.
 
-- **What of ash that's in the air beyond the map's edge when a run ends?** If the winds below it would
-  carry it back over the map, it counts as airborne. Otherwise a short `--hours` could call a town
-  clear that the ash then buries. That look ahead leaves out turbulence. Counting all such ash as
-  airborne would be safer still, but then fine ash far downwind would keep most places from being clear.
+- **What of ash that's in the air beyond the map's edge when a run ends?** It counts as airborne if it
+  comes back over the map within 48 hours of the eruption's end, however short `--hours` is. After
+  that, and after the run, it counts only if the winds below it would carry it back, which leaves out
+  turbulence. Counting all such ash as airborne would be safer still, but then fine ash far downwind
+  would keep most places from being clear.
 - **How few parcels are too few?** A run settles a threshold only if the whole 95% range of its
   parcel count lies on one side of it. A chance is uncertain if over a tenth of the runs are
   unsettled, or if some are unsettled and none is surely over. A load or an arrival time is
@@ -37,8 +38,8 @@ SPEC.md is a brief, so these were decided without the owner.
   other gap has the height of the nearest ground. A height of -9999 or less is a gap, whatever the
   header says. Beyond the terrain, the ground keeps the height of its edge.
 - A parcel that leaves the map may be blown back. It's off the map if it lands outside, or if it's
-  outside when the run ends and the winds below it wouldn't bring it back. Then it adds no doubt to any
-  place.
+  outside when the run ends and isn't coming back. Then it adds no doubt to any place.
+- A longer `--hours` changes no flight. It only shows more of each.
 - Loads count only the ash that has landed when a run ends.
 - An arrival time is the quickest flight to that place in any run, rounded down to a minute, since ash
   leaves from the eruption's first moment. A parcel takes no time to rise up the plume.

@@ -15,6 +15,11 @@ pub type Fate = landed(cell: Size, flight_seconds: F64) | airborne | off_map
 const max_step_seconds = 1800.0
 const max_step_depth = 200.0
 
+// However short a run is, ash beyond the map's edge is followed for this long after the eruption,
+// to see if it comes back. It can't be followed until it lands, since the finest stays up for
+// years.
+const min_watch_hours = 48.0
+
 // All that the parcels of one run fly through.
 pub type Sky {
   eruption: read Eruption,
@@ -23,6 +28,7 @@ pub type Sky {
   winds: List<Wind>,                 // by layer
   settling_speeds: List<List<F64>>,  // by grain, and then by layer
   end_time: F64,
+  watch_end_time: F64,
 }
 
 // The run goes on for `hours` after the eruption ends, so that every parcel gets released.
@@ -43,6 +49,7 @@ pub fn Sky.new(
       layers.map(layer => layer.settling_speed(grain.diameter_mm / 1000.0, grain.density_kg_m3))
     }),
     end_time: (eruption.duration_hours + hours) * 3600.0,
+    watch_end_time: (eruption.duration_hours + max(hours, min_watch_hours)) * 3600.0,
   }
 }
 
@@ -50,26 +57,29 @@ pub fn Sky.release_and_fly(self, edit rng: random.Rng) -> Fate {
   @fly(@eruption.release(@terrain.elevation(@eruption.vent()), edit rng), edit rng)
 }
 
-// A parcel is followed past the map's edge, since the winds lower down may bring it back. It's off
-// the map only if it lands there, or if the run ends while it's there and not on its way back.
+// A parcel is followed past the map's edge, since wind or turbulence may bring it back. It's off
+// the map only if it lands there, or is still there when the watch ends and not on its way back.
 fn Sky.fly(self, released: Parcel, edit rng: random.Rng) -> Fate {
   var parcel = released, step_seconds = 0.0
   loop {
     ground = @terrain.elevation(parcel.position)
     if parcel.height <= ground {
       if not @map.holds(parcel.position) { return :off_map }
+      if parcel.time > @end_time { return :airborne }
       return :landed(@map.nearest_cell(parcel.position), parcel.time - released.time)
     }
 
-    if parcel.time >= @end_time {
-      return if @map.holds(parcel.position) or @may_return(parcel) { :airborne } else { :off_map }
+    if parcel.time >= @watch_end_time {
+      return if @may_return(parcel) { :airborne } else { :off_map }
     }
 
     // The last step's vertical mixing comes after the test for landing, and bounces off the
     // ground. So ash lands by settling or by meeting a slope, at a rate that no step size affects.
     mixing = diffusion_distance(@eruption.vertical_diffusion_m2_s, step_seconds)
     parcel.height = ground + (parcel.height + mixing * rng.normal() - ground).abs()
+    from = parcel.position
     step_seconds = @step(edit parcel, ground, edit rng)
+    if parcel.time > @end_time and @map.holds(from) { return :airborne }
   }
 }
 
@@ -95,7 +105,8 @@ fn Sky.may_return(self, parcel: Parcel) -> Bool {
 // The standard deviation of a random walk along one axis.
 fn diffusion_distance(diffusion: F64, seconds: F64) -> F64 { (2.0 * diffusion * seconds).sqrt() }
 
-// Returns how long a parcel can fly before it needs another look at the air and the ground.
+// Returns how long a parcel can fly before it needs another look at the air and the ground. The
+// run's end doesn't cut a step short, so that a parcel takes the same path in a run of any length.
 fn Sky.step_limit(self, parcel: Parcel, ground: F64) -> F64 {
   layer = air.layer_at(parcel.height)
   wind = @winds[layer]
@@ -110,7 +121,7 @@ fn Sky.step_limit(self, parcel: Parcel, ground: F64) -> F64 {
   to_drift = reach / wind_speed
   to_mix = max_step_depth * max_step_depth / (2.0 * @eruption.vertical_diffusion_m2_s.abs())
   to_fall = max_step_depth / @settling_speeds[parcel.grain][layer]
-  min(min(max_step_seconds, @end_time - parcel.time), min(to_fall, min(to_drift, to_mix)))
+  min(min(max_step_seconds, to_fall), min(to_drift, to_mix))
 }
 
 // Moves a parcel on by the wind and the settling speed halfway down the step, and returns the

@@ -134,6 +134,12 @@ test "a parcel is off the map past any edge, and airborne if the run ends first"
   expect drop_many(1, 5000.0, "a,0,5,270", hours: 0.1) == [:airborne]
 }
 
+test "a parcel that's over the map when the run ends is airborne, though it's about to leave" {
+  // At 10 m/s, it crosses the map's edge after 5,000 seconds.
+  hours = each(4000.0, 4900.0, 4999.0) / 3600.0
+  expect drop_many(1, 9000.0, "a,0,10,270", fine_ash(), hours: hours) == [:airborne]
+}
+
 test "the map's edge decides what's off the map, and not the terrain's" {
   // The terrain ends 50 km to the east, and this parcel lands some 65 km away.
   (source, land, profile) = (samples.blast(), samples.plain(), samples.profiles("a,0,36,270")[0])
