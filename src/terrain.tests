@@ -25,6 +25,8 @@ const gap_marks: List<(Text, Text)> = [
   ("NODATA_value 99999", "99999"),
   ("NODATA_value -32768", "-32768.0"),
   ("NODATA_value -3.4028234663852886e+38", "-3.4028235e+38"),
+  ("NODATA_value nan", "nan"),
+  ("NODATA_value NaN", "-nan"),
   ("", "-9999"),
 ]
 
@@ -67,6 +69,14 @@ test "a gap is the sea if it reaches the edge, and otherwise as high as the near
       expect ground.any(other => steps_between(cell, other) == least and found == F64(1000 + other))
     }
   }
+}
+
+test "a grid of floats may mark its gaps with nan, as GDAL does" {
+  expect parse(valley.replace("99999", "nan")) == parse(valley)
+
+  // Only gaps may be marked that way.
+  expect refusal(valley.replace("99999", "nan").replace("30.5", "inf")).starts_with("line 7: inf ")
+  expect refusal(valley.replace("xllcorner 1000", "xllcorner nan")) == "xllcorner must be a number"
 }
 
 test "a grid may be placed by a cell's center, and come from Windows" {
