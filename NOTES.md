@@ -36,7 +36,8 @@ SPEC.md is a brief, so these were decided without the owner.
 - A terrain's header is refused if a line has two numbers, or it gives both a corner and a center.
 - Ground below sea level is at sea level, and so is a gap in the terrain that reaches its edge. Any
   other gap has the height of the nearest ground. A height of -9999 or less is a gap, whatever the
-  header says. Beyond the terrain, the ground keeps the height of its edge.
+  header says, and so is `nan` if that's the header's `NODATA_value`.
+- Beyond the terrain, the ground keeps the height of its edge.
 - A parcel that leaves the map may be blown back. It's off the map if it lands outside, or if it's
   outside when the run ends and isn't coming back. Then it adds no doubt to any place.
 - A longer `--hours` changes no flight. It only shows more of each.

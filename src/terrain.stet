@@ -17,10 +17,13 @@ const header_names: List<Text> = [
   "ncols", "nrows", "xllcorner", "yllcorner", "xllcenter", "yllcenter", "cellsize", "nodata_value",
 ]
 
-fn Header.set(edit self, name: Str, value: Str?) {
+// A grid of floats may mark its gaps with nan or an infinity.
+fn any_float(word: Str) -> F64? { word.to_float() else word.bytes.to_inf_or_nan() }
+
+fn Header.set(edit self, name: Str, value: Str) {
   if @values.has(name) { fail BadInput { reason: "the header has {name} twice" } }
-  number = value?.to_float() else fail BadInput { reason: "{name} must be a number" }
-  @values[name] = number
+  number = if name == "nodata_value" { any_float(value) } else { value.to_float() }
+  @values[name] = number else fail BadInput { reason: "{name} must be a number" }
 }
 
 fn Header.get(self, name: Str) -> F64 {
@@ -69,8 +72,9 @@ const usual_gap_mark = -9999.0
 
 // Returns none for a gap. Where a grid gives the sea's depth, ash lands on its surface.
 fn read_elevation(word: Str, gap_mark: F64?, line_number: Int) -> F32? {
-  if word.to_float() is some(number) {
+  if any_float(word) is some(number) {
     if number == gap_mark or number <= usual_gap_mark { return none }
+    if number.is_nan() and gap_mark?.is_nan() == true { return none }
     if number < 0.0 { return 0.0 }
     if number <= highest_ground { return F32(number) }
   }
@@ -86,7 +90,7 @@ pub fn parse(text: Str) -> Terrain {
     name = (line.words().first() else continue).lower_ascii()
     if elevations.is_empty() and header_names.has(name) {
       if line.words().count() > 2 { fail BadInput { reason: "{name} must be one number" } }
-      header.set(name, line.words().get(1))
+      header.set(name, line.words().get(1) else "")
       gap_mark = header.values.get("nodata_value")
       continue
     }
