@@ -1,8 +1,23 @@
 # Notes
 
 ## Open questions
-SPEC.md is a brief, so these were decided without the owner.
+SPEC.md is a brief, so these were decided without the owner. The first four can make a place look
+safer than it is.
 
+- **Should the wind follow the ground?** It's level, so ash flies over a valley that drops faster than
+  the ash falls. In a valley 3 km wide and 800 m deep, towns are clear of 1 kg/m² that would get over
+  10 on flat ground. Wind that follows the ground would be safer, and would change every result on hills.
+- **Is a town's load the average over its cell?** It is, so a narrow plume is diluted. A town that's
+  surely over 10 kg/m² with cells of 1 km can be clear with cells of 10 km, which are the default for
+  a terrain over 500 km across. The alternative is a small area of fixed size, and far more parcels.
+- **What does a firm load promise?** Only that it rests on ten parcels, or on none at a place that's
+  clear of every threshold. With `--threshold 100` alone and few parcels, a town that gets 2 kg/m² can
+  show a firm 0, and no arrival. With `--hours 0`, one that goes on to get 93 can show a firm 2.5,
+  though the summary warns of ash in the air. Marking both as uncertain would need a load that's
+  agreed to be negligible, and would hatch more of the maps.
+- **Is a gap that reaches the terrain's edge always the sea?** It's taken to be. If high ground was
+  clipped off there, a town just inside the gap is at the foot of a false cliff, and can be called
+  clear. Refusing places in such gaps would also refuse ports on a coarse coast.
 - **What of ash that's in the air beyond the map's edge when a run ends?** It counts as airborne if it
   comes back over the map within 48 hours of the eruption's end, however short `--hours` is. After
   that, and after the run, it counts only if the winds below it would carry it back, which leaves out
@@ -11,10 +26,14 @@ SPEC.md is a brief, so these were decided without the owner.
 - **How few parcels are too few?** A run settles a threshold only if the whole 95% range of its
   parcel count lies on one side of it. A chance is uncertain if over a tenth of the runs are
   unsettled, or if some are unsettled and none is surely over. A load or an arrival time is
-  uncertain if it rests on fewer than ten parcels.
+  uncertain if it rests on fewer than ten parcels. So the summary can show a plain 1.0% whose range
+  in odds.csv reaches 11.0%. And more parcels find quicker flights: with twenty times as many, the
+  example's firm arrivals are typically 2 minutes earlier, and one is 32.
 - **What of ash that's still in the air when a run ends?** It might all land on any one place, so
   it counts against calling that place clear.
 - **What is a road's load?** That of its worst stretch, since one buried stretch closes a road.
+  The worst of many noisy cells errs high, and the range doesn't allow for that. A long road with 0.45
+  kg/m² at its worst, or four parcels to a cell, shows a firm mean load of 0.97.
 
 ## Rules that must always hold
 1. Every parcel is counted exactly once, as landed, airborne or off the map.
@@ -28,7 +47,6 @@ SPEC.md is a brief, so these were decided without the owner.
 
 ## Other rules
 - A load that equals a threshold isn't over it.
-- A town's load is the average over the map cell that it's in, so it depends on `--cell`.
 - A vent outside the terrain is refused, and so is a town or any point of a road that's off the map.
 - Neighboring rows of a road's name are one line. If the name comes again later, that's another part.
 - The map starts at the terrain's southwest corner and is rounded up to whole cells. One of over

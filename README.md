@@ -45,7 +45,8 @@ roads are optional. example/ has a file of each kind.
   `duration_hours`, and `grains`, each with a `diameter_mm`, a `density_kg_m3` and a `percent` of the
   mass. You may add `suzuki` (4, and larger puts more ash near the plume's top),
   `horizontal_diffusion_m2_s` (1000) and `vertical_diffusion_m2_s` (10).
-- **Terrain**, as an ESRI ASCII grid of elevations in meters.
+- **Terrain**, as an ESRI ASCII grid of elevations in meters. A gap that reaches its edge is taken for
+  the sea, and any other is filled from the nearest ground.
 - **Winds**, in CSV: `date`, `height_m` above sea level, `speed_m_s` and `from_degrees`, clockwise
   from north. The rows with one date are a profile, and a date may be any label.
 - **Towns**, in CSV: `name`, `x_m`, `y_m`.
@@ -70,7 +71,11 @@ counted in n, it would be with 2√(n+1) + 2 more. Both are rounded up. A chance
 - `uncertain`: anything else. More parcels or larger cells will narrow it.
 
 The range covers only the noise in the parcels. It doesn't cover weather that wasn't tried, or errors
-in the eruption's description or in the model.
+in the eruption's description or in the model. A town's load is its cell's average, so large cells can
+hide a narrow plume.
+
+A `firm` load is what had landed when the runs ended. A firm 0, or an earliest ash of `none`, means only
+that no parcel landed and the place is clear of every threshold. Less ash than that may still fall.
 
 ## The model
 Parcels of equal mass leave a conical plume, at heights that follow Suzuki's curve. They drift with
@@ -79,10 +84,14 @@ standard atmosphere until they meet the ground. A date's wind varies only with h
 umbrella cloud, rain or clumping of fine ash, which can all bring down ash where this model doesn't.
 It hasn't been compared with a real deposit.
 
+The wind doesn't follow the ground, so ash flies over steep valleys and the slopes behind ridges. Don't
+rely on `clear` for a place there if the higher ground around it is exposed.
+
 ## What's proved and what's tested
 Proved for all inputs, whenever a study finishes, of the numbers before they're written out:
 - The study has the seed, hours, runs, parcels, cell size and thresholds that the command line gives.
-  That the seed and the hours then have the right effect is only tested.
+  That the seed and the hours then have the right effect, and that the parcels share the eruption's
+  mass, is only tested.
 - In every run, each parcel is counted once, under its own fate, so the landed, airborne and off-map
   parcels add up to the number asked for. Which fate a flight ends in is only tested.
 - No date is used twice until all have been used once.
@@ -103,10 +112,13 @@ Proved for all inputs, whenever a study finishes, of the numbers before they're 
 Only tested:
 - The physics, against the published atmosphere, Stokes's law, the diffusion equation and a slow flight.
 - That each run flies in its own date's wind, ends `--hours` after the eruption does, and goes by the
-  map's edge, and that ash on its way back to the map counts as airborne.
+  map's edge, and that ash on its way back to the map counts as airborne. A short run loses no ash that
+  one of 48 hours lands on the map.
 - That a count's range covers the exact 95% Poisson interval, for counts below 300. For a road, that's
   the range of its worst cell alone.
-- The values of loads and arrival times, against a slow model of generated studies.
+- The values of loads and arrival times, against a slow model of generated studies, and that a longer
+  eruption's first ash comes no later.
+- The heights that a terrain's gaps get, on generated grids.
 - Finding the cells of a town or a road.
 - Reading the inputs and the options' defaults, and that the tables, grids and pictures show the right
   numbers and marks.
