@@ -235,3 +235,20 @@ test "a diffusion of -0 is the same as none" {
   source = Eruption { ..samples.blast(), vertical_diffusion_m2_s: -0.0 }
   expect drop_many(1, 3000.0, "a,0,5,270", source) == drop_many(1, 3000.0, "a,0,5,270")
 }
+
+// Surveys keep their seeds, so a change to the steps mustn't move these landings.
+test "on level ground, a seed gives the flights that it always has" {
+  source = Eruption {
+    ..samples.blast(),
+    duration_hours: 1.0,
+    horizontal_diffusion_m2_s: 1000.0,
+    vertical_diffusion_m2_s: 10.0,
+  }
+
+  (land, profile) = (samples.ground(_ => 837), samples.profiles("a,0,3,200\na,6000,14,290")[0])
+  sky = Sky.new(source, land, fine_map, profile, 48.0)
+  var rng = random.new(7)
+  landings = List.filled_by(500, _ => landing(sky.release_and_fly(edit rng)))
+  expect (landings.sum(at => at.x), landings.sum(at => at.y)) == (3_664_500.0, -265_370.0)
+  expect landings.sum(at => at.time).is_near(604_987.772_264, 1e-6)
+}
