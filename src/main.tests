@@ -195,6 +195,71 @@ test "a hole in the terrain, at the vent or at a town, doesn't clear the town" w
   })
 }
 
+// A small blast of fine sand with no turbulence, from 1,300 m along a strip of 16 by 3 km.
+const puff_json = """
+  \{
+    "vent_x_m": 1300, "vent_y_m": 1500, "mass_kg": 2e8, "plume_height_m": 1000, "duration_hours": 0,
+    "horizontal_diffusion_m2_s": 0, "vertical_diffusion_m2_s": 0,
+    "grains": [\{"diameter_mm": 0.25, "density_kg_m3": 1900, "percent": 100}]
+  }
+  """
+
+// Writes the files for that blast in a west wind. The strip's ground is at 800 m, except for some
+// of its kilometers.
+fn write_puff(towns: Str, kilometers: [Size] = [], elevation: Int = 800) {
+  row = List.filled_by(16, at => "{if kilometers.has(at) { elevation } else { 800 }} ").join("")
+  header = "ncols 16\nnrows 3\nxllcorner 0\nyllcorner 0\ncellsize 1000\nNODATA_value -9999\n"
+  write_file("e.json", puff_json)
+  write_file("t.asc", "{header}{"{row}\n".repeat(3)}")
+  write_file("w.csv", "{winds_header}a,5000,10,270\n")
+  write_file("towns.csv", "name,x_m,y_m\n{towns}\n")
+}
+
+test "a town in a valley gets ash, and the far rim doesn't get its share" with scenarios {
+  with_tool(() => {
+    write_puff("Upton,500,1500\nDale,6500,1500\nBrow,8500,1500", [5, 6, 7], 0)
+    expect run_command("{files} --out o --cell 1000") == CommandResult {
+      stdout: """
+        1 run of 100,000 parcels, on 1 of 1 date, with seed 1 and cells of 1000 m.
+        100,000 released = 100,000 landed + 0 airborne + 0 off the map.
+
+        Chance of a load over  1 kg/m2  10 kg/m2  100 kg/m2  Earliest ash
+        Upton                  clear    clear     clear      none
+        Dale                   100.0%   100.0%    clear      7 min
+        Brow                   100.0%   100.0%    clear      10 min
+
+        - Clear means that no run was over the load. Weather unlike the 1 date tried still could.
+
+        """,
+    }
+  })
+}
+
+test "a town behind a ridge gets ash" with scenarios {
+  with_tool(() => {
+    write_puff("Crest,3500,1500\nLee,4500,1500", [3], 1300)
+    expect run_command("{files} --out o --cell 1000").stdout.lines()[1..6] == [
+      "100,000 released = 100,000 landed + 0 airborne + 0 off the map.",
+      "",
+      "Chance of a load over  1 kg/m2  10 kg/m2  100 kg/m2  Earliest ash",
+      "Crest                  100.0%   100.0%    clear      2 min",
+      "Lee                    100.0%   100.0%    clear      4 min",
+    ]
+  })
+}
+
+test "a town gets ash at the foot of high ground that was clipped off" with scenarios {
+  with_tool(() => {
+    write_puff("Dale,6500,1500", List.filled_by(11, at => at + 5), -9999)
+    expect run_command("{files} --out o --cell 1000").stdout.lines()[1..5] == [
+      "100,000 released = 100,000 landed + 0 airborne + 0 off the map.",
+      "",
+      "Chance of a load over  1 kg/m2  10 kg/m2  100 kg/m2  Earliest ash",
+      "Dale                   100.0%   100.0%    clear      7 min",
+    ]
+  })
+}
+
 test "thresholds are sorted, and each is used once" with scenarios {
   with_tool(() => {
     _ = run_command("{small} --threshold 20 --threshold 0.5 --threshold 20.0 --out o")
