@@ -129,6 +129,92 @@ test "a parcel that's blown off a plateau falls on to the ground below" {
   expect found.x.is_near(landing(drop_many(1, 2300.0, "a,0,15,270")[0]).x, 20.0)
 }
 
+type Elevation = Int where 0 <= it <= 3000
+type Clearance = Int where 1 <= it <= 5000
+type Offset = Int where 0 <= it <= 999
+
+// Valleys, ridges and cliffs, which repeat every eight kilometers.
+fn hills(elevations: [Elevation; 8]) -> Terrain {
+  samples.ground(kilometer => elevations[kilometer.floor_mod(8)])
+}
+
+// The slow and obvious flight over hills, in a wind from the east or west. It falls a meter at a
+// time, and takes a step between two cells as a slope that it goes up or down a meter at a time.
+fn model_landing_on(land: Terrain, profile: Profile, clearance: F64) -> F64 {
+  var x = 0.0, ground = land.elevation(Point { x: 0.0, y: 0.0 })
+  var height = ground + clearance
+  while height > ground {
+    x += profile.wind_at(height).east / air.at_height(height).settling_speed(0.0005, 2000.0)
+    height -= 1.0
+    while height > ground and ground != land.elevation(Point { x, y: 0.0 }) {
+      change = if land.elevation(Point { x, y: 0.0 }) > ground { 1.0 } else { -1.0 }
+      height += change * max(1.0 - (height - ground) / 3000.0, 0.0)
+      ground += change
+    }
+  }
+
+  x
+}
+
+test "a flight over any hills matches a slow model of wind that follows the ground" (
+  elevations: [Elevation; 8],
+  clearance: Clearance,
+) {
+  bearing = each(90, 270)
+  (land, rows) = (hills(elevations), "a,0,6,{bearing}\na,8000,18,{bearing}")
+  found = landing(drop_many(1, F64(elevations[0] + clearance), rows, land: land)[0])
+  expected = model_landing_on(land, samples.profiles(rows)[0], F64(clearance))
+
+  // The step that crosses a cliff may be out by some 20 m of fall, or 100 m of the way.
+  expect (found.x - expected).abs() < 100.0 + 0.03 * expected.abs()
+}
+
+// Flies a plume of 1,000 m. Each parcel leaves it at the same point, whatever the ground is.
+fn drop_plume(count: Size, source: Eruption, land: Terrain, wind_rows: Str) -> List<Landing> {
+  low = Eruption { ..source, plume_height_m: 1000.0, suzuki: 1.0 }
+  sky = Sky.new(low, land, fine_map, samples.profiles(wind_rows)[0], 48.0)
+  List.filled_by(count, parcel => {
+    var rng = random.stream(1, parcel)
+    landing(sky.release_and_fly(edit rng))
+  })
+}
+
+test "no valley, ridge or cliff leaves a strip without ash under a falling plume" (
+  elevations: [Elevation; 8],
+  vent: Offset,
+) {
+  source = Eruption { ..samples.blast(), vent_x_m: F64(vent) }
+  found = drop_plume(3000, source, hills(elevations), "a,0,20,270").map(at => at.x).sorted()
+
+  // The plume's top has little ash, so its last tenth is left out.
+  expect found[0] < F64(vent) + 200.0
+  for at in 1..2700 { expect found[at] - found[at - 1] < 200.0 }
+}
+
+test "ash neither hits a slope nor is left high above one, whatever moves it sideways" (
+  elevations: [Elevation; 8],
+  vent: Offset,
+) {
+  // With neither wind nor turbulence, the plume's own width takes ash over the next cell.
+  (speed, diffusion) = (each(0, 12), each(0.0, 5000.0))
+  source = Eruption { ..samples.blast(), vent_x_m: F64(vent), horizontal_diffusion_m2_s: diffusion }
+  level = drop_plume(50, source, samples.ground(_ => elevations[0]), "a,0,{speed},270")
+  hilly = drop_plume(50, source, hills(elevations), "a,0,{speed},270")
+
+  // A change of 3,000 m scales a parcel's clearance by e, and its speed by under a quarter.
+  for at, found in hilly { expect 1.0 / 3.4 < found.time / level[at].time < 3.4 }
+}
+
+test "ash beyond the edge is airborne if rising ground will lift it into a wind that returns it" {
+  land = samples.ground(kilometer => if kilometer < 1 { 0 } else { 2000 })
+  (source, profile) = (samples.blast(), samples.profiles("a,1500,10,270\na,1600,10,180")[0])
+  position = Point { x: 0.0, y: -51_000.0 }
+  parcel = Parcel { grain: 0, position, height: 1400.0, time: 48.0 * 3600.0 }
+  var rng = random.new(1)
+  expect Sky.new(source, land, land.grid, profile, 49.0).fly(parcel, edit rng) is :landed(_, _)
+  expect Sky.new(source, land, land.grid, profile, 48.0).fly(parcel, edit rng) == :airborne
+}
+
 test "a parcel is off the map past any edge, and airborne if the run ends first" {
   expect drop_many(1, 5000.0, "a,0,60,{each(0, 90, 180, 270)}") == [:off_map]
   expect drop_many(1, 5000.0, "a,0,5,270", hours: 0.1) == [:airborne]
