@@ -1,12 +1,9 @@
 # Notes
 
 ## Open questions
-SPEC.md is a brief, so these were decided without the owner. The first four can make a place look
+SPEC.md is a brief, so these were decided without the owner. The first two can make a place look
 safer than it is.
 
-- **Should the wind follow the ground?** It's level, so ash flies over a valley that drops faster than
-  the ash falls. In a valley 3 km wide and 800 m deep, towns are clear of 1 kg/m² that would get over
-  10 on flat ground. Wind that follows the ground would be safer, and would change every result on hills.
 - **Is a town's load the average over its cell?** It is, so a narrow plume is diluted. A town that's
   surely over 10 kg/m² with cells of 1 km can be clear with cells of 10 km, which are the default for
   a terrain over 500 km across. The alternative is a small area of fixed size, and far more parcels.
@@ -15,9 +12,6 @@ safer than it is.
   show a firm 0, and no arrival. With `--hours 0`, one that goes on to get 93 can show a firm 2.5,
   though the summary warns of ash in the air. Marking both as uncertain would need a load that's
   agreed to be negligible, and would hatch more of the maps.
-- **Is a gap that reaches the terrain's edge always the sea?** It's taken to be. If high ground was
-  clipped off there, a town just inside the gap is at the foot of a false cliff, and can be called
-  clear. Refusing places in such gaps would also refuse ports on a coarse coast.
 - **What of ash that's in the air beyond the map's edge when a run ends?** It counts as airborne if it
   comes back over the map within 48 hours of the eruption's end, however short `--hours` is. After
   that, and after the run, it counts only if the winds below it would carry it back, which leaves out
@@ -44,6 +38,8 @@ safer than it is.
 5. Ash goes where the wind blows it, and falls as fast as its size and the air allow.
 6. The same files, options and seed give the same results.
 7. Input that makes no sense is refused with its reason, and no results are left half written.
+8. No valley, ridge or cliff leaves a strip without ash under a falling plume.
+9. On level ground, following the ground changes no flight: a seed gives the ones it always has.
 
 ## Other rules
 - A load that equals a threshold isn't over it.
@@ -56,6 +52,8 @@ safer than it is.
   other gap has the height of the nearest ground. A height of -9999 or less is a gap, whatever the
   header says, and so is `nan` if that's the header's `NODATA_value`.
 - Beyond the terrain, the ground keeps the height of its edge.
+- The plume's own width follows the ground as any sideways move does, so no parcel starts inside a
+  crater's wall, or far above the foot of a cliff by the vent.
 - A parcel that leaves the map may be blown back. It's off the map if it lands outside, or if it's
   outside when the run ends and isn't coming back. Then it adds no doubt to any place.
 - A longer `--hours` changes no flight. It only shows more of each.

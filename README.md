@@ -84,8 +84,11 @@ standard atmosphere until they meet the ground. A date's wind varies only with h
 umbrella cloud, rain or clumping of fine ash, which can all bring down ash where this model doesn't.
 It hasn't been compared with a real deposit.
 
-The wind doesn't follow the ground, so ash flies over steep valleys and the slopes behind ridges. Don't
-rely on `clear` for a place there if the higher ground around it is exposed.
+The wind follows the ground. As the ground under a moving parcel rises or falls, the parcel does too:
+by the whole change at ground level, by half of it at 1,500 m above the ground, and so on in
+proportion, to none at 3,000 m and higher. That holds whether wind or turbulence moves it sideways. A
+step between terrain cells acts as a very steep slope would, so ash never lands by hitting one. The
+winds' heights are still above sea level. There's no channeling along valleys, and no eddies.
 
 ## What's proved and what's tested
 Proved for all inputs, whenever a study finishes, of the numbers before they're written out:
@@ -111,6 +114,8 @@ Proved for all inputs, whenever a study finishes, of the numbers before they're 
 
 Only tested:
 - The physics, against the published atmosphere, Stokes's law, the diffusion equation and a slow flight.
+- That ash follows the ground, against a slow flight over generated hills, and that they leave no strip
+  without ash. On level ground, one seed's flights are pinned.
 - That each run flies in its own date's wind, ends `--hours` after the eruption does, and goes by the
   map's edge, and that ash on its way back to the map counts as airborne. A short run loses no ash that
   one of 48 hours lands on the map.

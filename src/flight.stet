@@ -15,6 +15,12 @@ pub type Fate = landed(cell: Size, flight_seconds: F64) | airborne | off_map
 const max_step_seconds = 1800.0
 const max_step_depth = 200.0
 
+// The air follows the ground up to this far above it.
+const following_depth = 3000.0
+
+// A step looks at the ground ahead in this many places at most, so that a fine terrain isn't slow.
+const max_looks = 8
+
 // However short a run is, ash beyond the map's edge is followed for this long after the eruption,
 // to see if it comes back. It can't be followed until it lands, since the finest stays up for
 // years.
@@ -53,16 +59,36 @@ pub fn Sky.new(
   }
 }
 
+// The plume's own spread follows the ground too, so no parcel starts inside a slope by the vent.
 pub fn Sky.release_and_fly(self, edit rng: random.Rng) -> Fate {
-  @fly(@eruption.release(@terrain.elevation(@eruption.vent()), edit rng), edit rng)
+  at_vent = @terrain.elevation(@eruption.vent())
+  var parcel = @eruption.release(at_vent, edit rng)
+  parcel.height = follow_ground(parcel.height, at_vent, @terrain.elevation(parcel.position))
+  @fly(parcel, edit rng)
+}
+
+// Returns a parcel's height once the ground under it has gone from one elevation to another. It
+// gets all of each small change at ground level, and less in proportion, to none at
+// `following_depth`. Over a whole slope that scales its clearance exponentially, so a cliff acts as
+// any slope with the same two ends does, and a parcel in the air stays there.
+fn follow_ground(height: F64, from: F64, to: F64) -> F64 {
+  // Level ground changes no height, even by rounding.
+  claim if from == to { identical(result, height) }
+
+  if from == to or height - max(from, to) >= following_depth { return height }
+
+  // Clearances are in units of `following_depth`. While one is over 1, the parcel stays level.
+  (before, rise) = ((height - from) / following_depth, (to - from) / following_depth)
+  scaled = if before < 1.0 { before * (-rise).exp() } else { (before - 1.0 - rise).exp() }
+  after = if scaled < 1.0 { scaled } else { 1.0 + scaled.ln() }
+  to + after * following_depth
 }
 
 // A parcel is followed past the map's edge, since wind or turbulence may bring it back. It's off
 // the map only if it lands there, or is still there when the watch ends and not on its way back.
 fn Sky.fly(self, released: Parcel, edit rng: random.Rng) -> Fate {
-  var parcel = released, step_seconds = 0.0
+  var parcel = released, ground = @terrain.elevation(released.position), step_seconds = 0.0
   loop {
-    ground = @terrain.elevation(parcel.position)
     if parcel.height <= ground {
       if not @map.holds(parcel.position) { return :off_map }
       if parcel.time > @end_time { return :airborne }
@@ -74,12 +100,16 @@ fn Sky.fly(self, released: Parcel, edit rng: random.Rng) -> Fate {
     }
 
     // The last step's vertical mixing comes after the test for landing, and bounces off the
-    // ground. So ash lands by settling or by meeting a slope, at a rate that no step size affects.
+    // ground. So ash lands only by settling, at a rate that no step size affects.
     mixing = diffusion_distance(@eruption.vertical_diffusion_m2_s, step_seconds)
     parcel.height = ground + (parcel.height + mixing * rng.normal() - ground).abs()
     from = parcel.position
     step_seconds = @step(edit parcel, ground, edit rng)
     if parcel.time > @end_time and @map.holds(from) { return :airborne }
+
+    next_ground = @terrain.elevation(parcel.position)
+    parcel.height = follow_ground(parcel.height, ground, next_ground)
+    ground = next_ground
   }
 }
 
@@ -91,15 +121,17 @@ fn Sky.may_return(self, parcel: Parcel) -> Bool {
   while height > 0.0 {
     drop = min(max_step_depth, height)
     layer = air.layer_at(height - drop / 2.0)
-    seconds = drop / speeds[layer]
-    wind = @winds[layer]
-    to = Point { x: from.x + wind.east * seconds, y: from.y + wind.north * seconds }
+    to = blown(from, @winds[layer], drop / speeds[layer])
     if @map.meets_box(from, to) { return true }
+    height = follow_ground(height - drop, @terrain.elevation(from), @terrain.elevation(to))
     from = to
-    height -= drop
   }
 
   false
+}
+
+fn blown(from: Point, wind: Wind, seconds: F64) -> Point {
+  Point { x: from.x + wind.east * seconds, y: from.y + wind.north * seconds }
 }
 
 // The standard deviation of a random walk along one axis.
@@ -121,7 +153,32 @@ fn Sky.step_limit(self, parcel: Parcel, ground: F64) -> F64 {
   to_drift = reach / wind_speed
   to_mix = max_step_depth * max_step_depth / (2.0 * @eruption.vertical_diffusion_m2_s.abs())
   to_fall = max_step_depth / @settling_speeds[parcel.grain][layer]
-  min(min(max_step_seconds, to_fall), min(to_drift, to_mix))
+  limit = min(min(max_step_seconds, to_fall), min(to_drift, to_mix))
+
+  // A parcel settles as if over the ground where its step began, so the step is shorter the more
+  // that the ground ahead differs. Otherwise a crest's ash would land in its lee.
+  if parcel.height - @terrain.summit >= following_depth or not @map.holds(parcel.position) {
+    return limit
+  }
+
+  relief = @relief_ahead(parcel, ground, wind, limit)
+  if relief > max_step_depth { limit * max_step_depth / relief } else { limit }
+}
+
+// Returns the most that the ground rises or falls along the way that a wind takes a parcel, leaving
+// out what's too far below to move it. It looks in between too, since a step may span a ridge.
+fn Sky.relief_ahead(self, parcel: Parcel, ground: F64, wind: Wind, seconds: F64) -> F64 {
+  cells = max(wind.east.abs(), wind.north.abs()) * seconds / @terrain.grid.cell_size
+  looks = cells.ceil().to_int_clamped(1, max_looks)
+  var relief = 0.0
+  for look in 1..=looks {
+    ahead = @terrain.elevation(blown(parcel.position, wind, seconds * F64(look) / F64(looks)))
+    if parcel.height - max(ground, ahead) < following_depth {
+      relief = max(relief, (ahead - ground).abs())
+    }
+  }
+
+  relief
 }
 
 // Moves a parcel on by the wind and the settling speed halfway down the step, and returns the

@@ -112,21 +112,39 @@ test "mixing bounces off the ground, and keeps fine ash up as long as diffusion 
   expect (times.sum() / 4000.0 / (300.0 / speed + 200.0 / (speed * speed))).is_near(1.0, 0.1)
 }
 
+test "a parcel follows all of a small change on the ground, half at 1,500 m and none at 3,000" {
+  (clearance, share) = each((0.0, 1.0), (750.0, 0.75), (1500.0, 0.5), (3000.0, 0.0), (9000.0, 0.0))
+  change = each(1.0, -1.0)
+  moved = follow_ground(500.0 + clearance, 500.0, 500.0 + change) - (500.0 + clearance)
+  expect moved.is_near(share * change, 0.001)
+}
+
+test "a cliff acts as a slope does, and going back undoes it" (from: u8, to: u8, clearance: u16) {
+  (start, end) = (35.0 * F64(from), 35.0 * F64(to))
+  (height, halfway) = (start + F64(clearance) / 4.0, (start + end) / 2.0)
+  moved = follow_ground(height, start, end)
+  expect (moved > end) == (clearance > 0)
+  expect follow_ground(follow_ground(height, start, halfway), halfway, end).is_near(moved, 1e-6)
+  expect follow_ground(moved, end, start).is_near(height, 1e-6)
+}
+
 test "fine ash near the ground doesn't step over a narrow ridge" {
+  // Its clearance is halved on the crest, so that kilometer uses up as much as two on the plain.
   ridge = samples.ground(kilometer => if kilometer == 3 { 2000 } else { 0 })
-  expect 3000.0 <= landing(drop_many(1, 500.0, "a,0,14,270", fine_ash(), ridge)[0]).x < 4000.0
+  level = landing(drop_many(1, 500.0, "a,0,14,270", fine_ash())[0]).x
+  over_ridge = landing(drop_many(1, 500.0, "a,0,14,270", fine_ash(), ridge)[0]).x
+  expect (level - over_ridge).is_near(1000.0, 150.0)
 }
 
-test "a ridge catches a parcel that would have flown past it" {
+test "a ridge lifts a parcel that would have flown into it" {
   ridge = samples.ground(kilometer => if kilometer == 8 { 2000 } else { 0 })
-  expect landing(drop_many(1, 3000.0, "a,0,15,270")[0]).x > 15_000.0
-  expect 8000.0 <= landing(drop_many(1, 3000.0, "a,0,15,270", land: ridge)[0]).x < 9000.0
+  expect landing(drop_many(1, 3000.0, "a,0,15,270", land: ridge)[0]).x > 15_000.0
 }
 
-test "a parcel that's blown off a plateau falls on to the ground below" {
+test "a parcel that's blown off a plateau goes down with the ground" {
+  // It's 140 m up at the edge and 270 m up at the foot, and falls from there at 2.2 m/s.
   plateau = samples.ground(kilometer => if kilometer < 1 { 2000 } else { 0 })
-  found = landing(drop_many(1, 2300.0, "a,0,15,270", land: plateau)[0])
-  expect found.x.is_near(landing(drop_many(1, 2300.0, "a,0,15,270")[0]).x, 20.0)
+  expect landing(drop_many(1, 2300.0, "a,0,15,270", land: plateau)[0]).x.is_near(2840.0, 100.0)
 }
 
 type Elevation = Int where 0 <= it <= 3000

@@ -174,7 +174,7 @@ test "a town isn't clear while turbulence may bring ash back from beyond the edg
     )
     write_file("w.csv", "{winds_header}a,1800,6,270\na,1900,30,90\n")
     write_file("towns.csv", "name,x_m,y_m\nHome,35000,5000\n")
-    options = "{files} --cell 10000 --parcels 2000 --threshold 5"
+    options = "{files} --cell 10000 --parcels 6000 --threshold 5"
     for (hours, status) in [("48", "exposed"), ("0.05", "uncertain")] {
       expect run_command("{options} --hours {hours} --out o{hours}").exit_code == 0
       expect read_file("o{hours}/odds.csv")?.contains("town,Home,5,{status},") == true

@@ -6,7 +6,7 @@ import ./input { BadInput, Coordinate }
 // No ground on Earth is higher, so a grid that is must be in feet or have a wrong NODATA_value.
 const highest_ground = 9000.0
 
-pub type Terrain { pub readonly grid: Grid, elevations: List<F32> }
+pub type Terrain { pub readonly grid: Grid, elevations: List<F32>, pub readonly summit: F64 }
 
 // Each cell is flat. Beyond the grid, the ground keeps the height of the nearest edge.
 pub fn Terrain.elevation(self, point: Point) -> F64 { @elevations[@grid.nearest_cell(point)] }
@@ -103,5 +103,7 @@ pub fn parse(text: Str) -> Terrain {
     fail BadInput { reason: "expected {grid.cell_count()} elevations, but found {elevations.size}" }
   }
 
-  Terrain { grid, elevations: gaps.fill(grid, elevations) }
+  filled = gaps.fill(grid, elevations)
+  summit = filled.max_by(elevation => elevation) else panic("a grid has a cell")
+  Terrain { grid, elevations: filled, summit }
 }
