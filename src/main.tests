@@ -260,6 +260,44 @@ test "a town gets ash at the foot of high ground that was clipped off" with scen
   })
 }
 
+// The same blast in the middle of a plateau that's 600 km across.
+fn write_wide_puff() {
+  write_puff("Dale,306500,301000")
+  write_file("e.json", puff_json.replace("1300", "301300").replace("1500", "301000"))
+  header = "ncols 6\nnrows 6\nxllcorner 0\nyllcorner 0\ncellsize 100000\nNODATA_value -9999\n"
+  write_file("t.asc", "{header}{"800 800 800 800 800 800\n".repeat(6)}")
+}
+
+test "a wide terrain's usual cells don't hide the plume" with scenarios {
+  with_tool(() => {
+    write_wide_puff()
+    expect run_command("{files} --out o").stdout.lines() == [
+      "1 run of 100,000 parcels, on 1 of 1 date, with seed 1 and cells of 2000 m.",
+      "100,000 released = 100,000 landed + 0 airborne + 0 off the map.",
+      "",
+      "Chance of a load over  1 kg/m2  10 kg/m2  100 kg/m2  Earliest ash",
+      "Dale                   100.0%   100.0%    clear      7 min",
+      "",
+      "- Clear means that no run was over the load. Weather unlike the 1 date tried still could.",
+    ]
+  })
+}
+
+test "large cells get a warning, and larger ones aren't advised" with scenarios {
+  with_tool(() => {
+    write_wide_puff()
+    options = "--cell 10000 --parcels 100 --threshold 0.05 --threshold 10"
+    expect run_command("{files} --out o {options}").stdout.lines()[3..] == [
+      "Chance of a load over  0.05 kg/m2  10 kg/m2  Earliest ash",
+      "Dale                   100.0%      clear     1 min",
+      "",
+      "- Clear means that no run was over the load. Weather unlike the 1 date tried still could.",
+      "- Cells of 10000 m can hide a narrow plume, so a place may get more than is shown.",
+      "- Nowhere can be clear of 0.05 kg/m2 without --parcels 160.",
+    ]
+  })
+}
+
 test "thresholds are sorted, and each is used once" with scenarios {
   with_tool(() => {
     _ = run_command("{small} --threshold 20 --threshold 0.5 --threshold 20.0 --out o")
