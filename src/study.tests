@@ -75,6 +75,27 @@ test "the usual cell size goes by the terrain's longer side" {
   expect usual_cell_size(tall) == 5000 and usual_cell_size(Grid { ..tall, rows: 501 }) == 10_000
 }
 
+type Side = Int where 1 <= it <= 5000
+
+test "the usual cells are over 2,000 m only where a smaller round size needs over 500 of them" (
+  columns: Side,
+  rows: Side,
+) {
+  land = Grid {
+    west: 0.0,
+    south: 0.0,
+    cell_size: each(1.0, 30.0, 1000.0, 100_000.0),
+    columns,
+    rows,
+  }
+
+  across = max(land.width(), land.height()).to_int() else panic("a side is finite")
+  sizes = List.filled_by(19, at => [1, 2, 5][at % 3] * 10.pow(at / 3))
+  fine = sizes.first_where(size => size <= 2000 and across.ceil_div(size) <= 100)
+  coarse = sizes.first_where(size => size >= 2000 and across.ceil_div(size) <= 500)
+  expect (fine else coarse) == usual_cell_size(land)
+}
+
 test "a map may have 4,000,000 cells, and no more" {
   strip = Grid { west: 0.0, south: 0.0, cell_size: 1.0, columns: 4_000_000, rows: 1 }
   expect map_over(strip, 1) == strip

@@ -1,3 +1,5 @@
+import ./grid { Grid }
+import ./loads { CellSize, ParcelCount, Scale }
 import ./samples
 
 test "the summary has the counts, the chances and the caveats" {
@@ -53,6 +55,23 @@ test "more parcels are advised only until there are enough" {
   parcels = each(399, 400)
   notes = caveats(samples.plan(parcels), samples.results())
   expect notes.any(note => note.starts_with("Nowhere can be clear")) == (parcels == 399)
+}
+
+fn notes_with_cells(cell_size: CellSize, parcels: ParcelCount) -> List<Text> {
+  plan = samples.plan(parcels)
+  map = Grid { ..plan.map, cell_size: F64(cell_size) }
+  caveats(Plan { ..plan, map, scale: Scale { ..plan.scale, cell_size } }, samples.results())
+}
+
+test "all cells of over 2,000 m get a warning, and nothing else speaks of cells" (
+  drawn: CellSize,
+  parcels: ParcelCount,
+) {
+  size: CellSize = each(drawn, 2000, 2001)
+  notes = notes_with_cells(size, parcels)
+  warning = "Cells of {size} m can hide a narrow plume, so a place may get more than is shown."
+  expect (notes[1] == warning) == (size > 2000)
+  expect notes.count(note => note.lower_ascii().contains("cell")) == Int(size > 2000)
 }
 
 test "the plume's top is measured from the vent's height, to see if the winds reach it" {
