@@ -1,12 +1,9 @@
 # Notes
 
 ## Open questions
-SPEC.md is a brief, so these were decided without the owner. The first two can make a place look
+SPEC.md is a brief, so these were decided without the owner. The first can make a place look
 safer than it is.
 
-- **Is a town's load the average over its cell?** It is, so a narrow plume is diluted. A town that's
-  surely over 10 kg/m² with cells of 1 km can be clear with cells of 10 km, which are the default for
-  a terrain over 500 km across. The alternative is a small area of fixed size, and far more parcels.
 - **What does a firm load promise?** Only that it rests on ten parcels, or on none at a place that's
   clear of every threshold. With `--threshold 100` alone and few parcels, a town that gets 2 kg/m² can
   show a firm 0, and no arrival. With `--hours 0`, one that goes on to get 93 can show a firm 2.5,

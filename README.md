@@ -31,9 +31,12 @@ The example's volcano is made up. It takes about six seconds on four cores, and 
 | `--threshold LOAD` | A load in kg/m², to three places. Give it once for each. 1 kg/m² is about 1 mm of ash | 1, 10 and 100 |
 | `--runs N` | How many eruptions to simulate | one for each date, up to 200 |
 | `--parcels N` | Parcels in each run | 100,000 |
-| `--cell METERS` | The side of a map cell | a round size that gives at most 100 each way |
+| `--cell METERS` | The side of a map cell | a round size, as below |
 | `--hours N` | How long to follow the ash after the eruption ends | 48 |
 | `--seed N` | Chooses the dates and the turbulence | 1 |
+
+The usual cell is the smallest of 1, 2, 5, 10, 20 m and so on that gives at most 100 cells each way. If
+that would be over 2,000 m, it's the smallest from 2,000 m up that gives at most 500.
 
 It exits with 2 for a bad option or input, and with 3 if the results can't be saved.
 
@@ -68,11 +71,11 @@ counted in n, it would be with 2√(n+1) + 2 more. Both are rounded up. A chance
 
 - `clear`: no run may have been over.
 - `exposed`: some run surely was, and the range is ten points wide at most.
-- `uncertain`: anything else. More parcels or larger cells will narrow it.
+- `uncertain`: anything else. More parcels will narrow it.
 
 The range covers only the noise in the parcels. It doesn't cover weather that wasn't tried, or errors
 in the eruption's description or in the model. A town's load is its cell's average, so large cells can
-hide a narrow plume.
+hide a narrow plume. The summary warns of that whenever they're over 2,000 m.
 
 A `firm` load is what had landed when the runs ended. A firm 0, or an earliest ash of `none`, means only
 that no parcel landed and the place is clear of every threshold. Less ash than that may still fall.

@@ -14,12 +14,17 @@ import ./winds { Profile }
 // A map this large takes a few gigabytes. A larger one usually means that a size was in kilometers.
 const max_map_cells = 4_000_000
 
-// Returns the smallest of 1, 2, 5, 10, 20… meters that fits the terrain in 100 cells each way.
+// Larger cells than this can average a narrow plume away.
+pub const max_fine_cell_size = 2000
+
+// Returns the smallest of 1, 2, 5, 10, 20… meters that fits the terrain in 100 cells each way, or
+// in 500 where the next size would be too coarse.
 pub fn usual_cell_size(land: Grid) -> CellSize {
   for power in 0..6 {
     for digit in [1, 2, 5] {
       size = digit * 10.pow(power)
-      if 100.0 * F64(size) >= max(land.width(), land.height()) { return size }
+      most_cells = if size < max_fine_cell_size { 100.0 } else { 500.0 }
+      if most_cells * F64(size) >= max(land.width(), land.height()) { return size }
     }
   }
 

@@ -71,8 +71,8 @@ test "a map covers the terrain in whole cells" {
 }
 
 test "the usual cell size goes by the terrain's longer side" {
-  tall = Grid { west: 0.0, south: 0.0, cell_size: 1000.0, columns: 3, rows: 500 }
-  expect usual_cell_size(tall) == 5000 and usual_cell_size(Grid { ..tall, rows: 501 }) == 10_000
+  tall = Grid { west: 0.0, south: 0.0, cell_size: 1000.0, columns: 3, rows: 1000 }
+  expect usual_cell_size(tall) == 2000 and usual_cell_size(Grid { ..tall, rows: 1001 }) == 5000
 }
 
 type Side = Int where 1 <= it <= 5000

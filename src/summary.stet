@@ -67,6 +67,11 @@ fn caveats(plan: Plan, found: Study) -> List<Text> {
     "Clear means that no run was over the load. Weather unlike the {tried} tried still could.",
   ]
 
+  size = plan.scale.cell_size
+  if size > study.max_fine_cell_size {
+    notes.push("Cells of {size} m can hide a narrow plume, so a place may get more than is shown.")
+  }
+
   if found.places.any(place => place.odds.tallies.any(tally => tally.status() == :uncertain)) {
     notes.push("Uncertain means that too few parcels landed to tell. More --parcels will help.")
   }
@@ -75,7 +80,7 @@ fn caveats(plan: Plan, found: Study) -> List<Text> {
     needed = plan.scale.parcels_to_clear(threshold)
     if needed > plan.scale.parcels {
       load = threshold_text(threshold)
-      notes.push("Nowhere can be clear of {load} kg/m2 without --parcels {needed} or larger cells.")
+      notes.push("Nowhere can be clear of {load} kg/m2 without --parcels {needed}.")
     }
   }
 

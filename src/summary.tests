@@ -14,6 +14,7 @@ test "the summary has the counts, the chances and the caveats" {
     Crossing (road)        uncertain, 75.0-100.0%  clear      15 min
 
     - Clear means that no run was over the load. Weather unlike the 4 dates tried still could.
+    - Cells of 10000 m can hide a narrow plume, so a place may get more than is shown.
     - Uncertain means that too few parcels landed to tell. More --parcels will help.
     - On 4 dates the winds stop below the plume's top. The highest is used above that.
 
@@ -23,8 +24,8 @@ test "the summary has the counts, the chances and the caveats" {
 test "a study that's too small or too short says what it needs" {
   plan = Plan { ..samples.plan(100), hours: 0.01, profiles: samples.profiles("a,5000,12,270") }
   found = study.carry_out(plan)
-  expect caveats(plan, found)[2..] == [
-    "Nowhere can be clear of 1 kg/m2 without --parcels 400 or larger cells.",
+  expect caveats(plan, found)[3..] == [
+    "Nowhere can be clear of 1 kg/m2 without --parcels 400.",
     "4 runs ended with ash in the air, which adds doubt. More --hours will let it land.",
   ]
 
