@@ -298,6 +298,39 @@ test "large cells get a warning, and larger ones aren't advised" with scenarios 
   })
 }
 
+// Returns what a saved grid has for one kilometer along the middle of the strip.
+fn strip_cell(stem: Str, kilometer: Size) -> Text {
+  grid = read_file("o/{stem}.asc") else panic("no {stem}")
+  grid.lines()[7].words().list()[kilometer]
+}
+
+test "a town isn't told that no ash comes, when there are too few parcels to tell" with scenarios {
+  with_tool(() => {
+    write_puff("Mill,4500,1500")
+    options = "--cell 1000 --parcels 20 --threshold 100"
+    expect run_command("{files} --out o {options}").stdout.lines()[3..] == [
+      "Chance of a load over  100 kg/m2  Earliest ash",
+      "Mill                   clear      uncertain",
+      "",
+      "- Clear means that no run was over the load. Weather unlike the 1 date tried still could.",
+    ]
+
+    expect (read_file("o/places.csv") else "").lines()[1..] == [
+      "town,Mill,mean_load_kg_m2,0,uncertain",
+      "town,Mill,worst_load_kg_m2,0,uncertain",
+      "town,Mill,earliest_arrival_minutes,,uncertain",
+    ]
+
+    for stem in ["mean_load_kg_m2", "worst_load_kg_m2", "earliest_arrival_minutes"] {
+      expect strip_cell(stem, 4) == "-9999" and strip_cell("{stem}.uncertain", 4) == "1"
+      expect read_file("o/{stem}.svg")?.contains("M0 50H800V100H0ZM0 100H800V150H0Z' fill='url(#h")
+        == true
+    }
+
+    expect read_file("o/chance_over_1_kg_m2.asc") is none
+  })
+}
+
 test "thresholds are sorted, and each is used once" with scenarios {
   with_tool(() => {
     _ = run_command("{small} --threshold 20 --threshold 0.5 --threshold 20.0 --out o")
