@@ -120,7 +120,19 @@ fn Exposure.estimate(self, value: F64?, parcels: Size) -> Estimate {
 
 // Whether a load or an arrival time that rests on this many parcels has to be marked uncertain.
 spec fn Exposure.is_too_few(self, parcels: Int) -> Bool {
-  1 <= parcels <= 9 or (parcels == 0 and any tally in @odds.tallies { tally.status() != :clear })
+  is_clear = (every tally in @odds.tallies { tally.status() == :clear })
+    and every dose in @doses { not @odds.scale.may_be_over(dose.landed + dose.airborne, 1) }
+  1 <= parcels <= 9 or (parcels == 0 and not is_clear)
+}
+
+// Nobody is firmly told that no ash comes if any run could have brought over 1 kg/m2, with all of
+// the ash that was still in the air and four more parcels. That holds whatever the thresholds are.
+pub proof fn no_ash_is_firm_only_if_little_could_fall(place: Exposure, dose: Dose) {
+  require place.doses.has(dose), place.total_parcels == 0
+  require place.odds.scale.is_over(dose.airborne + 4, 1)
+
+  claim place.mean_load().is_uncertain and place.worst_load().is_uncertain
+  claim place.earliest_arrival().is_uncertain
 }
 
 // In kilograms per square meter.

@@ -148,27 +148,26 @@ fn expect_model_results(found: Exposure, plan: Plan, runs: [List<Fate>], cells: 
     cells.map(cell => fates.count(fate => fate is :landed(at, _) and at == cell)).max() else 0
   })
 
-  expect found.odds.tallies.map(tally => tally.threshold) == plan.thresholds
-  var is_all_clear = true
-  for tally in found.odds.tallies {
-    var surely = 0, over = 0, maybe = 0
-    for at, count in landed {
-      reach = count + runs[at].count(fate => fate is :airborne)
-      fewest = F64(count + 1) - (2.0 * F64(count + 1).sqrt()).ceil()
-      most = F64(reach + 2) + (2.0 * F64(reach + 1).sqrt()).ceil()
-      limit = F64(tally.threshold.units * plan.scale.parcels) / 100_000.0
-      surely += Int(fewest > limit)
-      over += Int(F64(count) > limit)
-      maybe += Int(most > limit)
-    }
+  reaches = List.filled_by(runs.size, at => landed[at] + runs[at].count(fate => fate is :airborne))
+  fewest = landed.map(count => F64(count + 1) - (2.0 * F64(count + 1).sqrt()).ceil())
+  most = reaches.map(reach => F64(reach + 2) + (2.0 * F64(reach + 1).sqrt()).ceil())
+  all_grams = F64(plan.scale.mass) / 900_000.0  // on a square meter, if it all fell in one cell
 
+  // A place that got no ash is judged by 1 kg/m2 too.
+  var is_all_clear = most.all(count => count <= F64(1000 * plan.scale.parcels) / all_grams)
+  expect found.odds.tallies.map(tally => tally.threshold) == plan.thresholds
+  for tally in found.odds.tallies {
+    limit = F64(tally.threshold.units * plan.scale.parcels) / all_grams
+    surely = fewest.count(count => count > limit)
+    over = landed.count(count => F64(count) > limit)
+    maybe = most.count(count => count > limit)
     expect (tally.runs, tally.surely_over, tally.over, tally.maybe_over)
       == (runs.size, surely, over, maybe)
     is_all_clear = is_all_clear and maybe == 0
   }
 
   (total, worst) = (landed.sum(), landed.max() else 0)
-  per_parcel = 100.0 / F64(plan.scale.parcels)
+  per_parcel = all_grams / 1000.0 / F64(plan.scale.parcels)
   expect (found.mean_load().value else -1.0).is_near(F64(total) * per_parcel / F64(runs.size), 1e-9)
   expect (found.worst_load().value else -1.0).is_near(F64(worst) * per_parcel, 1e-9)
 
@@ -209,7 +208,10 @@ test "a study matches a slow model" (
   minutes: Minutes,
   grams: [Grams; 3],
 ) {
-  _ = expect_model_study(mixed_plan(seed, parcels, runs, minutes, grams))
+  // Only the lighter eruption has parcels that are small enough to clear a place of 1 kg/m2.
+  plan = mixed_plan(seed, parcels, runs, minutes, grams)
+  mass = plan.scale.mass / each(1, 20)
+  _ = expect_model_study(Plan { ..plan, scale: Scale { ..plan.scale, mass } })
 }
 
 // A date's winds are steady, so the ash of an eruption's first moment flies as a blast's does.
