@@ -4,11 +4,8 @@
 SPEC.md is a brief, so these were decided without the owner. The first can make a place look
 safer than it is.
 
-- **What does a firm load promise?** Only that it rests on ten parcels, or on none at a place that's
-  clear of every threshold. With `--threshold 100` alone and few parcels, a town that gets 2 kg/m² can
-  show a firm 0, and no arrival. With `--hours 0`, one that goes on to get 93 can show a firm 2.5,
-  though the summary warns of ash in the air. Marking both as uncertain would need a load that's
-  agreed to be negligible, and would hatch more of the maps.
+- **What does a firm load promise?** With `--hours 0`, a town that goes on to get 93 kg/m² can show a
+  firm 2.5, though the summary warns of ash in the air.
 - **What of ash that's in the air beyond the map's edge when a run ends?** It counts as airborne if it
   comes back over the map within 48 hours of the eruption's end, however short `--hours` is. After
   that, and after the run, it counts only if the winds below it would carry it back, which leaves out
@@ -57,7 +54,6 @@ safer than it is.
 - Loads count only the ash that has landed when a run ends.
 - An arrival time is the quickest flight to that place in any run, rounded down to a minute, since ash
   leaves from the eruption's first moment. A parcel takes no time to rise up the plume.
-- A place that got no parcels has a firm load of 0 only if it's clear of every threshold.
 - In an `.asc` grid, an uncertain 0 is written as NODATA, and so is an arrival that never came.
 - Chances are rounded to the nearest 0.1%, and loads to three digits or a whole kg/m².
 - No date is used twice until all have been used once.

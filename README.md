@@ -77,8 +77,9 @@ The range covers only the noise in the parcels. It doesn't cover weather that wa
 in the eruption's description or in the model. A town's load is its cell's average, so large cells can
 hide a narrow plume. The summary warns of that whenever they're over 2,000 m.
 
-A `firm` load is what had landed when the runs ended. A firm 0, or an earliest ash of `none`, means only
-that no parcel landed and the place is clear of every threshold. Less ash than that may still fall.
+A `firm` load is what had landed when the runs ended. A firm 0, or an earliest ash of `none`, means that
+no parcel landed, and that the place is clear of every threshold and would be clear of 1 kg/m² too.
+Less ash than that may still fall.
 
 ## The model
 Parcels of equal mass leave a conical plume, at heights that follow Suzuki's curve. They drift with
@@ -113,7 +114,8 @@ Proved for all inputs, whenever a study finishes, of the numbers before they're 
   would have been over the threshold. Ash that's counted as off the map is left out of this.
 - A map of chances has a 0 to write only where the cell is clear.
 - A load or an arrival time is marked uncertain exactly when it rests on one to nine parcels, or on
-  none at a place that isn't clear of every threshold. An arrival time is missing only if no ash landed.
+  none at a place that isn't clear of every threshold and of 1 kg/m². An arrival time is missing only
+  if no ash landed.
 
 Only tested:
 - The physics, against the published atmosphere, Stokes's law, the diffusion equation and a slow flight.

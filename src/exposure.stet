@@ -1,6 +1,6 @@
 // All that the runs have shown about one cell, town or road.
 import ./deposit { Deposit }
-import ./loads { Scale, Threshold, enough_parcels }
+import ./loads { Scale, Threshold, enough_parcels, negligible_load }
 import ./odds { Odds }
 
 // A number for a table or a map, which always comes with whether it can be trusted.
@@ -14,6 +14,7 @@ pub type Exposure {
   runs: Size = 0,
   pub readonly total_parcels: Size = 0,
   pub readonly worst_parcels: Size = 0,  // in any one run
+  worst_reach: Size = 0,                 // the same, if that run's airborne parcels all landed here
   first_landing: F64? = none,
   pub readonly doses: ProofOnly<List<Dose>> = proof_only([]),  // one for each run
 }
@@ -42,6 +43,8 @@ pub type Exposure {
   claim @runs == @doses.size and @total_parcels == @doses.sum(dose => dose.landed)
   claim every dose in @doses { dose.landed <= @worst_parcels }
   claim @worst_parcels == 0 or any dose in @doses { dose.landed == @worst_parcels }
+  claim every dose in @doses { dose.landed + dose.airborne <= @worst_reach }
+  claim @worst_reach == 0 or any dose in @doses { dose.landed + dose.airborne == @worst_reach }
   claim (@first_landing is none) == (@total_parcels == 0)
 
 // `doses` exists only for proofs, so there's nothing of it to compare.
@@ -51,6 +54,7 @@ pub Exposure is Equal {
       and @runs == other.runs
       and @total_parcels == other.total_parcels
       and @worst_parcels == other.worst_parcels
+      and @worst_reach == other.worst_reach
       and @first_landing == other.first_landing
   }
 }
@@ -97,25 +101,34 @@ pub fn Exposure.record(edit self, run: Deposit, cells: [Size]) {
   @runs += 1
   @total_parcels += landed
   @worst_parcels = max(@worst_parcels, landed)
+  @worst_reach = max(@worst_reach, landed + run.airborne)
   @doses = proof_only(@doses + [Dose { landed, airborne: run.airborne }])
 }
 
 // An estimate that rests on no parcels at all is firm only if the place is clear of every
-// threshold.
+// threshold, and of a negligible load.
 fn Exposure.estimate(self, value: F64?, parcels: Size) -> Estimate {
   claim if 1 <= parcels <= 9 { result.is_uncertain }
   claim if parcels >= 10 { not result.is_uncertain }
-  claim if parcels == 0 {
-    result.is_uncertain == any tally in @odds.tallies { tally.status() != :clear }
-  }
+  claim if parcels == 0 { result.is_uncertain == @is_too_few(0) }
 
   is_firm = if parcels == 0 {
-    @odds.tallies.all(tally => tally.status() == :clear)
+    @odds.tallies.all(tally => tally.status() == :clear) and @is_clear_of(negligible_load)
   } else {
     parcels >= enough_parcels
   }
 
   Estimate { value, is_uncertain: not is_firm }
+}
+
+// Whether no run may have been over a load, which needn't be one of the thresholds.
+fn Exposure.is_clear_of(self, load: Threshold) -> Bool {
+  claim result == every dose in @doses {
+    not @odds.scale.may_be_over(dose.landed + dose.airborne, load)
+  }
+
+  proof loads.range_follows_the_rules(@odds.scale, @worst_reach, load)
+  @runs == 0 or loads.most_plausible(@worst_reach) <= @odds.scale.limit(load)
 }
 
 // Whether a load or an arrival time that rests on this many parcels has to be marked uncertain.

@@ -33,11 +33,22 @@ test "the worst load rests on one run's parcels, and the others on all of them" 
 }
 
 test "getting no ash is uncertain unless every threshold is ruled out" {
-  (lowest, is_uncertain): (Threshold, Bool) = each((1, true), (8, false))
-  var town = Exposure.new(scale, [lowest, 100])
+  (lowest, is_uncertain): (Threshold, Bool) = each((0.1, true), (0.8, false))
+  var town = Exposure.new(Scale { ..scale, mass: 200 }, [lowest, 100])
   town.record(run_with([]), [0])
   expect town.mean_load() == Estimate { value: 0.0, is_uncertain }
   expect town.earliest_arrival() == Estimate { value: none, is_uncertain }
+}
+
+test "getting no ash is uncertain unless 1 kg/m2 is ruled out too, in every run" {
+  // Four parcels of 250 kg are just 1 kg/m2, and one that's airborne adds two to those four.
+  (mass, airborne, is_uncertain) = each((250, 0, false), (251, 0, true), (250, 1, true))
+  var town = Exposure.new(Scale { ..scale, mass }, [100]), run = run_with([])
+  for _ in 0..airborne { run.record(:airborne) }
+  town.record(run, [0])
+  town.record(run_with([]), [0])
+  expect town.odds.tallies[0].status() == :clear
+  expect Measure.all.all(measure => town.measure(measure).is_uncertain == is_uncertain)
 }
 
 test "a run's airborne ash keeps a place from being clear, and ash off the map doesn't" {

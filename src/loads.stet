@@ -80,3 +80,7 @@ pub fn Scale.parcels_to_clear(self, threshold: Threshold) -> i128 {
 // A load or an arrival time that rests on fewer parcels than this is uncertain. With ten, a load is
 // known to within a factor of about two.
 pub const enough_parcels = 10
+
+// A place is firmly said to get no ash only if it's clear of this load, whatever the thresholds
+// are.
+pub const negligible_load: Threshold = 1
