@@ -331,6 +331,35 @@ test "a town isn't told that no ash comes, when there are too few parcels to tel
   })
 }
 
+test "a load isn't firm while most of the ash is still falling" with scenarios {
+  with_tool(() => {
+    write_puff("Dale,6500,1500")
+    write_file("e.json", puff_json.replace(`"duration_hours": 0`, `"duration_hours": 0.15`))
+    expect run_command("{files} --out o --cell 1000 --hours 0").stdout.lines()[1..] == [
+      "100,000 released = 19,795 landed + 80,205 airborne + 0 off the map.",
+      "",
+      "Chance of a load over  1 kg/m2  10 kg/m2               100 kg/m2              Earliest ash",
+      "Dale                   100.0%   uncertain, 0.0-100.0%  uncertain, 0.0-100.0%  7 min",
+      "",
+      "- Clear means that no run was over the load. Weather unlike the 1 date tried still could.",
+      "- Uncertain means that too few parcels landed to tell. More --parcels will help.",
+      "- 1 run ended with ash in the air, which adds doubt. More --hours will let it land.",
+    ]
+
+    expect (read_file("o/places.csv") else "").lines()[1..] == [
+      "town,Dale,mean_load_kg_m2,1.46,uncertain",
+      "town,Dale,worst_load_kg_m2,1.46,uncertain",
+      "town,Dale,earliest_arrival_minutes,7,firm",
+    ]
+
+    for stem in ["mean_load_kg_m2", "worst_load_kg_m2"] {
+      expect strip_cell(stem, 6) == "1.46" and strip_cell("{stem}.uncertain", 6) == "1"
+    }
+
+    expect strip_cell("earliest_arrival_minutes.uncertain", 6) == "0"
+  })
+}
+
 test "thresholds are sorted, and each is used once" with scenarios {
   with_tool(() => {
     _ = run_command("{small} --threshold 20 --threshold 0.5 --threshold 20.0 --out o")
