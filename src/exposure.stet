@@ -151,14 +151,16 @@ pub proof fn no_ash_is_firm_only_if_little_could_fall(place: Exposure, dose: Dos
 // In kilograms per square meter.
 pub fn Exposure.mean_load(self) -> Estimate {
   claim if 1 <= @total_parcels <= 9 { result.is_uncertain }
-  claim result.is_uncertain == @is_too_few(@total_parcels)
+  claim result.is_uncertain == (@is_too_few(@total_parcels)
+    or 0 < 2 * @total_parcels < @doses.sum(dose => dose.landed) + @doses.sum(dose => dose.airborne))
 
   @estimate(@odds.scale.load(@total_parcels) / F64(@runs), @total_parcels)
 }
 
 pub fn Exposure.worst_load(self) -> Estimate {
   claim if 1 <= @worst_parcels <= 9 { result.is_uncertain }
-  claim result.is_uncertain == @is_too_few(@worst_parcels)
+  claim result.is_uncertain == (@is_too_few(@worst_parcels)
+    or any dose in @doses { 0 < 2 * @worst_parcels < dose.landed + dose.airborne })
 
   @estimate(@odds.scale.load(@worst_parcels), @worst_parcels)
 }

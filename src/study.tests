@@ -1,4 +1,5 @@
 import ./eruption { Grain }
+import ./exposure { Measure }
 import ./flight { Fate }
 import ./places
 import ./samples
@@ -176,12 +177,15 @@ fn expect_model_results(found: Exposure, plan: Plan, runs: [List<Fate>], cells: 
   }))
 
   expect found.earliest_arrival().value == times.min_by(time => time).map(at => (at / 60.0).floor())
-  for (estimate, parcels) in [
-    (found.mean_load(), total),
-    (found.worst_load(), worst),
-    (found.earliest_arrival(), total),
+
+  // Ash in the air may add to a load, but it can't undo an arrival.
+  for (estimate, parcels, reach) in [
+    (found.mean_load(), total, reaches.sum()),
+    (found.worst_load(), worst, reaches.max() else 0),
+    (found.earliest_arrival(), total, total),
   ] {
-    expect estimate.is_uncertain == if parcels == 0 { not is_all_clear } else { parcels < 10 }
+    is_firm = if parcels == 0 { is_all_clear } else { parcels >= 10 and reach <= 2 * parcels }
+    expect estimate.is_uncertain == not is_firm
   }
 }
 
@@ -212,6 +216,29 @@ test "a study matches a slow model" (
   plan = mixed_plan(seed, parcels, runs, minutes, grams)
   mass = plan.scale.mass / each(1, 20)
   _ = expect_model_study(Plan { ..plan, scale: Scale { ..plan.scale, mass } })
+}
+
+test "whatever the hours and thresholds, a firm load is near to what the usual hours give" (
+  seed: Int,
+  parcels: Parcels,
+  runs: Runs,
+  minutes: Minutes,
+  grams: Grams,
+) {
+  plan = mixed_plan(seed, parcels, runs, minutes, [grams])
+  scale = Scale { ..plan.scale, mass: plan.scale.mass / each(1, 20) }
+  short = carry_out(Plan { ..plan, scale })
+  usual = carry_out(Plan { ..plan, scale, hours: 48.0 })
+  in_full = usual.cells + usual.places
+  for at, cut_short in short.cells + short.places {
+    for measure in [Measure.mean_load_kg_m2, :worst_load_kg_m2] {
+      estimate = cut_short.measure(measure)
+      if estimate.is_uncertain { continue }
+      load = estimate.value else panic("a load has a value")
+      final_load = in_full[at].measure(measure).value else panic("a load has a value")
+      expect final_load <= if load == 0.0 { 1.0 } else { 2.0 * load }
+    }
+  }
 }
 
 // A date's winds are steady, so the ash of an eruption's first moment flies as a blast's does.
