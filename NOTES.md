@@ -1,11 +1,8 @@
 # Notes
 
 ## Open questions
-SPEC.md is a brief, so these were decided without the owner. The first can make a place look
-safer than it is.
+SPEC.md is a brief, so these were decided without the owner.
 
-- **What does a firm load promise?** With `--hours 0`, a town that goes on to get 93 kg/m² can show a
-  firm 2.5, though the summary warns of ash in the air.
 - **What of ash that's in the air beyond the map's edge when a run ends?** It counts as airborne if it
   comes back over the map within 48 hours of the eruption's end, however short `--hours` is. After
   that, and after the run, it counts only if the winds below it would carry it back, which leaves out
@@ -34,6 +31,7 @@ safer than it is.
 7. Input that makes no sense is refused with its reason, and no results are left half written.
 8. No valley, ridge or cliff leaves a strip without ash under a falling plume.
 9. On level ground, following the ground changes no flight: a seed gives the ones it always has.
+10. Whatever the thresholds and hours, a load is never firm when the parcels can't support it.
 
 ## Other rules
 - A load that equals a threshold isn't over it.

@@ -77,9 +77,10 @@ The range covers only the noise in the parcels. It doesn't cover weather that wa
 in the eruption's description or in the model. A town's load is its cell's average, so large cells can
 hide a narrow plume. The summary warns of that whenever they're over 2,000 m.
 
-A `firm` load is what had landed when the runs ended. A firm 0, or an earliest ash of `none`, means that
-no parcel landed, and that the place is clear of every threshold and would be clear of 1 kg/m² too.
-Less ash than that may still fall.
+A load is what had landed when the runs ended. One above 0 is `uncertain` if it rests on fewer than ten
+parcels, or if it would more than double, were each run's airborne parcels all to land there in that
+run. A firm 0, or an earliest ash of `none`, means that no parcel landed, and that the place is clear of
+every threshold and would be clear of 1 kg/m² too. Less ash than that may still fall.
 
 ## The model
 Parcels of equal mass leave a conical plume, at heights that follow Suzuki's curve. They drift with
@@ -113,9 +114,11 @@ Proved for all inputs, whenever a study finishes, of the numbers before they're 
 - A place or a cell isn't clear if, in any run, its parcels with those still airborne and four more
   would have been over the threshold. Ash that's counted as off the map is left out of this.
 - A map of chances has a 0 to write only where the cell is clear.
-- A load or an arrival time is marked uncertain exactly when it rests on one to nine parcels, or on
-  none at a place that isn't clear of every threshold and of 1 kg/m². An arrival time is missing only
-  if no ash landed.
+- A load or an arrival time is marked uncertain when it rests on one to nine parcels, or on none at a
+  place that isn't clear of every threshold and of 1 kg/m². So is a load above 0 that each run's
+  airborne parcels could more than double. All others are firm.
+- Whatever the thresholds, a 0 or a missing arrival isn't firm if any run's airborne parcels and four
+  more would be over 1 kg/m². An arrival time is missing only if no ash landed.
 
 Only tested:
 - The physics, against the published atmosphere, Stokes's law, the diffusion equation and a slow flight.
@@ -127,7 +130,8 @@ Only tested:
 - That a count's range covers the exact 95% Poisson interval, for counts below 300. For a road, that's
   the range of its worst cell alone.
 - The values of loads and arrival times, against a slow model of generated studies, and that a longer
-  eruption's first ash comes no later.
+  eruption's first ash comes no later. Going on to 48 hours never more than doubles a firm load, or takes
+  a firm 0 over 1 kg/m².
 - The heights that a terrain's gaps get, on generated grids.
 - Finding the cells of a town or a road.
 - Reading the inputs and the options' defaults, and that the tables, grids and pictures show the right

@@ -14,7 +14,11 @@ pub type Exposure {
   runs: Size = 0,
   pub readonly total_parcels: Size = 0,
   pub readonly worst_parcels: Size = 0,  // in any one run
-  worst_reach: Size = 0,                 // the same, if that run's airborne parcels all landed here
+
+  // The same two, if each run's airborne parcels all landed here.
+  total_reach: Size = 0,
+  worst_reach: Size = 0,
+
   first_landing: F64? = none,
   pub readonly doses: ProofOnly<List<Dose>> = proof_only([]),  // one for each run
 }
@@ -43,6 +47,7 @@ pub type Exposure {
   claim @runs == @doses.size and @total_parcels == @doses.sum(dose => dose.landed)
   claim every dose in @doses { dose.landed <= @worst_parcels }
   claim @worst_parcels == 0 or any dose in @doses { dose.landed == @worst_parcels }
+  claim @total_reach == @total_parcels + @doses.sum(dose => dose.airborne)
   claim every dose in @doses { dose.landed + dose.airborne <= @worst_reach }
   claim @worst_reach == 0 or any dose in @doses { dose.landed + dose.airborne == @worst_reach }
   claim (@first_landing is none) == (@total_parcels == 0)
@@ -54,6 +59,7 @@ pub Exposure is Equal {
       and @runs == other.runs
       and @total_parcels == other.total_parcels
       and @worst_parcels == other.worst_parcels
+      and @total_reach == other.total_reach
       and @worst_reach == other.worst_reach
       and @first_landing == other.first_landing
   }
@@ -101,6 +107,7 @@ pub fn Exposure.record(edit self, run: Deposit, cells: [Size]) {
   @runs += 1
   @total_parcels += landed
   @worst_parcels = max(@worst_parcels, landed)
+  @total_reach += landed + run.airborne
   @worst_reach = max(@worst_reach, landed + run.airborne)
   @doses = proof_only(@doses + [Dose { landed, airborne: run.airborne }])
 }
@@ -119,6 +126,13 @@ fn Exposure.estimate(self, value: F64?, parcels: Size) -> Estimate {
   }
 
   Estimate { value, is_uncertain: not is_firm }
+}
+
+// A load above 0 is also uncertain if the ash in the air could more than double it. `reach` is its
+// parcels with those counted in.
+fn Exposure.load_estimate(self, load: F64, parcels: Size, reach: Size) -> Estimate {
+  if 0 < 2 * parcels < reach { return Estimate { value: load, is_uncertain: true } }
+  @estimate(load, parcels)
 }
 
 // Whether no run may have been over a load, which needn't be one of the thresholds.
@@ -151,18 +165,22 @@ pub proof fn no_ash_is_firm_only_if_little_could_fall(place: Exposure, dose: Dos
 // In kilograms per square meter.
 pub fn Exposure.mean_load(self) -> Estimate {
   claim if 1 <= @total_parcels <= 9 { result.is_uncertain }
-  claim result.is_uncertain == (@is_too_few(@total_parcels)
-    or 0 < 2 * @total_parcels < @doses.sum(dose => dose.landed) + @doses.sum(dose => dose.airborne))
+  claim result.is_uncertain
+    == (@is_too_few(@total_parcels)
+      or 0
+        < 2 * @total_parcels
+        < @doses.sum(dose => dose.landed) + @doses.sum(dose => dose.airborne))
 
-  @estimate(@odds.scale.load(@total_parcels) / F64(@runs), @total_parcels)
+  @load_estimate(@odds.scale.load(@total_parcels) / F64(@runs), @total_parcels, @total_reach)
 }
 
 pub fn Exposure.worst_load(self) -> Estimate {
   claim if 1 <= @worst_parcels <= 9 { result.is_uncertain }
-  claim result.is_uncertain == (@is_too_few(@worst_parcels)
-    or any dose in @doses { 0 < 2 * @worst_parcels < dose.landed + dose.airborne })
+  claim result.is_uncertain
+    == (@is_too_few(@worst_parcels)
+      or any dose in @doses { 0 < 2 * @worst_parcels < dose.landed + dose.airborne })
 
-  @estimate(@odds.scale.load(@worst_parcels), @worst_parcels)
+  @load_estimate(@odds.scale.load(@worst_parcels), @worst_parcels, @worst_reach)
 }
 
 // In whole minutes since the eruption began. It's rounded down, to err on the early side.

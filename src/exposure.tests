@@ -51,6 +51,28 @@ test "getting no ash is uncertain unless 1 kg/m2 is ruled out too, in every run"
   expect Measure.all.all(measure => town.measure(measure).is_uncertain == is_uncertain)
 }
 
+test "a load is firm if airborne ash could just double it, each run's in its own run" {
+  // The runs land 30 and 10 parcels. Each case has their airborne ones, and then the two marks.
+  (airborne, is_mean_uncertain, is_worst_uncertain) = each(
+    ([30, 10], false, false),
+    ([30, 11], true, false),
+    ([31, 0], false, true),
+    ([0, 50], true, false),
+    ([0, 51], true, true),
+  )
+
+  var road = Exposure.new(scale, [100])
+  for at, landed in [30, 10] {
+    var run = run_with([(0, 5, 60.0), (1, landed, 60.0)])
+    for _ in 0..airborne[at] { run.record(:airborne) }
+    road.record(run, [0, 1])
+  }
+
+  expect road.mean_load() == Estimate { value: 40.0, is_uncertain: is_mean_uncertain }
+  expect road.worst_load() == Estimate { value: 60.0, is_uncertain: is_worst_uncertain }
+  expect road.earliest_arrival() == Estimate { value: 1.0, is_uncertain: false }
+}
+
 test "a run's airborne ash keeps a place from being clear, and ash off the map doesn't" {
   (fate, maybe_over): (Fate, Size) = each((:airborne, 1), (:off_map, 0))
   var town = Exposure.new(scale, [100]), run = run_with([])
