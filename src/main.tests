@@ -360,6 +360,24 @@ test "a load isn't firm while most of the ash is still falling" with scenarios {
   })
 }
 
+test "the summary shows how high a firm chance's range goes, if that's far" with scenarios {
+  with_tool(() => {
+    write_puff("Dale,6500,1500\nBrow,8500,1500")
+    winds = List.filled_by(20, at => "d{at + 1},5000,{[10, 12, 12].get(at) else 2},270\n")
+    write_file("w.csv", "{winds_header}{winds.join("")}")
+    options = "--cell 1000 --parcels 1000 --threshold 25"
+    expect run_command("{files} --out o {options}").stdout.lines()[3..] == [
+      "Chance of a load over  25 kg/m2           Earliest ash",
+      "Dale                   5.0%, up to 15.0%  6 min",
+      "Brow                   15.0%              9 min",
+      "",
+      "- Clear means that no run was over the load. Weather unlike the 20 dates tried still could.",
+    ]
+
+    expect read_file("o/odds.csv")?.lines().get(1) == "town,Dale,25,exposed,5.0,5.0,15.0"
+  })
+}
+
 test "thresholds are sorted, and each is used once" with scenarios {
   with_tool(() => {
     _ = run_command("{small} --threshold 20 --threshold 0.5 --threshold 20.0 --out o")
