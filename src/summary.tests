@@ -1,5 +1,6 @@
 import ./grid { Grid }
 import ./loads { CellSize, ParcelCount, Scale }
+import ./odds { Odds }
 import ./samples
 
 test "the summary has the counts, the chances and the caveats" {
@@ -50,6 +51,28 @@ test "a firm chance is shown without its range, and one airborne parcel is repor
 
   expect caveats(samples.lopsided_plan(), samples.lopsided_results())
     .has("1 run ended with ash in the air, which adds doubt. More --hours will let it land.")
+}
+
+type Few = Int where 0 <= it <= 6
+
+test "a chance is shown alone only if it could at most be double" (
+  surely: Few,
+  barely: Few,
+  nearly: Few,
+) {
+  // Each parcel is 1 kg/m2, so 55 and 45 leave a run unsettled. Each of the 100 runs is 1%.
+  var found = Odds.new(Scale { mass: 1000, parcels: 1000, cell_size: 1 }, [50])
+  (over, maybe) = (surely + barely, surely + barely + nearly)
+  for (count, runs) in [(200, surely), (55, barely), (45, nearly), (0, 100 - maybe)] {
+    for _ in 0..runs { found.record(count, 0) }
+  }
+
+  expect chance_text(found.tallies[0]) == match found.tallies[0].status() {
+    :clear => "clear"
+    :uncertain => "uncertain, {surely}.0-{maybe}.0%"
+    :exposed if nearly <= over => "{over}.0%"
+    :exposed => "{over}.0%, up to {maybe}.0%"
+  }
 }
 
 test "more parcels are advised only until there are enough" {
