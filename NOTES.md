@@ -11,8 +11,7 @@ SPEC.md is a brief, so these were decided without the owner.
 - **How few parcels are too few?** A run settles a threshold only if the whole 95% range of its
   parcel count lies on one side of it. A chance is uncertain if over a tenth of the runs are
   unsettled, or if some are unsettled and none is surely over. A load or an arrival time is
-  uncertain if it rests on fewer than ten parcels. So the summary can show a plain 1.0% whose range
-  in odds.csv reaches 11.0%. And more parcels find quicker flights: with twenty times as many, the
+  uncertain if it rests on fewer than ten parcels. And more parcels find quicker flights: with twenty times as many, the
   example's firm arrivals are typically 2 minutes earlier, and one is 32.
 - **What of ash that's still in the air when a run ends?** It might all land on any one place, so
   it counts against calling that place clear.

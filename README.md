@@ -70,7 +70,8 @@ its n parcels would still be with 2√(n+1) − 1 fewer. It may have been if, wi
 counted in n, it would be with 2√(n+1) + 2 more. Both are rounded up. A chance's status is one of:
 
 - `clear`: no run may have been over.
-- `exposed`: some run surely was, and the range is ten points wide at most.
+- `exposed`: some run surely was, and the range is ten points wide at most. If the runs that may have
+  been over are more than twice those that were, the summary shows the top too: `5.0%, up to 15.0%`.
 - `uncertain`: anything else. More parcels will narrow it.
 
 The range covers only the noise in the parcels. It doesn't cover weather that wasn't tried, or errors

@@ -45,6 +45,9 @@ fn chances(plan: Plan, found: Study) -> Text {
 fn chance_text(tally: Tally) -> Text {
   match tally.status() {
     :clear => "clear"
+    :exposed if tally.maybe_over > 2 * tally.over => {
+      "{tally.chance()}%, up to {tally.highest_chance()}%"
+    }
     :exposed => "{tally.chance()}%"
     :uncertain => "uncertain, {tally.lowest_chance()}-{tally.highest_chance()}%"
   }

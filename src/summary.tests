@@ -39,7 +39,7 @@ test "a study with no towns or roads has no table" {
   expect text(plan, study.carry_out(plan)).lines()[3].starts_with("- Clear means")
 }
 
-test "a firm chance is shown without its range, and one airborne parcel is reported" {
+test "a firm chance is shown without a narrow range, and one airborne parcel is reported" {
   expect text(samples.lopsided_plan(), samples.lopsided_results()).lines()[..6] == [
     "21 runs of 1,000 parcels, on 4 of 4 dates, with seed 1 and cells of 10000 m.",
     "21,000 released = 1,300 landed + 1 airborne + 19,699 off the map.",
