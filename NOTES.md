@@ -1,23 +1,7 @@
 # Notes
 
 ## Open questions
-SPEC.md is a brief, so these were decided without the owner.
-
-- **What of ash that's in the air beyond the map's edge when a run ends?** It counts as airborne if it
-  comes back over the map within 48 hours of the eruption's end, however short `--hours` is. After
-  that, and after the run, it counts only if the winds below it would carry it back, which leaves out
-  turbulence. Counting all such ash as airborne would be safer still, but then fine ash far downwind
-  would keep most places from being clear.
-- **How few parcels are too few?** A run settles a threshold only if the whole 95% range of its
-  parcel count lies on one side of it. A chance is uncertain if over a tenth of the runs are
-  unsettled, or if some are unsettled and none is surely over. A load or an arrival time is
-  uncertain if it rests on fewer than ten parcels. And more parcels find quicker flights: with twenty times as many, the
-  example's firm arrivals are typically 2 minutes earlier, and one is 32.
-- **What of ash that's still in the air when a run ends?** It might all land on any one place, so
-  it counts against calling that place clear.
-- **What is a road's load?** That of its worst stretch, since one buried stretch closes a road.
-  The worst of many noisy cells errs high, and the range doesn't allow for that. A long road with 0.45
-  kg/m² at its worst, or four parcels to a cell, shows a firm mean load of 0.97.
+None.
 
 ## Rules that must always hold
 1. Every parcel is counted exactly once, as landed, airborne or off the map.
@@ -47,10 +31,18 @@ SPEC.md is a brief, so these were decided without the owner.
   crater's wall, or far above the foot of a cliff by the vent.
 - A parcel that leaves the map may be blown back. It's off the map if it lands outside, or if it's
   outside when the run ends and isn't coming back. Then it adds no doubt to any place.
+- Ash beyond the map's edge is airborne if it comes back over the map within 48 hours of the eruption's
+  end, however short `--hours` is. After that, and after the run, it counts only if the winds below it
+  would carry it back as it follows the ground, which leaves out turbulence.
+- Ash that's still in the air when a run ends might all land on any one place, so it counts against
+  calling that place clear.
+- A road's load is that of its worst stretch, since one buried stretch closes a road. The worst of many
+  noisy cells errs high, and the range doesn't allow for that.
 - A longer `--hours` changes no flight. It only shows more of each.
 - Loads count only the ash that has landed when a run ends.
 - An arrival time is the quickest flight to that place in any run, rounded down to a minute, since ash
-  leaves from the eruption's first moment. A parcel takes no time to rise up the plume.
+  leaves from the eruption's first moment. A parcel takes no time to rise up the plume. An arrival is
+  uncertain if it rests on fewer than ten parcels, and more parcels can make even a firm one earlier.
 - In an `.asc` grid, an uncertain 0 is written as NODATA, and so is an arrival that never came.
 - Chances are rounded to the nearest 0.1%, and loads to three digits or a whole kg/m².
 - No date is used twice until all have been used once.

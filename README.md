@@ -10,17 +10,17 @@ town and road would get a troublesome load.
 The example's volcano is made up. It takes about six seconds on four cores, and prints:
 
     48 runs of 100,000 parcels, on 48 of 48 dates, with seed 1 and cells of 2000 m.
-    4,800,000 released = 3,147,145 landed + 0 airborne + 1,652,855 off the map.
+    4,800,000 released = 3,172,692 landed + 0 airborne + 1,627,308 off the map.
 
-    Chance of a load over  1 kg/m2              10 kg/m2  100 kg/m2  Earliest ash
-    Ashford                37.5%                29.2%     4.2%       11 min
-    Brookvale              29.2%                22.9%     clear      26 min
-    Eastgate               8.3%                 2.1%      clear      52 min
-    Northmoor              10.4%                8.3%      clear      20 min
-    Southwick              8.3%                 2.1%      clear      33 min
-    Port Lorn              uncertain, 0.0-2.1%  clear     clear      uncertain, 1 h 10 min
-    Coast Road (road)      29.2%                20.8%     clear      20 min
-    Pass Road (road)       68.8%                62.5%     14.6%      10 min
+    Chance of a load over  1 kg/m2               10 kg/m2  100 kg/m2             Earliest ash
+    Ashford                37.5%                 29.2%     4.2%                  10 min
+    Brookvale              29.2%                 22.9%     clear                 26 min
+    Eastgate               uncertain, 2.1-12.5%  2.1%      clear                 52 min
+    Northmoor              10.4%                 8.3%      clear                 20 min
+    Southwick              8.3%                  2.1%      clear                 34 min
+    Port Lorn              uncertain, 0.0-2.1%   clear     clear                 1 h 10 min
+    Coast Road (road)      27.1%                 20.8%     clear                 20 min
+    Pass Road (road)       68.8%                 62.5%     uncertain, 6.3-20.8%  10 min
 
     - Clear means that no run was over the load. Weather unlike the 48 dates tried still could.
     - Uncertain means that too few parcels landed to tell. More --parcels will help.
@@ -135,8 +135,8 @@ Only tested:
   a firm 0 over 1 kg/m².
 - The heights that a terrain's gaps get, on generated grids.
 - Finding the cells of a town or a road.
-- Reading the inputs and the options' defaults, and that the tables, grids and pictures show the right
-  numbers and marks.
+- Reading the inputs and the options' defaults, and that the summary, tables, grids and pictures show
+  the right numbers, marks and warnings.
 - That a seed repeats a study, and that the results' folder is whole or absent after a crash.
 
 Checked as it runs:
