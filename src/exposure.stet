@@ -152,6 +152,15 @@ spec fn Exposure.is_too_few(self, parcels: Int) -> Bool {
   1 <= parcels <= 9 or (parcels == 0 and not is_clear)
 }
 
+// Whether a load above 0 would more than double, were each run's airborne parcels all to land here.
+spec fn Exposure.could_more_than_double_mean(self) -> Bool {
+  0 < 2 * @total_parcels < @total_parcels + @doses.sum(dose => dose.airborne)
+}
+
+spec fn Exposure.could_more_than_double_worst(self) -> Bool {
+  any dose in @doses { 0 < 2 * @worst_parcels < dose.landed + dose.airborne }
+}
+
 // Nobody is firmly told that no ash comes if any run could have brought over 1 kg/m2, with all of
 // the ash that was still in the air and four more parcels. That holds whatever the thresholds are.
 pub proof fn no_ash_is_firm_only_if_little_could_fall(place: Exposure, dose: Dose) {
@@ -165,20 +174,14 @@ pub proof fn no_ash_is_firm_only_if_little_could_fall(place: Exposure, dose: Dos
 // In kilograms per square meter.
 pub fn Exposure.mean_load(self) -> Estimate {
   claim if 1 <= @total_parcels <= 9 { result.is_uncertain }
-  claim result.is_uncertain
-    == (@is_too_few(@total_parcels)
-      or 0
-        < 2 * @total_parcels
-        < @doses.sum(dose => dose.landed) + @doses.sum(dose => dose.airborne))
+  claim result.is_uncertain == (@is_too_few(@total_parcels) or @could_more_than_double_mean())
 
   @load_estimate(@odds.scale.load(@total_parcels) / F64(@runs), @total_parcels, @total_reach)
 }
 
 pub fn Exposure.worst_load(self) -> Estimate {
   claim if 1 <= @worst_parcels <= 9 { result.is_uncertain }
-  claim result.is_uncertain
-    == (@is_too_few(@worst_parcels)
-      or any dose in @doses { 0 < 2 * @worst_parcels < dose.landed + dose.airborne })
+  claim result.is_uncertain == (@is_too_few(@worst_parcels) or @could_more_than_double_worst())
 
   @load_estimate(@odds.scale.load(@worst_parcels), @worst_parcels, @worst_reach)
 }
