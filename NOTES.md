@@ -1,13 +1,16 @@
 # Notes
 
 ## Open questions
-None.
+- When a combined worst load is judged, which of an eruption's runs gets the ten more parcels? It's
+  taken to be the worst once the airborne parcels have landed, and not before. Where the two differ,
+  this marks more loads as uncertain.
 
 ## Rules that must always hold
 1. Every parcel is counted exactly once, as landed, airborne or off the map.
 2. A higher load threshold never shows a higher chance.
 3. An estimate that rests on too few parcels is marked as uncertain, and is never called safe.
-4. A chance is the share of the runs in which the load was over the threshold, and one that isn't
+4. An eruption's chance is the share of its runs in which the load was over the threshold. A combined
+   chance is the exact sum of each eruption's share times its own, rounded once. A chance that isn't
    zero is never shown as zero.
 5. Ash goes where the wind blows it, and falls as fast as its size and the air allow.
 6. The same files, options and seed give the same results.
@@ -15,6 +18,9 @@ None.
 8. No valley, ridge or cliff leaves a strip without ash under a falling plume.
 9. On level ground, following the ground changes no flight: a seed gives the ones it always has.
 10. Whatever the thresholds and hours, a load is never firm when the parcels can't support it.
+11. Each eruption's subfolder is, byte for byte, what that eruption gives alone with the same options.
+12. However small an eruption's weight, a place that it may put over a load is never clear of that load.
+13. Reordering the eruptions, or scaling all the weights alike, changes no chance or mark.
 
 ## Other rules
 - A load that equals a threshold isn't over it.
@@ -49,3 +55,5 @@ None.
 - Winds are blended between levels. Above or below a profile, its nearest level holds.
 - The grains' percents have to add up to between 99 and 101, and are scaled to 100.
 - Numbers beyond what nature allows, such as a wind of -9999 m/s, are refused with the allowed range.
+- With over 20 eruptions, the file at fault is the 21st. A `name` or a `weight` of `null` is refused.
+- A combined picture's caption begins as the summary does, with the number of eruptions.
