@@ -173,7 +173,7 @@ fn label(frame: Frame, x: F64, y: F64, name: Str, style: Str) -> Html {
 fn swatches(key: Legend) -> List<Html> {
   var entries = key.bands.map(band => (band.color, band.label))
   entries.push(("none", key.blank))
-  entries.push(("url(#hatch)", "uncertain: few parcels"))
+  entries.push(("url(#hatch)", "uncertain"))
 
   var parts = List<Html>()
   for at, (fill, meaning) in entries {

@@ -14,6 +14,10 @@ test "a town's cell is colored by its chance, or hatched if that's uncertain" {
   expect svg.contains(`<polyline points="280,360 520,360"`)
 }
 
+test "the legend doesn't blame the hatching on few parcels, since airborne ash is a cause too" {
+  expect draw_sample(samples.plan(1000)).contains(">uncertain</text>")
+}
+
 test "neighbors in a row are one rectangle, which ends with the row" {
   grid = Grid { west: 0.0, south: 0.0, cell_size: 1.0, columns: 4, rows: 2 }
   expect Frame.new(grid).outline(grid, cell => cell is 0 | 2 | 3 | 4)
