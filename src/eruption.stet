@@ -15,9 +15,20 @@ type Suzuki = F64 where 1.0 <= it <= 100.0, "must be 1 to 100"
 type HorizontalDiffusion = F64 where 0.0 <= it <= 1e6, "must be 0 to 1000000"
 type VerticalDiffusion = F64 where 0.0 <= it <= 1000.0, "must be 0 to 1000"
 
+// A name becomes a folder's. It has no dot, so it can't be that of a file of results.
+const name_characters = ascii_set_where(c => c is 'a'..='z' | 'A'..='Z' | '0'..='9' | '-' | '_')
+
+pub type Name = Text
+  where 1 <= it.size <= 30 and it.bytes.all(byte => name_characters.has(byte)),
+    "must be 1 to 30 ASCII letters, digits, hyphens or underscores"
+
+pub type Weight = Decimal(3) where 0.001 <= it <= 1000, "must be 0.001 to 1000"
+
 pub data Grain { diameter_mm: Diameter, density_kg_m3: Density, percent: Percent }
 
 pub data Eruption {
+  name: Name? = none,  // A lone eruption needs no name or weight.
+  weight: Weight? = none,
   vent_x_m: Coordinate,
   vent_y_m: Coordinate,
   mass_kg: Mass,
@@ -29,12 +40,20 @@ pub data Eruption {
   vertical_diffusion_m2_s: VerticalDiffusion = 10.0,
 } where 99.0 <= total_percent(grains) <= 101.0, "the grains' percents must add up to 100"
 
-pub Eruption is Json
+pub Eruption is Json { null_is_none = false }
 
 fn total_percent(grains: [Grain]) -> F64 { grains.sum(grain => grain.percent) }
 
 pub fn parse(text: Str) -> Eruption {
-  json.decode_strict<Eruption>(text) catch e { fail BadInput { reason: "{e}" } }
+  decode(text) catch e { fail BadInput { reason: "{e}" } }
+}
+
+fn decode(text: Str) -> Eruption {
+  eruption = json.decode_strict<Eruption>(text)
+
+  // A Decimal is read even from a string, but a weight has to be a number, as the others are.
+  _ = json.parse(text).at("weight").opt_float()
+  eruption
 }
 
 pub fn Eruption.vent(self) -> Point { Point { x: @vent_x_m, y: @vent_y_m } }

@@ -58,6 +58,33 @@ test "the percents add up to between 99 and 101, and none is negative" {
   expect refusal(`"percent": 0`, `"percent": -0.5`).contains("must be 0 to 100")
 }
 
+fn with_field(name: Str, value: Str) -> Text {
+  sample.replace(`"grains"`, "\"{name}\": {value}, \"grains\"")
+}
+
+test "a name has 1 to 30 ASCII letters, digits, hyphens or underscores" {
+  for name in ["a", "-", "East_flank-2", "AZaz09", "x".repeat(30)] {
+    expect parse(with_field("name", json.quote(name))).name == name
+  }
+
+  for name in ["", "x".repeat(31), "a b", "a/b", "..", "runs.csv", "Hekla\n", "Öræfi"] {
+    expect refusal(sample, with_field("name", json.quote(name))).contains("must be 1 to 30 ASCII")
+  }
+
+  expect refusal(sample, with_field("name", each("7", "null"))).contains("name")
+}
+
+test "a weight is read exactly" {
+  (text, units) =
+    each(("0.001", 1), ("1e-3", 1), ("0.29", 290), ("2.5000", 2500), ("1000", 1_000_000))
+  expect parse(with_field("weight", text)).weight?.units == units
+}
+
+test "a weight is from 0.001 to 1000, to three places at most" {
+  text = each("0", "-1", "0.0009", "0.0015", "1.0000001", "1000.001", "1e30", `"3"`, "null")
+  expect refusal(sample, with_field("weight", text)).contains("weight")
+}
+
 const count = 40_000
 
 fn released(description: Str = sample) -> List<Parcel> {
