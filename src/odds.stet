@@ -23,16 +23,33 @@ pub proof fn percent_keeps_order(fewer: Size, more: Size, runs: Size) {
 }
 
 // How many runs put a load over one threshold at one place. `over` goes by each run's count of
-// parcels, and the other two by the ends of that count's plausible range.
+// parcels, and the other two by the ends of that count's plausible range. In a blend of
+// eruptions, each run counts as many times as its eruption's weight, so the shares stay exact.
 pub type Tally {
   pub readonly threshold: Threshold,
-  limit: i128,
+  limit: i128 = 0,  // A blend has no use for this.
   pub readonly runs: Size = 0,
   pub readonly surely_over: Size = 0,
   pub readonly over: Size = 0,
   pub readonly maybe_over: Size = 0,
 }
   claim @surely_over <= @over <= @maybe_over <= @runs
+
+// A blend's tally, before any eruption is in it.
+pub fn Tally.new(threshold: Threshold) -> Tally { Tally { threshold } }
+
+// Returns this tally with one eruption's runs added to it, each `weight` times.
+pub fn Tally.plus(self, own: Tally, weight: Size) -> Tally {
+  require own.threshold == @threshold
+
+  Tally {
+    ..self,
+    runs: @runs + weight * own.runs,
+    surely_over: @surely_over + weight * own.surely_over,
+    over: @over + weight * own.over,
+    maybe_over: @maybe_over + weight * own.maybe_over,
+  }
+}
 
 pub fn Tally.chance(self) -> Percent {
   claim result == percent(@over, @runs)

@@ -3,12 +3,19 @@ import random
 // Each parcel adds 1 kg/m2 to a cell.
 const unit = Scale { mass: 1000, parcels: 1000, cell_size: 1 }
 
-// Returns the chance, its range and its status after runs that landed these counts.
-fn outcome(threshold: Threshold, counts: [Size], airborne: Size = 0) -> Text {
+fn tally_of(threshold: Threshold, counts: [Size], airborne: Size = 0) -> Tally {
   var odds = Odds.new(unit, [threshold])
   for count in counts { odds.record(count, airborne) }
-  tally = odds.tallies[0]
+  odds.tallies[0]
+}
+
+fn describe(tally: Tally) -> Text {
   "{tally.chance()} ({tally.lowest_chance()} to {tally.highest_chance()}) {tally.status().name}"
+}
+
+// Returns the chance, its range and its status after runs that landed these counts.
+fn outcome(threshold: Threshold, counts: [Size], airborne: Size = 0) -> Text {
+  describe(tally_of(threshold, counts, airborne))
 }
 
 test "counts far from the threshold give a firm chance" {
@@ -67,4 +74,28 @@ test "a place that's truly just over a threshold is seldom called clear, even by
   }
 
   expect cleared <= 25
+}
+
+// Each eruption has a weight and its runs' counts. The threshold is 50 parcels.
+fn blended(eruptions: [(Size, List<Size>)]) -> Text {
+  var tally = Tally.new(50)
+  for (weight, counts) in eruptions { tally = tally.plus(tally_of(50, counts), weight) }
+  describe(tally)
+}
+
+test "a blended chance is rounded only once" {
+  // Half of 66.7 would round to 33.4.
+  expect blended([(1, [200, 200, 0]), (1, [0, 0, 0])]) == "33.3 (33.3 to 33.3) exposed"
+  expect blended([(3, [200, 55, 45, 0]), (1, [200, 0, 0, 0])]) == "43.8 (25.0 to 62.5) uncertain"
+}
+
+test "a blend is clear only if even its least likely eruption is" {
+  expect blended([(1_000_000, [0]), (1, [0])]) == "0.0 (0.0 to 0.0) clear"
+  expect blended([(1_000_000, [0]), (1, [45])]) == "0.0 (0.0 to 0.1) uncertain"
+  expect blended([(1_000_000, [0]), (1, [200])]) == "0.1 (0.1 to 0.1) exposed"
+}
+
+test "a blend is exposed by the width of its range before rounding" {
+  expect blended([(900_000, [200]), (100_000, [45])]) == "90.0 (90.0 to 100.0) exposed"
+  expect blended([(899_999, [200]), (100_000, [45])]) == "90.0 (90.0 to 100.0) uncertain"
 }
