@@ -11,13 +11,13 @@ pub data Dose { landed: Size, airborne: Size }
 
 pub type Exposure {
   pub readonly odds: Odds,
-  runs: Size = 0,
+  pub readonly runs: Size = 0,
   pub readonly total_parcels: Size = 0,
   pub readonly worst_parcels: Size = 0,  // in any one run
 
   // The same two, if each run's airborne parcels all landed here.
-  total_reach: Size = 0,
-  worst_reach: Size = 0,
+  pub readonly total_reach: Size = 0,
+  pub readonly worst_reach: Size = 0,
 
   first_landing: F64? = none,
   pub readonly doses: ProofOnly<List<Dose>> = proof_only([]),  // one for each run
