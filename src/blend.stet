@@ -3,7 +3,7 @@
 import big
 import ./deposit
 import ./eruption { Weight }
-import ./exposure { Estimate, Exposure }
+import ./exposure { Estimate, Exposure, Figures, Measure }
 import ./loads { Threshold, enough_parcels }
 import ./odds { Tally }
 
@@ -90,3 +90,15 @@ pub fn Blend.worst_load(self) -> Estimate {
 }
 
 pub fn Blend.earliest_arrival(self) -> Estimate { @arrival }
+
+pub Blend is Figures {
+  fn by_threshold(self) -> [Tally] { @tallies }
+
+  fn measure(self, measure: Measure) -> Estimate {
+    match measure {
+      :mean_load_kg_m2 => @mean_load()
+      :worst_load_kg_m2 => @worst_load()
+      :earliest_arrival_minutes => @earliest_arrival()
+    }
+  }
+}

@@ -1,7 +1,7 @@
 // All that the runs have shown about one cell, town or road.
 import ./deposit { Deposit }
 import ./loads { Scale, Threshold, enough_parcels, negligible_load }
-import ./odds { Odds }
+import ./odds { Odds, Tally }
 
 // A number for a table or a map, which always comes with whether it can be trusted.
 pub data Estimate { value: F64?, is_uncertain: Bool }
@@ -198,19 +198,30 @@ pub fn Exposure.earliest_arrival(self) -> Estimate {
 // The cases' names are used in the results.
 pub type Measure = mean_load_kg_m2 | worst_load_kg_m2 | earliest_arrival_minutes
 
-pub fn Exposure.measure(self, measure: Measure) -> Estimate {
-  match measure {
-    :mean_load_kg_m2 => @mean_load()
-    :worst_load_kg_m2 => @worst_load()
-    :earliest_arrival_minutes => @earliest_arrival()
+// What the tables and maps show of a place, whether it comes from one eruption or a blend of them.
+pub trait Figures {
+  // There's one for each threshold.
+  by_threshold(self) -> [Tally] uses nothing
+  measure(self, measure: Measure) -> Estimate uses nothing
+}
+
+pub Exposure is Figures {
+  fn by_threshold(self) -> [Tally] { @odds.tallies }
+
+  fn measure(self, measure: Measure) -> Estimate {
+    match measure {
+      :mean_load_kg_m2 => @mean_load()
+      :worst_load_kg_m2 => @worst_load()
+      :earliest_arrival_minutes => @earliest_arrival()
+    }
   }
 }
 
 // In percent, for the threshold at this index.
-pub fn Exposure.chance(self, threshold: Size) -> Estimate {
-  claim result.is_uncertain == (@odds.tallies[threshold].status() == :uncertain)
-  claim result.value is some(value) and (value == 0.0) == (@odds.tallies[threshold].over == 0)
+pub fn Figures.chance(self, threshold: Size) -> Estimate {
+  claim result.is_uncertain == (@by_threshold()[threshold].status() == :uncertain)
+  claim result.value is some(value) and (value == 0.0) == (@by_threshold()[threshold].over == 0)
 
-  tally = @odds.tallies[threshold]
+  tally = @by_threshold()[threshold]
   Estimate { value: F64(tally.chance().units) / 10.0, is_uncertain: tally.status() == :uncertain }
 }

@@ -1,5 +1,5 @@
 // A study's maps, and their form as ESRI ASCII grids for a GIS.
-import ./exposure { Estimate, Measure }
+import ./exposure { Estimate, Figures, Measure }
 import ./grid { Grid }
 import ./loads { Threshold }
 import ./study { Plan, Study }
@@ -25,11 +25,13 @@ pub fn Subject.file_stem(self) -> Text {
 // A map, with an estimate for each of the grid's cells.
 pub data Raster { subject: Subject, grid: Grid, estimates: List<Estimate> }
 
-pub fn Raster.new(plan: Plan, found: Study, subject: Subject) -> Raster {
+pub fn Raster.new(plan: Plan, found: Study<any Figures>, subject: Subject) -> Raster {
   // A map of chances shows 0 only where a cell is clear.
   claim if subject is :chance(index, _) {
     every cell, estimate in result.estimates {
-      if value_to_show(estimate) == 0.0 { found.cells[cell].odds.tallies[index].status() == :clear }
+      if value_to_show(estimate) == 0.0 {
+        found.cells[cell].by_threshold()[index].status() == :clear
+      }
     }
   }
 

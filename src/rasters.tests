@@ -46,3 +46,9 @@ test "a grid says where it is, and each threshold's map has that threshold's cha
   expect maps[1].values() == "{placed}\n14.3 0.0 0.0\n0.0 0.0 0.0\n"
   expect maps[1].uncertainty() == "{placed}\n0 0 0\n0 0 0\n"
 }
+
+test "a blend's map has the combined chances, and keeps its gaps and marks" {
+  map = Raster.new(samples.plan(1000), samples.weighted_results(), :chance(0, 1))
+  expect map.values() == sample_grid("0.0", "-9999", "18.8")
+  expect map.uncertainty() == sample_grid("0", "1", "0")
+}

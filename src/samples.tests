@@ -1,4 +1,5 @@
 // Inputs that several modules' tests share.
+import ./blend { Blend }
 import ./deposit { Deposit }
 import ./eruption { Eruption, Grain }
 import ./exposure { Exposure }
@@ -115,4 +116,23 @@ pub fn lopsided_results() -> Study {
   }
 
   Study { runs, places: [cells[0], cells[5]], cells }
+}
+
+// `results()` with a share of a quarter, and an eruption like it whose ash all left the map.
+pub fn weighted_results() -> Study<Blend> {
+  (given, found) = (plan(1000), results())
+  var missed = Exposure.new(given.scale, given.thresholds)
+  for _ in found.runs { missed.record(Deposit.new(1), [0]) }
+  Study {
+    runs: found.runs + found.runs.map(run => Run { ..run, landed: 0, off_map: 1000 }),
+    cells: found.cells.map(own => one_to_three(own, missed)),
+    places: found.places.map(own => one_to_three(own, missed)),
+  }
+}
+
+fn one_to_three(rare: Exposure, usual: Exposure) -> Blend {
+  var both = Blend.new(rare.odds.tallies.map(tally => tally.threshold))
+  both.add(rare, 1)
+  both.add(usual, 3)
+  both
 }

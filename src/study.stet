@@ -73,7 +73,7 @@ fn Plan.drop_ash(self, profile: Size, seed: u64) -> Deposit {
 pub data Run { profile: Size, seed: u64, landed: Size, airborne: Size, off_map: Size }
 
 // `cells` follows the order of the plan's map, and `places` that of its places.
-pub data Study { runs: List<Run>, cells: List<Exposure>, places: List<Exposure> }
+pub data Study<T = Exposure> { runs: List<Run>, cells: List<T>, places: List<T> }
 
 pub fn carry_out(plan: Plan) -> Study uses nothing {
   claim result.runs.size == plan.runs

@@ -1,19 +1,19 @@
 // A study's main results and its caveats, for a person to read.
 import unicode
-import ./exposure { Estimate }
+import ./exposure { Estimate, Figures }
 import ./odds { Tally }
 import ./study { Plan, Study }
 import ./tables { threshold_text }
 
-pub fn text(plan: Plan, found: Study) -> Text {
+pub fn text(plan: Plan, found: Study<any Figures>) -> Text {
   notes = caveats(plan, found).map(note => "- {note}\n").join("")
   table_of_places = if plan.places.is_empty() { "" } else { "{chances(plan, found)}\n" }
   "{overview(plan, found)}\n{table_of_places}{notes}"
 }
 
-fn dates_used(found: Study) -> Size { Set.of(found.runs.map(run => run.profile)).size }
+fn dates_used(found: Study<any Figures>) -> Size { Set.of(found.runs.map(run => run.profile)).size }
 
-fn overview(plan: Plan, found: Study) -> Text {
+fn overview(plan: Plan, found: Study<any Figures>) -> Text {
   runs = plan.runs.with_noun("run", "runs")
   parcels = plan.scale.parcels.with_noun("parcel", "parcels")
   dates = "{dates_used(found)} of {plan.profiles.size.with_noun("date", "dates")}"
@@ -28,14 +28,14 @@ fn overview(plan: Plan, found: Study) -> Text {
     """
 }
 
-fn chances(plan: Plan, found: Study) -> Text {
+fn chances(plan: Plan, found: Study<any Figures>) -> Text {
   loads = plan.thresholds.map(threshold => "{threshold_text(threshold)} kg/m2")
   var rows: List<List<Text>> = [["Chance of a load over"] + loads + ["Earliest ash"]]
   for index, place in plan.places {
     exposure = found.places[index]
     var row: List<Text> = [if place.kind == :road { "{place.name} (road)" } else { place.name }]
-    for tally in exposure.odds.tallies { row.push(chance_text(tally)) }
-    row.push(arrival_text(exposure.earliest_arrival()))
+    for tally in exposure.by_threshold() { row.push(chance_text(tally)) }
+    row.push(arrival_text(exposure.measure(:earliest_arrival_minutes)))
     rows.push(row)
   }
 
@@ -64,7 +64,7 @@ fn arrival_text(arrival: Estimate) -> Text {
   if arrival.is_uncertain { "uncertain, {time}" } else { time }
 }
 
-fn caveats(plan: Plan, found: Study) -> List<Text> {
+fn caveats(plan: Plan, found: Study<any Figures>) -> List<Text> {
   tried = dates_used(found).with_noun("date", "dates")
   var notes: List<Text> = [
     "Clear means that no run was over the load. Weather unlike the {tried} tried still could.",
@@ -75,7 +75,7 @@ fn caveats(plan: Plan, found: Study) -> List<Text> {
     notes.push("Cells of {size} m can hide a narrow plume, so a place may get more than is shown.")
   }
 
-  if found.places.any(place => place.odds.tallies.any(tally => tally.status() == :uncertain)) {
+  if found.places.any(place => place.by_threshold().any(tally => tally.status() == :uncertain)) {
     notes.push("Uncertain means that too few parcels landed to tell. More --parcels will help.")
   }
 

@@ -1,6 +1,6 @@
 // A study's results as CSV tables.
 import csv
-import ./exposure { Measure }
+import ./exposure { Figures, Measure }
 import ./loads { Threshold }
 import ./study { Plan, Study }
 
@@ -29,11 +29,11 @@ fn table_with(header: Str) -> csv.Writer {
 }
 
 // A row for each place and threshold.
-pub fn odds(plan: Plan, found: Study) -> Text {
+pub fn odds(plan: Plan, found: Study<any Figures>) -> Text {
   var writer =
     table_with("kind name threshold_kg_m2 status chance_percent low_percent high_percent")
   for index, place in plan.places {
-    for tally in found.places[index].odds.tallies {
+    for tally in found.places[index].by_threshold() {
       writer.write_row([
         place.kind.name,
         place.name,
@@ -50,7 +50,7 @@ pub fn odds(plan: Plan, found: Study) -> Text {
 }
 
 // A row for each place and measure. An arrival time is empty if no ash arrived.
-pub fn measures(plan: Plan, found: Study) -> Text {
+pub fn measures(plan: Plan, found: Study<any Figures>) -> Text {
   var writer = table_with("kind name measure value status")
   for index, place in plan.places {
     for measure in Measure.all {
@@ -65,7 +65,7 @@ pub fn measures(plan: Plan, found: Study) -> Text {
 }
 
 // A row for each run, which accounts for all of its parcels.
-pub fn runs(plan: Plan, found: Study) -> Text {
+pub fn runs(plan: Plan, found: Study<any Figures>) -> Text {
   var writer = table_with("run date released landed airborne off_map")
   for index, run in found.runs {
     writer.write_row([

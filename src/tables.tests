@@ -66,3 +66,14 @@ test "a chance and the two ends of its range each have their own column" {
 
     """
 }
+
+test "a blend's tables have the combined figures" {
+  (plan, found) = (samples.plan(1000), samples.weighted_results())
+  expect odds(plan, found).lines()[7] == "road,Crossing,1,exposed,18.8,18.8,25.0"
+  expect measures(plan, found).lines()[1..5] == [
+    "town,Eastby,mean_load_kg_m2,11.3,firm",
+    "town,Eastby,worst_load_kg_m2,60.0,firm",
+    "town,Eastby,earliest_arrival_minutes,15,firm",
+    "town,Westby,mean_load_kg_m2,0.0500,uncertain",
+  ]
+}
