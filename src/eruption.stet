@@ -56,6 +56,15 @@ fn decode(text: Str) -> Eruption {
   eruption
 }
 
+// These two are for an eruption that's one of several.
+pub fn Eruption.given_name(self) -> Name {
+  @name else panic("each of several eruptions has a name")
+}
+
+pub fn Eruption.given_weight(self) -> Weight {
+  @weight else panic("each of several eruptions has a weight")
+}
+
 pub fn Eruption.vent(self) -> Point { Point { x: @vent_x_m, y: @vent_y_m } }
 
 // A share of the erupted mass, all of one grain size. `grain` is an index into the eruption's

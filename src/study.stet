@@ -1,7 +1,8 @@
 // Repeats an eruption under seeded choices of weather, and gathers the results.
 import random
+import ./blend { Blend }
 import ./deposit { Deposit }
-import ./eruption { Eruption, Hours }
+import ./eruption { Eruption, Hours, Weight }
 import ./exposure { Exposure }
 import ./flight { Sky }
 import ./grid { Grid }
@@ -224,4 +225,31 @@ pub proof fn no_cell_at_risk_is_clear(plan: Plan, cell: Size, at: Size) {
       }
     }
   }
+}
+
+// Carries out plans that differ only in their eruptions, and blends their results. It lists each
+// one's runs in turn. Each own study is shown to `report` and then dropped, since it may take
+// gigabytes.
+pub fn weigh<E>(plans: [Plan], report: fn(Plan, Study) fails E) -> Study<Blend> {
+  require not plans.is_empty()
+
+  empty = Blend.new(plans[0].thresholds)
+  var runs = List<Run>()
+  var at_cells = List.filled(plans[0].map.cell_count(), empty)
+  var at_places = List.filled(plans[0].places.size, empty)
+  for plan in plans {
+    own = carry_out(plan)
+    report(plan, own)
+    runs.extend(own.runs)
+    blend_in(edit at_cells, own.cells, plan.eruption.given_weight())
+    blend_in(edit at_places, own.places, plan.eruption.given_weight())
+  }
+
+  Study { runs, cells: at_cells, places: at_places }
+}
+
+fn blend_in(edit blends: List<Blend>, own: [Exposure], weight: Weight) {
+  require blends.size == own.size
+
+  for at, edit blended in blends { blended.add(own[at], weight) }
 }

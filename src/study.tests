@@ -1,5 +1,5 @@
 import ./eruption { Grain }
-import ./exposure { Measure }
+import ./exposure { Estimate, Figures, Measure }
 import ./flight { Fate }
 import ./places
 import ./samples
@@ -260,4 +260,166 @@ test "a study with every fate and every status matches the slow model" {
   expect found.runs.any(run => run.airborne > 0) and found.runs.any(run => run.off_map > 0)
   statuses = found.places.flat_map(place => place.odds.tallies.map(tally => tally.status()))
   expect Set.of(statuses).size == 3
+}
+
+// How one of several eruptions differs from `mixed_plan`'s. Its mass is halved `halvings` times.
+data Variation { weight: Thousandths, halvings: Halvings, vent_km: VentKilometers }
+type Thousandths = Int where 1 <= it <= 1000
+type Halvings = Int where 0 <= it <= 8
+type VentKilometers = Int where -45 <= it <= 45
+type Variations = List<Variation> where 2 <= it.size <= 4
+
+fn varied(plan: Plan, variations: [Variation], weight_factor: Thousandths = 1) -> List<Plan> {
+  variations.map(variation => Plan {
+    ..plan,
+    eruption: Eruption {
+      ..plan.eruption,
+      weight: Weight.units(variation.weight * weight_factor),
+      vent_x_m: F64(variation.vent_km * 1000),
+    },
+    scale: Scale { ..plan.scale, mass: plan.scale.mass >> variation.halvings },
+  })
+}
+
+// One eruption at one place. `landed` and `reaches` have a count for each run.
+data Part { weight: Int, mass: i128, own: Exposure, landed: List<Int>, reaches: List<Int> }
+
+fn model_part(plan: Plan, own: Exposure, runs: [List<Fate>], cells: [Size]) -> Part {
+  landed: List<Int> = runs.map(fates => {
+    cells.map(cell => fates.count(fate => fate is :landed(at, _) and at == cell)).max() else 0
+  })
+
+  reaches = List.filled_by(runs.size, at => landed[at] + runs[at].count(fate => fate is :airborne))
+  Part { weight: plan.eruption.given_weight().units, mass: plan.scale.mass, own, landed, reaches }
+}
+
+// This and the next work out a place's combined figures by the rules in README.md.
+fn expect_model_chances(found: Blend, plan: Plan, parts: [Part]) {
+  whole = parts.sum(part => part.weight) * plan.runs
+  expect found.tallies.map(tally => tally.threshold) == plan.thresholds
+  for at, tally in found.tallies {
+    low = parts.sum(part => part.weight * part.own.odds.tallies[at].surely_over)
+    middle = parts.sum(part => part.weight * part.own.odds.tallies[at].over)
+    high = parts.sum(part => part.weight * part.own.odds.tallies[at].maybe_over)
+    for (shown, count) in [
+      (tally.lowest_chance(), low),
+      (tally.chance(), middle),
+      (tally.highest_chance(), high),
+    ] {
+      tenths = count.mul_div(1000, whole, :half_up) else panic("a share is at most 1")
+      expect shown.units == max(tenths, Int(count > 0))
+    }
+
+    is_clear = parts.all(part => part.own.odds.tallies[at].status() == :clear)
+    expect (tally.status() == :clear) == is_clear
+    expect (tally.status() == :exposed) == (low > 0 and 10 * (high - low) <= whole)
+  }
+}
+
+fn expect_model_measures(found: Blend, parts: [Part]) {
+  total_weight = F64(parts.sum(part => part.weight))
+  var mean = 0.0, worst = 0.0
+  var sum: i128 = 0, sum_at_most: i128 = 0, greatest: i128 = 0, greatest_at_most: i128 = 0
+  for part in parts {
+    (own_mean, own_worst) = (part.own.mean_load(), part.own.worst_load())
+    mean += F64(part.weight) / total_weight * (own_mean.value else panic("a load has a value"))
+    worst = max(worst, own_worst.value else panic("a load has a value"))
+    for run, reach in part.reaches {
+      more = if part.reaches.find_max_by(count => count) == run { 10 } else { 0 }
+      sum += part.weight * part.mass * part.landed[run]
+      sum_at_most += part.weight * part.mass * (reach + more * Int(own_mean.is_uncertain))
+      greatest = max(greatest, part.mass * part.landed[run])
+      greatest_at_most =
+        max(greatest_at_most, part.mass * (reach + more * Int(own_worst.is_uncertain)))
+    }
+  }
+
+  expect (found.mean_load().value else -1.0).is_near(mean, 1e-9)
+  expect found.worst_load().value == worst
+  for (measure, amount, at_most) in [
+    (Measure.mean_load_kg_m2, sum, sum_at_most),
+    (Measure.worst_load_kg_m2, greatest, greatest_at_most),
+  ] {
+    is_each_firm = parts.all(part => not part.own.measure(measure).is_uncertain)
+    is_firm = if amount == 0 { is_each_firm } else { at_most <= 2 * amount }
+    expect found.measure(measure).is_uncertain == not is_firm
+  }
+
+  arrivals = parts.map(part => part.own.earliest_arrival())
+  expect found.earliest_arrival() == Estimate {
+    value: arrivals.filter_map(arrival => arrival.value).min_by(minutes => minutes),
+    is_uncertain: arrivals.any(arrival => arrival.is_uncertain),
+  }
+}
+
+test "a weighted study matches a slow model" (
+  seed: Int,
+  parcels: Parcels,
+  runs: Runs,
+  minutes: Minutes,
+  grams: [Grams; 2],
+  variations: Variations,
+) {
+  plan = mixed_plan(seed, parcels, runs, minutes, grams)
+  plans = varied(plan, variations)
+  var reported = List<Study>()
+  found = weigh(plans, (_, own) => reported.push(own))
+  expect reported == plans.map(alone => carry_out(alone))
+  expect found.runs == reported.flat_map(own => own.runs)
+  expect Set.of(reported.map(own => own.runs.map(run => run.profile))).size == 1
+
+  fates =
+    List.filled_by(plans.size, at => reported[at].runs.map(run => model_fates(plans[at], run)))
+  exposures = reported.map(own => own.cells + own.places)
+  for index, blended in found.cells + found.places {
+    cells: List<Size> = if index < 16 { [index] } else { plan.places[index - 16].cells }
+    parts = List.filled_by(
+      plans.size,
+      at => model_part(plans[at], exposures[at][index], fates[at], cells),
+    )
+    expect_model_chances(blended, plan, parts)
+    expect_model_measures(blended, parts)
+  }
+}
+
+// All that the results show of each cell and place.
+fn shown(found: Study<any Figures + Copy>) -> List<(List<Text>, List<Estimate>)> {
+  (found.cells + found.places).map(place => {
+    chances = place.by_threshold().map(tally => {
+      "{tally.lowest_chance()} {tally.chance()} {tally.highest_chance()} {tally.status().name}"
+    })
+
+    (chances, Measure.all.map(measure => place.measure(measure)))
+  })
+}
+
+test "reordering the eruptions, or scaling their weights, changes nothing that's shown" (
+  seed: Int,
+  parcels: Parcels,
+  runs: Runs,
+  minutes: Minutes,
+  variations: Variations,
+  factor: Thousandths,
+) {
+  plan = mixed_plan(seed, parcels, runs, minutes, [1000, 10_000])
+  var others = varied(plan, variations, factor), rng = random.new(seed)
+  rng.shuffle(edit others)
+  expect shown(weigh(others, (_, _) => {})) == shown(weigh(varied(plan, variations), (_, _) => {}))
+}
+
+test "weighing an eruption against itself gives its own chances and marks" (
+  seed: Int,
+  parcels: Parcels,
+  runs: Runs,
+  minutes: Minutes,
+  variation: Variation,
+  weight: Thousandths,
+) {
+  plan = mixed_plan(seed, parcels, runs, minutes, [1000, 10_000])
+  twins = varied(plan, [variation, Variation { ..variation, weight }])
+  alone = shown(carry_out(twins[0]))
+  for at, (chances, estimates) in shown(weigh(twins, (_, _) => {})) {
+    expect chances == alone[at].0
+    expect estimates.map(one => one.is_uncertain) == alone[at].1.map(one => one.is_uncertain)
+  }
 }
