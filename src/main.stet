@@ -98,13 +98,13 @@ fn read_plan(options: Options) -> Plan {
 fn write_results(plan: Plan, found: Study, edit folder: TreeWriter) {
   folder.add_file("odds.csv", fill: add => add(tables.odds(plan, found)))
   folder.add_file("places.csv", fill: add => add(tables.measures(plan, found)))
-  folder.add_file("runs.csv", fill: add => add(tables.runs(plan, found)))
+  folder.add_file("runs.csv", fill: add => add(tables.runs([plan], found)))
   for subject in rasters.subjects(plan) {
     raster = Raster.new(plan, found, subject)
     stem = subject.file_stem()
     folder.add_file("{stem}.asc", fill: add => add(raster.values()))
     folder.add_file("{stem}.uncertain.asc", fill: add => add(raster.uncertainty()))
-    folder.add_file("{stem}.svg", fill: add => add(picture.draw(plan, raster)))
+    folder.add_file("{stem}.svg", fill: add => add(picture.draw([plan], raster)))
   }
 }
 
@@ -120,7 +120,7 @@ fn study_into(out: Path, plan: Plan) -> Text {
   var report = ""
   file_trees.save_tree_with(out, options, (edit folder) => {
     found = study.carry_out(plan)
-    report = summary.text(plan, found)
+    report = summary.text([plan], found)
     folder.add_file("summary.txt", fill: add => add(report))
     write_results(plan, found, edit folder)
   })

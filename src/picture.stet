@@ -4,6 +4,7 @@ import ./grid { Grid, Point }
 import ./legend { Legend }
 import ./rasters { Raster }
 import ./study { Plan }
+import ./summary
 import ./terrain { Terrain }
 
 // The layout, in pixels. The map's longer side is `map_side`, and the legend is to its right.
@@ -54,25 +55,25 @@ fn Frame.outline(self, grid: Grid, is_chosen: fn(Size) -> Bool) -> Text {
   path
 }
 
-pub fn draw(plan: Plan, raster: Raster) -> Text {
+// There's a plan for each eruption.
+pub fn draw(plans: [Plan], raster: Raster) -> Text {
+  plan = plans[0]
   frame = Frame.new(raster.grid)
   key = Legend.new(raster.subject)
   width = frame.width() + legend_width + 3.0 * margin
   page_width = max(width, 600.0)  // The title needs this much, however narrow the map is.
   page_height = title_height + max(frame.height(), legend_height) + margin
-  runs = plan.runs.with_noun("run", "runs")
-  parcels = plan.scale.parcels.with_noun("parcel", "parcels")
   page: Html = """
     <svg xmlns="http://www.w3.org/2000/svg" width="{page_width}" height="{page_height}" font-family="sans-serif" font-size="13">
     <defs><pattern id="hatch" width="6" height="6" patternUnits="userSpaceOnUse" patternTransform="rotate(45)"><rect width="1.2" height="6" fill="#444444"></rect><rect x="1.2" width="1" height="6" fill="#ffffff"></rect></pattern></defs>
     <rect width="{page_width}" height="{page_height}" fill="#ffffff"></rect>
     <text x="{margin}" y="30" font-size="20" font-weight="bold">{key.title}</text>
-    <text x="{margin}" y="50" fill="#555555">{runs} of {parcels}, seed {plan.seed}, cells of {plan.scale.cell_size} m. North is up.</text>
+    <text x="{margin}" y="50" fill="#555555">{summary.size_text(plans)}, seed {plan.seed}, cells of {plan.scale.cell_size} m. North is up.</text>
     <g transform="translate({margin} {title_height})">
     {relief(frame, plan.terrain)}
     {ash(frame, raster, key)}
     <rect width="{frame.width()}" height="{frame.height()}" fill="none" stroke="#555555"></rect>
-    {landmarks(frame, plan)}
+    {landmarks(frame, plans)}
     </g>
     <g transform="translate({frame.width() + 2.0 * margin} {title_height})">
     {swatches(key)}
@@ -128,9 +129,9 @@ fn ash(frame: Frame, raster: Raster, key: Legend) -> Html {
 }
 
 // Each mark has a white edge, so that it shows on any color.
-fn landmarks(frame: Frame, plan: Plan) -> List<Html> {
+fn landmarks(frame: Frame, plans: [Plan]) -> List<Html> {
   var lines = List<Html>(), marks = List<Html>()
-  for place in plan.places {
+  for place in plans[0].places {
     match place.kind {
       :road => {
         for line in place.lines { lines.push(road(line.map(point => frame.pixel(point)))) }
@@ -148,8 +149,11 @@ fn landmarks(frame: Frame, plan: Plan) -> List<Html> {
     }
   }
 
-  (x, y) = frame.pixel(plan.eruption.vent())
-  marks.push("<path d='M{x} {y}m0 -9l8 14h-16Z' fill='#ffffff' stroke='#000000'></path>")
+  for plan in plans {
+    (x, y) = frame.pixel(plan.eruption.vent())
+    marks.push("<path d='M{x} {y}m0 -9l8 14h-16Z' fill='#ffffff' stroke='#000000'></path>")
+  }
+
   lines + marks
 }
 

@@ -118,7 +118,15 @@ pub fn lopsided_results() -> Study {
   Study { runs, places: [cells[0], cells[5]], cells }
 }
 
-// `results()` with a share of a quarter, and an eruption like it whose ash all left the map.
+// `plan(1000)` with a share of a quarter, and an eruption like it that's 45 km to the east.
+pub fn weighted_plans() -> List<Plan> {
+  given = plan(1000)
+  rare = Eruption { ..given.eruption, name: "rare", weight: 1 }
+  usual = Eruption { ..given.eruption, name: "Usual", weight: 3, vent_x_m: 45_000.0 }
+  [Plan { ..given, eruption: rare }, Plan { ..given, eruption: usual }]
+}
+
+// Their results. The first has `results()`, and all of the second's ash left the map.
 pub fn weighted_results() -> Study<Blend> {
   (given, found) = (plan(1000), results())
   var missed = Exposure.new(given.scale, given.thresholds)

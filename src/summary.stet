@@ -2,30 +2,52 @@
 import unicode
 import ./exposure { Estimate, Figures }
 import ./odds { Tally }
-import ./study { Plan, Study }
+import ./study { Plan, Run, Study }
 import ./tables { threshold_text }
 
-pub fn text(plan: Plan, found: Study<any Figures>) -> Text {
-  notes = caveats(plan, found).map(note => "- {note}\n").join("")
-  table_of_places = if plan.places.is_empty() { "" } else { "{chances(plan, found)}\n" }
-  "{overview(plan, found)}\n{table_of_places}{notes}"
+// There's a plan for each eruption.
+pub fn text(plans: [Plan], found: Study<any Figures>) -> Text {
+  notes = caveats(plans, found).map(note => "- {note}\n").join("")
+  table_of_places = if plans[0].places.is_empty() { "" } else { "{chances(plans[0], found)}\n" }
+  "{overview(plans, found)}\n{accounts(plans, found.runs)}\n{table_of_places}{notes}"
 }
 
 fn dates_used(found: Study<any Figures>) -> Size { Set.of(found.runs.map(run => run.profile)).size }
 
-fn overview(plan: Plan, found: Study<any Figures>) -> Text {
-  runs = plan.runs.with_noun("run", "runs")
-  parcels = plan.scale.parcels.with_noun("parcel", "parcels")
-  dates = "{dates_used(found)} of {plan.profiles.size.with_noun("date", "dates")}"
-  released = (plan.runs * plan.scale.parcels).with_commas()
-  landed = found.runs.sum(run => run.landed).with_commas()
-  airborne = found.runs.sum(run => run.airborne).with_commas()
-  off_map = found.runs.sum(run => run.off_map).with_commas()
-  """
-    {runs} of {parcels}, on {dates}, with seed {plan.seed} and cells of {plan.scale.cell_size} m.
-    {released} released = {landed} landed + {airborne} airborne + {off_map} off the map.
+// Says how many eruptions, runs and parcels a study has.
+pub fn size_text(plans: [Plan]) -> Text {
+  eruptions = if plans.size > 1 { "{plans.size} eruptions, each with " } else { "" }
+  runs = plans[0].runs.with_noun("run", "runs")
+  "{eruptions}{runs} of {plans[0].scale.parcels.with_noun("parcel", "parcels")}"
+}
 
-    """
+fn overview(plans: [Plan], found: Study<any Figures>) -> Text {
+  plan = plans[0]
+  dates = "{dates_used(found)} of {plan.profiles.size.with_noun("date", "dates")}"
+  "{size_text(plans)}, on {dates}, with seed {plan.seed} and cells of {plan.scale.cell_size} m."
+}
+
+// A line for each eruption, which accounts for all of its parcels.
+fn accounts(plans: [Plan], runs: [Run]) -> Text {
+  if plans is [lone] { return account(lone, runs) }
+
+  total_weight = plans.sum(plan => plan.eruption.given_weight().units)
+  var lines = ""
+  for at, own_runs in runs.chunks(plans[0].runs) {
+    source = plans[at].eruption
+    share = odds.percent(source.given_weight().units, total_weight)
+    lines.add("{source.given_name()} ({share}%): {account(plans[at], own_runs)}")
+  }
+
+  lines
+}
+
+fn account(plan: Plan, runs: [Run]) -> Text {
+  released = (plan.runs * plan.scale.parcels).with_commas()
+  landed = runs.sum(run => run.landed).with_commas()
+  airborne = runs.sum(run => run.airborne).with_commas()
+  off_map = runs.sum(run => run.off_map).with_commas()
+  "{released} released = {landed} landed + {airborne} airborne + {off_map} off the map.\n"
 }
 
 fn chances(plan: Plan, found: Study<any Figures>) -> Text {
@@ -64,13 +86,17 @@ fn arrival_text(arrival: Estimate) -> Text {
   if arrival.is_uncertain { "uncertain, {time}" } else { time }
 }
 
-fn caveats(plan: Plan, found: Study<any Figures>) -> List<Text> {
+fn plume_top(plan: Plan) -> F64 {
+  plan.terrain.elevation(plan.eruption.vent()) + plan.eruption.plume_height_m
+}
+
+fn caveats(plans: [Plan], found: Study<any Figures>) -> List<Text> {
   tried = dates_used(found).with_noun("date", "dates")
   var notes: List<Text> = [
     "Clear means that no run was over the load. Weather unlike the {tried} tried still could.",
   ]
 
-  size = plan.scale.cell_size
+  size = plans[0].scale.cell_size
   if size > study.max_fine_cell_size {
     notes.push("Cells of {size} m can hide a narrow plume, so a place may get more than is shown.")
   }
@@ -79,9 +105,10 @@ fn caveats(plan: Plan, found: Study<any Figures>) -> List<Text> {
     notes.push("Uncertain means that too few parcels landed to tell. More --parcels will help.")
   }
 
-  for threshold in plan.thresholds {
-    needed = plan.scale.parcels_to_clear(threshold)
-    if needed > plan.scale.parcels {
+  heaviest = plans.max_by(plan => plan.scale.mass) else panic("a study has an eruption")
+  for threshold in heaviest.thresholds {
+    needed = heaviest.scale.parcels_to_clear(threshold)
+    if needed > heaviest.scale.parcels {
       load = threshold_text(threshold)
       notes.push("Nowhere can be clear of {load} kg/m2 without --parcels {needed}.")
     }
@@ -93,11 +120,14 @@ fn caveats(plan: Plan, found: Study<any Figures>) -> List<Text> {
     notes.push("{runs} ended with ash in the air, which adds doubt. More --hours will let it land.")
   }
 
-  plume_top = plan.terrain.elevation(plan.eruption.vent()) + plan.eruption.plume_height_m
-  low = plan.profiles.count(profile => profile.top() < plume_top)
+  low = plans[0].profiles.count(profile => plans.any(plan => profile.top() < plume_top(plan)))
   if low > 0 {
     dates = low.with_noun("date", "dates")
     notes.push("On {dates} the winds stop below the plume's top. The highest is used above that.")
+  }
+
+  if plans.size > 1 {
+    notes.push("The chances are weighted, and assume that one of these eruptions happens.")
   }
 
   notes
