@@ -56,6 +56,19 @@ fn decode(text: Str) -> Eruption {
   eruption
 }
 
+// Returns why it can't be weighed as one of several, after the `earlier` ones, if it can't.
+pub fn Eruption.refusal_among(self, earlier: [Eruption]) -> Text? {
+  name = @name else return "each of several eruptions needs a name"
+  if @weight is none { return "each of several eruptions needs a weight" }
+
+  // Some disks don't tell folders apart by case.
+  if earlier.any(other => other.given_name().equals_no_case_ascii(name)) {
+    return "an earlier eruption has the name {name} too, ignoring case"
+  }
+
+  none
+}
+
 // These two are for an eruption that's one of several.
 pub fn Eruption.given_name(self) -> Name {
   @name else panic("each of several eruptions has a name")

@@ -3,7 +3,8 @@ import cli
 import file_trees { TreeWriter }
 import io
 import system
-import ./eruption { Hours }
+import ./eruption { Eruption, Hours }
+import ./exposure { Figures }
 import ./input { BadInput }
 import ./loads { CellSize, ParcelCount, Scale, Threshold }
 import ./picture
@@ -17,21 +18,24 @@ import ./winds
 
 // Maps how often each town and road would get a troublesome load of volcanic ash.
 data Options {
-  eruption: cli.File,              // JSON with the vent, mass, plume height and grain sizes
+  eruptions: EruptionFiles,        // JSON with the vent, mass, plume height and grain sizes
   terrain: cli.File,               // ESRI ASCII grid of elevations, in meters
   winds: cli.File,                 // CSV of date, height_m, speed_m_s, from_degrees
   towns: cli.File?,                // CSV of name, x_m, y_m
   roads: cli.File?,                // CSV of name, x_m, y_m, with a row for each point
   out: cli.File,                   // a new or empty folder for the results
   thresholds: List<Threshold>,     // a load in kg/m2, in place of 1, 10 and 100
-  runs: RunCount?,                 // eruptions to simulate, in place of one for each date up to 200
+  runs: RunCount?,                 // runs of each eruption, in place of one for each date up to 200
   parcels: ParcelCount = 100_000,  // parcels in each run
   cell: CellSize?,                 // the side of a map cell, in place of one that suits the terrain
   hours: Hours = 48.0,             // how long to follow the ash after the eruption ends
   seed: Int = 1,                   // chooses the dates and the turbulence
 }
 
+type EruptionFiles = List<cli.File> where it.size > 0
+
 Options is cli.Cli {
+  eruptions as "--eruption"
   out as "--out FOLDER"
   thresholds as "--threshold LOAD"
   cell as "--cell METERS"
@@ -39,10 +43,15 @@ Options is cli.Cli {
 
 const usual_thresholds: List<Threshold> = [1, 10, 100]
 const usual_max_runs = 200
+const max_eruptions = 20
+
+fn fault_in(file: cli.File, reason: Str) -> BadInput {
+  BadInput { reason: "{file.text()}: {reason}" }
+}
 
 fn load<T: Owned>(file: cli.File, parse: fn(Str) -> T fails BadInput) -> T {
   text = io.read_text(file.path()) catch e { fail BadInput { reason: "{e.unquoted()}" } }
-  parse(text) catch e { fail BadInput { reason: "{file.text()}: {e.reason}" } }
+  parse(text) catch e { fail fault_in(file, e.reason) }
 }
 
 // Whether the plan has each number that the options give, or the usual one where they give none.
@@ -62,13 +71,34 @@ claim before study.carry_out(plan) {
   any cli.read<Options>(_, _, _, _, _) returned options { obeys(plan, options) }
 }
 
-fn read_plan(options: Options) -> Plan {
-  claim if succeeds { obeys(result, options) }
+fn read_eruptions(files: [cli.File]) -> List<Eruption> {
+  if files.size > max_eruptions {
+    fail fault_in(files[max_eruptions], "a study can have {max_eruptions} eruptions at most")
+  }
 
-  source = load(options.eruption, text => eruption.parse(text))
-  land = load(options.terrain, text => terrain.parse(text))
-  if not land.grid.holds(source.vent()) {
-    fail BadInput { reason: "{options.eruption.text()}: the vent is outside the terrain" }
+  var sources = List<Eruption>()
+  for file in files {
+    source = load(file, text => eruption.parse(text))
+    if files.size > 1 and source.refusal_among(sources) is some(reason) {
+      fail fault_in(file, reason)
+    }
+
+    sources.push(source)
+  }
+
+  sources
+}
+
+// Returns a plan for each eruption.
+fn read_plans(options: Options) -> List<Plan> {
+  claim if succeeds {
+    every plan in result { obeys(plan, options) }
+  }
+
+  sources = read_eruptions(options.eruptions)
+  land = Frozen.of(load(options.terrain, text => terrain.parse(text)))
+  if sources.find_where(source => not land.grid.holds(source.vent())) is some(at) {
+    fail fault_in(options.eruptions[at], "the vent is outside the terrain")
   }
 
   profiles = load(options.winds, text => winds.parse(text))
@@ -80,37 +110,65 @@ fn read_plan(options: Options) -> Plan {
 
   var thresholds = options.thresholds.sorted()
   thresholds.dedup()
-  mass = source.mass_kg.round().to_int() else panic("a mass is within its range")
-  Plan {
-    runs: options.runs else min(profiles.size, usual_max_runs),
-    eruption: source,
-    terrain: land,
-    profiles,
-    places: listed,
-    map,
-    scale: Scale { mass, parcels: options.parcels, cell_size },
-    thresholds: if thresholds.is_empty() { usual_thresholds } else { thresholds },
-    hours: options.hours,
-    seed: options.seed,
-  }
+  sources.map(source => {
+    mass = source.mass_kg.round().to_int() else panic("a mass is within its range")
+    Plan {
+      runs: options.runs else min(profiles.size, usual_max_runs),
+      eruption: source,
+      terrain: land,
+      profiles,
+      places: listed,
+      map,
+      scale: Scale { mass, parcels: options.parcels, cell_size },
+      thresholds: if thresholds.is_empty() { usual_thresholds } else { thresholds },
+      hours: options.hours,
+      seed: options.seed,
+    }
+  })
 }
 
-fn write_results(plan: Plan, found: Study, edit folder: TreeWriter) {
-  folder.add_file("odds.csv", fill: add => add(tables.odds(plan, found)))
-  folder.add_file("places.csv", fill: add => add(tables.measures(plan, found)))
-  folder.add_file("runs.csv", fill: add => add(tables.runs([plan], found)))
+// Returns the summary. Each file's name begins with `prefix`.
+fn write_results(
+  plans: [Plan],
+  found: Study<any Figures>,
+  prefix: Str,
+  edit folder: TreeWriter,
+) -> Text {
+  plan = plans[0]
+  report = summary.text(plans, found)
+  folder.add_file("{prefix}summary.txt", fill: add => add(report))
+  folder.add_file("{prefix}odds.csv", fill: add => add(tables.odds(plan, found)))
+  folder.add_file("{prefix}places.csv", fill: add => add(tables.measures(plan, found)))
+  folder.add_file("{prefix}runs.csv", fill: add => add(tables.runs(plans, found)))
   for subject in rasters.subjects(plan) {
     raster = Raster.new(plan, found, subject)
-    stem = subject.file_stem()
+    stem = "{prefix}{subject.file_stem()}"
     folder.add_file("{stem}.asc", fill: add => add(raster.values()))
     folder.add_file("{stem}.uncertain.asc", fill: add => add(raster.uncertainty()))
-    folder.add_file("{stem}.svg", fill: add => add(picture.draw([plan], raster)))
+    folder.add_file("{stem}.svg", fill: add => add(picture.draw(plans, raster)))
   }
+
+  report
+}
+
+// Returns the summary.
+fn carry_out_and_write(plans: [Plan], edit folder: TreeWriter) -> Text {
+  if plans is [lone] {
+    return write_results(plans, study.carry_out(lone), "", edit folder)
+  }
+
+  combined = study.weigh(plans, (plan, own) => {
+    name = plan.eruption.given_name()
+    folder.add_folder(name)
+    _ = write_results([plan], own, "{name}/", edit folder)
+  })
+
+  write_results(plans, combined, "", edit folder)
 }
 
 // Returns the summary. The folder appears whole or not at all, and never replaces anything, so it
 // can't hold a mixture of two studies. It's begun first, so that a bad name doesn't waste a study.
-fn study_into(out: Path, plan: Plan) -> Text {
+fn study_into(out: Path, plans: [Plan]) -> Text {
   options = system.TreeOptions {
     max_total_bytes: system.no_limit,
     mode: 0o666,
@@ -119,10 +177,7 @@ fn study_into(out: Path, plan: Plan) -> Text {
 
   var report = ""
   file_trees.save_tree_with(out, options, (edit folder) => {
-    found = study.carry_out(plan)
-    report = summary.text([plan], found)
-    folder.add_file("summary.txt", fill: add => add(report))
-    write_results(plan, found, edit folder)
+    report = carry_out_and_write(plans, edit folder)
   })
 
   report
@@ -134,8 +189,8 @@ fn report_error(exit_code: u8, message: Str) -> u8 {
 
 fn main() -> u8 {
   options = cli.read<Options>("ashfall") catch e { return cli.report(e) }
-  plan = read_plan(options) catch e { return report_error(2, e.reason) }
-  report = study_into(options.out.path(), plan) catch e {
+  plans = read_plans(options) catch e { return report_error(2, e.reason) }
+  report = study_into(options.out.path(), plans) catch e {
     return report_error(3, "can't save the results in {options.out.text()}: {e}")
   }
 

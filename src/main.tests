@@ -432,3 +432,315 @@ test "whatever fails, the results are all there or not there at all" with scenar
   set_time_limit(120s)
   with_tool(() => check_all_or_nothing("{files} --cell 10000 --parcels 2 --threshold 1 --out o"))
 }
+
+// An eruption of coarse sand on a plateau. `label` has the fields for its name and weight.
+data Sand {
+  label: Text,
+  mass: F64 = 2e7,
+  height: Int = 800,
+  vent: (Int, Int) = (6500, 4500),
+  hours: F64 = 1.0,
+}
+
+fn label(name: Str, weight: Str) -> Text { "\"name\": \"{name}\", \"weight\": {weight}," }
+
+fn large_sand(weight: Str) -> Sand {
+  Sand { label: label("large", weight), mass: 4e8, height: 2500 }
+}
+
+fn write_sand(file: Str, sand: Sand) {
+  write_file(file, """
+    \{{sand.label} "vent_x_m": {sand.vent.0}, "vent_y_m": {sand.vent.1}, "mass_kg": {sand.mass},
+    "plume_height_m": {sand.height}, "duration_hours": {sand.hours},
+    "horizontal_diffusion_m2_s": 100, "vertical_diffusion_m2_s": 0,
+    "grains": [\{"diameter_mm": 0.5, "density_kg_m3": 1600, "percent": 100}]}
+    """)
+}
+
+const plateau_towns =
+  "name,x_m,y_m\nMill,8500,4500\nDale,14500,4500\nWest,2500,4500\nMoor,18500,8500\n"
+
+const on_plateau = "--terrain t.asc --winds w.csv --towns towns.csv --cell 1000"
+const two_loads = "{on_plateau} --threshold 1 --threshold 10"
+const pair = "--eruption small.json --eruption large.json"
+
+fn with_plateau(scene: fn()) {
+  with_tool(() => {
+    header = "ncols 20\nnrows 9\nxllcorner 0\nyllcorner 0\ncellsize 1000\nNODATA_value -9999\n"
+    write_file("t.asc", "{header}{"{"800 ".repeat(20)}\n".repeat(9)}")
+    write_file(
+      "w.csv",
+      "{winds_header}jan,5000,10,270\napr,5000,7,270\njul,5000,5,90\noct,5000,12,270\n",
+    )
+    write_file("towns.csv", plateau_towns)
+    write_file("roads.csv", "name,x_m,y_m\nPass,7500,1500\nPass,7500,7500\n")
+    write_sand("small.json", Sand { label: label("small", "3") })
+    write_sand("large.json", large_sand("1"))
+    scene()
+  })
+}
+
+test "two eruptions are weighed by their shares" with scenarios {
+  with_plateau(() => {
+    expect run_command("{pair} {two_loads} --roads roads.csv --parcels 4000 --out o")
+      == CommandResult {
+        stdout: """
+          2 eruptions, each with 4 runs of 4,000 parcels, on 4 of 4 dates, with seed 1 and cells of 1000 m.
+          small (75.0%): 16,000 released = 16,000 landed + 0 airborne + 0 off the map.
+          large (25.0%): 16,000 released = 15,841 landed + 0 airborne + 159 off the map.
+
+          Chance of a load over  1 kg/m2  10 kg/m2  Earliest ash
+          Mill                   75.0%    18.8%     1 min
+          Dale                   18.8%    18.8%     9 min
+          West                   6.3%     6.3%      8 min
+          Moor                   clear    clear     none
+          Pass (road)            75.0%    18.8%     0 min
+
+          - Clear means that no run was over the load. Weather unlike the 4 dates tried still could.
+          - The chances are weighted, and assume that one of these eruptions happens.
+
+          """,
+      }
+  })
+}
+
+test "the order and the scale of the weights change only the order of the lines" with scenarios {
+  with_plateau(() => {
+    write_sand("small.json", Sand { label: label("small", "0.3") })
+    write_sand("large.json", large_sand("0.1"))
+    swapped = "--eruption large.json --eruption small.json"
+    expect run_command("{swapped} {two_loads} --roads roads.csv --parcels 4000 --out o")
+      == CommandResult {
+        stdout: """
+          2 eruptions, each with 4 runs of 4,000 parcels, on 4 of 4 dates, with seed 1 and cells of 1000 m.
+          large (25.0%): 16,000 released = 15,841 landed + 0 airborne + 159 off the map.
+          small (75.0%): 16,000 released = 16,000 landed + 0 airborne + 0 off the map.
+
+          Chance of a load over  1 kg/m2  10 kg/m2  Earliest ash
+          Mill                   75.0%    18.8%     1 min
+          Dale                   18.8%    18.8%     9 min
+          West                   6.3%     6.3%      8 min
+          Moor                   clear    clear     none
+          Pass (road)            75.0%    18.8%     0 min
+
+          - Clear means that no run was over the load. Weather unlike the 4 dates tried still could.
+          - The chances are weighted, and assume that one of these eruptions happens.
+
+          """,
+      }
+  })
+}
+
+test "a town isn't clear of an eruption that has a millionth of the weight" with scenarios {
+  with_plateau(() => {
+    write_sand("small.json", Sand { label: label("small", "1000") })
+    write_sand("large.json", large_sand("0.001"))
+    expect run_command("{pair} {two_loads} --parcels 4000 --out o") == CommandResult {
+      stdout: """
+        2 eruptions, each with 4 runs of 4,000 parcels, on 4 of 4 dates, with seed 1 and cells of 1000 m.
+        small (100.0%): 16,000 released = 16,000 landed + 0 airborne + 0 off the map.
+        large (0.1%): 16,000 released = 15,841 landed + 0 airborne + 159 off the map.
+
+        Chance of a load over  1 kg/m2  10 kg/m2  Earliest ash
+        Mill                   75.0%    0.1%      1 min
+        Dale                   0.1%     0.1%      9 min
+        West                   0.1%     0.1%      8 min
+        Moor                   clear    clear     none
+
+        - Clear means that no run was over the load. Weather unlike the 4 dates tried still could.
+        - The chances are weighted, and assume that one of these eruptions happens.
+
+        """,
+    }
+  })
+}
+
+test "a rare eruption's heavy parcels add doubt by its share" with scenarios {
+  with_plateau(() => {
+    write_sand("small.json", Sand { label: label("small", "0.9"), vent: (6500, 1500) })
+    write_sand("large.json", Sand { label: label("huge", "0.1"), mass: 4e9, height: 4000 })
+    write_file("towns.csv", "{plateau_towns}Ford,8500,1500\nEdge,8500,2500\n")
+    expect run_command("{pair} {two_loads} --parcels 1000 --out o") == CommandResult {
+      stdout: """
+        2 eruptions, each with 4 runs of 1,000 parcels, on 4 of 4 dates, with seed 1 and cells of 1000 m.
+        small (90.0%): 4,000 released = 4,000 landed + 0 airborne + 0 off the map.
+        huge (10.0%): 4,000 released = 2,681 landed + 0 airborne + 1,319 off the map.
+
+        Chance of a load over  1 kg/m2               10 kg/m2              Earliest ash
+        Mill                   7.5%                  7.5%                  2 min
+        Dale                   7.5%                  7.5%                  9 min
+        West                   2.5%, up to 10.0%     2.5%, up to 10.0%     9 min
+        Moor                   uncertain, 0.0-10.0%  uncertain, 0.0-10.0%  uncertain
+        Ford                   67.5%                 uncertain, 0.0-32.5%  uncertain, 1 min
+        Edge                   uncertain, 0.0-10.0%  uncertain, 0.0-10.0%  uncertain, 3 min
+
+        - Clear means that no run was over the load. Weather unlike the 4 dates tried still could.
+        - Uncertain means that too few parcels landed to tell. More --parcels will help.
+        - Nowhere can be clear of 1 kg/m2 without --parcels 16000.
+        - Nowhere can be clear of 10 kg/m2 without --parcels 1600.
+        - The chances are weighted, and assume that one of these eruptions happens.
+
+        """,
+    }
+  })
+}
+
+const trio = "--eruption small.json --eruption East_flank-2.json --eruption large.json"
+const cut_short = "{on_plateau} --threshold 10 --hours 0.05 --runs 3 --seed 7"
+
+fn write_trio() {
+  write_sand("small.json", Sand { label: label("small", "4") })
+  flank = Sand { label: label("East_flank-2", "2"), vent: (12_500, 4500), hours: 0.1 }
+  write_sand("East_flank-2.json", flank)
+  write_sand("large.json", Sand { ..large_sand("1"), hours: 2.0 })
+  write_file(
+    "w.csv",
+    "{winds_header}jan,3000,10,270\napr,1000,7,270\njul,5000,5,90\noct,3300,12,270\n",
+  )
+}
+
+test "three eruptions that are cut short have their mean and worst loads judged apart"
+    with scenarios {
+  with_plateau(() => {
+    write_trio()
+    expect run_command("{trio} {cut_short} --parcels 4000 --out o") == CommandResult {
+      stdout: """
+        3 eruptions, each with 3 runs of 4,000 parcels, on 3 of 4 dates, with seed 7 and cells of 1000 m.
+        small (57.1%): 12,000 released = 11,735 landed + 265 airborne + 0 off the map.
+        East_flank-2 (28.6%): 12,000 released = 9,539 landed + 2,461 airborne + 0 off the map.
+        large (14.3%): 12,000 released = 10,976 landed + 914 airborne + 110 off the map.
+
+        Chance of a load over  10 kg/m2               Earliest ash
+        Mill                   uncertain, 9.5-33.3%   uncertain, 1 min
+        Dale                   uncertain, 14.3-33.3%  1 min
+        West                   uncertain, 0.0-14.3%   uncertain
+        Moor                   uncertain, 0.0-14.3%   uncertain
+
+        - Clear means that no run was over the load. Weather unlike the 3 dates tried still could.
+        - Uncertain means that too few parcels landed to tell. More --parcels will help.
+        - 9 runs ended with ash in the air, which adds doubt. More --hours will let it land.
+        - On 2 dates the winds stop below the plume's top. The highest is used above that.
+        - The chances are weighted, and assume that one of these eruptions happens.
+
+        """,
+    }
+
+    rows = read_file("o/places.csv") else ""
+    expect rows.lines().filter(row => row.contains("_load_"))[..4] == [
+      "town,Mill,mean_load_kg_m2,6.29,firm",
+      "town,Mill,worst_load_kg_m2,24.6,uncertain",
+      "town,Dale,mean_load_kg_m2,5.39,uncertain",
+      "town,Dale,worst_load_kg_m2,35.3,firm",
+    ]
+  })
+}
+
+// Returns the text of each file of results in a folder, for a study with these thresholds.
+fn results_in(folder: Str, loads: [Int]) -> List<Text> {
+  measures: List<Text> = ["mean_load_kg_m2", "worst_load_kg_m2", "earliest_arrival_minutes"]
+  var names: List<Text> = ["summary.txt", "odds.csv", "places.csv", "runs.csv"]
+  for stem in loads.map(threshold => "chance_over_{threshold}_kg_m2") + measures {
+    for ending in ["asc", "uncertain.asc", "svg"] { names.push("{stem}.{ending}") }
+  }
+
+  names.map(name => read_file("{folder}/{name}") else panic("no {name} in {folder}"))
+}
+
+test "each eruption's subfolder is what it gives alone" with scenarios {
+  with_plateau(() => {
+    write_trio()
+    options = "{cut_short} --parcels 300"
+    expect run_command("{trio} {options} --out o").exit_code == 0
+    for name in ["small", "East_flank-2", "large"] {
+      expect run_command("--eruption {name}.json {options} --out {name}").exit_code == 0
+      expect results_in("o/{name}", [10]) == results_in(name, [10])
+    }
+  })
+}
+
+test "a lone eruption's name and weight change nothing" with scenarios {
+  with_plateau(() => {
+    lone = "--eruption large.json {two_loads} --parcels 4000"
+    expect run_command("{lone} --out o") == CommandResult {
+      stdout: """
+        4 runs of 4,000 parcels, on 4 of 4 dates, with seed 1 and cells of 1000 m.
+        16,000 released = 15,841 landed + 0 airborne + 159 off the map.
+
+        Chance of a load over  1 kg/m2  10 kg/m2  Earliest ash
+        Mill                   75.0%    75.0%     1 min
+        Dale                   75.0%    75.0%     9 min
+        West                   25.0%    25.0%     8 min
+        Moor                   clear    clear     none
+
+        - Clear means that no run was over the load. Weather unlike the 4 dates tried still could.
+
+        """,
+    }
+
+    write_sand("large.json", Sand {
+      ..large_sand("1"),
+      label: each("", `"name": "a",`, `"weight": 7,`),
+    })
+
+    expect run_command("{lone} --out p").exit_code == 0
+    expect results_in("o", [1, 10]) == results_in("p", [1, 10])
+    expect read_file("o/large/summary.txt") is none
+  })
+}
+
+test "an eruption that can't be weighed is refused, whether it's first or last" with scenarios {
+  (sand, reason) = each(
+    (Sand { label: `"name": "small",` }, "each of several eruptions needs a weight"),
+    (Sand { label: `"weight": 3,` }, "each of several eruptions needs a name"),
+    (Sand { label: label("small", "0") }, `"weight": must be 0.001 to 1000`),
+    (Sand { label: label("small", "3"), vent: (20_000, 0) }, "the vent is outside the terrain"),
+  )
+
+  eruptions = each(pair, "--eruption large.json --eruption small.json")
+  with_plateau(() => {
+    write_sand("small.json", sand)
+    expect run_command("{eruptions} {on_plateau} --parcels 100 --out o")
+      == CommandResult { exit_code: 2, stderr: "ashfall: small.json: {reason}\n" }
+    expect read_file("o/summary.txt") is none
+  })
+}
+
+test "a name that's repeated in any case is the later file's fault" with scenarios {
+  name = each("small", "Small")
+  with_plateau(() => {
+    write_sand("third.json", Sand { label: label(name, "1") })
+    expect run_command("{pair} --eruption third.json {on_plateau} --out o") == CommandResult {
+      exit_code: 2,
+      stderr: "ashfall: third.json: an earlier eruption has the name {name} too, ignoring case\n",
+    }
+  })
+}
+
+test "a study has from one to twenty eruptions" with scenarios {
+  with_plateau(() => {
+    for at in 1..=21 {
+      write_sand("{at}.json", Sand { label: label("{at}", "1000") })
+    }
+
+    twenty = List.filled_by(20, at => "--eruption {at + 1}.json").join(" ")
+    options = "{on_plateau} --parcels 1 --runs 1 --threshold 1 --out o"
+    expect run_command(options)
+      == CommandResult { exit_code: 2, stderr: "ashfall: --eruption is needed (see --help)\n" }
+    expect run_command("{twenty} --eruption 21.json {options}") == CommandResult {
+      exit_code: 2,
+      stderr: "ashfall: 21.json: a study can have 20 eruptions at most\n",
+    }
+
+    expect run_command("{twenty} {options}").stdout.lines()[20].starts_with("20 (5.0%): 1 released")
+  })
+}
+
+test "whatever fails, the subfolders too are all there or not there at all" with scenarios {
+  set_time_limit(120s)
+  with_tool(() => {
+    write_sand("small.json", Sand { label: label("small", "3") })
+    write_sand("large.json", large_sand("1"))
+    options = "--terrain t.asc --winds w.csv --cell 10000 --parcels 2 --threshold 1"
+    check_all_or_nothing("{pair} {options} --out o")
+  })
+}

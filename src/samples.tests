@@ -46,7 +46,7 @@ pub fn plan(parcels: ParcelCount) -> Plan {
   roads = "name,x_m,y_m\nCrossing,-15000,5000\nCrossing,15000,5000"
   Plan {
     eruption: Eruption { ..blast(), vent_y_m: 5000.0 },
-    terrain: plain(),
+    terrain: Frozen.of(plain()),
     profiles: profiles("a,0,12,270\nb,0,12,270\nc,0,12,270\nd,0,12,90"),
     places: (places.parse_towns(towns, map) + places.parse_roads(roads, map)) catch e {
       panic("{e.reason}")

@@ -50,10 +50,10 @@ pub fn map_over(land: Grid, cell_size: CellSize) -> Grid {
 
 pub type RunCount = Int where 1 <= it <= 1_000_000
 
-// All that a study depends on.
+// All that one eruption's study depends on.
 pub data Plan {
   eruption: Eruption,
-  terrain: Terrain,
+  terrain: Frozen<Terrain>,  // The plans of several eruptions share it, since it may be large.
   profiles: List<Profile>,
   places: List<Place>,
   map: Grid,

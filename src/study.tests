@@ -122,7 +122,7 @@ fn mixed_plan(seed: Int, parcels: Parcels, runs: Runs, minutes: Minutes, grams: 
       grains: [stones, Grain { ..stones, diameter_mm: 0.25 }],
       horizontal_diffusion_m2_s: 20_000.0,
     },
-    terrain: samples.plain(),
+    terrain: Frozen.of(samples.plain()),
     profiles: samples.profiles("a,0,25,270\nb,0,20,90\nc,0,5,270\nc,5000,20,200"),
     places: places.parse_towns(towns, map) + places.parse_roads(roads, map),
     map,

@@ -100,7 +100,7 @@ test "all cells of over 2,000 m get a warning, and nothing else speaks of cells"
 
 test "the plume's top is measured from the vent's height, to see if the winds reach it" {
   profiles = samples.profiles("a,5999,12,270\nb,6000,12,270")
-  plan = Plan { ..samples.plan(1000), terrain: samples.ground(_ => 1000), profiles }
+  plan = Plan { ..samples.plan(1000), terrain: Frozen.of(samples.ground(_ => 1000)), profiles }
   expect caveats([plan], samples.results()).last()?.starts_with("On 1 date the winds stop") == true
 }
 
@@ -129,7 +129,7 @@ test "the notes go by the heaviest eruption, and by the highest top rather than 
   // The first is the heavier and the taller, but the second's vent is on a mountain.
   var plans = samples.weighted_plans().map(plan => Plan {
     ..plan,
-    terrain: samples.ground(east => if east < 20 { 0 } else { 2000 }),
+    terrain: Frozen.of(samples.ground(east => if east < 20 { 0 } else { 2000 })),
     profiles: samples.profiles("a,6500,12,270\nb,7000,12,270"),
   })
 
