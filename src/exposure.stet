@@ -46,6 +46,7 @@ pub type Exposure {
   // The loads come from the same runs.
   claim @runs == @doses.size and @total_parcels == @doses.sum(dose => dose.landed)
   claim every dose in @doses { dose.landed <= @worst_parcels }
+  claim @worst_parcels <= @total_parcels
   claim @worst_parcels == 0 or any dose in @doses { dose.landed == @worst_parcels }
   claim @total_reach == @total_parcels + @doses.sum(dose => dose.airborne)
   claim every dose in @doses { dose.landed + dose.airborne <= @worst_reach }
@@ -161,6 +162,14 @@ spec fn Exposure.could_more_than_double_worst(self) -> Bool {
   any dose in @doses { 0 < 2 * @worst_parcels < dose.landed + dose.airborne }
 }
 
+pub spec fn Exposure.is_uncertain(self, measure: Measure) -> Bool {
+  match measure {
+    :mean_load_kg_m2 => @is_too_few(@total_parcels) or @could_more_than_double_mean()
+    :worst_load_kg_m2 => @is_too_few(@worst_parcels) or @could_more_than_double_worst()
+    :earliest_arrival_minutes => @is_too_few(@total_parcels)
+  }
+}
+
 // Nobody is firmly told that no ash comes if any run could have brought over 1 kg/m2, with all of
 // the ash that was still in the air and four more parcels. That holds whatever the thresholds are.
 pub proof fn no_ash_is_firm_only_if_little_could_fall(place: Exposure, dose: Dose) {
@@ -174,14 +183,14 @@ pub proof fn no_ash_is_firm_only_if_little_could_fall(place: Exposure, dose: Dos
 // In kilograms per square meter.
 pub fn Exposure.mean_load(self) -> Estimate {
   claim if 1 <= @total_parcels <= 9 { result.is_uncertain }
-  claim result.is_uncertain == (@is_too_few(@total_parcels) or @could_more_than_double_mean())
+  claim result.is_uncertain == @is_uncertain(:mean_load_kg_m2)
 
   @load_estimate(@odds.scale.load(@total_parcels) / F64(@runs), @total_parcels, @total_reach)
 }
 
 pub fn Exposure.worst_load(self) -> Estimate {
   claim if 1 <= @worst_parcels <= 9 { result.is_uncertain }
-  claim result.is_uncertain == (@is_too_few(@worst_parcels) or @could_more_than_double_worst())
+  claim result.is_uncertain == @is_uncertain(:worst_load_kg_m2)
 
   @load_estimate(@odds.scale.load(@worst_parcels), @worst_parcels, @worst_reach)
 }
@@ -189,7 +198,7 @@ pub fn Exposure.worst_load(self) -> Estimate {
 // In whole minutes since the eruption began. It's rounded down, to err on the early side.
 pub fn Exposure.earliest_arrival(self) -> Estimate {
   claim if 1 <= @total_parcels <= 9 { result.is_uncertain }
-  claim result.is_uncertain == @is_too_few(@total_parcels)
+  claim result.is_uncertain == @is_uncertain(:earliest_arrival_minutes)
   claim (result.value is none) == (@total_parcels == 0)
 
   @estimate(@first_landing.map(seconds => (seconds / 60.0).floor()), @total_parcels)

@@ -22,6 +22,23 @@ pub proof fn percent_keeps_order(fewer: Size, more: Size, runs: Size) {
   claim percent(fewer, runs) <= percent(more, runs)
 }
 
+proof fn equal_shares_round_alike(count: Size, runs: Size, other_count: Size, other_runs: Size) {
+  require count <= runs, other_count <= other_runs, (runs == 0) == (other_runs == 0)
+  require count * other_runs == other_count * runs
+
+  claim percent(count, runs) == percent(other_count, other_runs)
+
+  if runs == 0 { return }
+  prove (count == 0) == (other_count == 0)
+  tenths = (2000 * count + runs) / (2 * runs)
+  prove (2 * tenths - 1) * runs <= 2000 * count < (2 * tenths + 1) * runs
+  prove (2 * tenths - 1) * runs * other_runs
+    <= 2000 * other_count * runs
+    < (2 * tenths + 1) * runs * other_runs
+  prove (2 * tenths - 1) * other_runs <= 2000 * other_count < (2 * tenths + 1) * other_runs
+  prove tenths == (2000 * other_count + other_runs) / (2 * other_runs)
+}
+
 // How many runs put a load over one threshold at one place. `over` goes by each run's count of
 // parcels, and the other two by the ends of that count's plausible range. In a blend of
 // eruptions, each run counts as many times as its eruption's weight, so the shares stay exact.
@@ -71,6 +88,9 @@ pub fn Tally.highest_chance(self) -> Percent {
   percent(@maybe_over, @runs)
 }
 
+// Whether the top of the range is more than double the chance, before either is rounded.
+pub fn Tally.could_more_than_double(self) -> Bool { @maybe_over > 2 * @over }
+
 pub type Status = clear | exposed | uncertain
 
 pub fn Tally.status(self) -> Status {
@@ -87,6 +107,27 @@ pub fn Tally.status(self) -> Status {
   if @runs > 0 and @maybe_over == 0 { return :clear }
   unsettled = @maybe_over - @surely_over
   if @surely_over == 0 or unsettled > @runs / 10 { :uncertain } else { :exposed }
+}
+
+pub fn Tally.shows_the_same_as(self, other: Tally) -> Bool {
+  @chance() == other.chance()
+    and @lowest_chance() == other.lowest_chance()
+    and @highest_chance() == other.highest_chance()
+    and @status() == other.status()
+    and @could_more_than_double() == other.could_more_than_double()
+}
+
+pub proof fn only_proportions_show(tally: Tally, scaled: Tally, up: Int, down: Int) {
+  require up > 0, down > 0, tally.runs * up == scaled.runs * down
+  require tally.surely_over * up == scaled.surely_over * down
+  require tally.over * up == scaled.over * down
+  require tally.maybe_over * up == scaled.maybe_over * down
+
+  claim tally.shows_the_same_as(scaled)
+
+  equal_shares_round_alike(tally.surely_over, tally.runs, scaled.surely_over, scaled.runs)
+  equal_shares_round_alike(tally.over, tally.runs, scaled.over, scaled.runs)
+  equal_shares_round_alike(tally.maybe_over, tally.runs, scaled.maybe_over, scaled.runs)
 }
 
 // A place's tallies, with one for each threshold.

@@ -227,17 +227,56 @@ pub proof fn no_cell_at_risk_is_clear(plan: Plan, cell: Size, at: Size) {
   }
 }
 
+fn Plan.blends_with(self, other: Plan) -> Bool {
+  @runs == other.runs
+    and @scale.parcels == other.scale.parcels
+    and @thresholds == other.thresholds
+    and @map == other.map
+    and @places.size == other.places.size
+}
+
 // Carries out plans that differ only in their eruptions, and blends their results. It lists each
 // one's runs in turn. Each own study is shown to `report` and then dropped, since it may take
 // gigabytes.
 pub fn weigh<E>(plans: [Plan], report: fn(Plan, Study) fails E) -> Study<Blend> {
-  require not plans.is_empty()
+  require not plans.is_empty(), every plan in plans { plan.blends_with(plans[0]) }
+
+  // Each cell and place blends every eruption once, with its weight and what it gives alone there.
+  claim if succeeds {
+    every cell, blended in result.cells {
+      blended.parts.size == plans.size and every at, plan in plans {
+        is_part(blended.parts[at], plan, carry_out(plan).cells[cell])
+      }
+    }
+  }
+
+  claim if succeeds {
+    every index, blended in result.places {
+      blended.parts.size == plans.size and every at, plan in plans {
+        is_part(blended.parts[at], plan, carry_out(plan).places[index])
+      }
+    }
+  }
 
   empty = Blend.new(plans[0].thresholds)
   var runs = List<Run>()
   var at_cells = List.filled(plans[0].map.cell_count(), empty)
   var at_places = List.filled(plans[0].places.size, empty)
-  for plan in plans {
+  for done, plan in plans {
+    invariant at_cells.size == plans[0].map.columns * plans[0].map.rows
+      and at_places.size == plans[0].places.size
+    invariant every cell, blended in at_cells {
+      blended.parts.size == done and every at in 0..done {
+        is_part(blended.parts[at], plans[at], carry_out(plans[at]).cells[cell])
+      }
+    }
+
+    invariant every index, blended in at_places {
+      blended.parts.size == done and every at in 0..done {
+        is_part(blended.parts[at], plans[at], carry_out(plans[at]).places[index])
+      }
+    }
+
     own = carry_out(plan)
     report(plan, own)
     runs.extend(own.runs)
@@ -248,8 +287,17 @@ pub fn weigh<E>(plans: [Plan], report: fn(Plan, Study) fails E) -> Study<Blend> 
   Study { runs, cells: at_cells, places: at_places }
 }
 
+spec fn is_part(part: blend.Part, plan: Plan, own: Exposure) -> Bool {
+  plan.eruption.weight == part.weight and identical(part.own, own)
+}
+
 fn blend_in(edit blends: List<Blend>, own: [Exposure], weight: Weight) {
   require blends.size == own.size
+
+  claim blends.size == own.size
+  claim every at, blended in blends {
+    identical(blended.parts, (old blends)[at].parts + [blend.Part { own: own[at], weight }])
+  }
 
   for at, edit blended in blends { blended.add(own[at], weight) }
 }

@@ -67,7 +67,7 @@ fn chances(plan: Plan, found: Study<any Figures>) -> Text {
 fn chance_text(tally: Tally) -> Text {
   match tally.status() {
     :clear => "clear"
-    :exposed if tally.maybe_over > 2 * tally.over => {
+    :exposed if tally.could_more_than_double() => {
       "{tally.chance()}%, up to {tally.highest_chance()}%"
     }
     :exposed => "{tally.chance()}%"
