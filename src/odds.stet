@@ -29,13 +29,10 @@ proof fn equal_shares_round_alike(count: Size, runs: Size, other_count: Size, ot
   claim percent(count, runs) == percent(other_count, other_runs)
 
   if runs == 0 { return }
-  prove (count == 0) == (other_count == 0)
   tenths = (2000 * count + runs) / (2 * runs)
-  prove (2 * tenths - 1) * runs <= 2000 * count < (2 * tenths + 1) * runs
   prove (2 * tenths - 1) * runs * other_runs
     <= 2000 * other_count * runs
     < (2 * tenths + 1) * runs * other_runs
-  prove (2 * tenths - 1) * other_runs <= 2000 * other_count < (2 * tenths + 1) * other_runs
   prove tenths == (2000 * other_count + other_runs) / (2 * other_runs)
 }
 
@@ -206,7 +203,7 @@ pub fn Odds.record(edit self, landed: Size, airborne: Size) {
       and (most > tally.limit) == @scale.may_be_over(landed + airborne, tally.threshold)
   } by {
     loads.range_follows_the_rules(@scale, landed, tally.threshold)
-    loads.range_follows_the_rules(@scale, landed + airborne, tally.threshold)
+    loads.range_follows_the_rules(@scale, landed + airborne, tally.threshold)  // the high end
   }
 
   for edit tally in @tallies {

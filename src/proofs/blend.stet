@@ -24,7 +24,6 @@ pub proof fn is_clear_only_if_every_eruption_is(place: Blend, at: Size) {
     == every part in place.parts { part.own.odds.tallies[at].status() == :clear }
 
   every_part_counts(place.parts, part => part.maybe_over(at))
-  every_part_counts(place.parts, part => part.own.runs)
 }
 
 pub proof fn higher_threshold_never_shows_higher_chance(place: Blend, low: Size, high: Size) {
@@ -64,8 +63,6 @@ pub proof fn few_parcels_never_make_a_firm_load(place: Blend) {
   if place.parts.all(part => part.own.total_parcels <= 9) {
     few_parcels_could_double(place.parts)
     every_part_counts(place.parts, part => part.total())
-    prove every part in place.parts { part.own.worst_parcels <= part.own.total_parcels }
-    prove any part in place.parts { part.total() > 0 }
   }
 
   prove every part in place.parts {
@@ -141,7 +138,6 @@ proof fn worst_load_ignores_weights(parts: [Part], others: [Part]) {
 
   claim if is_worst_uncertain(parts) { is_worst_uncertain(others) }
 
-  prove every at, part in parts { part.worst_reach() == others[at].worst_reach() }
   prove every at, other in others { other.worst() == parts[at].worst() }
 }
 
