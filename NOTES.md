@@ -47,13 +47,16 @@
 - A longer `--hours` changes no flight. It only shows more of each.
 - Loads count only the ash that has landed when a run ends.
 - An arrival time is the quickest flight to that place in any run, rounded down to a minute, since ash
-  leaves from the eruption's first moment. A parcel takes no time to rise up the plume. An arrival is
-  uncertain if it rests on fewer than ten parcels, and more parcels can make even a firm one earlier.
+  leaves from the eruption's first moment. A parcel takes no time to rise up the plume. An eruption's own
+  is uncertain if it rests on fewer than ten parcels, and more parcels can make even a firm one earlier.
 - In an `.asc` grid, an uncertain 0 is written as NODATA, and so is an arrival that never came.
 - Chances are rounded to the nearest 0.1%, and loads to three digits or a whole kg/m².
 - No date is used twice until all have been used once.
 - Winds are blended between levels. Above or below a profile, its nearest level holds.
 - The grains' percents have to add up to between 99 and 101, and are scaled to 100.
 - Numbers beyond what nature allows, such as a wind of -9999 m/s, are refused with the allowed range.
-- With over 20 eruptions, the file at fault is the 21st. A `name` or a `weight` of `null` is refused.
+- With over 20 eruptions, the file at fault is the 21st. A `name` or a `weight` of `null` is refused,
+  and so is a weight in quotes.
+- In runs.csv, an eruption's name that begins with a hyphen gets a `'` before it, as a town's does in the
+  other tables, so that a spreadsheet can't run it as a formula.
 - A combined picture's caption begins as the summary does, with the number of eruptions.

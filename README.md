@@ -29,7 +29,7 @@ The example's volcano is made up. It takes about six seconds on four cores, and 
 |-|-|-|
 | `--out FOLDER` | A new or empty folder for the results | |
 | `--threshold LOAD` | A load in kg/m², to three places. Give it once for each. 1 kg/m² is about 1 mm of ash | 1, 10 and 100 |
-| `--runs N` | How many eruptions to simulate | one for each date, up to 200 |
+| `--runs N` | How many times to simulate each eruption | one for each date, up to 200 |
 | `--parcels N` | Parcels in each run | 100,000 |
 | `--cell METERS` | The side of a map cell | a round size, as below |
 | `--hours N` | How long to follow the ash after the eruption ends | 48 |
@@ -47,7 +47,8 @@ roads are optional. example/ has a file of each kind.
 - **Eruption**, in JSON: `vent_x_m`, `vent_y_m`, `mass_kg`, `plume_height_m` above the vent,
   `duration_hours`, and `grains`, each with a `diameter_mm`, a `density_kg_m3` and a `percent` of the
   mass. You may add `suzuki` (4, and larger puts more ash near the plume's top),
-  `horizontal_diffusion_m2_s` (1000) and `vertical_diffusion_m2_s` (10).
+  `horizontal_diffusion_m2_s` (1000) and `vertical_diffusion_m2_s` (10), and a `name` and a `weight`,
+  as under Several eruptions.
 - **Terrain**, as an ESRI ASCII grid of elevations in meters. A gap that reaches its edge is taken for
   the sea, and any other is filled from the nearest ground.
 - **Winds**, in CSV: `date`, `height_m` above sea level, `speed_m_s` and `from_degrees`, clockwise
@@ -64,7 +65,7 @@ roads are optional. example/ has a file of each kind.
 | runs.csv | Each run's date, and its parcels that were landed, airborne and off the map |
 | chance_over_LOAD_kg_m2, mean_load_kg_m2, worst_load_kg_m2, earliest_arrival_minutes | Maps. Each is an `.svg` picture with uncertain cells hatched, an `.asc` grid, and an `.uncertain.asc` grid with 1 for those cells |
 
-A chance is the share of the runs that were over the threshold. A count of parcels is noisy, so its
+One eruption's chance is the share of its runs that were over the threshold. A count is noisy, so its
 range goes from the runs that were surely over to those that may have been. A run was surely over if
 its n parcels would still be with 2√(n+1) − 1 fewer. It may have been if, with the airborne ones
 counted in n, it would be with 2√(n+1) + 2 more. Both are rounded up. A chance's status is one of:
@@ -83,6 +84,53 @@ parcels, or if it would more than double, were each run's airborne parcels all t
 run. A firm 0, or an earliest ash of `none`, means that no parcel landed, and that the place is clear of
 every threshold and would be clear of 1 kg/m² too. Less ash than that may still fall.
 
+## Several eruptions
+Give `--eruption` up to 20 times to weigh several possible eruptions in one study:
+
+    tmp/main --eruption example/eruption.json --eruption example/flank.json \
+      --terrain example/terrain.asc --winds example/winds.csv \
+      --towns example/towns.csv --roads example/roads.csv --out weighted
+
+That prints:
+
+    2 eruptions, each with 48 runs of 100,000 parcels, on 48 of 48 dates, with seed 1 and cells of 2000 m.
+    summit (25.0%): 4,800,000 released = 3,172,692 landed + 0 airborne + 1,627,308 off the map.
+    flank (75.0%): 4,800,000 released = 4,771,031 landed + 0 airborne + 28,969 off the map.
+
+    Chance of a load over  1 kg/m2              10 kg/m2  100 kg/m2  Earliest ash
+    Ashford                39.1%                29.2%     1.0%       8 min
+    Brookvale              15.1%                5.7%      clear      26 min
+    Eastgate               3.6%                 0.5%      clear      52 min
+    Northmoor              4.2%                 2.1%      clear      20 min
+    Southwick              6.8%                 0.5%      clear      29 min
+    Port Lorn              uncertain, 0.0-0.5%  clear     clear      1 h 10 min
+    Coast Road (road)      22.4%                5.2%      clear      20 min
+    Pass Road (road)       79.7%                68.8%     3.1%       7 min
+
+    - Clear means that no run was over the load. Weather unlike the 48 dates tried still could.
+    - Uncertain means that too few parcels landed to tell. More --parcels will help.
+    - The chances are weighted, and assume that one of these eruptions happens.
+
+Each file then needs these two fields. A lone eruption may have them too, and they change nothing.
+- `name`: 1 to 30 ASCII letters, digits, hyphens or underscores, unlike the others even ignoring case.
+- `weight`: a number from 0.001 to 1000, to three places at most. Its share is that over the total.
+
+Vents may differ. Every eruption gets all of `--runs` and `--parcels`, on the same dates, and a subfolder
+with its name holds just what it gives alone. runs.csv lists them all, with a first column, `eruption`.
+The other files hold the combined figures, and the pictures mark every vent.
+
+- A chance, and each end of its range, is the sum of each eruption's share times its own unrounded
+  figure, rounded once. It's `clear` if every eruption's is, and `exposed` if some run was surely over
+  and the range is ten points wide at most. That, and "up to", go by the unrounded figures.
+- The mean load is weighted the same way. The worst load is the greatest of any eruption's, and the
+  arrival is the earliest, whatever the weights.
+- A load of 0, or any arrival, is `firm` exactly when every eruption's own is.
+- A load above 0 is `uncertain` exactly when it would more than double, were each run's airborne parcels
+  all to land there, and then ten more parcels in the worst run of each eruption whose own figure for
+  that load is uncertain. Each eruption's parcels keep their own mass.
+- In the summary's notes, the parcels needed to be clear go by the heaviest eruption, and the low winds
+  by the highest plume top. Runs that ended with ash in the air are counted over all eruptions.
+
 ## The model
 Parcels of equal mass leave a conical plume, at heights that follow Suzuki's curve. They drift with
 the date's wind, take a random walk for turbulence, and settle at Wilson and Huang's speed in the
@@ -97,7 +145,7 @@ step between terrain cells acts as a very steep slope would, so ash never lands 
 winds' heights are still above sea level. There's no channeling along valleys, and no eddies.
 
 ## What's proved and what's tested
-Proved for all inputs, whenever a study finishes, of the numbers before they're written out:
+Proved for all inputs, whenever a study finishes, of each eruption's own numbers before they're written:
 - The study has the seed, hours, runs, parcels, cell size and thresholds that the command line gives.
   That the seed and the hours then have the right effect, and that the parcels share the eruption's
   mass, is only tested.
@@ -121,7 +169,20 @@ Proved for all inputs, whenever a study finishes, of the numbers before they're 
 - Whatever the thresholds, a 0 or a missing arrival isn't firm if any run's airborne parcels and four
   more would be over 1 kg/m². An arrival time is missing only if no ash landed.
 
+Proved in the same way, of the combined numbers:
+- Each place and each cell gets every eruption once, with its weight and what it gives alone there.
+- Each run counts by its eruption's weight toward a chance and each end of its range. They're rounded,
+  and get their status, from those exact counts as above. A map still has a 0 only where it's clear.
+- A place or a cell is clear exactly when it's clear of every eruption, however small its weight.
+- A higher threshold never has a higher chance, or a higher end to its range.
+- Loads and arrival times are marked exactly as Several eruptions says. A load above 0 is never firm if
+  every eruption's own rests on fewer than ten parcels.
+- Given each eruption's own results, their order and the scale of the weights change no chance, range,
+  status or mark.
+
 Only tested:
+- That each eruption's subfolder is what it gives alone, byte for byte, and that all get the same dates.
+- The values of combined loads and arrival times, against a slow model of generated studies.
 - The physics, against the published atmosphere, Stokes's law, the diffusion equation and a slow flight.
 - That ash follows the ground, against a slow flight over generated hills, and that they leave no strip
   without ash. On level ground, one seed's flights are pinned.

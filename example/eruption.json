@@ -1,4 +1,6 @@
 {
+  "name": "summit",
+  "weight": 1,
   "vent_x_m": 445000,
   "vent_y_m": 4147000,
   "mass_kg": 4e10,

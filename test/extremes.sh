@@ -35,12 +35,35 @@ eruption 1e10 12000 3 0.5 1500 1000 10
 study --cell 30 --runs 2 --threshold 10
 grep -q '^ncols 2000$' results/chance_over_10_kg_m2.asc
 
+# Runs a study of this many copies of the eruption, each with the greatest weight, and checks it
+# likewise.
+weigh() {
+  copies=$1
+  shift
+  for number in $(seq "$copies"); do
+    sed "s/^{/{\"name\": \"$number\", \"weight\": 1000, /" e.json > "$number.json"
+    set -- "$@" --eruption "$number.json"
+  done
+
+  rm -rf results
+  "$PROGRAM" --terrain t.asc --winds w.csv --out results "$@" > printed
+  awk -F, 'NR > 1 && $5 + $6 + $7 != $4 { bad = 1 } END { exit bad || NR < 2 }' results/runs.csv
+  if grep -lE 'NaN|inf' results/*.*; then exit 1; fi
+
+  # Copies of one eruption have its own marks.
+  for marks in results/*.uncertain.asc; do cmp "$marks" "results/$copies/${marks#results/}"; done
+}
+
+weigh 2 --cell 30 --runs 2 --threshold 10
+
 # One cell of the highest ground, under a dead calm and under the strongest wind.
 printf 'date,height_m,speed_m_s,from_degrees\ncalm,0,0,0\ngale,90000,300,360\n' > w.csv
 for side in 1 1000000; do
   printf 'ncols 1\nnrows 1\nxllcenter 0\nyllcenter 0\ncellsize %s\n9000\n' "$side" > t.asc
   eruption 1e17 60000 10000 0.0001 100 1e6 1000
   study --parcels 2 --hours 10000 --threshold 0.001 --threshold 1000000
+  eruption 1e17 100 0 1000 10000 0 0
+  weigh 20 --parcels 100000 --cell 1000000
   eruption 1 100 0 1000 10000 0 0
   study --parcels 1 --hours 0
   study --parcels 1000 --cell 1000000 --threshold 1000000
