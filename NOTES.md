@@ -1,9 +1,10 @@
 # Notes
 
 ## Open questions
-- When a combined worst load is judged, which of an eruption's runs gets the ten more parcels? It's
-  taken to be the worst once the airborne parcels have landed, and not before. Where the two differ,
-  this marks more loads as uncertain.
+- Should a road that's wholly on the map get its cells exactly too? Rules 14 and 15 clash where one goes
+  right through a cell's corner, since rounding can then count the wrong one of the cells that meet there.
+  With cells of 1,000 m, a road from 1100, 100 to 2100, 1100 gets the cell southeast of 2000, 1000, which
+  holds none of it. Rule 15 is taken to win, so that no earlier study changes.
 
 ## Rules that must always hold
 1. Every parcel is counted exactly once, as landed, airborne or off the map.
@@ -21,10 +22,16 @@
 11. Each eruption's subfolder is, byte for byte, what that eruption gives alone with the same options.
 12. However small an eruption's weight, a place that it may put over a load is never clear of that load.
 13. Reordering the eruptions, or scaling all the weights alike, changes no chance or mark.
+14. Every cell of the map that a road passes through counts for it, and no other cell does.
+15. Towns, grids and roads that lie wholly on the map get exactly the results that they got before roads
+    could run past its edge.
 
 ## Other rules
 - A load that equals a threshold isn't over it.
-- A vent outside the terrain is refused, and so is a town or any point of a road that's off the map.
+- A vent outside the terrain is refused, and so is a town that's off the map, or a road with nothing on it.
+- A road passes through a cell if the cell holds any point of it. So one that only touches the map's west
+  or south edge is accepted.
+- A road's coordinates may be any finite numbers. A town's, a vent's and a terrain's are within 1e8 m of 0.
 - Neighboring rows of a road's name are one line. If the name comes again later, that's another part.
 - The map starts at the terrain's southwest corner and is rounded up to whole cells. One of over
   4,000,000 cells is refused, since it would take gigabytes and usually means a slip in `--cell`.
@@ -55,6 +62,8 @@
 - Winds are blended between levels. Above or below a profile, its nearest level holds.
 - The grains' percents have to add up to between 99 and 101, and are scaled to 100.
 - Numbers beyond what nature allows, such as a wind of -9999 m/s, are refused with the allowed range.
+- When a combined worst load is judged, an eruption's ten more parcels go to the run that's worst once its
+  airborne parcels have landed.
 - With over 20 eruptions, the file at fault is the 21st. A `name` or a `weight` of `null` is refused,
   and so is a weight in quotes.
 - In runs.csv, an eruption's name that begins with a hyphen gets a `'` before it, as a town's does in the
