@@ -1,0 +1,138 @@
+// Finds what the map holds of a straight stretch of road. It works in whole numbers of any size,
+// since rounding would move a stretch whose ends are far away, or one that just touches a corner.
+//
+// A stretch is divided into equal steps, so fine that it meets each side of a cell at an even step.
+// That leaves an odd step between any two sides, so each cell that it passes through holds a step.
+import arrays
+import big { Integer }
+import ./grid { Grid, Point }
+
+// The part of a stretch that's on the map, and its cells in order. An end may be on any edge.
+pub data Piece { from: Point, to: Point, cells: List<Size> }
+
+// Returns none if the map holds no point of the stretch.
+pub fn on_map(map: Grid, from: Point, to: Point) -> Piece? {
+  stretch = Stretch.new(map, from, to)
+  steps = stretch.steps_on_map()
+  if not is_less(steps.first, steps.end) { return none }
+
+  // An odd step here is the one just past an edge, so the piece is cut at the step before.
+  Piece {
+    from: stretch.point_at(map, even_step(steps.first)),
+    to: stretch.point_at(map, even_step(steps.end)),
+    cells: stretch.cells_at(steps),
+  }
+}
+
+// The steps from `first` up to `end`, which is left out.
+data Steps { first: Integer, end: Integer }
+
+// A stretch's course east or north. At step n it's `start + n * pace` from the map's west or south
+// edge, and the map has `count` cells of `side` that way.
+data Axis { start: Integer, pace: Integer, side: Integer, count: Size }
+
+fn Axis.position(self, step: Integer) -> Integer { @start.add(step.mul(@pace)) }
+
+// Returns the column, or the row counted from the south, of a step that's on the map.
+fn Axis.index_at(self, step: Integer) -> Size {
+  floor_div(@position(step), @side).to_int() else panic("the step is on the map")
+}
+
+// Returns the first step that has crossed the west or south side of the cells at `index`. They hold
+// that side, so going west or south it takes one more step.
+fn Axis.step_across(self, index: Int) -> Integer {
+  meeting = floor_div(@side.mul_int(index).sub(@start), @pace)
+  if @pace.negative { meeting.add_int(1) } else { meeting }
+}
+
+// Returns those of `steps` whose index is at least `low` and below `high`.
+fn Axis.narrow(self, steps: Steps, low: Int, high: Int) -> Steps {
+  if @pace.is_zero() {
+    is_between = not is_less(@start, @side.mul_int(low)) and is_less(@start, @side.mul_int(high))
+    return if is_between { steps } else { Steps { ..steps, end: steps.first } }
+  }
+
+  (near, far) = if @pace.negative { (high, low) } else { (low, high) }
+  (first, end) = (@step_across(near), @step_across(far))
+  Steps {
+    first: if is_less(steps.first, first) { first } else { steps.first },
+    end: if is_less(end, steps.end) { end } else { steps.end },
+  }
+}
+
+// Its ends are at step 0 and at `last_step`.
+data Stretch { east: Axis, north: Axis, last_step: Integer }
+
+fn Stretch.new(map: Grid, from: Point, to: Point) -> Stretch {
+  [side, west, south, from_x, from_y, to_x, to_y] =
+    in_one_unit([map.cell_size, map.west, map.south, from.x, from.y, to.x, to.y])
+  (east, north) = (to_x.sub(from_x), to_y.sub(from_y))
+
+  var last_step = Integer.from_int(2)
+  if not east.is_zero() { last_step = last_step.mul(east.abs()) }
+  if not north.is_zero() { last_step = last_step.mul(north.abs()) }
+
+  // Lengths are multiplied by the number of steps, so that each step is a whole number long.
+  Stretch {
+    east: Axis {
+      start: from_x.sub(west).mul(last_step),
+      pace: east,
+      side: side.mul(last_step),
+      count: map.columns,
+    },
+    north: Axis {
+      start: from_y.sub(south).mul(last_step),
+      pace: north,
+      side: side.mul(last_step),
+      count: map.rows,
+    },
+    last_step,
+  }
+}
+
+fn Stretch.steps_on_map(self) -> Steps {
+  all = Steps { first: Integer.from_int(0), end: @last_step.add_int(1) }
+  @north.narrow(@east.narrow(all, 0, @east.count), 0, @north.count)
+}
+
+// Returns the cells of some steps that are on the map.
+fn Stretch.cells_at(self, steps: Steps) -> List<Size> {
+  var cells = List<Size>(), left = steps
+  while is_less(left.first, left.end) {
+    (column, from_south) = (@east.index_at(left.first), @north.index_at(left.first))
+    cells.push((@north.count - 1 - from_south) * @east.count + column)
+    in_cell = @north.narrow(@east.narrow(left, column, column + 1), from_south, from_south + 1)
+    left = Steps { ..left, first: in_cell.end }
+  }
+
+  cells
+}
+
+fn Stretch.point_at(self, map: Grid, step: Integer) -> Point {
+  Point {
+    x: map.west + @east.cells_from_edge(step) * map.cell_size,
+    y: map.south + @north.cells_from_edge(step) * map.cell_size,
+  }
+}
+
+fn Axis.cells_from_edge(self, step: Integer) -> F64 {
+  @position(step).divide_to_float(@side) else panic("the step is on the map or its edge")
+}
+
+// Returns finite numbers as whole multiples of one power of ten. It goes by their decimal digits,
+// so that 20000.1 is just 20,000 from 0.1, as whoever wrote them meant.
+fn in_one_unit(numbers: [F64; 7]) -> [Integer; 7] {
+  decimals = arrays.map(numbers, number => number.decimal_digits() else panic("it's finite"))
+  unit = decimals.map(((_, exponent)) => exponent).min() else panic("there are seven")
+  arrays.map(
+    decimals,
+    ((digits, exponent)) => Integer.from_int(10).pow(exponent - unit).mul_int(digits),
+  )
+}
+
+fn is_less(one: Integer, other: Integer) -> Bool { one.compare(other) < 0 }
+fn even_step(step: Integer) -> Integer { step.shr(1).shl(1) }
+
+fn floor_div(dividend: Integer, divisor: Integer) -> Integer {
+  (dividend.div_rem_floor(divisor) else panic("the divisor isn't 0")).quotient
+}

@@ -1,0 +1,106 @@
+const four_by_three = Grid { west: 0.0, south: 0.0, cell_size: 10.0, columns: 4, rows: 3 }
+
+fn piece(from: (F64, F64), to: (F64, F64), map: Grid = four_by_three) -> Piece? {
+  on_map(map, Point { x: from.0, y: from.1 }, Point { x: to.0, y: to.1 })
+}
+
+fn cells(from: (F64, F64), to: (F64, F64), map: Grid = four_by_three) -> List<Size> {
+  piece(from, to, map)?.cells else []
+}
+
+test "a stretch is cut at the edges that it crosses" {
+  expect piece((50.0, 35.0), (-10.0, 5.0)) == Piece {
+    from: Point { x: 40.0, y: 30.0 },
+    to: Point { x: 0.0, y: 10.0 },
+    cells: [3, 2, 5, 4],
+  }
+}
+
+test "the west and south edges are on the map, and the east and north edges aren't" {
+  expect cells((0.0, -5.0), (0.0, 35.0)) == [8, 4, 0]
+  expect cells((45.0, 0.0), (-5.0, 0.0)) == [11, 10, 9, 8]
+  expect piece((40.0, -5.0), (40.0, 35.0)) is none
+  expect piece((-5.0, 30.0), (45.0, 30.0)) is none
+  expect cells((-5.0, 15.0), (0.0, 15.0)) == [4]
+  expect piece((45.0, 15.0), (40.0, 15.0)) is none
+}
+
+test "of the map's corners, it holds only the southwest one" {
+  expect cells((-7.0, 7.0), (3.0, -3.0)) == [8]
+  expect piece((-7.0, 23.0), (3.0, 33.0)) is none
+  expect piece((33.0, -7.0), (43.0, 3.0)) is none
+  expect piece((33.0, 37.0), (43.0, 27.0)) is none
+}
+
+test "a stretch is the same on the map however far away its ends are" {
+  far = each(100.0, 9e7, 1e17, 1e300, F64.max_value())
+  expect piece((-far, 15.0), (far, 15.0)) == piece((0.0, 15.0), (40.0, 15.0))
+  expect piece((far, far), (-far, -far)) == piece((30.0, 30.0), (0.0, 0.0))
+  expect cells((-far, -far), (far, far)) == [8, 5, 2]
+
+  // These cross the south edge at its west end, at the slightest of slopes.
+  expect cells((-far, -5e-324), (far, 5e-324)) == [8, 9, 10, 11]
+  expect cells((-far, 5e-324), (far, -5e-324)) == [8]
+}
+
+test "an edge is where the decimals put it" {
+  (west, east) = each((0.1, 40.1), (0.3, 40.3), (524_280.7, 524_320.7))
+  map = Grid { ..four_by_three, west }
+  expect cells((west, -5.0), (west, 35.0), map) == [8, 4, 0]
+  expect piece((east, -5.0), (east, 35.0), map) is none
+}
+
+// A slow model, which asks of one square at a time whether a line meets it. It does unless the two
+// are apart along an axis, or the square's corners are all on one side of the line. A millionth is
+// taken off the square's east and north, which is less than these short lines could cut from it.
+fn meets_square(from: (Int, Int), to: (Int, Int), west: Int, south: Int, side: Int) -> Bool {
+  if max(from.0, to.0) < west or min(from.0, to.0) >= west + side { return false }
+  if max(from.1, to.1) < south or min(from.1, to.1) >= south + side { return false }
+
+  fine = 1_000_000
+  inner = side * fine - 1
+  turns = [(0, 0), (inner, 0), (0, inner), (inner, inner)].map(((x, y)) => {
+    (to.0 - from.0) * ((south - from.1) * fine + y) - (to.1 - from.1) * ((west - from.0) * fine + x)
+  })
+
+  turns.any(turn => turn >= 0) and turns.any(turn => turn <= 0)
+}
+
+const lopsided = Grid { west: -5.0, south: -2.0, cell_size: 3.0, columns: 4, rows: 3 }
+
+fn model_cells(from: (Int, Int), to: (Int, Int)) -> List<Size> {
+  var met = List<Size>()
+  for cell in 0..12 {
+    if meets_square(from, to, -5 + cell % 4 * 3, 4 - cell / 4 * 3, 3) { met.push(cell) }
+  }
+
+  met
+}
+
+fn found_cells(from: (Int, Int), to: (Int, Int)) -> List<Size> {
+  cells((F64(from.0), F64(from.1)), (F64(to.0), F64(to.1)), lopsided).sorted()
+}
+
+test "every stretch between points on, beside and beyond the cells' sides has the model's cells" {
+  var points = List<(Int, Int)>()
+  for x in [-8, -6, -5, -4, -2, 0, 4, 7, 10] {
+    for y in [-5, -2, -1, 1, 3, 4, 7, 8] { points.push((x, y)) }
+  }
+
+  for from in points {
+    for to in points { expect found_cells(from, to) == model_cells(from, to) }
+  }
+}
+
+type Near = Int where -12 <= it <= 12
+
+test "a line has the model's cells, however far it goes on" (
+  x: Near,
+  y: Near,
+  east: Near,
+  north: Near,
+) {
+  (near, far) = (20, 70_000_000_000_001)
+  expect found_cells((x - far * east, y - far * north), (x + far * east, y + far * north))
+    == model_cells((x - near * east, y - near * north), (x + near * east, y + near * north))
+}
