@@ -744,3 +744,141 @@ test "whatever fails, the subfolders too are all there or not there at all" with
     check_all_or_nothing("{pair} {options} --out o")
   })
 }
+
+// Studies the roads in these rows on the plateau, whose only town is Mill.
+fn study_roads(
+  rows: Str,
+  options: Str = "--eruption small.json --towns towns.csv",
+) -> CommandResult {
+  write_file("towns.csv", "name,x_m,y_m\nMill,8500,4500\n")
+  write_file("roads.csv", "name,x_m,y_m\n{rows}\n")
+  sizes = "--cell 1000 --parcels 4000 --threshold 1 --threshold 10"
+  run_command("{options} --terrain t.asc --winds w.csv --roads roads.csv {sizes} --out o")
+}
+
+test "a road may run past the map's edge at both ends" with scenarios {
+  with_plateau(() => {
+    rows = "Pass,7500,-3000\nPass,7500,2500\nPass,7500,12000\nLane,7500,1500\nLane,7500,7500"
+    expect study_roads(rows) == CommandResult {
+      stdout: """
+        4 runs of 4,000 parcels, on 4 of 4 dates, with seed 1 and cells of 1000 m.
+        16,000 released = 16,000 landed + 0 airborne + 0 off the map.
+
+        Chance of a load over  1 kg/m2  10 kg/m2  Earliest ash
+        Mill                   75.0%    clear     1 min
+        Pass (road)            75.0%    clear     0 min
+        Lane (road)            75.0%    clear     0 min
+
+        - Clear means that no run was over the load. Weather unlike the 4 dates tried still could.
+
+        """,
+    }
+  })
+}
+
+test "a stretch counts where it crosses the map, though both its ends are outside" with scenarios {
+  with_plateau(() => {
+    rows = "Trunk,-90000000,4500\nTrunk,90000000,4500\nSlant,4100,-5500\nSlant,6100,14500"
+    expect study_roads(rows, "--eruption small.json") == CommandResult {
+      stdout: """
+        4 runs of 4,000 parcels, on 4 of 4 dates, with seed 1 and cells of 1000 m.
+        16,000 released = 16,000 landed + 0 airborne + 0 off the map.
+
+        Chance of a load over  1 kg/m2  10 kg/m2  Earliest ash
+        Trunk (road)           100.0%   25.0%     0 min
+        Slant (road)           25.0%    25.0%     1 min
+
+        - Clear means that no run was over the load. Weather unlike the 4 dates tried still could.
+
+        """,
+    }
+  })
+}
+
+test "a road may leave the map and come back" with scenarios {
+  with_plateau(() => {
+    rows = "Loop,5500,4500\nLoop,5500,11000\nLoop,15500,11000\nLoop,15500,4500\nLane,7500,1500\nLane,7500,7500"
+    expect study_roads(rows, "--eruption small.json") == CommandResult {
+      stdout: """
+        4 runs of 4,000 parcels, on 4 of 4 dates, with seed 1 and cells of 1000 m.
+        16,000 released = 16,000 landed + 0 airborne + 0 off the map.
+
+        Chance of a load over  1 kg/m2  10 kg/m2  Earliest ash
+        Loop (road)            25.0%    25.0%     1 min
+        Lane (road)            75.0%    clear     0 min
+
+        - Clear means that no run was over the load. Weather unlike the 4 dates tried still could.
+
+        """,
+    }
+  })
+}
+
+test "a part of a road may lie wholly off the map, with several eruptions too" with scenarios {
+  with_plateau(() => {
+    write_sand("large.json", Sand { label: label("large", "1"), mass: 2e8, height: 1600 })
+    rows = "Coast,25000,1000\nCoast,30000,8000\nLane,7500,1500\nLane,7500,7500\nCoast,11500,4500\nCoast,26000,4500"
+    expect study_roads(rows, "{pair} --towns towns.csv") == CommandResult {
+      stdout: """
+        2 eruptions, each with 4 runs of 4,000 parcels, on 4 of 4 dates, with seed 1 and cells of 1000 m.
+        small (75.0%): 16,000 released = 16,000 landed + 0 airborne + 0 off the map.
+        large (25.0%): 16,000 released = 16,000 landed + 0 airborne + 0 off the map.
+
+        Chance of a load over  1 kg/m2  10 kg/m2  Earliest ash
+        Mill                   75.0%    18.8%     1 min
+        Coast (road)           18.8%    18.8%     5 min
+        Lane (road)            75.0%    18.8%     0 min
+
+        - Clear means that no run was over the load. Weather unlike the 4 dates tried still could.
+        - The chances are weighted, and assume that one of these eruptions happens.
+
+        """,
+    }
+  })
+}
+
+test "a road along the south edge is on the map" with scenarios {
+  with_plateau(() => {
+    rows = "Shore,-5000,0\nShore,25000,0"
+    expect study_roads(rows) == CommandResult {
+      stdout: """
+        4 runs of 4,000 parcels, on 4 of 4 dates, with seed 1 and cells of 1000 m.
+        16,000 released = 16,000 landed + 0 airborne + 0 off the map.
+
+        Chance of a load over  1 kg/m2  10 kg/m2  Earliest ash
+        Mill                   75.0%    clear     1 min
+        Shore (road)           clear    clear     none
+
+        - Clear means that no run was over the load. Weather unlike the 4 dates tried still could.
+
+        """,
+    }
+  })
+}
+
+test "a road with nothing on the map is refused, and named" with scenarios {
+  (name, rows) = each(
+    ("Bypass", "Lane,7500,1500\nLane,7500,7500\nBypass,-3000,7000\nBypass,2000,13000"),
+    ("Ridgeway", "Ridgeway,-5000,9000\nRidgeway,25000,9000"),
+  )
+
+  with_plateau(() => {
+    expect study_roads(rows) == CommandResult {
+      exit_code: 2,
+      stderr: "ashfall: roads.csv: no part of {name} is on the map\n",
+    }
+
+    expect read_file("o/summary.txt") is none
+  })
+}
+
+test "a town off the map is refused, though a road may run off it" with scenarios {
+  with_plateau(() => {
+    write_file("far.csv", "name,x_m,y_m\nMill,8500,4500\nFarhaven,21000,4500\n")
+    expect study_roads("Pass,7500,-3000\nPass,7500,12000", "--eruption small.json --towns far.csv")
+      == CommandResult {
+        exit_code: 2,
+        stderr: "ashfall: far.csv: Farhaven is off the map at 21000, 4500\n",
+      }
+  })
+}

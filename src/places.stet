@@ -2,17 +2,22 @@
 import csv
 import ./grid { Grid, Point }
 import ./input { BadInput, Coordinate, Name }
+import ./stretch
 
 pub type Kind = town | road
 
-// A town is one line of one point. A road has a line for each of its separate parts.
+// A town is one line of one point. A road has a line for each unbroken length that's on the map.
 pub data Place { kind: Kind, name: Text, lines: List<List<Point>>, cells: List<Size> }
   where cells.size >= 1
 
-data Row is csv.Csv { name: Name, x_m: Coordinate, y_m: Coordinate }
+data TownRow is csv.Csv { name: Name, x_m: Coordinate, y_m: Coordinate }
 
-// No load is worked out beyond the map, and a place there mustn't look as if it gets none.
-fn Row.point_on(self, map: Grid) -> Point {
+// A road's points may be any distance from the map.
+type RoadCoordinate = F64 where it.is_finite(), "must be a coordinate in meters"
+data RoadRow is csv.Csv { name: Name, x_m: RoadCoordinate, y_m: RoadCoordinate }
+
+// No load is worked out beyond the map, and a town there mustn't look as if it gets none.
+fn TownRow.point_on(self, map: Grid) -> Point {
   point = Point { x: @x_m, y: @y_m }
   if not map.holds(point) {
     fail BadInput { reason: "{@name} is off the map at {@x_m}, {@y_m}" }
@@ -22,7 +27,7 @@ fn Row.point_on(self, map: Grid) -> Point {
 }
 
 pub fn parse_towns(text: Str, map: Grid) -> List<Place> {
-  input.read_rows<Row>(text).map(row => {
+  input.read_rows<TownRow>(text).map(row => {
     point = row.point_on(map)
     Place { kind: :town, name: row.name, lines: [[point]], cells: [map.nearest_cell(point)] }
   })
@@ -31,7 +36,7 @@ pub fn parse_towns(text: Str, map: Grid) -> List<Place> {
 // Neighboring rows with one name are a line. If the name comes again later, that's another part of
 // the same road.
 pub fn parse_roads(text: Str, map: Grid) -> List<Place> {
-  rows = input.read_rows<Row>(text)
+  rows = input.read_rows<RoadRow>(text)
   var lines_by_name = Map<Text, List<List<Point>>>()
   for part in rows.chunks_by(row => row.name[..]) {
     name = part[0].name
@@ -39,19 +44,38 @@ pub fn parse_roads(text: Str, map: Grid) -> List<Place> {
       fail BadInput { reason: "a part of {name} has only one point" }
     }
 
-    lines_by_name.get_or_insert(name, []).push(part.map(row => row.point_on(map)))
+    lines_by_name.get_or_insert(name, []).push(part.map(row => Point { x: row.x_m, y: row.y_m }))
   }
 
   lines_by_name.map((name, lines) => {
-    Place { kind: :road, name, lines, cells: cells_under(lines, map) }
+    is_whole = lines.all(line => line.all(point => map.holds(point)))
+    if is_whole { whole_road(name, lines, map) } else { cut_road(name, lines, map) }
   })
 }
 
-fn cells_under(lines: [List<Point>], map: Grid) -> List<Size> {
+// `cut_road` could do this too, but it would change the results of some roads that go right through
+// a cell's corner, where this rounds. Those results have to stay as they are.
+fn whole_road(name: Str, lines: [List<Point>], map: Grid) -> Place {
   var cells = Set<Size>()
   for line in lines {
     for at in 1..line.size { cells.extend(map.cells_along(line[at - 1], line[at])) }
   }
 
-  cells.keys()
+  Place { kind: :road, name, lines, cells: cells.keys() }
+}
+
+// Keeps what the map holds of a road that runs past its edge.
+fn cut_road(name: Str, parts: [List<Point>], map: Grid) -> Place {
+  var lines = List<List<Point>>(), cells = Set<Size>()
+  for part in parts {
+    for at in 1..part.size {
+      piece = stretch.on_map(map, part[at - 1], part[at]) else continue
+      cells.extend(piece.cells)
+      if lines.last()?.last() != piece.from { lines.push([piece.from]) }
+      lines[lines.size - 1].push(piece.to)
+    }
+  }
+
+  if cells.is_empty() { fail BadInput { reason: "no part of {name} is on the map" } }
+  Place { kind: :road, name, lines, cells: cells.keys() }
 }

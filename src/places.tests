@@ -10,18 +10,72 @@ test "a road is in every cell that it crosses, and not in those between its part
   expect roads.map(road => "{road.name} {road.cells}") == ["A [4, 0, 3, 7]", "B [4, 5, 6, 7]"]
 }
 
-test "a road is in the cells of every bend, and is refused if a later point is off the map" {
+test "a road is in the cells of every bend, even if a later point is off the map" {
   bends = "name,x_m,y_m\nA,5,5\nA,5,15\nA,25,15\nA,25,5\n"
   expect parse_roads(bends, map).map(road => road.cells) == [[4, 0, 1, 2, 6]]
-  expect parse_roads("{bends}A,25,-1", map) fails BadInput { reason: "A is off the map at 25, -1" }
+  expect parse_roads("{bends}A,25,-1", map).map(road => road.cells) == [[4, 0, 1, 2, 6]]
 }
 
-test "a place that's off the map is refused" {
+test "a town that's off the map is refused, but a road to it isn't" {
   text = "name,x_m,y_m\nA,5,5\nA,40,5\n"
   expect parse_towns(text, map) fails BadInput { reason: "A is off the map at 40, 5" }
-  expect parse_roads(text, map) fails BadInput { reason: "A is off the map at 40, 5" }
+  expect parse_roads(text, map).map(road => road.cells) == [[4, 5, 6, 7]]
 }
 
 expect parse_roads("name,x_m,y_m\nA,5,5\n", map) fails BadInput {
   reason: "a part of A has only one point",
+}
+
+fn first_road(rows: Str, on: Grid = map) -> Place { parse_roads("name,x_m,y_m\n{rows}", on)[0] }
+
+fn Place.outline(self) -> List<Text> {
+  @lines.map(line => line.map(point => "{point.x},{point.y}").join(" "))
+}
+
+test "a road that leaves the map and comes back has nothing along the edge in between" {
+  road = first_road("A,5,5\nA,5,15\nA,5,25\nA,35,25\nA,35,15")
+  expect road.cells == [4, 0, 3]
+  expect road.outline() == ["5,5 5,15 5,20", "35,20 35,15"]
+}
+
+test "a part of a road may be wholly off the map, but not all of its parts" {
+  outside = "A,50,5\nA,60,5\nB,1,1\nB,2,2\nA,-5,18\nA,5,28"
+  expect first_road(outside) fails BadInput { reason: "no part of A is on the map" }
+
+  road = first_road("{outside}\nA,5,-1e300")
+  expect road.cells == [0, 4] and road.outline() == ["5,20 5,0"]
+}
+
+test "a road's coordinate has to be finite" {
+  expect first_road("A,5,5\nA,{each("nan", "inf", "-inf", "1e999")},5") fails BadInput { .. }
+}
+
+test "a road that's wholly on the map keeps a cell that rounding gives it at a corner" {
+  large = Grid { ..map, cell_size: 1000.0 }
+  expect first_road("A,1100,100\nA,2100,1100", large).cells == [5, 6, 2]
+  expect first_road("A,1100,100\nA,2100,1100\nA,2100,3000", large).cells == [5, 2]
+}
+
+test "a road has the cells that a larger map, which holds all of it, gives it there" (
+  first: (u8, u8),
+  second: (u8, u8),
+  others: List<(u8, u8)>,
+) {
+  large = Grid { west: 0.0, south: 0.0, cell_size: 30.0, columns: 9, rows: 9 }
+  small = Grid { ..large, west: 30.0, south: 60.0, columns: 5, rows: 4 }
+
+  // The fractions keep the road from going through a corner.
+  var rows = ""
+  for at, (x, y) in [first, second] + others {
+    rows.add("A,{F64(x) + F64(at + 1).sin().abs()},{F64(y) + F64(at + 1).cos().abs()}\n")
+  }
+
+  expected = first_road(rows, large).cells
+    .filter(cell => 1 <= cell % 9 <= 5 and 3 <= cell / 9 <= 6)
+    .map(cell => (cell / 9 - 3) * 5 + cell % 9 - 1)
+  if expected.is_empty() {
+    expect first_road(rows, small) fails BadInput { reason: "no part of A is on the map" }
+  } else {
+    expect first_road(rows, small).cells == expected
+  }
 }
