@@ -69,3 +69,4 @@
 - In runs.csv, an eruption's name that begins with a hyphen gets a `'` before it, as a town's does in the
   other tables, so that a spreadsheet can't run it as a formula.
 - A combined picture's caption begins as the summary does, with the number of eruptions.
+- A road that runs off the map is named beside its longest line on it, and any other beside its first part.

@@ -2,6 +2,7 @@
 import markup
 import ./grid { Grid, Point }
 import ./legend { Legend }
+import ./places { Place }
 import ./rasters { Raster }
 import ./study { Plan }
 import ./summary
@@ -13,6 +14,7 @@ const margin = 20.0
 const title_height = 64.0
 const legend_width = 190.0
 const legend_height = 290.0
+const label_height = 20.0
 
 const sea_color = "#d5e6f0"
 const land_colors: List<Text> = ["#b4b2aa", "#c8c6be", "#dcdad2", "#ecebe4", "#f6f5f0", "#ffffff"]
@@ -135,11 +137,7 @@ fn landmarks(frame: Frame, plans: [Plan]) -> List<Html> {
     match place.kind {
       :road => {
         for line in place.lines { lines.push(road(line.map(point => frame.pixel(point)))) }
-
-        // The label goes halfway along, since a road's ends are usually at towns.
-        first = place.lines[0]
-        (from, to) = (frame.pixel(first[first.size / 2 - 1]), frame.pixel(first[first.size / 2]))
-        marks.push(label(frame, (from.0 + to.0) / 2.0, (from.1 + to.1) / 2.0, place.name, "italic"))
+        marks.push(road_label(frame, place))
       }
       :town => {
         (x, y) = frame.pixel(place.lines[0][0])
@@ -165,11 +163,51 @@ fn road(pixels: [(F64, F64)]) -> Html {
     """
 }
 
+fn road_label(frame: Frame, place: Place) -> Html {
+  if not place.is_cut {
+    (x, y) = frame.halfway(place.lines[0])
+    return label(frame, x, y, place.name, "italic")
+  }
+
+  // What's left of this road may only graze the map or hug its edge. So the name goes by its
+  // longest line, on the side that's away from the title and the legend.
+  (x, y) =
+    frame.halfway(place.lines.max_by(line => length_of(line)) else panic("a road has a line"))
+  text_beside(
+    x,
+    y,
+    place.name,
+    "italic",
+    is_left: x > frame.width() / 2.0,
+    is_below: y < label_height,
+  )
+}
+
+// A road's name goes halfway along a line, since its ends are usually at towns.
+fn Frame.halfway(self, line: [Point]) -> (F64, F64) {
+  (from, to) = (@pixel(line[line.size / 2 - 1]), @pixel(line[line.size / 2]))
+  ((from.0 + to.0) / 2.0, (from.1 + to.1) / 2.0)
+}
+
+fn length_of(line: [Point]) -> F64 {
+  var meters = 0.0
+  for at in 1..line.size {
+    meters += (line[at].x - line[at - 1].x).hypot(line[at].y - line[at - 1].y)
+  }
+
+  meters
+}
+
 // A label near the east edge goes to the left of its point, to keep out of the legend.
 fn label(frame: Frame, x: F64, y: F64, name: Str, style: Str) -> Html {
-  (anchor, shift) = if x > frame.width() - 120.0 { ("end", -8) } else { ("start", 8) }
+  text_beside(x, y, name, style, is_left: x > frame.width() - 120.0, is_below: false)
+}
+
+fn text_beside(x: F64, y: F64, name: Str, style: Str, is_left: Bool, is_below: Bool) -> Html {
+  (anchor, shift) = if is_left { ("end", -8) } else { ("start", 8) }
+  drop = if is_below { 16 } else { -6 }
   """
-    <text x="{x.round()}" y="{y.round()}" dx="{shift}" dy="-6" text-anchor="{anchor}" font-style="{style}" stroke="#ffffff" stroke-width="3" stroke-linejoin="round" paint-order="stroke">{name}</text>
+    <text x="{x.round()}" y="{y.round()}" dx="{shift}" dy="{drop}" text-anchor="{anchor}" font-style="{style}" stroke="#ffffff" stroke-width="3" stroke-linejoin="round" paint-order="stroke">{name}</text>
 
     """
 }

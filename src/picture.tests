@@ -58,3 +58,43 @@ test "a picture of several eruptions marks every vent" {
   expect svg.contains("<path d='M400 360m") and svg.contains("<path d='M760 360m")
   expect svg.contains(">2 eruptions, each with 4 runs of 1,000 parcels, seed 1,")
 }
+
+// The sample's map is 100 km and 800 pixels each way, with 0, 0 in the middle.
+fn draw_road(rows: Str) -> Text {
+  plan = samples.plan(1000)
+  draw_sample(Plan { ..plan, places: places.parse_roads("name,x_m,y_m\n{rows}", plan.map) })
+}
+
+test "a road is drawn only on the map, and named beside its longest line there" {
+  svg = draw_road("A,-9e4,9e4\nA,0,9e4\nA,0,45000\nA,0,7e4\nA,9e7,7e4\nA,9e7,0\nA,-25000,0")
+  expect svg.count("<polyline") == 4  // Each line is drawn in white and then in black.
+  expect svg.count(`points="400,0 400,40 400,0"`) == 2
+  expect svg.count(`points="800,400 200,400"`) == 2
+  expect svg.contains(`<text x="500" y="400" dx="-8" dy="-6" text-anchor="end"`)
+  expect svg.count(">A</text>") == 1
+}
+
+test "the name of a road that runs off along the north edge is below it, clear of the title" {
+  expect draw_road("A,-60000,49500\nA,0,49500")
+    .contains(`<text x="200" y="4" dx="8" dy="16" text-anchor="start"`)
+}
+
+test "a road that only touches the map is named at that point" {
+  expect draw_road("A,-60000,0\nA,-50000,0").contains(`<text x="0" y="400" dx="8" dy="-6"`)
+}
+
+test "a road that's wholly on the map is named above its first part" {
+  expect draw_road("A,0,49500\nA,1000,49500\nB,0,0\nB,1,1\nA,-40000,0\nA,40000,0")
+    .contains(`<text x="404" y="4" dx="8" dy="-6" text-anchor="start"`)
+}
+
+test "no road is drawn outside the map" (kilometers: List<(i8, i8)>) {
+  map = Grid { west: -30_000.3, south: -20_000.7, cell_size: 10_000.0, columns: 8, rows: 5 }
+  rows = kilometers.map(((x, y)) => "A,{x}e3,{y}e3\n").join("")
+  for line in places.parse_roads("name,x_m,y_m\nA,0,0\n{rows}A,1e30,-3e29", map)[0].lines {
+    for point in line {
+      (x, y) = Frame.new(map).pixel(point)
+      expect 0.0 <= x <= 800.0 and 0.0 <= y <= 500.0
+    }
+  }
+}

@@ -7,8 +7,13 @@ import ./stretch
 pub type Kind = town | road
 
 // A town is one line of one point. A road has a line for each unbroken length that's on the map.
-pub data Place { kind: Kind, name: Text, lines: List<List<Point>>, cells: List<Size> }
-  where cells.size >= 1
+pub data Place {
+  kind: Kind,
+  name: Text,
+  lines: List<List<Point>>,
+  cells: List<Size>,
+  is_cut: Bool = false,  // whether some of it is off the map
+} where cells.size >= 1
 
 data TownRow is csv.Csv { name: Name, x_m: Coordinate, y_m: Coordinate }
 
@@ -77,5 +82,5 @@ fn cut_road(name: Str, parts: [List<Point>], map: Grid) -> Place {
   }
 
   if cells.is_empty() { fail BadInput { reason: "no part of {name} is on the map" } }
-  Place { kind: :road, name, lines, cells: cells.keys() }
+  Place { kind: :road, name, lines, cells: cells.keys(), is_cut: true }
 }
