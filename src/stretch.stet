@@ -27,26 +27,44 @@ pub fn on_map(map: Grid, from: Point, to: Point) -> Piece? {
 // The steps from `first` up to `end`, which is left out.
 data Steps { first: Integer, end: Integer }
 
+spec fn Steps.has(self, step: Integer) -> Bool { @first.value() <= step.value() < @end.value() }
+
 // A stretch's course east or north. At step n it's `start + n * pace` from the map's west or south
 // edge, and the map has `count` cells of `side` that way.
 data Axis { start: Integer, pace: Integer, side: Integer, count: Size }
+
+// Whether a step's column or row is at least `low` and below `high`.
+spec fn Axis.is_between(self, step: Integer, low: Int, high: Int) -> Bool {
+  low * @side.value() <= @start.value() + step.value() * @pace.value() < high * @side.value()
+}
 
 fn Axis.position(self, step: Integer) -> Integer { @start.add(step.mul(@pace)) }
 
 // Returns the column, or the row counted from the south, of a step that's on the map.
 fn Axis.index_at(self, step: Integer) -> Size {
+  claim if @side.value() > 0 { @is_between(step, result, result + 1) }
+
   floor_div(@position(step), @side).to_int() else panic("the step is on the map")
 }
 
 // Returns the first step that has crossed the west or south side of the cells at `index`. They hold
-// that side, so going west or south it takes one more step.
+// that side, so a step right on it has crossed only if it's going east or north.
 fn Axis.step_across(self, index: Int) -> Integer {
-  meeting = floor_div(@side.mul_int(index).sub(@start), @pace)
-  if @pace.negative { meeting.add_int(1) } else { meeting }
+  claim every step: Integer {
+    is_short = @start.value() + step.value() * @pace.value() < index * @side.value()
+    (step.value() >= result.value()) == (is_short == (@pace.value() < 0))
+  }
+
+  gap = @side.mul_int(index).sub(@start)
+  last_before = floor_div(if @pace.negative { gap } else { gap.sub_int(1) }, @pace)
+  last_before.add_int(1)
 }
 
-// Returns those of `steps` whose index is at least `low` and below `high`.
 fn Axis.narrow(self, steps: Steps, low: Int, high: Int) -> Steps {
+  claim every step: Integer {
+    result.has(step) == (steps.has(step) and @is_between(step, low, high))
+  }
+
   if @pace.is_zero() {
     is_between = not is_less(@start, @side.mul_int(low)) and is_less(@start, @side.mul_int(high))
     return if is_between { steps } else { Steps { ..steps, end: steps.first } }
@@ -90,18 +108,64 @@ fn Stretch.new(map: Grid, from: Point, to: Point) -> Stretch {
   }
 }
 
+spec fn Stretch.is_on_map(self, step: Integer) -> Bool {
+  @east.is_between(step, 0, @east.count) and @north.is_between(step, 0, @north.count)
+}
+
+spec fn Stretch.is_in(self, step: Integer, column: Int, from_south: Int) -> Bool {
+  @east.is_between(step, column, column + 1) and @north.is_between(step, from_south, from_south + 1)
+}
+
+spec fn Stretch.cell_number(self, column: Int, from_south: Int) -> Int {
+  (@north.count - 1 - from_south) * @east.count + column
+}
+
+spec fn Stretch.visits(self, steps: Steps, cell: Int) -> Bool {
+  any step: Integer, column: Int, from_south: Int {
+    steps.has(step)
+      and @is_in(step, column, from_south)
+      and cell == @cell_number(column, from_south)
+  }
+}
+
 fn Stretch.steps_on_map(self) -> Steps {
+  claim every step: Integer {
+    result.has(step) == (0 <= step.value() <= @last_step.value() and @is_on_map(step))
+  }
+
   all = Steps { first: Integer.from_int(0), end: @last_step.add_int(1) }
   @north.narrow(@east.narrow(all, 0, @east.count), 0, @north.count)
 }
 
 // Returns the cells of some steps that are on the map.
 fn Stretch.cells_at(self, steps: Steps) -> List<Size> {
+  require @east.side.sign() > 0, @north.side.sign() > 0
+
+  // Every cell that holds one of the steps counts, and no other does.
+  claim every step: Integer, column: Int, from_south: Int {
+    if steps.has(step) and @is_in(step, column, from_south) {
+      any cell in result { cell == @cell_number(column, from_south) }
+    }
+  }
+
+  claim every cell in result { @visits(steps, cell) }
+
   var cells = List<Size>(), left = steps
   while is_less(left.first, left.end) {
+    invariant left.first.value() >= steps.first.value() and left.end.value() == steps.end.value()
+    invariant every cell in cells { @visits(steps, cell) }
+    invariant every step: Integer, x: Int, y: Int {
+      if steps.has(step) and not left.has(step) and @is_in(step, x, y) {
+        any cell in cells { cell == @cell_number(x, y) }
+      }
+    }
+
     (column, from_south) = (@east.index_at(left.first), @north.index_at(left.first))
+    prove steps.has(left.first) and @is_in(left.first, column, from_south)
+    prove @visits(steps, @cell_number(column, from_south))
     cells.push((@north.count - 1 - from_south) * @east.count + column)
     in_cell = @north.narrow(@east.narrow(left, column, column + 1), from_south, from_south + 1)
+    prove in_cell.has(left.first)
     left = Steps { ..left, first: in_cell.end }
   }
 
