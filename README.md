@@ -53,8 +53,16 @@ roads are optional. example/ has a file of each kind.
   the sea, and any other is filled from the nearest ground.
 - **Winds**, in CSV: `date`, `height_m` above sea level, `speed_m_s` and `from_degrees`, clockwise
   from north. The rows with one date are a profile, and a date may be any label.
-- **Towns**, in CSV: `name`, `x_m`, `y_m`.
+- **Towns**, in CSV: `name`, `x_m`, `y_m`. A town that's off the map is refused.
 - **Roads**, in CSV with the same columns, and a row for each point along the road.
+
+A road is straight from each point to the next, and may run past the map's edge. Its chances, loads and
+earliest ash come from the map's cells that it passes through, so they say nothing of the rest of it.
+- A stretch counts where it crosses the map, even if both its ends are outside, however far away.
+- A road may leave the map and come back, and a part of it may lie wholly outside.
+- The west and south edges are on the map, and the east and north edges aren't. So it is with each cell.
+- A road with nothing on the map is refused by name, before any run.
+- Pictures draw only what's on the map, and put the road's name beside that.
 
 ## Results
 | File | What it has |
@@ -127,7 +135,8 @@ The other files hold the combined figures, and the pictures mark every vent.
 - A load of 0, or any arrival, is `firm` exactly when every eruption's own is.
 - A load above 0 is `uncertain` exactly when it would more than double, were each run's airborne parcels
   all to land there, and then ten more parcels in the worst run of each eruption whose own figure for
-  that load is uncertain. Each eruption's parcels keep their own mass.
+  that load is uncertain. That's the run that's worst once its airborne parcels have landed. Each
+  eruption's parcels keep their own mass.
 - In the summary's notes, the parcels needed to be clear go by the heaviest eruption, and the low winds
   by the highest plume top. Runs that ended with ash in the air are counted over all eruptions.
 
@@ -153,7 +162,10 @@ Proved for all inputs, whenever a study finishes, of each eruption's own numbers
   parcels add up to the number asked for. Which fate a flight ends in is only tested.
 - No date is used twice until all have been used once.
 - Each place and each cell gets every run once, with the count in its worst cell and that run's
-  airborne count, and is judged by the study's thresholds. Which cells a place lies in is only tested.
+  airborne count, and is judged by the study's thresholds.
+- Where a road runs off the map, each stretch is divided into fine steps. The steps kept are just those on
+  the map, and the cells found are just those that hold one. The rest of finding a place's cells is only
+  tested, including that the steps follow the road and are too fine to skip a cell.
 - A run counts toward a chance exactly when that count is a load over the threshold, and toward the
   ends of its range exactly as Results says. A run with four parcels or fewer is never surely over.
 - A chance and its range are those counts' shares of the runs, to the nearest 0.1%, and are 0 only if
@@ -195,7 +207,9 @@ Only tested:
   eruption's first ash comes no later. Going on to 48 hours never more than doubles a firm load, or takes
   a firm 0 over 1 kg/m².
 - The heights that a terrain's gaps get, on generated grids.
-- Finding the cells of a town or a road.
+- Finding the cells of a town or a road. Stretches that run off the map are compared with a slow model,
+  along edges, through corners and with far ends. A road that's wholly on the map and goes right through
+  a cell's corner may get the wrong one of the cells that meet there (see NOTES.md).
 - Reading the inputs and the options' defaults, and that the summary, tables, grids and pictures show
   the right numbers, marks and warnings.
 - That a seed repeats a study, and that the results' folder is whole or absent after a crash.

@@ -32,8 +32,26 @@ awk 'BEGIN {
       print day "," level * 800 "," 3 + level % 20 "," (day * 7 + level * 3) % 360
 }' > w.csv
 eruption 1e10 12000 3 0.5 1500 1000 10
-study --cell 30 --runs 2 --threshold 10
+
+# One road has the farthest ends there can be, and another weaves over the north edge 100,000 times.
+awk 'BEGIN {
+  print "name,x_m,y_m\nFar,-1.7e308,1000\nFar,1.7e308,1000\nTrimmed,-30000,1000\nTrimmed,29999,1000"
+  for (at = 0; at <= 100000; at++) print "Weaving," at / 2 - 25000 "," 29900 + at % 2 * 200
+}' > roads.csv
+
+# Checks that the far road has the results of the one that was trimmed by hand.
+compare_roads() {
+  for name in Far Trimmed; do
+    sed -n "s/^road,$name,//p" results/odds.csv results/places.csv > "$name"
+  done
+
+  test -s Far
+  cmp Far Trimmed
+}
+
+study --cell 30 --runs 2 --threshold 10 --roads roads.csv
 grep -q '^ncols 2000$' results/chance_over_10_kg_m2.asc
+compare_roads
 
 # Runs a study of this many copies of the eruption, each with the greatest weight, and checks it
 # likewise.
@@ -54,7 +72,8 @@ weigh() {
   for marks in results/*.uncertain.asc; do cmp "$marks" "results/$copies/${marks#results/}"; done
 }
 
-weigh 2 --cell 30 --runs 2 --threshold 10
+weigh 2 --cell 30 --runs 2 --threshold 10 --roads roads.csv
+compare_roads
 
 # One cell of the highest ground, under a dead calm and under the strongest wind.
 printf 'date,height_m,speed_m_s,from_degrees\ncalm,0,0,0\ngale,90000,300,360\n' > w.csv
