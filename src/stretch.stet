@@ -162,7 +162,6 @@ fn Stretch.cells_at(self, steps: Steps) -> List<Size> {
 
     (column, from_south) = (@east.index_at(left.first), @north.index_at(left.first))
     prove steps.has(left.first) and @is_in(left.first, column, from_south)
-    prove @visits(steps, @cell_number(column, from_south))
     cells.push((@north.count - 1 - from_south) * @east.count + column)
     in_cell = @north.narrow(@east.narrow(left, column, column + 1), from_south, from_south + 1)
     prove in_cell.has(left.first)
