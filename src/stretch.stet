@@ -3,7 +3,6 @@
 //
 // A stretch is divided into equal steps, so fine that it meets each side of a cell at an even step.
 // That leaves an odd step between any two sides, so each cell that it passes through holds a step.
-import arrays
 import big { Integer }
 import ./grid { Grid, Point }
 
@@ -16,7 +15,7 @@ pub fn on_map(map: Grid, from: Point, to: Point) -> Piece? {
   steps = stretch.steps_on_map()
   if not is_less(steps.first, steps.end) { return none }
 
-  // An odd step here is the one just past an edge, so the piece is cut at the step before.
+  // An odd step here is just past an edge or the stretch's end, so the cut is at the step before.
   Piece {
     from: stretch.point_at(map, even_step(steps.first)),
     to: stretch.point_at(map, even_step(steps.end)),
@@ -82,8 +81,15 @@ fn Axis.narrow(self, steps: Steps, low: Int, high: Int) -> Steps {
 data Stretch { east: Axis, north: Axis, last_step: Integer }
 
 fn Stretch.new(map: Grid, from: Point, to: Point) -> Stretch {
-  [side, west, south, from_x, from_y, to_x, to_y] =
-    in_one_unit([map.cell_size, map.west, map.south, from.x, from.y, to.x, to.y])
+  [side, west, south, from_x, from_y, to_x, to_y] = in_one_unit([
+    map.cell_size,
+    map.west,
+    map.south,
+    from.x,
+    from.y,
+    to.x,
+    to.y,
+  ]) else panic("each number gives one")
   (east, north) = (to_x.sub(from_x), to_y.sub(from_y))
 
   var last_step = Integer.from_int(2)
@@ -184,13 +190,10 @@ fn Axis.cells_from_edge(self, step: Integer) -> F64 {
 
 // Returns finite numbers as whole multiples of one power of ten. It goes by their decimal digits,
 // so that 20000.1 is just 20,000 from 0.1, as whoever wrote them meant.
-fn in_one_unit(numbers: [F64; 7]) -> [Integer; 7] {
-  decimals = arrays.map(numbers, number => number.decimal_digits() else panic("it's finite"))
+fn in_one_unit(numbers: [F64; 7]) -> List<Integer> {
+  decimals = numbers.map(number => number.decimal_digits() else panic("it's finite"))
   unit = decimals.map(((_, exponent)) => exponent).min() else panic("there are seven")
-  arrays.map(
-    decimals,
-    ((digits, exponent)) => Integer.from_int(10).pow(exponent - unit).mul_int(digits),
-  )
+  decimals.map(((digits, exponent)) => Integer.from_int(10).pow(exponent - unit).mul_int(digits))
 }
 
 fn is_less(one: Integer, other: Integer) -> Bool { one.compare(other) < 0 }
