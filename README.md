@@ -154,43 +154,51 @@ step between terrain cells acts as a very steep slope would, so ash never lands 
 winds' heights are still above sea level. There's no channeling along valleys, and no eddies.
 
 ## What's proved and what's tested
-Proved for all inputs, whenever a study finishes, of each eruption's own numbers before they're written:
+The proofs are about a study's numbers, and hold for all inputs whenever it finishes. Reading the files,
+flying the parcels, finding a place's cells and writing the results are only tested. A place is a town or
+a road, and a run's count there is the number of parcels that landed in its worst cell.
+
+Proved of each eruption's own numbers:
 - The study has the seed, hours, runs, parcels, cell size and thresholds that the command line gives.
   That the seed and the hours then have the right effect, and that the parcels share the eruption's
   mass, is only tested.
-- In every run, each parcel is counted once, under its own fate, so the landed, airborne and off-map
-  parcels add up to the number asked for. Which fate a flight ends in is only tested.
+- In every run, each parcel is counted once, as landed, airborne or off the map, by how its flight ended.
+  So the three add up to the number asked for.
 - No date is used twice until all have been used once.
-- Each place and each cell gets every run once, with the count in its worst cell and that run's
-  airborne count, and is judged by the study's thresholds.
-- Where a road runs off the map, each stretch is divided into fine steps. The steps kept are just those on
-  the map, and the cells found are just those that hold one. The rest of finding a place's cells is only
-  tested, including that the steps follow the road and are too fine to skip a cell.
-- A run counts toward a chance exactly when that count is a load over the threshold, and toward the
-  ends of its range exactly as Results says. A run with four parcels or fewer is never surely over.
-- A chance and its range are those counts' shares of the runs, to the nearest 0.1%, and are 0 only if
-  no run counted. Its status follows from the counts as Results says.
+- Every run counts once at each place and each cell, with its own landed and airborne parcels, for each
+  of the study's thresholds.
+- A run counts toward a chance exactly when its count is a load over the threshold, and toward the ends
+  of the range exactly as Results says. A count of four or fewer is never surely over.
+- A chance, and each end of its range, is the share of the runs that counted toward it, to the nearest
+  0.1%. It's 0 only if none did. The status is as Results says.
 - At any one place or cell, a higher threshold never has a higher chance, or a higher end to its
   range, even after rounding.
-- A place or a cell isn't clear if, in any run, its parcels with those still airborne and four more
-  would have been over the threshold. Ash that's counted as off the map is left out of this.
-- A map of chances has a 0 to write only where the cell is clear.
-- A load or an arrival time is marked uncertain when it rests on one to nine parcels, or on none at a
-  place that isn't clear of every threshold and of 1 kg/m². So is a load above 0 that each run's
-  airborne parcels could more than double. All others are firm.
-- Whatever the thresholds, a 0 or a missing arrival isn't firm if any run's airborne parcels and four
-  more would be over 1 kg/m². An arrival time is missing only if no ash landed.
+- A place or a cell isn't clear if any run's count, with its airborne parcels and four more, would be
+  over the threshold. Ash that's counted as off the map is left out of this.
+- A map of chances has a 0 only where the cell is clear.
+- A load above 0, or an arrival time, is uncertain if it rests on fewer than ten parcels. A worst load
+  rests on the greatest count of any run, and a mean load or an arrival on the sum of all the counts.
+  A load above 0 is also uncertain if each run's airborne parcels could more than double it. Otherwise
+  they're firm.
+- A load of 0, or a missing arrival, is firm exactly where the place is clear of every threshold and of
+  1 kg/m². An arrival is missing only if no ash landed there.
 
-Proved in the same way, of the combined numbers:
-- Each place and each cell gets every eruption once, with its weight and what it gives alone there.
-- Each run counts by its eruption's weight toward a chance and each end of its range. They're rounded,
-  and get their status, from those exact counts as above. A map still has a 0 only where it's clear.
+Proved of the combined numbers:
+- Every eruption that was read counts once at each place and each cell, with its weight and its own
+  numbers there.
+- Each run counts by its eruption's weight toward a chance and each end of its range. The rounding and
+  the status are as above, and a map still has a 0 only where it's clear.
 - A place or a cell is clear exactly when it's clear of every eruption, however small its weight.
 - A higher threshold never has a higher chance, or a higher end to its range.
 - Loads and arrival times are marked exactly as Several eruptions says. A load above 0 is never firm if
   every eruption's own rests on fewer than ten parcels.
 - Given each eruption's own results, their order and the scale of the weights change no chance, range,
   status or mark.
+
+A road should get every cell of the map that it passes through, and no other. One part of that is proved,
+and only for a road that runs off the map: given evenly spaced points along a stretch, the search keeps
+just those on the map, and finds just their cells. That the points match the road and the map, that they
+skip no cell, and that the road gets the cells of all its stretches, is only tested.
 
 Only tested:
 - That each eruption's subfolder is what it gives alone, byte for byte, and that all get the same dates.
@@ -208,8 +216,9 @@ Only tested:
   a firm 0 over 1 kg/m².
 - The heights that a terrain's gaps get, on generated grids.
 - Finding the cells of a town or a road. Stretches that run off the map are compared with a slow model,
-  along edges, through corners and with far ends. A road that's wholly on the map and goes right through
-  a cell's corner may get the wrong one of the cells that meet there (see NOTES.md).
+  along edges, through corners and with far ends. A town, or a road that's wholly on the map, can get the
+  wrong cells where it's exactly on a cell's side or corner, and so be called clear when it isn't. One
+  exactly on the map's east edge can be accepted (see REVIEWS.md).
 - Reading the inputs and the options' defaults, and that the summary, tables, grids and pictures show
   the right numbers, marks and warnings.
 - That a seed repeats a study, and that the results' folder is whole or absent after a crash.
