@@ -68,3 +68,66 @@ example/, with its lone eruption.
 6. **Should the name of a road that's wholly on the map keep off the caption too?** On 10 by 10 cells from
    0, 0, the name of a road from 1000, 9990 to 3000, 9990 is above the frame, 9 px below the caption's
    baseline, in 13 px type.
+
+## 2027-01-07, at 60d3b1b: flights, winds, options and the summary's advice
+The code is the same as in the review above, so its bugs and questions still stand.
+
+### Tried, with nothing wrong
+- Grains of 0.125 to 8 mm in a turning wind over a plateau, against a model written apart from the
+  program. The deposit's mass, center and east-west spread were within 0.5%. On a cone in terrain cells of
+  10 to 500 m, the loads at the vent and downwind were within 6% of each other.
+- 100,000 towns under two eruptions (8 s). Every figure and mark in the tables matched the grids.
+- 58,440 dates of winds on 37 levels (16 s), a run for each of those dates, and an eruption of 85 days.
+- Odd forms of thresholds, hours and `--out`, the extreme seeds, and eruptions named `CON`, `--` or `runs`.
+- Repeated columns and headers, blank rows, a cell of 5 MB, and control characters in names.
+- A write that fails partway, a file put in the output folder during a study, and one core against four.
+
+The pictures were again checked by their text, and weren't looked at.
+
+### Bugs, worst first
+None of these makes a place look safer than it is.
+
+1. **Very fine ash that can never come back is counted as airborne, and can leave no cell clear.** Use
+   example/ with its lone eruption, and change the last grain's diameter from 0.031 to 0.002. Give it
+   winds of just two rows, `d,4500,10,135` and `d,5000,10,270`.
+   - At every height, that wind takes ash north-northeast at 3.8 m/s. So what's still up when the run ends
+     is some 600 km past the map, and going away. NOTES.md counts it "only if the winds below it would
+     carry it back", so 0 should be airborne. `--hours 500` and `--hours 10000` do give 0, with the same
+     78,886 landed. Then 2,200 of the 2,700 cells are clear of 1 kg/m², and so are four of the towns.
+   - With the usual hours, it counts 11 as airborne. No cell is clear of 1 kg/m², and Ashford, Eastgate,
+     Southwick and Port Lorn are each `uncertain, 0.0-100.0%`. Grains of 0.001 and 0.004 mm were miscounted
+     in that wind too, on level ground, and 0.008 mm wasn't.
+2. **The summary asks for more parcels where they can't help.** Run example/, with its lone eruption, and
+   `--hours 0`. Port Lorn is `uncertain, 0.0-100.0%` at every threshold, because over a quarter of the ash
+   is in the air. README.md says "More parcels will narrow it", and the summary says that "too few parcels
+   landed to tell. More --parcels will help." With `--parcels 1000000`, all three ranges are the same. Only
+   the summary's next note, about `--hours`, is right for that town. Also, 1e13 kg with `--cell 100` gets a
+   note that names `--parcels 4000000000`, which is refused.
+3. **On a narrow map, a town's name can fall off the page.** Use a terrain of 12 columns by 100 rows of
+   1,000 m from 0, 0, and a town named `Brookvale` at 1000, 50000. Its name should be readable. It's set to
+   end 20 px from the page's left side, which is room for about three of its nine letters.
+
+### For the owner to decide
+1. **Should a second `--winds`, `--towns` or `--roads` be refused?** `--eruption` and `--threshold` add up
+   when they're repeated, as `--help` says. These keep only the last file, with no warning, even if the
+   first doesn't exist. Split the example's winds into January to June and July to December, and give both
+   in that order. Eastgate and Southwick are `clear` of 10 kg/m², where the whole year gives each 2.1%. The
+   only sign is "24 of 24 dates". With two files of towns, those in the first are in none of the results.
+2. **Should the warning about large cells go by the plume, and not just by 2,000 m?** Use a level terrain
+   of 120 by 120 km from 0, 0, and a west wind of 10 m/s. Put a vent at 50000, 50000, with 1e9 kg of 4 mm
+   ash at 1200 kg/m³ and a plume of 2,000 m. With the usual cell, a town at 51500, 50000 is `clear` of
+   100 kg/m², with a firm load of 60.8 and no warning. With `--cell 200`, it has 100.0% and a load of 221.
+3. **Should two soundings with one date be merged?** They're refused only if they share a height. Give one
+   date a west wind of 10 m/s at 0, 1000 and so on to 12000 m, and then a south wind of 10 m/s at 20, 1020
+   and so on. Drop 1e10 kg of 0.5 mm ash at 1600 kg/m³ from a plume of 10,000 m, on level ground. Towns
+   20.5 km east and north of the vent are `clear` of everything. With a label for each sounding, each town
+   has a 50.0% chance of over 10 kg/m².
+4. **Should ash that stays up for months count against every place?** Scale the example's grains to 90%,
+   and add 2% each of 0.016, 0.008, 0.004, 0.002 and 0.001 mm. Under 48 generated dates of east winds below
+   west ones, all 18 of the towns' chances were uncertain, with ranges such as 0.0-81.3%. Ten times the
+   parcels settled none of them, and `--hours 1000` left 12 uncertain, with wider ranges. Some of that may
+   be bug 1. In the example's own winds, none of that ash was airborne.
+5. **Should a long road's load be firm when much of it is noise?** NOTES.md says that it errs high. Take
+   question 3's eruption in a dead calm, with `horizontal_diffusion_m2_s` 50000, `--cell 1000` and a ring
+   road 32 km from the vent. In 20 runs, its mean load is a firm 1.71, and its chance of over 1 kg/m² is
+   `uncertain, 25.0-100.0%`. In a run of 20,000,000 parcels, the load is 0.874 and the road is `clear`.
