@@ -464,10 +464,15 @@ const on_plateau = "--terrain t.asc --winds w.csv --towns towns.csv --cell 1000"
 const two_loads = "{on_plateau} --threshold 1 --threshold 10"
 const pair = "--eruption small.json --eruption large.json"
 
+fn write_level_ground(columns: Size, rows: Size, elevation: Int, west: F64 = 0.0) {
+  header = "ncols {columns}\nnrows {rows}\nxllcorner {west}\nyllcorner 0\ncellsize 1000\n"
+  row = "{elevation} ".repeat(columns)
+  write_file("t.asc", "{header}NODATA_value -9999\n{"{row}\n".repeat(rows)}")
+}
+
 fn with_plateau(scene: fn()) {
   with_tool(() => {
-    header = "ncols 20\nnrows 9\nxllcorner 0\nyllcorner 0\ncellsize 1000\nNODATA_value -9999\n"
-    write_file("t.asc", "{header}{"{"800 ".repeat(20)}\n".repeat(9)}")
+    write_level_ground(20, 9, 800)
     write_file(
       "w.csv",
       "{winds_header}jan,5000,10,270\napr,5000,7,270\njul,5000,5,90\noct,5000,12,270\n",
@@ -880,5 +885,66 @@ test "a town off the map is refused, though a road may run off it" with scenario
         exit_code: 2,
         stderr: "ashfall: far.csv: Farhaven is off the map at 21000, 4500\n",
       }
+  })
+}
+
+const pass_and_lane = "Pass,7500,-3000\nPass,7500,12000\nLane,7500,1500\nLane,7500,7500"
+
+test "a road isn't clear while ash buries it beyond the map's edge" with scenarios {
+  with_plateau(() => {
+    write_level_ground(10, 9, 800)
+    write_file("farm.csv", "name,x_m,y_m\nFarm,1500,8500\n")
+    rows = "Ring,1500,500\nRing,12500,500\nRing,12500,8500\n{pass_and_lane}"
+    expect study_roads(rows, "--eruption large.json --towns farm.csv") == CommandResult {
+      stdout: """
+        4 runs of 4,000 parcels, on 4 of 4 dates, with seed 1 and cells of 1000 m.
+        16,000 released = 6,039 landed + 0 airborne + 9,961 off the map.
+
+        Chance of a load over  1 kg/m2                 10 kg/m2              Earliest ash
+        Farm                   clear                   clear                 none
+        Ring (cut road)        uncertain, 0.0-100.0%   uncertain, 0.0-75.0%  uncertain
+        Pass (cut road)        uncertain, 75.0-100.0%  75.0%                 uncertain, 0 min
+        Lane (road)            75.0%                   75.0%                 0 min
+
+        - Clear means that no run was over the load. Weather unlike the 4 dates tried still could.
+        - Uncertain means that too few parcels landed to tell. More --parcels will help.
+        - A cut road runs off the map. Any ash that leaves the map adds doubt to it, which needs a wider terrain, not more --parcels.
+
+        """,
+    }
+
+    expect read_file("o/odds.csv")?.lines().get(4) == "road,Ring,10,uncertain,0.0,0.0,75.0"
+    expect (read_file("o/places.csv") else "").lines()[4..7] == [
+      "road,Ring,mean_load_kg_m2,0,uncertain",
+      "road,Ring,worst_load_kg_m2,0,uncertain",
+      "road,Ring,earliest_arrival_minutes,,uncertain",
+    ]
+  })
+}
+
+test "a rare eruption's ash off the map adds doubt to a cut road by its share" with scenarios {
+  with_plateau(() => {
+    write_sand("small.json", Sand { label: label("small", "19") })
+    write_file("farm.csv", "name,x_m,y_m\nFarm,1500,8500\n")
+    rows = "Shore,-5000,0\nShore,25000,0\n{pass_and_lane}"
+    expect study_roads(rows, "{pair} --towns farm.csv --threshold 100") == CommandResult {
+      stdout: """
+        2 eruptions, each with 4 runs of 4,000 parcels, on 4 of 4 dates, with seed 1 and cells of 1000 m.
+        small (95.0%): 16,000 released = 16,000 landed + 0 airborne + 0 off the map.
+        large (5.0%): 16,000 released = 15,841 landed + 0 airborne + 159 off the map.
+
+        Chance of a load over  1 kg/m2              10 kg/m2             100 kg/m2  Earliest ash
+        Farm                   clear                clear                clear      none
+        Shore (cut road)       uncertain, 0.0-2.5%  uncertain, 0.0-1.3%  clear      uncertain
+        Pass (cut road)        75.0%                3.8%                 clear      uncertain, 0 min
+        Lane (road)            75.0%                3.8%                 clear      0 min
+
+        - Clear means that no run was over the load. Weather unlike the 4 dates tried still could.
+        - Uncertain means that too few parcels landed to tell. More --parcels will help.
+        - The chances are weighted, and assume that one of these eruptions happens.
+        - A cut road runs off the map. Any ash that leaves the map adds doubt to it, which needs a wider terrain, not more --parcels.
+
+        """,
+    }
   })
 }
