@@ -213,7 +213,22 @@ pub proof fn no_place_at_risk_is_clear(plan: Plan, index: Size, at: Size) {
   }
 }
 
-// The same goes for each cell of a map.
+// Nor that a cut road is, if the ash that left the map could have done so too.
+pub proof fn no_cut_road_at_risk_is_clear(plan: Plan, index: Size, at: Size) {
+  require index < plan.places.size, at < plan.thresholds.size, plan.places[index].is_cut
+
+  claim if carry_out(plan) returns found {
+    every run in found.runs {
+      fallen = plan.drop_ash(run.profile, run.seed)
+      most = fallen.worst_count(plan.places[index].cells) + run.airborne + run.off_map + 4
+      if plan.scale.is_over(most, plan.thresholds[at]) {
+        found.places[index].odds.tallies[at].status() != :clear
+      }
+    }
+  }
+}
+
+// Each cell of a map is judged as a town is.
 pub proof fn no_cell_at_risk_is_clear(plan: Plan, cell: Size, at: Size) {
   require cell < plan.map.columns * plan.map.rows, at < plan.thresholds.size
 

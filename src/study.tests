@@ -109,12 +109,14 @@ type Minutes = Int where 0 <= it <= 90
 type Grams = Int where 1 <= it <= 60_000
 
 // A small study in which parcels meet all three fates. Its map, of 4 by 4 cells, overhangs the
-// terrain, and its thresholds are unsorted and may be equal.
+// terrain, and its thresholds are unsorted and may be equal. Of its two cut roads, one passes the
+// vent, and the other is far from any ash.
 fn mixed_plan(seed: Int, parcels: Parcels, runs: Runs, minutes: Minutes, grams: [Grams]) -> Plan {
   map = map_over(samples.plain().grid, 30_000)
   stones = Grain { diameter_mm: 2.0, density_kg_m3: 2000.0, percent: 50.0 }
   towns = "name,x_m,y_m\nVent,0,0\nEast,20000,0\nOuter,65000,0"
   roads = "name,x_m,y_m\nLong,-45000,0\nLong,65000,0\nBent,20000,0\nBent,20000,30000\nBent,0,30000"
+  cut_roads = "Through,-60000,0\nThrough,90000,0\nRemote,-45000,65000\nRemote,-45000,90000"
   Plan {
     eruption: Eruption {
       ..samples.blast(),
@@ -124,7 +126,7 @@ fn mixed_plan(seed: Int, parcels: Parcels, runs: Runs, minutes: Minutes, grams: 
     },
     terrain: Frozen.of(samples.plain()),
     profiles: samples.profiles("a,0,25,270\nb,0,20,90\nc,0,5,270\nc,5000,20,200"),
-    places: places.parse_towns(towns, map) + places.parse_roads(roads, map),
+    places: places.parse_towns(towns, map) + places.parse_roads("{roads}\n{cut_roads}", map),
     map,
     scale: Scale { mass: 90_000_000_000, parcels, cell_size: 30_000 },  // 100 kg/m2 in all
     thresholds: grams.map(count => Threshold.units(count)),
@@ -143,13 +145,24 @@ fn model_fates(plan: Plan, run: Run) -> List<Fate> {
   })
 }
 
+// How many of a run's parcels add doubt to a place.
+fn model_doubt(fates: [Fate], is_cut: Bool) -> Int {
+  fates.count(fate => fate is :airborne or (is_cut and fate is :off_map))
+}
+
 // Works out a place's results from the fates, by the rules in NOTES.md and README.md.
-fn expect_model_results(found: Exposure, plan: Plan, runs: [List<Fate>], cells: [Size]) {
+fn expect_model_results(
+  found: Exposure,
+  plan: Plan,
+  runs: [List<Fate>],
+  cells: [Size],
+  is_cut: Bool,
+) {
   landed = runs.map(fates => {
     cells.map(cell => fates.count(fate => fate is :landed(at, _) and at == cell)).max() else 0
   })
 
-  reaches = List.filled_by(runs.size, at => landed[at] + runs[at].count(fate => fate is :airborne))
+  reaches = List.filled_by(runs.size, at => landed[at] + model_doubt(runs[at], is_cut))
   fewest = landed.map(count => F64(count + 1) - (2.0 * F64(count + 1).sqrt()).ceil())
   most = reaches.map(reach => F64(reach + 2) + (2.0 * F64(reach + 1).sqrt()).ceil())
   all_grams = F64(plan.scale.mass) / 900_000.0  // on a square meter, if it all fell in one cell
@@ -178,13 +191,14 @@ fn expect_model_results(found: Exposure, plan: Plan, runs: [List<Fate>], cells: 
 
   expect found.earliest_arrival().value == times.min_by(time => time).map(at => (at / 60.0).floor())
 
-  // Ash in the air may add to a load, but it can't undo an arrival.
-  for (estimate, parcels, reach) in [
-    (found.mean_load(), total, reaches.sum()),
-    (found.worst_load(), worst, reaches.max() else 0),
-    (found.earliest_arrival(), total, total),
+  // Ash in the air may add to a load, but it can't undo an arrival. Ash off the map can do both.
+  may_be_sooner = is_cut and runs.any(fates => fates.has(:off_map))
+  for (estimate, parcels, is_in_doubt) in [
+    (found.mean_load(), total, reaches.sum() > 2 * total),
+    (found.worst_load(), worst, reaches.any(reach => reach > 2 * worst)),
+    (found.earliest_arrival(), total, may_be_sooner),
   ] {
-    is_firm = if parcels == 0 { is_all_clear } else { parcels >= 10 and reach <= 2 * parcels }
+    is_firm = if parcels == 0 { is_all_clear } else { parcels >= 10 and not is_in_doubt }
     expect estimate.is_uncertain == not is_firm
   }
 }
@@ -197,9 +211,12 @@ fn expect_model_study(plan: Plan) -> Study {
     expect run.off_map == runs[at].count(fate => fate is :off_map)
   }
 
-  for cell in 0..16 { expect_model_results(found.cells[cell], plan, runs, [cell]) }
+  for cell in 0..16 {
+    expect_model_results(found.cells[cell], plan, runs, [cell], is_cut: false)
+  }
+
   for at, place in plan.places {
-    expect_model_results(found.places[at], plan, runs, place.cells)
+    expect_model_results(found.places[at], plan, runs, place.cells, place.is_cut)
   }
 
   found
@@ -238,6 +255,26 @@ test "whatever the hours and thresholds, a firm load is near to what the usual h
       final_load = in_full[at].measure(measure).value else panic("a load has a value")
       expect final_load <= if load == 0.0 { 1.0 } else { 2.0 * load }
     }
+  }
+}
+
+type EastKilometers = Int where 10 <= it <= 99
+
+test "no road is clear of a load that a wider map shows it getting" (
+  seed: Int,
+  parcels: Parcels,
+  runs: Runs,
+  grams: [Grams; 3],
+  east: EastKilometers,
+) {
+  // The road leaves the narrow map far from any ash, and then passes east of it.
+  plan = Plan { ..mixed_plan(seed, parcels, runs, 0, grams), hours: 48.0 }
+  (narrow, wider) = (Grid { ..plan.map, columns: 2 }, Grid { ..plan.map, columns: 5 })
+  road = "name,x_m,y_m\nA,-45000,65000\nA,{east}e3,65000\nA,{east}e3,-45000"
+  cut = carry_out(Plan { ..plan, map: narrow, places: places.parse_roads(road, narrow) })
+  whole = carry_out(Plan { ..plan, map: wider, places: places.parse_roads(road, wider) })
+  for at, tally in whole.places[0].odds.tallies {
+    if tally.surely_over > 0 { expect cut.places[0].odds.tallies[at].status() != :clear }
   }
 }
 
@@ -284,12 +321,12 @@ fn varied(plan: Plan, variations: [Variation], weight_factor: Thousandths = 1) -
 // One eruption at one place. `landed` and `reaches` have a count for each run.
 data Part { weight: Int, mass: i128, own: Exposure, landed: List<Int>, reaches: List<Int> }
 
-fn model_part(plan: Plan, own: Exposure, runs: [List<Fate>], cells: [Size]) -> Part {
+fn model_part(plan: Plan, own: Exposure, runs: [List<Fate>], cells: [Size], is_cut: Bool) -> Part {
   landed: List<Int> = runs.map(fates => {
     cells.map(cell => fates.count(fate => fate is :landed(at, _) and at == cell)).max() else 0
   })
 
-  reaches = List.filled_by(runs.size, at => landed[at] + runs[at].count(fate => fate is :airborne))
+  reaches = List.filled_by(runs.size, at => landed[at] + model_doubt(runs[at], is_cut))
   Part { weight: plan.eruption.given_weight().units, mass: plan.scale.mass, own, landed, reaches }
 }
 
@@ -373,9 +410,10 @@ test "a weighted study matches a slow model" (
   exposures = reported.map(own => own.cells + own.places)
   for index, blended in found.cells + found.places {
     cells: List<Size> = if index < 16 { [index] } else { plan.places[index - 16].cells }
+    is_cut = index >= 16 and plan.places[index - 16].is_cut
     parts = List.filled_by(
       plans.size,
-      at => model_part(plans[at], exposures[at][index], fates[at], cells),
+      at => model_part(plans[at], exposures[at][index], fates[at], cells, is_cut),
     )
     expect_model_chances(blended, plan, parts)
     expect_model_measures(blended, parts)
