@@ -25,6 +25,7 @@
 14. Every cell of the map that a road passes through counts for it, and no other cell does.
 15. Towns, grids and roads that lie wholly on the map get exactly the results that they got before roads
     could run past its edge.
+16. A cut road is never clear of a load that the ash off the map could put it over.
 
 ## Other rules
 - A load that equals a threshold isn't over it.
@@ -43,7 +44,7 @@
 - The plume's own width follows the ground as any sideways move does, so no parcel starts inside a
   crater's wall, or far above the foot of a cliff by the vent.
 - A parcel that leaves the map may be blown back. It's off the map if it lands outside, or if it's
-  outside when the run ends and isn't coming back. Then it adds no doubt to any place.
+  outside when the run ends and isn't coming back. Then it adds doubt only to cut roads.
 - Ash beyond the map's edge is airborne if it comes back over the map within 48 hours of the eruption's
   end, however short `--hours` is. After that, and after the run, it counts only if the winds below it
   would carry it back as it follows the ground, which leaves out turbulence.

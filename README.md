@@ -56,8 +56,9 @@ roads are optional. example/ has a file of each kind.
 - **Towns**, in CSV: `name`, `x_m`, `y_m`. A town that's off the map is refused.
 - **Roads**, in CSV with the same columns, and a row for each point along the road.
 
-A road is straight from each point to the next, and may run past the map's edge. Its chances, loads and
-earliest ash come from the map's cells that it passes through, so they say nothing of the rest of it.
+A road is straight from each point to the next. It's *cut* if any of its points is off the map. Its
+chances, loads and earliest ash come from the map's cells that it passes through, and the ash that may be on
+the rest of it adds doubt, as under Cut roads.
 - A stretch counts where it crosses the map, even if both its ends are outside, however far away.
 - A road may leave the map and come back, and a part of it may lie wholly outside.
 - The west and south edges are on the map, and the east and north edges aren't. So it is with each cell.
@@ -81,7 +82,8 @@ counted in n, it would be with 2√(n+1) + 2 more. Both are rounded up. A chance
 - `clear`: no run may have been over.
 - `exposed`: some run surely was, and the range is ten points wide at most. If the runs that may have
   been over are more than twice those that were, the summary shows the top too: `5.0%, up to 15.0%`.
-- `uncertain`: anything else. More parcels will narrow it.
+- `uncertain`: anything else. More parcels will narrow it, unless the doubt is from ash that's airborne or
+  off the map.
 
 The range covers only the noise in the parcels. It doesn't cover weather that wasn't tried, or errors
 in the eruption's description or in the model. A town's load is its cell's average, so large cells can
@@ -140,6 +142,15 @@ The other files hold the combined figures, and the pictures mark every vent.
 - In the summary's notes, the parcels needed to be clear go by the heaviest eruption, and the low winds
   by the highest plume top. Runs that ended with ash in the air are counted over all eruptions.
 
+## Cut roads
+Any ash that leaves the map might land on the part of a cut road that's out there. So for such a road, each
+run's parcels that are off the map count wherever its airborne ones do above: in every range, status and
+mark, for one eruption or several. Its chances, loads and times keep their values.
+- An eruption's time of earliest ash there is also `uncertain` if any of its parcels is off the map. An
+  earliest ash of `none` is still firm only where the road is clear.
+- The summary writes `(cut road)` after its name, and ends with a note. The tables say `road`.
+- This doubt needs a wider terrain, and not more parcels.
+
 ## The model
 Parcels of equal mass leave a conical plume, at heights that follow Suzuki's curve. They drift with
 the date's wind, take a random walk for turbulence, and settle at Wilson and Huang's speed in the
@@ -174,12 +185,13 @@ Proved of each eruption's own numbers:
 - At any one place or cell, a higher threshold never has a higher chance, or a higher end to its
   range, even after rounding.
 - A place or a cell isn't clear if any run's count, with its airborne parcels and four more, would be
-  over the threshold. Ash that's counted as off the map is left out of this.
+  over the threshold. For a cut road, the parcels that are off the map count too. Telling which roads are
+  cut is only tested.
 - A map of chances has a 0 only where the cell is clear.
 - A load above 0, or an arrival time, is uncertain if it rests on fewer than ten parcels. A worst load
   rests on the greatest count of any run, and a mean load or an arrival on the sum of all the counts.
-  A load above 0 is also uncertain if each run's airborne parcels could more than double it. Otherwise
-  they're firm.
+  A load above 0 is also uncertain if each run's airborne parcels, with those off the map for a cut road,
+  could more than double it. So is a cut road's time if any parcel is off the map. Otherwise they're firm.
 - A load of 0, or a missing arrival, is firm exactly where the place is clear of every threshold and of
   1 kg/m². An arrival is missing only if no ash landed there.
 

@@ -6,8 +6,11 @@ import ./odds { Odds, Tally }
 // A number for a table or a map, which always comes with whether it can be trusted.
 pub data Estimate { value: F64?, is_uncertain: Bool }
 
-// What one run did to one place: the parcels in its worst cell, and those left in the air.
-pub data Dose { landed: Size, airborne: Size }
+// What one run did to one place: the parcels in its worst cell, and those that might be on it too.
+// `off_map` is 0 unless the place is a cut road, since no other has any part out there.
+pub data Dose { landed: Size, airborne: Size, off_map: Size }
+
+spec fn Dose.reach(self) -> Int { @landed + @airborne + @off_map }
 
 pub type Exposure {
   pub readonly odds: Odds,
@@ -15,11 +18,12 @@ pub type Exposure {
   pub readonly total_parcels: Size = 0,
   pub readonly worst_parcels: Size = 0,  // in any one run
 
-  // The same two, if each run's airborne parcels all landed here.
+  // The same two, if all the parcels of each dose landed here.
   pub readonly total_reach: Size = 0,
   pub readonly worst_reach: Size = 0,
 
   first_landing: F64? = none,
+  may_get_ash_off_map: Bool = false,
   pub readonly doses: ProofOnly<List<Dose>> = proof_only([]),  // one for each run
 }
   // Each run counts once toward each threshold, and toward each end of its range.
@@ -32,15 +36,12 @@ pub type Exposure {
       == @doses.count(dose => @odds.scale.is_surely_over(dose.landed, tally.threshold))
   }
   claim every tally in @odds.tallies {
-    tally.maybe_over
-      == @doses.count(dose => @odds.scale.may_be_over(dose.landed + dose.airborne, tally.threshold))
+    tally.maybe_over == @doses.count(dose => @odds.scale.may_be_over(dose.reach(), tally.threshold))
   }
-  // No place is clear if a run's ash, with all that was in the air, came near to the threshold.
+  // No place is clear if a run's ash, with all that might be on it, came near to the threshold.
   claim every tally in @odds.tallies {
     every dose in @doses {
-      if @odds.scale.is_over(dose.landed + dose.airborne + 4, tally.threshold) {
-        tally.maybe_over > 0
-      }
+      if @odds.scale.is_over(dose.reach() + 4, tally.threshold) { tally.maybe_over > 0 }
     }
   }
   // The loads come from the same runs.
@@ -48,10 +49,11 @@ pub type Exposure {
   claim every dose in @doses { dose.landed <= @worst_parcels }
   claim @worst_parcels <= @total_parcels
   claim @worst_parcels == 0 or any dose in @doses { dose.landed == @worst_parcels }
-  claim @total_reach == @total_parcels + @doses.sum(dose => dose.airborne)
-  claim every dose in @doses { dose.landed + dose.airborne <= @worst_reach }
-  claim @worst_reach == 0 or any dose in @doses { dose.landed + dose.airborne == @worst_reach }
+  claim @total_reach == @total_parcels + @doses.sum(dose => dose.airborne + dose.off_map)
+  claim every dose in @doses { dose.reach() <= @worst_reach }
+  claim @worst_reach == 0 or any dose in @doses { dose.reach() == @worst_reach }
   claim (@first_landing is none) == (@total_parcels == 0)
+  claim @may_get_ash_off_map == any dose in @doses { dose.off_map > 0 }
 
 // `doses` exists only for proofs, so there's nothing of it to compare.
 pub Exposure is Equal {
@@ -63,6 +65,7 @@ pub Exposure is Equal {
       and @total_reach == other.total_reach
       and @worst_reach == other.worst_reach
       and @first_landing == other.first_landing
+      and @may_get_ash_off_map == other.may_get_ash_off_map
   }
 }
 
@@ -80,11 +83,18 @@ pub fn Exposure.new(scale: Scale, thresholds: [Threshold]) -> Exposure {
 }
 
 // Whether this is `before` with one more dose, and the same scale and thresholds.
-pub spec fn Exposure.follows(self, before: Exposure, landed: Int, airborne: Int) -> Bool {
+pub spec fn Exposure.follows(
+  self,
+  before: Exposure,
+  landed: Int,
+  airborne: Int,
+  off_map: Int,
+) -> Bool {
   @doses.size == before.doses.size + 1
     and before.doses.is_prefix_of(@doses)
     and @doses[before.doses.size].landed == landed
     and @doses[before.doses.size].airborne == airborne
+    and @doses[before.doses.size].off_map == off_map
     and @odds.scale == before.odds.scale
     and @odds.tallies.size == before.odds.tallies.size
     and every at, tally in @odds.tallies { tally.threshold == before.odds.tallies[at].threshold }
@@ -92,8 +102,13 @@ pub spec fn Exposure.follows(self, before: Exposure, landed: Int, airborne: Int)
 
 // Adds a run. A place that lies in several cells has the load of its worst one, and the arrival
 // time of its earliest.
-pub fn Exposure.record(edit self, run: Deposit, cells: [Size]) {
-  claim @follows(old self, run.worst_count(cells), run.airborne)
+pub fn Exposure.record(edit self, run: Deposit, cells: [Size], is_cut: Bool = false) {
+  claim @follows(
+    old self,
+    run.worst_count(cells),
+    run.airborne,
+    if is_cut { run.off_map } else { 0 },
+  )
 
   var landed: Size = 0
   for at, cell in cells {
@@ -104,13 +119,16 @@ pub fn Exposure.record(edit self, run: Deposit, cells: [Size]) {
     @first_landing = deposit.earlier(@first_landing, run.first_landing[cell])
   }
 
-  @odds.record(landed, run.airborne)
+  off_map = if is_cut { run.off_map } else { 0 }
+  elsewhere = run.airborne + off_map
+  @odds.record(landed, elsewhere)
   @runs += 1
   @total_parcels += landed
   @worst_parcels = max(@worst_parcels, landed)
-  @total_reach += landed + run.airborne
-  @worst_reach = max(@worst_reach, landed + run.airborne)
-  @doses = proof_only(@doses + [Dose { landed, airborne: run.airborne }])
+  @total_reach += landed + elsewhere
+  @worst_reach = max(@worst_reach, landed + elsewhere)
+  if off_map > 0 { @may_get_ash_off_map = true }
+  @doses = proof_only(@doses + [Dose { landed, airborne: run.airborne, off_map }])
 }
 
 // An estimate that rests on no parcels at all is firm only if the place is clear of every
@@ -129,8 +147,8 @@ fn Exposure.estimate(self, value: F64?, parcels: Size) -> Estimate {
   Estimate { value, is_uncertain: not is_firm }
 }
 
-// A load above 0 is also uncertain if the ash in the air could more than double it. `reach` is its
-// parcels with those counted in.
+// A load above 0 is also uncertain if the ash that might be here could more than double it.
+// `reach` is its parcels with those counted in.
 fn Exposure.load_estimate(self, load: F64, parcels: Size, reach: Size) -> Estimate {
   if 0 < 2 * parcels < reach { return Estimate { value: load, is_uncertain: true } }
   @estimate(load, parcels)
@@ -138,9 +156,7 @@ fn Exposure.load_estimate(self, load: F64, parcels: Size, reach: Size) -> Estima
 
 // Whether no run may have been over a load, which needn't be one of the thresholds.
 fn Exposure.is_clear_of(self, load: Threshold) -> Bool {
-  claim result == every dose in @doses {
-    not @odds.scale.may_be_over(dose.landed + dose.airborne, load)
-  }
+  claim result == every dose in @doses { not @odds.scale.may_be_over(dose.reach(), load) }
 
   proof loads.range_follows_the_rules(@odds.scale, @worst_reach, load)
   @runs == 0 or loads.most_plausible(@worst_reach) <= @odds.scale.limit(load)
@@ -149,32 +165,37 @@ fn Exposure.is_clear_of(self, load: Threshold) -> Bool {
 // Whether a load or an arrival time that rests on this many parcels has to be marked uncertain.
 spec fn Exposure.is_too_few(self, parcels: Int) -> Bool {
   is_clear = (every tally in @odds.tallies { tally.status() == :clear })
-    and every dose in @doses { not @odds.scale.may_be_over(dose.landed + dose.airborne, 1) }
+    and every dose in @doses { not @odds.scale.may_be_over(dose.reach(), 1) }
   1 <= parcels <= 9 or (parcels == 0 and not is_clear)
 }
 
-// Whether a load above 0 would more than double, were each run's airborne parcels all to land here.
+// Whether a load above 0 would more than double, were all the parcels of each dose to land here.
 spec fn Exposure.could_more_than_double_mean(self) -> Bool {
-  0 < 2 * @total_parcels < @total_parcels + @doses.sum(dose => dose.airborne)
+  0 < 2 * @total_parcels < @total_parcels + @doses.sum(dose => dose.airborne + dose.off_map)
 }
 
 spec fn Exposure.could_more_than_double_worst(self) -> Bool {
-  any dose in @doses { 0 < 2 * @worst_parcels < dose.landed + dose.airborne }
+  any dose in @doses { 0 < 2 * @worst_parcels < dose.reach() }
+}
+
+// Whether there's an arrival time, and ash may have beaten it to a part that's off the map.
+spec fn Exposure.could_arrive_sooner(self) -> Bool {
+  @total_parcels > 0 and any dose in @doses { dose.off_map > 0 }
 }
 
 pub spec fn Exposure.is_uncertain(self, measure: Measure) -> Bool {
   match measure {
     :mean_load_kg_m2 => @is_too_few(@total_parcels) or @could_more_than_double_mean()
     :worst_load_kg_m2 => @is_too_few(@worst_parcels) or @could_more_than_double_worst()
-    :earliest_arrival_minutes => @is_too_few(@total_parcels)
+    :earliest_arrival_minutes => @is_too_few(@total_parcels) or @could_arrive_sooner()
   }
 }
 
 // Nobody is firmly told that no ash comes if any run could have brought over 1 kg/m2, with all of
-// the ash that was still in the air and four more parcels. That holds whatever the thresholds are.
+// the ash that might be there and four more parcels. That holds whatever the thresholds are.
 pub proof fn no_ash_is_firm_only_if_little_could_fall(place: Exposure, dose: Dose) {
   require place.doses.has(dose), place.total_parcels == 0
-  require place.odds.scale.is_over(dose.airborne + 4, 1)
+  require place.odds.scale.is_over(dose.airborne + dose.off_map + 4, 1)
 
   claim place.mean_load().is_uncertain and place.worst_load().is_uncertain
   claim place.earliest_arrival().is_uncertain
@@ -201,7 +222,12 @@ pub fn Exposure.earliest_arrival(self) -> Estimate {
   claim result.is_uncertain == @is_uncertain(:earliest_arrival_minutes)
   claim (result.value is none) == (@total_parcels == 0)
 
-  @estimate(@first_landing.map(seconds => (seconds / 60.0).floor()), @total_parcels)
+  minutes = @first_landing.map(seconds => (seconds / 60.0).floor())
+  if minutes is not none and @may_get_ash_off_map {
+    return Estimate { value: minutes, is_uncertain: true }
+  }
+
+  @estimate(minutes, @total_parcels)
 }
 
 // The cases' names are used in the results.

@@ -73,11 +73,24 @@ test "a load is firm if airborne ash could just double it, each run's in its own
   expect road.earliest_arrival() == Estimate { value: 1.0, is_uncertain: false }
 }
 
-test "a run's airborne ash keeps a place from being clear, and ash off the map doesn't" {
+test "a run's airborne ash keeps a town from being clear, and ash off the map doesn't" {
   (fate, maybe_over): (Fate, Size) = each((:airborne, 1), (:off_map, 0))
   var town = Exposure.new(scale, [100]), run = run_with([])
   for _ in 0..100 { run.record(fate) }
   town.record(run, [0])
   town.record(run_with([]), [0])
   expect town.odds.tallies.map(tally => (tally.over, tally.maybe_over)) == [(0, maybe_over)]
+}
+
+test "one parcel off the map makes a cut road's time uncertain, but not a missing one" {
+  (landed, arrival) = each(
+    (50, Estimate { value: 1.0, is_uncertain: true }),
+    (0, Estimate { value: none, is_uncertain: false }),
+  )
+
+  var road = Exposure.new(Scale { ..scale, mass: 100 }, [100]), run = run_with([])
+  run.record(:off_map)
+  road.record(run, [0], is_cut: true)
+  road.record(run_with([(0, landed, 60.0)]), [0], is_cut: true)
+  expect road.earliest_arrival() == arrival
 }

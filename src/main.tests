@@ -771,10 +771,11 @@ test "a road may run past the map's edge at both ends" with scenarios {
 
         Chance of a load over  1 kg/m2  10 kg/m2  Earliest ash
         Mill                   75.0%    clear     1 min
-        Pass (road)            75.0%    clear     0 min
+        Pass (cut road)        75.0%    clear     0 min
         Lane (road)            75.0%    clear     0 min
 
         - Clear means that no run was over the load. Weather unlike the 4 dates tried still could.
+        - A cut road runs off the map. Any ash that leaves the map adds doubt to it, which needs a wider terrain, not more --parcels.
 
         """,
     }
@@ -790,10 +791,11 @@ test "a stretch counts where it crosses the map, though both its ends are outsid
         16,000 released = 16,000 landed + 0 airborne + 0 off the map.
 
         Chance of a load over  1 kg/m2  10 kg/m2  Earliest ash
-        Trunk (road)           100.0%   25.0%     0 min
-        Slant (road)           25.0%    25.0%     1 min
+        Trunk (cut road)       100.0%   25.0%     0 min
+        Slant (cut road)       25.0%    25.0%     1 min
 
         - Clear means that no run was over the load. Weather unlike the 4 dates tried still could.
+        - A cut road runs off the map. Any ash that leaves the map adds doubt to it, which needs a wider terrain, not more --parcels.
 
         """,
     }
@@ -809,10 +811,11 @@ test "a road may leave the map and come back" with scenarios {
         16,000 released = 16,000 landed + 0 airborne + 0 off the map.
 
         Chance of a load over  1 kg/m2  10 kg/m2  Earliest ash
-        Loop (road)            25.0%    25.0%     1 min
+        Loop (cut road)        25.0%    25.0%     1 min
         Lane (road)            75.0%    clear     0 min
 
         - Clear means that no run was over the load. Weather unlike the 4 dates tried still could.
+        - A cut road runs off the map. Any ash that leaves the map adds doubt to it, which needs a wider terrain, not more --parcels.
 
         """,
     }
@@ -831,11 +834,12 @@ test "a part of a road may lie wholly off the map, with several eruptions too" w
 
         Chance of a load over  1 kg/m2  10 kg/m2  Earliest ash
         Mill                   75.0%    18.8%     1 min
-        Coast (road)           18.8%    18.8%     5 min
+        Coast (cut road)       18.8%    18.8%     5 min
         Lane (road)            75.0%    18.8%     0 min
 
         - Clear means that no run was over the load. Weather unlike the 4 dates tried still could.
         - The chances are weighted, and assume that one of these eruptions happens.
+        - A cut road runs off the map. Any ash that leaves the map adds doubt to it, which needs a wider terrain, not more --parcels.
 
         """,
     }
@@ -852,9 +856,10 @@ test "a road along the south edge is on the map" with scenarios {
 
         Chance of a load over  1 kg/m2  10 kg/m2  Earliest ash
         Mill                   75.0%    clear     1 min
-        Shore (road)           clear    clear     none
+        Shore (cut road)       clear    clear     none
 
         - Clear means that no run was over the load. Weather unlike the 4 dates tried still could.
+        - A cut road runs off the map. Any ash that leaves the map adds doubt to it, which needs a wider terrain, not more --parcels.
 
         """,
     }

@@ -151,9 +151,9 @@ pub fn Odds.new(scale: Scale, thresholds: [Threshold]) -> Odds {
   }
 }
 
-// Adds a run in which `landed` parcels fell on this place. `airborne` parcels were still over the
-// map at its end, or on their way back to it, and nothing rules out that they'd all land here.
-pub fn Odds.record(edit self, landed: Size, airborne: Size) {
+// Adds a run in which `landed` parcels fell on this place. `elsewhere` more were still airborne at
+// its end, or for a cut road off the map, and nothing rules out that they'd all land here.
+pub fn Odds.record(edit self, landed: Size, elsewhere: Size) {
   claim @scale == old @scale and @tallies.size == (old @tallies).size
   claim every at, before in old @tallies {
     @tallies[at].threshold == before.threshold
@@ -161,7 +161,7 @@ pub fn Odds.record(edit self, landed: Size, airborne: Size) {
       and @tallies[at].over == before.over + Int(@scale.is_over(landed, before.threshold))
   }
 
-  // The low end of the range goes by the ash that landed, and the high end adds what's airborne.
+  // The low end of the range goes by the ash that landed, and the high end adds what's elsewhere.
   claim every at, before in old @tallies {
     @tallies[at].surely_over
       == before.surely_over + Int(@scale.is_surely_over(landed, before.threshold))
@@ -169,7 +169,7 @@ pub fn Odds.record(edit self, landed: Size, airborne: Size) {
 
   claim every at, before in old @tallies {
     @tallies[at].maybe_over
-      == before.maybe_over + Int(@scale.may_be_over(landed + airborne, before.threshold))
+      == before.maybe_over + Int(@scale.may_be_over(landed + elsewhere, before.threshold))
   }
 
   // A handful of stray parcels never makes a place surely exposed, however heavy they are.
@@ -177,9 +177,9 @@ pub fn Odds.record(edit self, landed: Size, airborne: Size) {
     if landed <= 4 { @tallies[at].surely_over == before.surely_over }
   }
 
-  // No place is clear if the ash in the air, and four more parcels, would have put it over.
+  // No place is clear if the ash elsewhere, and four more parcels, would have put it over.
   claim every tally in @tallies {
-    if @scale.is_over(landed + airborne + 4, tally.threshold) { tally.status() != :clear }
+    if @scale.is_over(landed + elsewhere + 4, tally.threshold) { tally.status() != :clear }
   }
 
   // Later runs can't clear a place that an earlier one put in doubt.
@@ -188,7 +188,7 @@ pub fn Odds.record(edit self, landed: Size, airborne: Size) {
   }
 
   fewest = loads.fewest_plausible(landed)
-  most = loads.most_plausible(landed + airborne)
+  most = loads.most_plausible(landed + elsewhere)
 
   // A higher threshold has a higher limit, so a count that's over it is over the lower ones too.
   prove every low in @tallies {
@@ -197,13 +197,13 @@ pub fn Odds.record(edit self, landed: Size, airborne: Size) {
     }
   }
 
-  // One lemma gives both ends: the low one for what landed, and the high one with what's airborne.
+  // One lemma gives both ends: the low one for what landed, and the high one with what's elsewhere.
   prove every tally in @tallies {
     (fewest > tally.limit) == @scale.is_surely_over(landed, tally.threshold)
-      and (most > tally.limit) == @scale.may_be_over(landed + airborne, tally.threshold)
+      and (most > tally.limit) == @scale.may_be_over(landed + elsewhere, tally.threshold)
   } by {
     loads.range_follows_the_rules(@scale, landed, tally.threshold)
-    loads.range_follows_the_rules(@scale, landed + airborne, tally.threshold)  // the high end
+    loads.range_follows_the_rules(@scale, landed + elsewhere, tally.threshold)  // the high end
   }
 
   for edit tally in @tallies {

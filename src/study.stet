@@ -76,6 +76,11 @@ pub data Run { profile: Size, seed: u64, landed: Size, airborne: Size, off_map: 
 // `cells` follows the order of the plan's map, and `places` that of its places.
 pub data Study<T = Exposure> { runs: List<Run>, cells: List<T>, places: List<T> }
 
+// How many of the parcels that are off the map might be on a place.
+spec fn off_map_at(place: Place, off_map: Size) -> Int {
+  if place.is_cut { off_map } else { 0 }
+}
+
 pub fn carry_out(plan: Plan) -> Study uses nothing {
   claim result.runs.size == plan.runs
   claim every run in result.runs {
@@ -108,11 +113,13 @@ pub fn carry_out(plan: Plan) -> Study uses nothing {
     at_place.is_judged_by(plan.scale, plan.thresholds) and at_place.doses.size == plan.runs
   }
 
-  // That dose has the count in its own cells, and the ash that its run left in the air.
+  // That dose has the count in its own cells, and the ash that its run left in the air. A cut
+  // road's has the ash off the map too.
   claim every number, run in result.runs {
     every cell, at_cell in result.cells {
       at_cell.doses[number].landed == plan.drop_ash(run.profile, run.seed).count_in(cell)
         and at_cell.doses[number].airborne == run.airborne
+        and at_cell.doses[number].off_map == 0
     }
   }
 
@@ -121,6 +128,7 @@ pub fn carry_out(plan: Plan) -> Study uses nothing {
       cells = plan.places[index].cells
       at_place.doses[number].landed == plan.drop_ash(run.profile, run.seed).worst_count(cells)
         and at_place.doses[number].airborne == run.airborne
+        and at_place.doses[number].off_map == off_map_at(plan.places[index], run.off_map)
     }
   }
 
@@ -146,6 +154,7 @@ pub fn carry_out(plan: Plan) -> Study uses nothing {
       every cell, at_cell in at_cells {
         at_cell.doses[number].landed == plan.drop_ash(run.profile, run.seed).count_in(cell)
           and at_cell.doses[number].airborne == run.airborne
+          and at_cell.doses[number].off_map == 0
       }
     }
 
@@ -154,6 +163,7 @@ pub fn carry_out(plan: Plan) -> Study uses nothing {
         cells = plan.places[index].cells
         at_place.doses[number].landed == plan.drop_ash(run.profile, run.seed).worst_count(cells)
           and at_place.doses[number].airborne == run.airborne
+          and at_place.doses[number].off_map == off_map_at(plan.places[index], run.off_map)
       }
     }
 
@@ -176,7 +186,7 @@ pub fn carry_out(plan: Plan) -> Study uses nothing {
 fn record_at_cells(edit at_cells: List<Exposure>, fallen: Deposit) {
   claim at_cells.size == (old at_cells).size
   claim every cell, at_cell in at_cells {
-    at_cell.follows((old at_cells)[cell], fallen.count_in(cell), fallen.airborne)
+    at_cell.follows((old at_cells)[cell], fallen.count_in(cell), fallen.airborne, 0)
   }
 
   for cell, edit at_cell in at_cells { at_cell.record(fallen, [cell]) }
@@ -191,10 +201,13 @@ fn record_at_places(edit at_places: List<Exposure>, places: [Place], fallen: Dep
       (old at_places)[index],
       fallen.worst_count(places[index].cells),
       fallen.airborne,
+      off_map_at(places[index], fallen.off_map),
     )
   }
 
-  for index, edit at_place in at_places { at_place.record(fallen, places[index].cells) }
+  for index, edit at_place in at_places {
+    at_place.record(fallen, places[index].cells, places[index].is_cut)
+  }
 }
 
 // Nobody is told that a place is clear if any run could have put any part of it over the threshold,

@@ -2,6 +2,7 @@
 import unicode
 import ./exposure { Estimate, Figures }
 import ./odds { Tally }
+import ./places { Place }
 import ./study { Plan, Run, Study }
 import ./tables { threshold_text }
 
@@ -55,13 +56,21 @@ fn chances(plan: Plan, found: Study<any Figures>) -> Text {
   var rows: List<List<Text>> = [["Chance of a load over"] + loads + ["Earliest ash"]]
   for index, place in plan.places {
     exposure = found.places[index]
-    var row: List<Text> = [if place.kind == :road { "{place.name} (road)" } else { place.name }]
+    var row: List<Text> = [place_text(place)]
     for tally in exposure.by_threshold() { row.push(chance_text(tally)) }
     row.push(arrival_text(exposure.measure(:earliest_arrival_minutes)))
     rows.push(row)
   }
 
   unicode.format_table(rows, [])
+}
+
+fn place_text(place: Place) -> Text {
+  match place.kind {
+    :town => place.name
+    :road if place.is_cut => "{place.name} (cut road)"
+    :road => "{place.name} (road)"
+  }
 }
 
 fn chance_text(tally: Tally) -> Text {
@@ -128,6 +137,13 @@ fn caveats(plans: [Plan], found: Study<any Figures>) -> List<Text> {
 
   if plans.size > 1 {
     notes.push("The chances are weighted, and assume that one of these eruptions happens.")
+  }
+
+  if plans[0].places.any(place => place.is_cut) {
+    remedy = "which needs a wider terrain, not more --parcels"
+    notes.push(
+      "A cut road runs off the map. Any ash that leaves the map adds doubt to it, {remedy}."
+    )
   }
 
   notes
