@@ -953,3 +953,14 @@ test "a rare eruption's ash off the map adds doubt to a cut road by its share" w
     }
   })
 }
+
+test "a second file of winds doesn't replace the first" with scenarios {
+  with_plateau(() => {
+    write_level_ground(10, 9, 800)
+    write_file("towns.csv", "name,x_m,y_m\nMill,8500,4500\n")
+    write_file("w.csv", "{winds_header}jan,5000,10,270\napr,5000,7,270\n")
+    write_file("w2.csv", "{winds_header}jul,5000,5,90\n")
+    expect run_command("--eruption large.json {two_loads} --winds w2.csv --parcels 4000 --out o")
+      == CommandResult { exit_code: 2, stderr: "ashfall: --winds can only be given once\n" }
+  })
+}
