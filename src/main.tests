@@ -964,3 +964,25 @@ test "a second file of winds doesn't replace the first" with scenarios {
       == CommandResult { exit_code: 2, stderr: "ashfall: --winds can only be given once\n" }
   })
 }
+
+test "every input file that's named is read, or else its option is refused" with scenarios {
+  (joiner, is_first) = (each(" ", "="), each(true, false))
+  with_tool(() => {
+    usual = "{small} --roads roads.csv --out o"
+    inputs = run_command("--help").stdout.lines().filter(line => line.contains(" PATH "))
+    expect inputs.size >= 5
+    for line in inputs {
+      option = line.words().list()[0]
+      extra = "{option}{joiner}missing"
+      reason = if line.contains("(can be repeated)") {
+        "missing: no such file or folder"
+      } else {
+        "{option} can only be given once"
+      }
+
+      expect run_command(if is_first { "{extra} {usual}" } else { "{usual} {extra}" })
+        == CommandResult { exit_code: 2, stderr: "ashfall: {reason}\n" }
+      expect read_file("o/summary.txt") is none
+    }
+  })
+}
