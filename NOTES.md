@@ -29,6 +29,7 @@
 
 ## Other rules
 - A load that equals a threshold isn't over it.
+- If `--out`, `--runs`, `--parcels`, `--cell`, `--hours` or `--seed` is repeated, the last one is used.
 - A vent outside the terrain is refused, and so is a town that's off the map, or a road with nothing on it.
 - A road passes through a cell if the cell holds any point of it. So one that only touches the map's west
   or south edge is accepted.

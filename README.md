@@ -42,7 +42,8 @@ It exits with 2 for a bad option or input, and with 3 if the results can't be sa
 
 ## Inputs
 All positions are meters east (x) and north (y) in one projected system, such as UTM. Towns and
-roads are optional. example/ has a file of each kind.
+roads are optional. example/ has a file of each kind. `--terrain`, `--winds`, `--towns` and `--roads` each
+take one file, and are refused if they're given more than once.
 
 - **Eruption**, in JSON: `vent_x_m`, `vent_y_m`, `mass_kg`, `plume_height_m` above the vent,
   `duration_hours`, and `grains`, each with a `diameter_mm`, a `density_kg_m3` and a `percent` of the

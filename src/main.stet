@@ -45,6 +45,15 @@ const usual_thresholds: List<Threshold> = [1, 10, 100]
 const usual_max_runs = 200
 const max_eruptions = 20
 
+// `cli.read` keeps only the last of a repeated option, and its `reject_repeats` would refuse a
+// second --seed too. Once it has accepted the arguments, any that looks like an option is one.
+fn repeated_input() -> Str? {
+  names = Env.args().map(argument => "{argument.cut('=').0}")
+  ["--terrain", "--winds", "--towns", "--roads"].first_where(
+    option => names.count(name => name == option) > 1
+  )
+}
+
 fn fault_in(file: cli.File, reason: Str) -> BadInput {
   BadInput { reason: "{file.text()}: {reason}" }
 }
@@ -189,6 +198,7 @@ fn report_error(exit_code: u8, message: Str) -> u8 {
 
 fn main() -> u8 {
   options = cli.read<Options>("ashfall") catch e { return cli.report(e) }
+  if repeated_input() is some(option) { return report_error(2, "{option} can only be given once") }
   plans = read_plans(options) catch e { return report_error(2, e.reason) }
   report = study_into(options.out.path(), plans) catch e {
     return report_error(3, "can't save the results in {options.out.text()}: {e}")

@@ -968,6 +968,7 @@ test "a second file of winds doesn't replace the first" with scenarios {
 test "every input file that's named is read, or else its option is refused" with scenarios {
   (joiner, is_first) = (each(" ", "="), each(true, false))
   with_tool(() => {
+    write_sand("e.json", large_sand("1"))
     usual = "{small} --roads roads.csv --out o"
     inputs = run_command("--help").stdout.lines().filter(line => line.contains(" PATH "))
     expect inputs.size >= 5
@@ -984,5 +985,11 @@ test "every input file that's named is read, or else its option is refused" with
         == CommandResult { exit_code: 2, stderr: "ashfall: {reason}\n" }
       expect read_file("o/summary.txt") is none
     }
+  })
+}
+
+test "the last of a repeated number, or of a repeated --out, is used" with scenarios {
+  with_tool(() => {
+    expect run_rows("{small} --runs 1 --runs 3 --out unused").size == 3
   })
 }
