@@ -993,3 +993,18 @@ test "the last of a repeated number, or of a repeated --out, is used" with scena
     expect run_rows("{small} --runs 1 --runs 3 --out unused").size == 3
   })
 }
+
+test "a road with a coordinate that stands for no data is refused, and named" with scenarios {
+  (point, reason) = each(
+    ("-9999,-9999", "has a point off the map with -9999, which stands for no data"),
+    ("-3.4e38,4500", "has a coordinate that isn't within 1e8 m of 0"),
+  )
+
+  with_plateau(() => {
+    write_level_ground(10, 9, 800)
+    rows = "Lane,7500,1500\nLane,7500,7500\nSpur,1500,500\nSpur,{point}\nSpur,1500,8500"
+    expect study_roads(rows, "--eruption large.json")
+      == CommandResult { exit_code: 2, stderr: "ashfall: roads.csv: Spur {reason}\n" }
+    expect read_file("o/summary.txt") is none
+  })
+}
