@@ -79,3 +79,50 @@ test "a road has the cells that a larger map, which holds all of it, gives it th
     expect first_road(rows, small).cells == expected
   }
 }
+
+type Row = Int where 0 <= it <= 5
+
+test "a usual stand-in for no data is refused by its road's name, wherever it is" (
+  points: [(i8, i8); 6],
+  spoiled: Row,
+  is_x: Bool,
+) {
+  // The last is the lowest double as a GIS rounds it, which no double can hold.
+  stand_in = each(
+    "-9999",
+    "-9999.000",
+    "-9.999e3",
+    "999999999",
+    "-2147483648",
+    "1e20",
+    "-3.4028235e38",
+    "nan",
+    "-inf",
+    "-1.79769313486232e308",
+  )
+
+  names = ["A", "A", "B", "B", "A", "A"]
+  var rows = "A,5,5\nA,6,6\nB,5,5\nB,6,6\n"
+  for at, (x, y) in points {
+    var coordinates: List<Text> = ["{x}", "{y}"]
+    if at == spoiled { coordinates[Int(not is_x)] = stand_in }
+    rows.add("{names[at]},{coordinates.join(",")}\n")
+  }
+
+  outcome = first_road(rows).name catch e { e.reason }
+  expect outcome.starts_with("{names[spoiled]} has a ")
+}
+
+test "a road's coordinate may be 1e8 m from 0, and no more" {
+  sign = each("", "-")
+  expect first_road("A,5,5\nA,{sign}1e8,{sign}1e8").is_cut
+  expect first_road("A,5,5\nA,{sign}100000000.0001,5") fails BadInput { .. }
+  expect first_road("A,5,5\nA,5,{sign}100000000.0001") fails BadInput { .. }
+}
+
+test "-9999 is real in a point that's on the map, and any other number is real off it too" {
+  around = Grid { ..map, west: -10_000.0 }
+  expect first_road("A,-9999,5\nA,-9995,50", around).cells == [4, 0]
+  expect first_road("A,-9999,5\nA,-9999,50", around) fails BadInput { .. }
+  expect first_road("A,5,5\nA,{each("-9999.0001", "-9998", "-10000", "9999")},5").is_cut
+}
