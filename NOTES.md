@@ -33,7 +33,7 @@
 - A vent outside the terrain is refused, and so is a town that's off the map, or a road with nothing on it.
 - A road passes through a cell if the cell holds any point of it. So one that only touches the map's west
   or south edge is accepted.
-- A road's coordinates may be any finite numbers. A town's, a vent's and a terrain's are within 1e8 m of 0.
+- A town's, a vent's and a terrain's coordinates are within 1e8 m of 0, as a road's are.
 - Neighboring rows of a road's name are one line. If the name comes again later, that's another part.
 - The map starts at the terrain's southwest corner and is rounded up to whole cells. One of over
   4,000,000 cells is refused, since it would take gigabytes and usually means a slip in `--cell`.

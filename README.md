@@ -60,10 +60,12 @@ take one file, and are refused if they're given more than once.
 A road is straight from each point to the next. It's *cut* if any of its points is off the map. Its
 chances, loads and earliest ash come from the map's cells that it passes through, and the ash that may be on
 the rest of it adds doubt, as under Cut roads.
-- A stretch counts where it crosses the map, even if both its ends are outside, however far away.
+- A stretch counts where it crosses the map, even if both its ends are outside.
 - A road may leave the map and come back, and a part of it may lie wholly outside.
 - The west and south edges are on the map, and the east and north edges aren't. So it is with each cell.
 - A road with nothing on the map is refused by name, before any run.
+- So is one with a stand-in for no data: a coordinate that's more than 1e8 m from 0, or one of exactly -9999
+  in a point that's off the map. Any other stand-in, such as 0, 0, is taken for a real point.
 - Pictures draw only what's on the map, and put the road's name beside that.
 
 ## Results

@@ -91,7 +91,7 @@ test "a road that's wholly on the map is named above its first part" {
 test "no road is drawn outside the map" (kilometers: List<(i8, i8)>) {
   map = Grid { west: -30_000.3, south: -20_000.7, cell_size: 10_000.0, columns: 8, rows: 5 }
   rows = kilometers.map(((x, y)) => "A,{x}e3,{y}e3\n").join("")
-  for line in places.parse_roads("name,x_m,y_m\nA,0,0\n{rows}A,1e30,-3e29", map)[0].lines {
+  for line in places.parse_roads("name,x_m,y_m\nA,0,0\n{rows}A,1e8,-3e7", map)[0].lines {
     for point in line {
       (x, y) = Frame.new(map).pixel(point)
       expect 0.0 <= x <= 800.0 and 0.0 <= y <= 500.0

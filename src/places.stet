@@ -17,9 +17,40 @@ pub data Place {
 
 data TownRow is csv.Csv { name: Name, x_m: Coordinate, y_m: Coordinate }
 
-// A road's points may be any distance from the map.
-type RoadCoordinate = F64 where it.is_finite(), "must be a coordinate in meters"
-data RoadRow is csv.Csv { name: Name, x_m: RoadCoordinate, y_m: RoadCoordinate }
+data RoadRow is csv.Csv { name: Name, x_m: AnyNumber, y_m: AnyNumber }
+
+// It's read even if no F64 can hold it, so that its road can be refused by name.
+data AnyNumber { value: F64 }
+
+AnyNumber is Shown, FromText {
+  misfit = "must be a number"
+
+  fn text(self) -> Text { "{@value}" }
+
+  fn read(text: Str) -> AnyNumber? {
+    value = text.parse_float() catch e {
+      if e is :too_large { F64.infinity() } else { try text.bytes.to_inf_or_nan() }
+    }
+
+    AnyNumber { value }
+  }
+}
+
+const no_data = -9999.0
+
+// A stand-in for a missing coordinate would bend the road away from the ash that falls on it.
+fn RoadRow.point(self, map: Grid) -> Point {
+  point = Point { x: @x_m.value, y: @y_m.value }
+  if Coordinate.of(point.x) is none or Coordinate.of(point.y) is none {
+    fail BadInput { reason: "{@name} has a coordinate that isn't within 1e8 m of 0" }
+  }
+
+  if (point.x == no_data or point.y == no_data) and not map.holds(point) {
+    fail BadInput { reason: "{@name} has a point off the map with -9999, which stands for no data" }
+  }
+
+  point
+}
 
 // No load is worked out beyond the map, and a town there mustn't look as if it gets none.
 fn TownRow.point_on(self, map: Grid) -> Point {
@@ -49,7 +80,7 @@ pub fn parse_roads(text: Str, map: Grid) -> List<Place> {
       fail BadInput { reason: "a part of {name} has only one point" }
     }
 
-    lines_by_name.get_or_insert(name, []).push(part.map(row => Point { x: row.x_m, y: row.y_m }))
+    lines_by_name.get_or_insert(name, []).push(part.map(row => row.point(map)))
   }
 
   lines_by_name.map((name, lines) => {

@@ -42,7 +42,7 @@ test "a part of a road may be wholly off the map, but not all of its parts" {
   outside = "A,50,5\nA,60,5\nB,1,1\nB,2,2\nA,-5,18\nA,5,28"
   expect first_road(outside) fails BadInput { reason: "no part of A is on the map" }
 
-  road = first_road("{outside}\nA,5,-1e300")
+  road = first_road("{outside}\nA,5,-1e8")
   expect road.cells == [0, 4] and road.outline() == ["5,20 5,0"]
 }
 

@@ -35,7 +35,7 @@ eruption 1e10 12000 3 0.5 1500 1000 10
 
 # One road has the farthest ends there can be, and another weaves over the north edge 100,000 times.
 awk 'BEGIN {
-  print "name,x_m,y_m\nFar,-1.7e308,1000\nFar,1.7e308,1000\nTrimmed,-30000,1000\nTrimmed,29999,1000"
+  print "name,x_m,y_m\nFar,-1e8,1000\nFar,1e8,1000\nTrimmed,-30000,1000\nTrimmed,29999,1000"
   for (at = 0; at <= 100000; at++) print "Weaving," at / 2 - 25000 "," 29900 + at % 2 * 200
 }' > roads.csv
 
