@@ -1008,3 +1008,64 @@ test "a road with a coordinate that stands for no data is refused, and named" wi
     expect read_file("o/summary.txt") is none
   })
 }
+
+// Writes the files for an eruption that buries just its vent's cell, on a map whose west edge has
+// decimals.
+fn write_spot(columns: Size, vent_x: Int, towns: Str) {
+  write_file(
+    "e.json",
+    """
+      \{"vent_x_m": {vent_x}, "vent_y_m": 5500, "mass_kg": 1e9, "plume_height_m": 500,
+      "duration_hours": 1, "horizontal_diffusion_m2_s": 0,
+      "grains": [\{"diameter_mm": 8, "density_kg_m3": 1500, "percent": 100}]}
+      """,
+  )
+  write_level_ground(columns, 10, 0, west: 400_000.2)
+  write_file("w.csv", "{winds_header}d,5000,0,0\n")
+  write_file("towns.csv", "name,x_m,y_m\n{towns}\n")
+}
+
+test "a place on a buried cell's side or corner is buried only if the cell holds it"
+    with scenarios {
+  with_tool(() => {
+    write_spot(140, 530_500, "Side,530000.2,5500\nShort,530000.199,5500\nPast,531000.2,5500")
+    write_file(
+      "roads.csv",
+      """
+        name,x_m,y_m
+        Along,530000.2,1000\nAlong,530000.2,9000
+        Down,527100.2,7900\nDown,531900.2,3100
+        Up,531900.2,3100\nUp,527100.2,7900
+        Miss,528100.2,8900\nMiss,532900.2,4100
+        """,
+    )
+    expect run_command("{files} --roads roads.csv --cell 1000 --out o") == CommandResult {
+      stdout: """
+        1 run of 100,000 parcels, on 1 of 1 date, with seed 1 and cells of 1000 m.
+        100,000 released = 100,000 landed + 0 airborne + 0 off the map.
+
+        Chance of a load over  1 kg/m2  10 kg/m2  100 kg/m2  Earliest ash
+        Side                   100.0%   100.0%    100.0%     0 min
+        Short                  clear    clear     clear      none
+        Past                   clear    clear     clear      none
+        Along (road)           100.0%   100.0%    100.0%     0 min
+        Down (road)            100.0%   100.0%    100.0%     0 min
+        Up (road)              100.0%   100.0%    100.0%     0 min
+        Miss (road)            clear    clear     clear      none
+
+        - Clear means that no run was over the load. Weather unlike the 1 date tried still could.
+
+        """,
+    }
+  })
+}
+
+test "a town on the east edge is refused, though the edge has decimals" with scenarios {
+  with_tool(() => {
+    write_spot(130, 528_500, "Brink,530000.2,5500")
+    expect run_command("{files} --cell 1000 --out o") == CommandResult {
+      exit_code: 2,
+      stderr: "ashfall: towns.csv: Brink is off the map at 530000.2, 5500\n",
+    }
+  })
+}

@@ -126,3 +126,9 @@ test "-9999 is real in a point that's on the map, and any other number is real o
   expect first_road("A,-9999,5\nA,-9999,50", around) fails BadInput { .. }
   expect first_road("A,5,5\nA,{each("-9999.0001", "-9998", "-10000", "9999")},5").is_cut
 }
+
+test "a road through a cell's southwest corner gets that cell, whichever way it's listed" {
+  large = Grid { ..map, cell_size: 1000.0, columns: 10, rows: 10 }
+  rows = each("A,2100,7900\nA,6900,3100", "A,6900,3100\nA,2100,7900")
+  expect first_road(rows, large).cells.has(45)
+}
