@@ -1,3 +1,5 @@
+import ./squares { meets_square }
+
 const map = Grid { west: 0.0, south: 0.0, cell_size: 10.0, columns: 4, rows: 2 }
 
 test "a town is in one cell, and other columns are ignored" {
@@ -131,4 +133,63 @@ test "a road through a cell's southwest corner gets that cell, whichever way it'
   large = Grid { ..map, cell_size: 1000.0, columns: 10, rows: 10 }
   rows = each("A,2100,7900\nA,6900,3100", "A,6900,3100\nA,2100,7900")
   expect first_road(rows, large).cells.has(45)
+}
+
+// A distance from the map's edge that's on or beside a cell's side or middle. It's written with a
+// `blur`, in tenths of a millimeter, that rounding should take away.
+data Distance { halves: Halves, nudge: Nudge, blur: Blur }
+type Halves = Int where -1 <= it <= 9
+type Nudge = Int where -1 <= it <= 1
+type Blur = Int where -4 <= it <= 4
+type Millimeters = Int where -90_000_000_000 <= it <= 90_000_000_000
+type Meters = Int where 1 <= it <= 5000
+
+fn Distance.millimeters(self, side: Meters) -> Int { @halves * side * 500 + @nudge }
+
+// The cells of a map of 4 by 4 that hold any of a line, whose points are in millimeters.
+fn model_cells(line: [(Int, Int)], side: Int) -> List<Size> {
+  var met = List<Size>()
+  for cell in 0..16 {
+    for at in 1..line.size {
+      if meets_square(line[at - 1], line[at], cell % 4 * side, (3 - cell / 4) * side, side) {
+        met.push_unique(cell)
+      }
+    }
+  }
+
+  met
+}
+
+test "every place gets exactly the cells that hold it, whichever way a road is listed" (
+  corner: [(Millimeters, Blur); 2],
+  side: Meters,
+  points: [(Distance, Distance); 3],
+) {
+  edges = corner.map(((edge, blur)) => F64(edge * 10 + blur) / 10_000.0)
+  on = Grid { west: edges[0], south: edges[1], cell_size: F64(side), columns: 4, rows: 4 }
+  line = points.map(((x, y)) => (x.millimeters(side), y.millimeters(side)))
+  var rows = List<Text>(), is_cut = false
+  for at, (x, y) in line {
+    east = (corner[0].0 + x) * 10 + points[at].0.blur
+    north = (corner[1].0 + y) * 10 + points[at].1.blur
+    rows.push("A,{east}e-4,{north}e-4\n")
+
+    (town, holding) = ("name,x_m,y_m\n{rows[at]}", model_cells([(x, y), (x, y)], side * 1000))
+    if holding.is_empty() {
+      expect parse_towns(town, on) fails BadInput { .. }
+      is_cut = true
+    } else {
+      expect parse_towns(town, on)[0].cells == holding
+    }
+  }
+
+  expected = model_cells(line, side * 1000)
+  for listed in [rows.join(""), rows.reversed().join("")] {
+    if expected.is_empty() {
+      expect first_road(listed, on) fails BadInput { .. }
+    } else if not listed.contains(",-99990000e-4") {  // That's -9999, which has its own tests.
+      road = first_road(listed, on)
+      expect road.cells.sorted() == expected and road.is_cut == is_cut
+    }
+  }
 }

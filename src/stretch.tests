@@ -1,3 +1,5 @@
+import ./squares { meets_square }
+
 const four_by_three = Grid { west: 0.0, south: 0.0, cell_size: 10.0, columns: 4, rows: 3 }
 
 fn piece(from: (F64, F64), to: (F64, F64), map: Grid = four_by_three) -> Piece? {
@@ -48,22 +50,6 @@ test "an edge is where the decimals put it" {
   map = Grid { ..four_by_three, west }
   expect cells((west, -5.0), (west, 35.0), map) == [8, 4, 0]
   expect piece((east, -5.0), (east, 35.0), map) is none
-}
-
-// A slow model, which asks of one square at a time whether a line meets it. It does unless the two
-// are apart along an axis, or the square's corners are all on one side of the line. A millionth is
-// taken off the square's east and north, which is less than these short lines could cut from it.
-fn meets_square(from: (Int, Int), to: (Int, Int), west: Int, south: Int, side: Int) -> Bool {
-  if max(from.0, to.0) < west or min(from.0, to.0) >= west + side { return false }
-  if max(from.1, to.1) < south or min(from.1, to.1) >= south + side { return false }
-
-  fine = 1_000_000
-  inner = side * fine - 1
-  turns = [(0, 0), (inner, 0), (0, inner), (inner, inner)].map(((x, y)) => {
-    (to.0 - from.0) * ((south - from.1) * fine + y) - (to.1 - from.1) * ((west - from.0) * fine + x)
-  })
-
-  turns.any(turn => turn >= 0) and turns.any(turn => turn <= 0)
 }
 
 const lopsided = Grid { west: -5.0, south: -2.0, cell_size: 3.0, columns: 4, rows: 3 }
