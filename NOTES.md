@@ -1,10 +1,7 @@
 # Notes
 
 ## Open questions
-- Should a road that's wholly on the map get its cells exactly too? Rules 14 and 15 clash where one goes
-  right through a cell's corner, since rounding can then count the wrong one of the cells that meet there.
-  With cells of 1,000 m, a road from 1100, 100 to 2100, 1100 gets the cell southeast of 2000, 1000, which
-  holds none of it. Rule 15 is taken to win, so that no earlier study changes.
+None.
 
 ## Rules that must always hold
 1. Every parcel is counted exactly once, as landed, airborne or off the map.
@@ -22,10 +19,8 @@
 11. Each eruption's subfolder is, byte for byte, what that eruption gives alone with the same options.
 12. However small an eruption's weight, a place that it may put over a load is never clear of that load.
 13. Reordering the eruptions, or scaling all the weights alike, changes no chance or mark.
-14. Every cell of the map that a road passes through counts for it, and no other cell does.
-15. Towns, grids and roads that lie wholly on the map get exactly the results that they got before roads
-    could run past its edge.
-16. A cut road is never clear of a load that the ash off the map could put it over.
+14. Every place gets exactly the cells that hold it, whichever way a road is listed.
+15. A cut road is never clear of a load that the ash off the map could put it over.
 
 ## Other rules
 - A load that equals a threshold isn't over it.
@@ -33,6 +28,8 @@
 - A vent outside the terrain is refused, and so is a town that's off the map, or a road with nothing on it.
 - A road passes through a cell if the cell holds any point of it. So one that only touches the map's west
   or south edge is accepted.
+- A coordinate that's halfway between two millimeters is rounded away from 0. The tests for -9999 and for
+  1e8 m come before any rounding.
 - A town's, a vent's and a terrain's coordinates are within 1e8 m of 0, as a road's are.
 - Neighboring rows of a road's name are one line. If the name comes again later, that's another part.
 - The map starts at the terrain's southwest corner and is rounded up to whole cells. One of over

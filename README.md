@@ -57,6 +57,9 @@ take one file, and are refused if they're given more than once.
 - **Towns**, in CSV: `name`, `x_m`, `y_m`. A town that's off the map is refused.
 - **Roads**, in CSV with the same columns, and a row for each point along the road.
 
+To find a place's cells, and whether it's on the map, its coordinates and the map's corner are taken to the
+nearest millimeter. From there the answer is exact.
+
 A road is straight from each point to the next. It's *cut* if any of its points is off the map. Its
 chances, loads and earliest ash come from the map's cells that it passes through, and the ash that may be on
 the rest of it adds doubt, as under Cut roads.
@@ -210,10 +213,10 @@ Proved of the combined numbers:
 - Given each eruption's own results, their order and the scale of the weights change no chance, range,
   status or mark.
 
-A road should get every cell of the map that it passes through, and no other. One part of that is proved,
-and only for a road that runs off the map: given evenly spaced points along a stretch, the search keeps
-just those on the map, and finds just their cells. That the points match the road and the map, that they
-skip no cell, and that the road gets the cells of all its stretches, is only tested.
+A road should get every cell of the map that it passes through, and no other. One part of that is proved:
+given evenly spaced points along a stretch, the search keeps just those on the map, and finds just their
+cells. That the points match the road and the map, that they skip no cell, and that the road gets the cells
+of all its stretches, is only tested.
 
 Only tested:
 - That each eruption's subfolder is what it gives alone, byte for byte, and that all get the same dates.
@@ -230,10 +233,8 @@ Only tested:
   eruption's first ash comes no later. Going on to 48 hours never more than doubles a firm load, or takes
   a firm 0 over 1 kg/m².
 - The heights that a terrain's gaps get, on generated grids.
-- Finding the cells of a town or a road. Stretches that run off the map are compared with a slow model,
-  along edges, through corners and with far ends. A town, or a road that's wholly on the map, can get the
-  wrong cells where it's exactly on a cell's side or corner, and so be called clear when it isn't. One
-  exactly on the map's east edge can be accepted (see REVIEWS.md).
+- Finding the cells of a town or a road, and whether a road is cut, against a slow model: along edges,
+  through corners, a millimeter to either side, with far ends, and with a road listed both ways.
 - Reading the inputs and the options' defaults, and that the summary, tables, grids and pictures show
   the right numbers, marks and warnings.
 - That a seed repeats a study, and that the results' folder is whole or absent after a crash.

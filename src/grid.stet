@@ -61,33 +61,23 @@ pub fn Grid.center(self, cell: Size) -> Point {
   }
 }
 
-// Returns the cells that a straight line between two points of the grid passes through, in order.
-// A cell may be repeated.
-pub fn Grid.cells_along(self, from: Point, to: Point) -> List<Size> {
-  // Cut the line wherever it crosses a cell's side. Then each piece lies in one cell.
-  var cuts: List<F64> = [0.0, 1.0]
-  cuts.append(crossings((from.x - @west) / @cell_size, (to.x - @west) / @cell_size))
-  cuts.append(crossings((from.y - @south) / @cell_size, (to.y - @south) / @cell_size))
-  cuts.sort_by(cut => cut)
-
-  var cells: List<Size> = [@nearest_cell(from)]
-  for at in 1..cuts.size {
-    part = (cuts[at - 1] + cuts[at]) / 2.0
-    middle = Point { x: from.x + part * (to.x - from.x), y: from.y + part * (to.y - from.y) }
-    cells.push(@nearest_cell(middle))
-  }
-
-  cells.push(@nearest_cell(to))
-  cells
+// Towns and roads are placed in whole millimeters, since a float can't say which side of a cell's
+// edge they're on. It goes by the decimal digits, as whoever wrote them meant.
+pub fn millimeters(meters: F64) -> Int {
+  (Meters.from_float(meters, :half_up) else panic("a coordinate is within its range")).units
 }
 
-// Returns how far along the way from one number to another each whole number between them is.
-fn crossings(from: F64, to: F64) -> List<F64> {
-  var parts = List<F64>(), whole = min(from, to).floor() + 1.0
-  while whole < max(from, to) {
-    parts.push((whole - from) / (to - from))
-    whole += 1.0
-  }
+type Meters = Decimal(3)
 
-  parts
+// Returns how many millimeters a point is east and north of the southwest corner.
+pub fn Grid.offset(self, point: Point) -> (Int, Int) {
+  (millimeters(point.x) - millimeters(@west), millimeters(point.y) - millimeters(@south))
+}
+
+// Returns the cell that holds a point of a town or a road, or none if it's outside the grid.
+pub fn Grid.exact_cell(self, point: Point) -> Size? {
+  ((east, north), side) = (@offset(point), millimeters(@cell_size))
+  (column, from_south) = (east.floor_div(side), north.floor_div(side))
+  if not (0 <= column < @columns and 0 <= from_south < @rows) { return none }
+  (@rows - 1 - from_south) * @columns + column
 }

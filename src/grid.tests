@@ -26,30 +26,14 @@ expect three_by_two.gap_to(Point { x: 110.0, y: -40.0 }) == 0.0
 expect three_by_two.gap_to(Point { x: 90.0, y: -25.0 }) == 10.0
 expect three_by_two.gap_to(Point { x: 135.0, y: -70.0 }) == 20.0
 
-test "a line has every cell that a walk along it steps in, and no more than it must" (
-  ends: [u8; 4],
-) {
-  grid = Grid { west: -3.0, south: -7.0, cell_size: 30.0, columns: 9, rows: 9 }
-
-  // The fractions keep the line from running along a side or through a corner.
-  from = Point { x: F64(ends[0]) + 0.2137, y: F64(ends[1]) + 0.5519 }
-  to = Point { x: F64(ends[2]) + 0.8311, y: F64(ends[3]) + 0.1043 }
-  found = Set.of(grid.cells_along(from, to))
-  for step in 0..=500 {
-    part = F64(step) / 500.0
-    point = Point { x: from.x + part * (to.x - from.x), y: from.y + part * (to.y - from.y) }
-    expect found.has(grid.nearest_cell(point))
-  }
-
-  // A straight line enters one new cell for each side that it crosses.
-  (first, last) = (grid.nearest_cell(from), grid.nearest_cell(to))
-  expect found.size == 1 + (first % 9 - last % 9).abs() + (first / 9 - last / 9).abs()
-}
-
-test "a line along a side, or of no length, still has cells" {
-  corner = Point { x: 110.0, y: -40.0 }
-  expect Set.of(three_by_two.cells_along(corner, corner)).keys() == [1]
-  expect Set.of(three_by_two.cells_along(corner, Point { x: 120.0, y: -40.0 })).keys() == [1, 2]
+test millimeters {
+  0.0004    => 0
+  0.0005    => 1
+  -0.0005   => -1
+  1.0005    => 1001
+  530_000.2 => 530_000_200
+  5e-324    => 0
+  -1e8      => -100_000_000_000
 }
 
 expect three_by_two.center(2) == Point { x: 125.0, y: -35.0 }

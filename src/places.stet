@@ -45,7 +45,7 @@ fn RoadRow.point(self, map: Grid) -> Point {
     fail BadInput { reason: "{@name} has a coordinate that isn't within 1e8 m of 0" }
   }
 
-  if (point.x == no_data or point.y == no_data) and not map.holds(point) {
+  if (point.x == no_data or point.y == no_data) and map.exact_cell(point) is none {
     fail BadInput { reason: "{@name} has a point off the map with -9999, which stands for no data" }
   }
 
@@ -53,19 +53,12 @@ fn RoadRow.point(self, map: Grid) -> Point {
 }
 
 // No load is worked out beyond the map, and a town there mustn't look as if it gets none.
-fn TownRow.point_on(self, map: Grid) -> Point {
-  point = Point { x: @x_m, y: @y_m }
-  if not map.holds(point) {
-    fail BadInput { reason: "{@name} is off the map at {@x_m}, {@y_m}" }
-  }
-
-  point
-}
-
 pub fn parse_towns(text: Str, map: Grid) -> List<Place> {
   input.read_rows<TownRow>(text).map(row => {
-    point = row.point_on(map)
-    Place { kind: :town, name: row.name, lines: [[point]], cells: [map.nearest_cell(point)] }
+    point = Point { x: row.x_m, y: row.y_m }
+    cell = map.exact_cell(point)
+      else fail BadInput { reason: "{row.name} is off the map at {row.x_m}, {row.y_m}" }
+    Place { kind: :town, name: row.name, lines: [[point]], cells: [cell] }
   })
 }
 
@@ -83,25 +76,11 @@ pub fn parse_roads(text: Str, map: Grid) -> List<Place> {
     lines_by_name.get_or_insert(name, []).push(part.map(row => row.point(map)))
   }
 
-  lines_by_name.map((name, lines) => {
-    is_whole = lines.all(line => line.all(point => map.holds(point)))
-    if is_whole { whole_road(name, lines, map) } else { cut_road(name, lines, map) }
-  })
+  lines_by_name.map((name, parts) => road_on_map(name, parts, map))
 }
 
-// `cut_road` could do this too, but it would change the results of some roads that go right through
-// a cell's corner, where this rounds. Those results have to stay as they are.
-fn whole_road(name: Str, lines: [List<Point>], map: Grid) -> Place {
-  var cells = Set<Size>()
-  for line in lines {
-    for at in 1..line.size { cells.extend(map.cells_along(line[at - 1], line[at])) }
-  }
-
-  Place { kind: :road, name, lines, cells: cells.keys() }
-}
-
-// Keeps what the map holds of a road that runs past its edge.
-fn cut_road(name: Str, parts: [List<Point>], map: Grid) -> Place {
+// Keeps what the map holds of a road.
+fn road_on_map(name: Str, parts: [List<Point>], map: Grid) -> Place {
   var lines = List<List<Point>>(), cells = Set<Size>()
   for part in parts {
     for at in 1..part.size {
@@ -113,5 +92,12 @@ fn cut_road(name: Str, parts: [List<Point>], map: Grid) -> Place {
   }
 
   if cells.is_empty() { fail BadInput { reason: "no part of {name} is on the map" } }
-  Place { kind: :road, name, lines, cells: cells.keys(), is_cut: true }
+  is_cut = parts.any(part => part.any(point => map.exact_cell(point) is none))
+  Place {
+    kind: :road,
+    name,
+    lines: if is_cut { lines } else { parts },
+    cells: cells.keys(),
+    is_cut,
+  }
 }

@@ -52,9 +52,9 @@ test "a road's coordinate has to be finite" {
   expect first_road("A,5,5\nA,{each("nan", "inf", "-inf", "1e999")},5") fails BadInput { .. }
 }
 
-test "a road that's wholly on the map keeps a cell that rounding gives it at a corner" {
+test "a road through a corner gets no cell that holds none of it, whether it's cut or not" {
   large = Grid { ..map, cell_size: 1000.0 }
-  expect first_road("A,1100,100\nA,2100,1100", large).cells == [5, 6, 2]
+  expect first_road("A,1100,100\nA,2100,1100", large).cells == [5, 2]
   expect first_road("A,1100,100\nA,2100,1100\nA,2100,3000", large).cells == [5, 2]
 }
 

@@ -1,5 +1,6 @@
-// Finds what the map holds of a straight stretch of road. It works in whole numbers of any size,
-// since rounding would move a stretch whose ends are far away, or one that just touches a corner.
+// Finds what the map holds of a straight stretch of road. Its ends are taken to the nearest
+// millimeter. From there it works in whole numbers of any size, since rounding would move a stretch
+// whose ends are far away, or one that just touches a corner.
 //
 // A stretch is divided into equal steps, so fine that it meets each side of a cell at an even step.
 // That leaves an odd step between any two sides, so each cell that it passes through holds a step.
@@ -81,35 +82,18 @@ fn Axis.narrow(self, steps: Steps, low: Int, high: Int) -> Steps {
 data Stretch { east: Axis, north: Axis, last_step: Integer }
 
 fn Stretch.new(map: Grid, from: Point, to: Point) -> Stretch {
-  [side, west, south, from_x, from_y, to_x, to_y] = in_one_unit([
-    map.cell_size,
-    map.west,
-    map.south,
-    from.x,
-    from.y,
-    to.x,
-    to.y,
-  ]) else panic("each number gives one")
-  (east, north) = (to_x.sub(from_x), to_y.sub(from_y))
+  ((from_x, from_y), (to_x, to_y)) = (map.offset(from), map.offset(to))
+  (east, north) = (Integer.from_int(to_x - from_x), Integer.from_int(to_y - from_y))
 
   var last_step = Integer.from_int(2)
   if not east.is_zero() { last_step = last_step.mul(east.abs()) }
   if not north.is_zero() { last_step = last_step.mul(north.abs()) }
 
   // Lengths are multiplied by the number of steps, so that each step is a whole number long.
+  side = last_step.mul_int(grid.millimeters(map.cell_size))
   Stretch {
-    east: Axis {
-      start: from_x.sub(west).mul(last_step),
-      pace: east,
-      side: side.mul(last_step),
-      count: map.columns,
-    },
-    north: Axis {
-      start: from_y.sub(south).mul(last_step),
-      pace: north,
-      side: side.mul(last_step),
-      count: map.rows,
-    },
+    east: Axis { start: last_step.mul_int(from_x), pace: east, side, count: map.columns },
+    north: Axis { start: last_step.mul_int(from_y), pace: north, side, count: map.rows },
     last_step,
   }
 }
@@ -186,14 +170,6 @@ fn Stretch.point_at(self, map: Grid, step: Integer) -> Point {
 
 fn Axis.cells_from_edge(self, step: Integer) -> F64 {
   @position(step).divide_to_float(@side) else panic("the step is on the map or its edge")
-}
-
-// Returns finite numbers as whole multiples of one power of ten. It goes by their decimal digits,
-// so that 20000.1 is just 20,000 from 0.1, as whoever wrote them meant.
-fn in_one_unit(numbers: [F64; 7]) -> List<Integer> {
-  decimals = numbers.map(number => number.decimal_digits() else panic("it's finite"))
-  unit = decimals.map(((_, exponent)) => exponent).min() else panic("there are seven")
-  decimals.map(((digits, exponent)) => Integer.from_int(10).pow(exponent - unit).mul_int(digits))
 }
 
 fn is_less(one: Integer, other: Integer) -> Bool { one.compare(other) < 0 }

@@ -34,15 +34,15 @@ test "of the map's corners, it holds only the southwest one" {
   expect piece((33.0, 37.0), (43.0, 27.0)) is none
 }
 
-test "a stretch is the same on the map however far away its ends are" {
-  far = each(100.0, 9e7, 1e17, 1e300, F64.max_value())
+test "a stretch is the same on the map with its ends as far away as they may be" {
+  far = each(100.0, 9e7, 1e8)
   expect piece((-far, 15.0), (far, 15.0)) == piece((0.0, 15.0), (40.0, 15.0))
   expect piece((far, far), (-far, -far)) == piece((30.0, 30.0), (0.0, 0.0))
   expect cells((-far, -far), (far, far)) == [8, 5, 2]
 
   // These cross the south edge at its west end, at the slightest of slopes.
-  expect cells((-far, -5e-324), (far, 5e-324)) == [8, 9, 10, 11]
-  expect cells((-far, 5e-324), (far, -5e-324)) == [8]
+  expect cells((-far, -0.001), (far, 0.001)) == [8, 9, 10, 11]
+  expect cells((-far, 0.001), (far, -0.001)) == [8]
 }
 
 test "an edge is where the decimals put it" {
@@ -89,4 +89,29 @@ test "a line has the model's cells, however far it goes on" (
   (near, far) = (20, 70_000_000_000_001)
   expect found_cells((x - far * east, y - far * north), (x + far * east, y + far * north))
     == model_cells((x - near * east, y - near * north), (x + near * east, y + near * north))
+}
+
+test "a line has every cell that a walk along it steps in, and no more than it must" (
+  ends: [u8; 4],
+) {
+  map = Grid { west: -3.0, south: -7.0, cell_size: 30.0, columns: 9, rows: 9 }
+
+  // The fractions keep the line from running along a side or through a corner.
+  from = Point { x: F64(ends[0]) + 0.2137, y: F64(ends[1]) + 0.5519 }
+  to = Point { x: F64(ends[2]) + 0.8311, y: F64(ends[3]) + 0.1043 }
+  found = Set.of(cells((from.x, from.y), (to.x, to.y), map))
+  for step in 0..=500 {
+    part = F64(step) / 500.0
+    point = Point { x: from.x + part * (to.x - from.x), y: from.y + part * (to.y - from.y) }
+    expect found.has(map.nearest_cell(point))
+  }
+
+  // A straight line enters one new cell for each side that it crosses.
+  (first, last) = (map.nearest_cell(from), map.nearest_cell(to))
+  expect found.size == 1 + (first % 9 - last % 9).abs() + (first / 9 - last / 9).abs()
+}
+
+test "a line along a side, or of no length, still has cells" {
+  expect cells((10.0, 20.0), (10.0, 20.0)) == [1]
+  expect cells((10.0, 20.0), (20.0, 20.0)) == [1, 2]
 }
