@@ -216,7 +216,7 @@ Proved of the combined numbers:
 A road should get every cell of the map that it passes through, and no other. One part of that is proved:
 given evenly spaced points along a stretch, the search keeps just those on the map, and finds just their
 cells. That the points match the road and the map, that they skip no cell, and that the road gets the cells
-of all its stretches, is only tested.
+of all its stretches, is only tested. So is a stretch within one cell, which skips the search.
 
 Only tested:
 - That each eruption's subfolder is what it gives alone, byte for byte, and that all get the same dates.

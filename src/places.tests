@@ -40,6 +40,11 @@ test "a road that leaves the map and comes back has nothing along the edge in be
   expect road.outline() == ["5,5 5,15 5,20", "35,20 35,15"]
 }
 
+test "a cut road's line is unbroken where it bends on the map" {
+  road = first_road("A,1.0001,5\nA,5.0001,5\nA,15.0001,5\nA,16.0001,5\nA,50,5")
+  expect road.outline() == ["1.0001,5 5.0001,5 15.0001,5 16.0001,5 40,5"]
+}
+
 test "a part of a road may be wholly off the map, but not all of its parts" {
   outside = "A,50,5\nA,60,5\nB,1,1\nB,2,2\nA,-5,18\nA,5,28"
   expect first_road(outside) fails BadInput { reason: "no part of A is on the map" }

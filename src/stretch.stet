@@ -12,14 +12,18 @@ pub data Piece { from: Point, to: Point, cells: List<Size> }
 
 // Returns none if the map holds no point of the stretch.
 pub fn on_map(map: Grid, from: Point, to: Point) -> Piece? {
+  // Most stretches stay in one cell, and need no search.
+  (first, last) = (map.exact_cell(from), map.exact_cell(to))
+  if first is some(cell) and last == cell { return Piece { from, to, cells: [cell] } }
+
   stretch = Stretch.new(map, from, to)
   steps = stretch.steps_on_map()
   if not is_less(steps.first, steps.end) { return none }
 
   // An odd step here is just past an edge or the stretch's end, so the cut is at the step before.
   Piece {
-    from: stretch.point_at(map, even_step(steps.first)),
-    to: stretch.point_at(map, even_step(steps.end)),
+    from: if first is none { stretch.point_at(map, even_step(steps.first)) } else { from },
+    to: if last is none { stretch.point_at(map, even_step(steps.end)) } else { to },
     cells: stretch.cells_at(steps),
   }
 }
