@@ -1069,3 +1069,35 @@ test "a town on the east edge is refused, though the edge has decimals" with sce
     }
   })
 }
+
+test "very fine ash that the wind takes away leaves a town clear in the usual hours"
+    with scenarios {
+  hours = each("", " --hours 500")
+  with_tool(() => {
+    write_file(
+      "e.json",
+      """
+        \{"vent_x_m": 60000, "vent_y_m": 50000, "mass_kg": 4e9, "plume_height_m": 9000,
+        "duration_hours": 1, "grains": [\{"diameter_mm": 2, "density_kg_m3": 1600, "percent": 50},
+        \{"diameter_mm": 0.002, "density_kg_m3": 2500, "percent": 50}]}
+        """,
+    )
+    header = "ncols 12\nnrows 10\nxllcorner 0\nyllcorner 0\ncellsize 10000\nNODATA_value -9999\n"
+    write_file("t.asc", "{header}{"{"0 ".repeat(12)}\n".repeat(10)}")
+    write_file("w.csv", "{winds_header}d,4500,10,135\nd,5000,10,270\n")
+    write_file("towns.csv", "name,x_m,y_m\nFarm,18500,500\n")
+    expect run_command("{files} --cell 2000 --parcels 10000 --out o{hours}") == CommandResult {
+      stdout: """
+        1 run of 10,000 parcels, on 1 of 1 date, with seed 1 and cells of 2000 m.
+        10,000 released = 5,150 landed + 0 airborne + 4,850 off the map.
+
+        Chance of a load over  1 kg/m2  10 kg/m2  100 kg/m2  Earliest ash
+        Farm                   clear    clear     clear      none
+
+        - Clear means that no run was over the load. Weather unlike the 1 date tried still could.
+        - On 1 date the winds stop below the plume's top. The highest is used above that.
+
+        """,
+    }
+  })
+}
