@@ -335,6 +335,91 @@ test "a parcel beyond the edge is off the map if the winds below turn aside, or 
   expect drop_many(1, 10_000.0, rows, hours: each(0.35, 48.0)) == [:off_map]
 }
 
+type Halvings = Int where 0 <= it <= 10
+type FarKilometers = Int where 75 <= it <= 1000
+type Height = Int where 1 <= it <= 12_000
+
+// A blast whose grains are from 0.1 mm down to about the finest allowed.
+fn dust(halvings: Halvings) -> Eruption {
+  grain = Grain { diameter_mm: 0.11 / F64(1 << halvings), density_kg_m3: 2000.0, percent: 100.0 }
+  Eruption { ..samples.blast(), grains: [grain] }
+}
+
+// A parcel that's beyond the samples' ground after 48 hours, on a bearing from its middle.
+fn straggler(bearing: Bearing, kilometers: FarKilometers, height: Int) -> Parcel {
+  (angle, meters) = (F64(bearing).to_radians(), F64(kilometers * 1000))
+  position = Point { x: meters * angle.sin(), y: meters * angle.cos() }
+  Parcel { grain: 0, position, height: F64(height), time: 48.0 * 3600.0 }
+}
+
+type Veer = Int where -90 <= it <= 90
+
+test "ash of any size is off the map if the wind at every height takes it away" (
+  halvings: Halvings,
+  bearing: Bearing,
+  kilometers: FarKilometers,
+  height: Height,
+  levels: [(Speed, Veer); 3],
+) {
+  var rows = ""
+  for at, (speed, veer) in levels {
+    rows.add("a,{4000 * at},{speed},{(bearing + 180 + veer) % 360}\n")
+  }
+
+  (source, land) = (dust(halvings), samples.plain())
+  sky = Sky.new(source, land, land.grid, samples.profiles(rows)[0], 48.0)
+  var rng = random.new(1)
+  expect sky.fly(straggler(bearing, kilometers, height), edit rng) == :off_map
+}
+
+// The slow and obvious drift to the ground, a minute at a time. Returns how near it comes to the
+// samples' ground, which is below 0 if it passes over that.
+fn model_nearest(sky: Sky, parcel: Parcel) -> F64 {
+  var x = parcel.position.x, y = parcel.position.y, height = parcel.height, nearest = F64.infinity()
+  while height > 0.0 {
+    layer = air.layer_at(height)
+    x += 60.0 * sky.winds[layer].east
+    y += 60.0 * sky.winds[layer].north
+    height -= 60.0 * sky.settling_speeds[0][layer]
+    nearest = min(nearest, max(x.abs(), y.abs()) - 50_000.0)
+  }
+
+  nearest
+}
+
+type LowHeight = Int where 1 <= it <= 200
+
+test "low ash in a wind that turns is airborne just if a slow drift takes it over the map" (
+  halvings: Halvings,
+  bearing: Bearing,
+  kilometers: FarKilometers,
+  height: LowHeight,
+  veer: Veer,
+  at_ground: (Speed, Bearing),
+) {
+  // It sets out more or less toward the map.
+  rows = "a,0,{at_ground.0},{at_ground.1}\na,{height},10,{(bearing + veer / 4).floor_mod(360)}"
+  (source, land, parcel) = (dust(halvings), samples.plain(), straggler(bearing, kilometers, height))
+  sky = Sky.new(source, land, land.grid, samples.profiles(rows)[0], 48.0)
+  nearest = model_nearest(sky, parcel)
+  var rng = random.new(1)
+
+  // The model's own steps may put it a kilometer or two out.
+  if nearest.abs() > 3000.0 {
+    expect (sky.fly(parcel, edit rng) == :airborne) == (nearest < 0.0)
+  }
+}
+
+test "very fine ash is airborne if lower winds would bring it back, however far it goes first" {
+  (bearing, halvings) = (each(0, 45, 90, 200), each(4, 7, 10))
+  rows = "a,4500,10,{bearing}\na,5000,10,{(bearing + 180) % 360}"
+  (source, land) = (dust(halvings), samples.plain())
+  sky = Sky.new(source, land, land.grid, samples.profiles(rows)[0], 48.0)
+  var rng = random.new(1)
+  expect sky.fly(straggler(bearing, 600, 8000), edit rng) == :airborne
+  expect sky.fly(straggler(bearing, 600, 12_000), edit rng) == :off_map
+}
+
 test "a diffusion of -0 is the same as none" {
   source = Eruption { ..samples.blast(), vertical_diffusion_m2_s: -0.0 }
   expect drop_many(1, 3000.0, "a,0,5,270", source) == drop_many(1, 3000.0, "a,0,5,270")
