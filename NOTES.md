@@ -1,7 +1,9 @@
 # Notes
 
 ## Open questions
-None.
+- Should ash beyond the edge be off the map if high ground would catch it before the winds brought it
+  back? Its path is followed down to sea level, so over a plateau it can count as airborne. That only adds
+  doubt, and turbulence could keep it up that long, so it's taken to be the safer answer.
 
 ## Rules that must always hold
 1. Every parcel is counted exactly once, as landed, airborne or off the map.
@@ -45,7 +47,8 @@ None.
   outside when the run ends and isn't coming back. Then it adds doubt only to cut roads.
 - Ash beyond the map's edge is airborne if it comes back over the map within 48 hours of the eruption's
   end, however short `--hours` is. After that, and after the run, it counts only if the winds below it
-  would carry it back as it follows the ground, which leaves out turbulence.
+  would carry it back as it follows the ground, which leaves out turbulence. Its path has to cross the map,
+  and is followed down to sea level.
 - Ash that's still in the air when a run ends might all land on any one place, so it counts against
   calling that place clear.
 - A road's load is that of its worst stretch, since one buried stretch closes a road. The worst of many

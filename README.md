@@ -226,7 +226,7 @@ Only tested:
   without ash. On level ground, one seed's flights are pinned.
 - That each run flies in its own date's wind, ends `--hours` after the eruption does, and goes by the
   map's edge, and that ash on its way back to the map counts as airborne. A short run loses no ash that
-  one of 48 hours lands on the map.
+  one of 48 hours lands on the map. Ash that the wind takes away is off the map, however fine it is.
 - That a count's range covers the exact 95% Poisson interval, for counts below 300. For a road, that's
   the range of its worst cell alone.
 - The values of loads and arrival times, against a slow model of generated studies, and that a longer

@@ -67,6 +67,11 @@ pub type Layer = Int where 0 <= it < layer_count
 // The lowest and highest layers go on forever.
 pub fn layer_at(height: F64) -> Layer { (height / layer_depth).to_int_clamped(0, layer_count - 1) }
 
+// Returns how far it is down to the next boundary between layers, which is never 0.
+pub fn drop_to_next_layer(height: F64) -> F64 {
+  height - ((height / layer_depth).ceil() - 1.0) * layer_depth
+}
+
 // Returns a list with an item for each layer, made from the height of its middle.
 pub fn by_layer<T>(at_middle: fn(F64) -> T) -> List<T> {
   List.filled_by(layer_count, layer => at_middle((F64(layer) + 0.5) * layer_depth))

@@ -33,6 +33,7 @@ pub type Sky {
   pub readonly map: Grid,
   winds: List<Wind>,                 // by layer
   settling_speeds: List<List<F64>>,  // by grain, and then by layer
+  top_wind_speed: F64,
   end_time: F64,
   watch_end_time: F64,
 }
@@ -46,11 +47,13 @@ pub fn Sky.new(
   hours: Hours,
 ) -> Sky {
   layers = air.by_layer(height => air.at_height(height))
+  winds = air.by_layer(height => profile.wind_at(height))
   Sky {
     eruption,
     terrain,
     map,
-    winds: air.by_layer(height => profile.wind_at(height)),
+    top_wind_speed: winds.max_by(wind => wind.speed())?.speed() else panic("there are layers"),
+    winds,
     settling_speeds: eruption.grains.map(grain => {
       layers.map(layer => layer.settling_speed(grain.diameter_mm / 1000.0, grain.density_kg_m3))
     }),
@@ -119,12 +122,20 @@ fn Sky.may_return(self, parcel: Parcel) -> Bool {
   speeds = @settling_speeds[parcel.grain]
   var from = parcel.position, height = parcel.height
   while height > 0.0 {
-    drop = min(max_step_depth, height)
-    layer = air.layer_at(height - drop / 2.0)
-    to = blown(from, @winds[layer], drop / speeds[layer])
-    if @map.meets_box(from, to) { return true }
-    height = follow_ground(height - drop, @terrain.elevation(from), @terrain.elevation(to))
-    from = to
+    // Fine ash drifts so far in one step that each layer's wind can take it onto the map or past
+    // it. So a step that could reach the map is taken a layer at a time.
+    var depth = min(max_step_depth, height)
+    reach = @top_wind_speed * depth / speeds[air.layer_at(height - depth)]
+    is_near = @map.gap_to(from) <= reach
+    while depth > 0.0 {
+      drop = if is_near { min(air.drop_to_next_layer(height), depth) } else { depth }
+      layer = air.layer_at(height - drop / 2.0)
+      to = blown(from, @winds[layer], drop / speeds[layer])
+      if @map.meets_line(from, to) { return true }
+      height = follow_ground(height - drop, @terrain.elevation(from), @terrain.elevation(to))
+      from = to
+      depth -= drop
+    }
   }
 
   false
@@ -142,7 +153,6 @@ fn diffusion_distance(diffusion: F64, seconds: F64) -> F64 { (2.0 * diffusion * 
 fn Sky.step_limit(self, parcel: Parcel, ground: F64) -> F64 {
   layer = air.layer_at(parcel.height)
   wind = @winds[layer]
-  wind_speed = (wind.east * wind.east + wind.north * wind.north).sqrt()
 
   // A step goes no farther than the parcel's clearance, or one cell, so it can't jump a mountain.
   // Far from the map, it only mustn't jump onto it.
@@ -150,7 +160,7 @@ fn Sky.step_limit(self, parcel: Parcel, ground: F64) -> F64 {
 
   // With no wind or no mixing, a division gives infinity, which is no limit. The `abs` is for a
   // diffusion that was written as -0.
-  to_drift = reach / wind_speed
+  to_drift = reach / wind.speed()
   to_mix = max_step_depth * max_step_depth / (2.0 * @eruption.vertical_diffusion_m2_s.abs())
   to_fall = max_step_depth / @settling_speeds[parcel.grain][layer]
   limit = min(min(max_step_seconds, to_fall), min(to_drift, to_mix))

@@ -16,11 +16,24 @@ pub fn Grid.holds(self, point: Point) -> Bool {
 }
 
 // Whether the grid overlaps the rectangle that has these opposite corners.
-pub fn Grid.meets_box(self, one: Point, other: Point) -> Bool {
+fn Grid.meets_box(self, one: Point, other: Point) -> Bool {
   max(one.x, other.x) >= @west
     and min(one.x, other.x) < @west + @width()
     and max(one.y, other.y) >= @south
     and min(one.y, other.y) < @south + @height()
+}
+
+// Whether the straight line between two points passes over the grid. One whose box overlaps it
+// does, unless all four of its corners are to one side.
+pub fn Grid.meets_line(self, from: Point, to: Point) -> Bool {
+  if not @meets_box(from, to) { return false }
+
+  (east, north) = (@west + @width(), @south + @height())
+  turns = [(@west, @south), (east, @south), (@west, north), (east, north)].map(((x, y)) => {
+    (to.x - from.x) * (y - from.y) - (to.y - from.y) * (x - from.x)
+  })
+
+  turns.any(turn => turn >= 0.0) and turns.any(turn => turn <= 0.0)
 }
 
 // Returns how far a point is outside the grid, along the axis where that's farther, or 0 if it

@@ -22,6 +22,13 @@ test "a box meets a grid if it spans it, and not if it's wholly to one side" {
   expect three_by_two.meets_box(farther, Point { x: 110.0, y: -40.0 })
 }
 
+test "a line that passes a corner doesn't meet the grid, though its box does" {
+  (y, meets) = each((-59.0, true), (-61.0, false))
+  (one, other) = (Point { x: 90.0, y: -40.0 }, Point { x: 110.0, y })
+  expect three_by_two.meets_line(one, other) == meets
+  expect three_by_two.meets_line(other, one) == meets
+}
+
 expect three_by_two.gap_to(Point { x: 110.0, y: -40.0 }) == 0.0
 expect three_by_two.gap_to(Point { x: 90.0, y: -25.0 }) == 10.0
 expect three_by_two.gap_to(Point { x: 135.0, y: -70.0 }) == 20.0

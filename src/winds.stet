@@ -6,6 +6,8 @@ import ./input { BadInput, Name }
 // The air's velocity, in meters a second.
 pub data Wind { east: F64, north: F64 }
 
+pub fn Wind.speed(self) -> F64 { (@east * @east + @north * @north).sqrt() }
+
 type Level { height: F64, wind: Wind }
 
 // The winds on one date, with the lowest level first.
