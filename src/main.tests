@@ -1060,6 +1060,19 @@ test "a place on a buried cell's side or corner is buried only if the cell holds
   })
 }
 
+test "the grid of arrivals has a marked 0 where a few parcels came at once" with scenarios {
+  with_tool(() => {
+    write_spot(140, 530_500, "Side,530000.2,5500")
+    expect run_command("{files} --cell 1000 --parcels 5 --out o").exit_code == 0
+
+    // These are the vent's cell, and the one to its west.
+    for (ending, cells) in [("asc", "-9999 0"), ("uncertain.asc", "1 1")] {
+      grid = read_file("o/earliest_arrival_minutes.{ending}") else ""
+      expect grid.lines()[10].words().list()[129..131].join(" ") == cells
+    }
+  })
+}
+
 test "a town on the east edge is refused, though the edge has decimals" with scenarios {
   with_tool(() => {
     write_spot(130, 528_500, "Brink,530000.2,5500")
