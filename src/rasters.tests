@@ -37,6 +37,29 @@ test "a cell that got no ash has no arrival time" {
   expect sample(:measure(:earliest_arrival_minutes)).values() == sample_grid("-9999", "66", "15")
 }
 
+type Few = Int where 0 <= it <= 3
+
+test "a grid has every value, except an uncertain one that would be read as no ash" (
+  cells: [(Few?, Bool); 6],
+) {
+  plan = samples.lopsided_plan()
+  estimates = cells.map(((value, is_uncertain)) => Estimate {
+    value: value.map(few => F64(few)),
+    is_uncertain,
+  })
+
+  for subject in subjects(plan) {
+    // No ash came to this cell, so it has the value that means that.
+    no_ash = Raster.new(plan, samples.lopsided_results(), subject).estimates[1].value
+    text = Raster { subject, grid: plan.map, estimates }.values()
+    for at, word in text.words().list().last_items(6) {
+      estimate = estimates[at]
+      is_gap = estimate.value is none or (estimate.is_uncertain and estimate.value == no_ash)
+      expect word.to_float() == if is_gap { -9999.0 } else { estimate.value }
+    }
+  }
+}
+
 test "a grid says where it is, and each threshold's map has that threshold's chances" {
   (plan, found) = (samples.lopsided_plan(), samples.lopsided_results())
   placed = "ncols 3\nnrows 2\nxllcorner -10000\nyllcorner -5000\ncellsize 10000\nNODATA_value -9999"
