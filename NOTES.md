@@ -58,7 +58,8 @@
 - An arrival time is the quickest flight to that place in any run, rounded down to a minute, since ash
   leaves from the eruption's first moment. A parcel takes no time to rise up the plume. An eruption's own
   is uncertain if it rests on fewer than ten parcels, and more parcels can make even a firm one earlier.
-- In an `.asc` grid, an uncertain 0 is written as NODATA, and so is an arrival that never came.
+- In an `.asc` grid, an uncertain load or chance of 0 is written as NODATA, and so is an arrival that
+  never came. An arrival at 0 minutes is written as 0, whatever its mark.
 - Chances are rounded to the nearest 0.1%, and loads to three digits or a whole kg/m².
 - No date is used twice until all have been used once.
 - Winds are blended between levels. Above or below a profile, its nearest level holds.

@@ -29,7 +29,7 @@ pub fn Raster.new(plan: Plan, found: Study<any Figures>, subject: Subject) -> Ra
   // A map of chances shows 0 only where a cell is clear.
   claim if subject is :chance(index, _) {
     every cell, estimate in result.estimates {
-      if value_to_show(estimate) == 0.0 {
+      if subject.value_to_show(estimate) == 0.0 {
         found.cells[cell].by_threshold()[index].status() == :clear
       }
     }
@@ -47,17 +47,22 @@ pub fn Raster.new(plan: Plan, found: Study<any Figures>, subject: Subject) -> Ra
 
 const no_data = "-9999"
 
-// Someone may load a map without its marks of uncertainty, and would take a 0 to mean safe. So an
-// uncertain 0 is left as a gap.
-fn value_to_show(estimate: Estimate) -> F64? {
-  claim if result is some(value) and value == 0.0 { not estimate.is_uncertain }
+// Someone may load a map without its marks of uncertainty, and would take a load or a chance of 0
+// to mean safe. So an uncertain one is left as a gap. An arrival of 0 is the worst there can be.
+fn Subject.value_to_show(self, estimate: Estimate) -> F64? {
+  claim if self is :measure(:earliest_arrival_minutes) {
+    identical(result, estimate.value)
+  } else {
+    if result is some(value) and value == 0.0 { not estimate.is_uncertain }
+  }
 
+  if self is :measure(:earliest_arrival_minutes) { return estimate.value }
   if estimate.is_uncertain and estimate.value == 0.0 { none } else { estimate.value }
 }
 
 pub fn Raster.values(self) -> Text {
   @ascii_grid(estimate => {
-    value = value_to_show(estimate) else return no_data
+    value = @subject.value_to_show(estimate) else return no_data
     match @subject {
       :chance(_, _) => value.to_fixed(1)
       :measure(measure) => tables.measure_text(measure, value)
