@@ -1,6 +1,7 @@
 # Reviews
 
 ## 2027-01-07, at b39c6b1: after roads could run past the map's edge
+Since settled: bug 1, and questions 1 to 3.
 
 ### Tried, with nothing wrong
 - 26,000 generated roads that run off the map, against exact fractions: along edges, through corners, with
@@ -71,6 +72,8 @@ example/, with its lone eruption.
 
 ## 2027-01-07, at 60d3b1b: flights, winds, options and the summary's advice
 The code is the same as in the review above, so its bugs and questions still stand.
+
+Since settled: bug 1 and question 1 below.
 
 ### Tried, with nothing wrong
 - Grains of 0.125 to 8 mm in a turning wind over a plateau, against a model written apart from the
