@@ -71,6 +71,13 @@ test "a map covers the terrain in whole cells" {
   }
 }
 
+test "a town on the east edge is off the map, though the terrain's cells have decimals" {
+  land = Grid { west: 0.0, south: 0.0, cell_size: 1.1, columns: 100, rows: 1 }
+  expect places.parse_towns("name,x_m,y_m\nBrink,110,0", map_over(land, 10)) fails BadInput {
+    reason: "Brink is off the map at 110, 0",
+  }
+}
+
 test "the usual cell size goes by the terrain's longer side" {
   tall = Grid { west: 0.0, south: 0.0, cell_size: 1000.0, columns: 3, rows: 1000 }
   expect usual_cell_size(tall) == 2000 and usual_cell_size(Grid { ..tall, rows: 1001 }) == 5000
