@@ -104,6 +104,25 @@ test "the usual cells are over 2,000 m only where a smaller round size needs ove
   expect (fine else coarse) == usual_cell_size(land)
 }
 
+type Centimeters = Int where 100 <= it <= 100_000
+
+test "a map has the fewest cells that cover the terrain" (centimeters: Centimeters, count: Side) {
+  // The terrain's width is a whole number of the first size of cell.
+  (columns, size) = (100 * (count % 50 + 1), each(centimeters, 1000))
+  land = Grid {
+    west: 0.0,
+    south: 0.0,
+    cell_size: F64(centimeters) / 100.0,
+    columns,
+    rows: count % 500 + 1,
+  }
+
+  map = map_over(land, size)
+  for (cells, terrain_cells) in [(map.columns, land.columns), (map.rows, land.rows)] {
+    expect (cells - 1) * size * 100 < terrain_cells * centimeters <= cells * size * 100
+  }
+}
+
 test "a map may have 4,000,000 cells, and no more" {
   strip = Grid { west: 0.0, south: 0.0, cell_size: 1.0, columns: 4_000_000, rows: 1 }
   expect map_over(strip, 1) == strip
