@@ -34,18 +34,21 @@ pub fn usual_cell_size(land: Grid) -> CellSize {
 
 // The map starts at the terrain's southwest corner, and is rounded up to whole cells.
 pub fn map_over(land: Grid, cell_size: CellSize) -> Grid {
-  side = F64(cell_size)
-  (columns, rows) = ((land.width() / side).ceil(), (land.height() / side).ceil())
-  if columns * rows > F64(max_map_cells) {
+  columns = cells_to_cover(land.columns, land.cell_size, cell_size)
+  rows = cells_to_cover(land.rows, land.cell_size, cell_size)
+  if columns * rows > max_map_cells {
     fail BadInput { reason: "cells of {cell_size} m make a map of over {max_map_cells} cells" }
   }
 
-  Grid {
-    ..land,
-    cell_size: side,
-    columns: columns.to_int() else panic("the count was checked"),
-    rows: rows.to_int() else panic("the count was checked"),
-  }
+  Grid { ..land, cell_size: F64(cell_size), columns: Int(columns), rows: Int(rows) }
+}
+
+// It goes by the decimal digits, since in floats 100 cells of 1.1 m are a hair over 110 m.
+fn cells_to_cover(count: Size, side: F64, cell_size: CellSize) -> i128 {
+  (digits, exponent) = side.decimal_digits() else panic("a cell's side is finite")
+  length = i128(count) * digits * 10.pow(max(exponent, 0))
+  cell = i128(cell_size) * 10.pow(max(-exponent, 0))
+  (length + cell - 1) / cell
 }
 
 pub type RunCount = Int where 1 <= it <= 1_000_000
