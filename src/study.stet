@@ -34,6 +34,8 @@ pub fn usual_cell_size(land: Grid) -> CellSize {
 
 // The map starts at the terrain's southwest corner, and is rounded up to whole cells.
 pub fn map_over(land: Grid, cell_size: CellSize) -> Grid {
+  claim if succeeds { result.cell_size == F64(cell_size) }
+
   columns = cells_to_cover(land.columns, land.cell_size, cell_size)
   rows = cells_to_cover(land.rows, land.cell_size, cell_size)
   if columns * rows > max_map_cells {
