@@ -7,6 +7,7 @@ import ./eruption { Eruption, Hours }
 import ./exposure { Figures }
 import ./input { BadInput }
 import ./loads { CellSize, ParcelCount, Scale, Threshold }
+import ./map_size
 import ./picture
 import ./places
 import ./rasters { Raster }
@@ -111,8 +112,8 @@ fn read_plans(options: Options) -> List<Plan> {
   }
 
   profiles = load(options.winds, text => winds.parse(text))
-  cell_size = options.cell else study.usual_cell_size(land.grid)
-  map = study.map_over(land.grid, cell_size)
+  cell_size = options.cell else map_size.usual_cell_size(land.grid)
+  map = map_size.map_over(land.grid, cell_size)
   var listed = List<places.Place>()
   if options.towns is some(file) { listed += load(file, text => places.parse_towns(text, map)) }
   if options.roads is some(file) { listed += load(file, text => places.parse_roads(text, map)) }

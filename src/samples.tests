@@ -5,6 +5,7 @@ import ./eruption { Eruption, Grain }
 import ./exposure { Exposure }
 import ./grid { Grid }
 import ./loads { ParcelCount, Scale }
+import ./map_size
 import ./places
 import ./study { Plan, Run, Study }
 import ./terrain { Terrain }
@@ -41,7 +42,7 @@ pub fn blast() -> Eruption {
 
 // The blast, on three dates with a west wind and one with an east wind. No date blows it north.
 pub fn plan(parcels: ParcelCount) -> Plan {
-  map = study.map_over(plain().grid, 10_000) catch e { panic("{e.reason}") }
+  map = map_size.map_over(plain().grid, 10_000) catch e { panic("{e.reason}") }
   towns = "name,x_m,y_m\nEastby,15000,5000\nWestby,-15000,5000\nNorthby,5000,45000"
   roads = "name,x_m,y_m\nCrossing,-15000,5000\nCrossing,15000,5000"
   Plan {

@@ -1,6 +1,7 @@
 // A study's main results and its caveats, for a person to read.
 import unicode
 import ./exposure { Estimate, Figures }
+import ./map_size
 import ./odds { Tally }
 import ./places { Place }
 import ./study { Plan, Run, Study }
@@ -106,7 +107,7 @@ fn caveats(plans: [Plan], found: Study<any Figures>) -> List<Text> {
   ]
 
   size = plans[0].scale.cell_size
-  if size > study.max_fine_cell_size {
+  if size > map_size.max_fine_cell_size {
     notes.push("Cells of {size} m can hide a narrow plume, so a place may get more than is shown.")
   }
 
