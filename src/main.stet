@@ -149,7 +149,7 @@ fn write_results(
   folder.add_file("{prefix}summary.txt", fill: add => add(report))
   folder.add_file("{prefix}odds.csv", fill: add => add(tables.odds(plan, found)))
   folder.add_file("{prefix}places.csv", fill: add => add(tables.measures(plan, found)))
-  folder.add_file("{prefix}runs.csv", fill: add => add(tables.runs(plans, found)))
+  folder.add_file("{prefix}runs.csv", fill: add => add(tables.runs(plan, found.series)))
   for subject in rasters.subjects(plan) {
     raster = Raster.new(plan, found, subject)
     stem = "{prefix}{subject.file_stem()}"

@@ -7,7 +7,7 @@ import ./grid { Grid }
 import ./loads { ParcelCount, Scale }
 import ./map_size
 import ./places
-import ./study { Plan, Run, Study }
+import ./study { Plan, Run, Series, Study }
 import ./terrain { Terrain }
 import ./winds { Profile }
 
@@ -66,22 +66,17 @@ pub fn plan(parcels: ParcelCount) -> Plan {
 pub fn results() -> Study {
   given = plan(1000)
   unexposed = Exposure.new(given.scale, given.thresholds)
-  var found = Study {
-    runs: [],
-    cells: List.filled(100, unexposed),
-    places: List.filled(4, unexposed),
-  }
-
+  var cells = List.filled(100, unexposed), at_places = List.filled(4, unexposed), runs = List<Run>()
   for profile in 0..4 {
     (town, landed, time) = if profile < 3 { (0, 600, 930.0) } else { (1, 8, 4000.0) }
     var fallen = Deposit.new(100)
     for _ in 0..landed { fallen.record(:landed(given.places[town].cells[0], time)) }
-    for cell, edit at_cell in found.cells { at_cell.record(fallen, [cell]) }
-    for at, edit at_place in found.places { at_place.record(fallen, given.places[at].cells) }
-    found.runs.push(Run { profile, seed: 0, landed, airborne: 0, off_map: 1000 - landed })
+    for cell, edit at_cell in cells { at_cell.record(fallen, [cell]) }
+    for at, edit at_place in at_places { at_place.record(fallen, given.places[at].cells) }
+    runs.push(Run { profile, seed: 0, landed, airborne: 0, off_map: 1000 - landed })
   }
 
-  found
+  Study { series: [Series { eruption: given.eruption, runs }], cells, places: at_places }
 }
 
 // A plan whose map isn't square and isn't centered, so that a swapped axis shows. Upton is in the
@@ -116,7 +111,7 @@ pub fn lopsided_results() -> Study {
     runs.push(Run { profile: number % 4, seed: 0, landed, airborne, off_map })
   }
 
-  Study { runs, places: [cells[0], cells[5]], cells }
+  Study { series: [Series { eruption: given.eruption, runs }], places: [cells[0], cells[5]], cells }
 }
 
 // `plan(1000)` with a share of a quarter, and an eruption like it that's 45 km to the east.
@@ -130,10 +125,17 @@ pub fn weighted_plans() -> List<Plan> {
 // Their results. The first has `results()`, and all of the second's ash left the map.
 pub fn weighted_results() -> Study<Blend> {
   (given, found) = (plan(1000), results())
+  (plans, runs) = (weighted_plans(), found.series[0].runs)
   var missed = Exposure.new(given.scale, given.thresholds)
-  for _ in found.runs { missed.record(Deposit.new(1), [0]) }
+  for _ in runs { missed.record(Deposit.new(1), [0]) }
   Study {
-    runs: found.runs + found.runs.map(run => Run { ..run, landed: 0, off_map: 1000 }),
+    series: [
+      Series { eruption: plans[0].eruption, runs },
+      Series {
+        eruption: plans[1].eruption,
+        runs: runs.map(run => Run { ..run, landed: 0, off_map: 1000 }),
+      },
+    ],
     cells: found.cells.map(own => one_to_three(own, missed)),
     places: found.places.map(own => one_to_three(own, missed)),
   }

@@ -36,8 +36,17 @@ fn Plan.drop_ash(self, profile: Size, seed: u64) -> Deposit {
 // One run's weather, the seed of its turbulence, and the fates of its parcels.
 pub data Run { profile: Size, seed: u64, landed: Size, airborne: Size, off_map: Size }
 
-// `cells` follows the order of the plan's map, and `places` that of its places.
-pub data Study<T = Exposure> { runs: List<Run>, cells: List<T>, places: List<T> }
+// One eruption and its runs, in order.
+pub data Series { eruption: Eruption, runs: List<Run> }
+
+// There's a series for each eruption. `cells` follows the order of the plan's map, and `places`
+// that of its places.
+pub data Study<T = Exposure> { series: List<Series>, cells: List<T>, places: List<T> }
+
+// The runs of a study that has just one eruption. Any other study has none.
+spec fn lone_runs(found: Study) -> [Run] {
+  if found.series is [lone] { lone.runs } else { [] }
+}
 
 // How many of the parcels that are off the map might be on a place.
 spec fn off_map_at(place: Place, off_map: Size) -> Int {
@@ -45,20 +54,20 @@ spec fn off_map_at(place: Place, off_map: Size) -> Int {
 }
 
 pub fn carry_out(plan: Plan) -> Study uses nothing {
-  claim result.runs.size == plan.runs
-  claim every run in result.runs {
+  claim lone_runs(result).size == plan.runs
+  claim every run in lone_runs(result) {
     run.landed + run.airborne + run.off_map == plan.scale.parcels
   }
 
   // No date is used twice until all have been used once.
-  claim every later, run in result.runs {
+  claim every later, run in lone_runs(result) {
     every earlier in later - later % plan.profiles.size..later {
-      result.runs[earlier].profile != run.profile
+      lone_runs(result)[earlier].profile != run.profile
     }
   }
 
   // A run's counts are those of the ash that fell in its own weather.
-  claim every run in result.runs {
+  claim every run in lone_runs(result) {
     fallen = plan.drop_ash(run.profile, run.seed)
     run.landed == fallen.landed.sum()
       and run.airborne == fallen.airborne
@@ -78,7 +87,7 @@ pub fn carry_out(plan: Plan) -> Study uses nothing {
 
   // That dose has the count in its own cells, and the ash that its run left in the air. A cut
   // road's has the ash off the map too.
-  claim every number, run in result.runs {
+  claim every number, run in lone_runs(result) {
     every cell, at_cell in result.cells {
       at_cell.doses[number].landed == plan.drop_ash(run.profile, run.seed).count_in(cell)
         and at_cell.doses[number].airborne == run.airborne
@@ -86,7 +95,7 @@ pub fn carry_out(plan: Plan) -> Study uses nothing {
     }
   }
 
-  claim every number, run in result.runs {
+  claim every number, run in lone_runs(result) {
     every index, at_place in result.places {
       cells = plan.places[index].cells
       at_place.doses[number].landed == plan.drop_ash(run.profile, run.seed).worst_count(cells)
@@ -143,7 +152,7 @@ pub fn carry_out(plan: Plan) -> Study uses nothing {
     })
   }
 
-  Study { runs, cells: at_cells, places: at_places }
+  Study { series: [Series { eruption: plan.eruption, runs }], cells: at_cells, places: at_places }
 }
 
 fn record_at_cells(edit at_cells: List<Exposure>, fallen: Deposit) {
@@ -179,7 +188,7 @@ pub proof fn no_place_at_risk_is_clear(plan: Plan, index: Size, at: Size) {
   require index < plan.places.size, at < plan.thresholds.size
 
   claim if carry_out(plan) returns found {
-    every run in found.runs {
+    every run in lone_runs(found) {
       fallen = plan.drop_ash(run.profile, run.seed)
       most = fallen.worst_count(plan.places[index].cells) + run.airborne + 4
       if plan.scale.is_over(most, plan.thresholds[at]) {
@@ -194,7 +203,7 @@ pub proof fn no_cut_road_at_risk_is_clear(plan: Plan, index: Size, at: Size) {
   require index < plan.places.size, at < plan.thresholds.size, plan.places[index].is_cut
 
   claim if carry_out(plan) returns found {
-    every run in found.runs {
+    every run in lone_runs(found) {
       fallen = plan.drop_ash(run.profile, run.seed)
       most = fallen.worst_count(plan.places[index].cells) + run.airborne + run.off_map + 4
       if plan.scale.is_over(most, plan.thresholds[at]) {
@@ -209,7 +218,7 @@ pub proof fn no_cell_at_risk_is_clear(plan: Plan, cell: Size, at: Size) {
   require cell < plan.map.columns * plan.map.rows, at < plan.thresholds.size
 
   claim if carry_out(plan) returns found {
-    every run in found.runs {
+    every run in lone_runs(found) {
       most = plan.drop_ash(run.profile, run.seed).count_in(cell) + run.airborne + 4
       if plan.scale.is_over(most, plan.thresholds[at]) {
         found.cells[cell].odds.tallies[at].status() != :clear
@@ -226,9 +235,8 @@ fn Plan.blends_with(self, other: Plan) -> Bool {
     and @places.size == other.places.size
 }
 
-// Carries out plans that differ only in their eruptions, and blends their results. It lists each
-// one's runs in turn. Each own study is shown to `report` and then dropped, since it may take
-// gigabytes.
+// Carries out plans that differ only in their eruptions, and blends their results. Each own study
+// is shown to `report` and then dropped, since it may take gigabytes.
 pub fn weigh<E>(plans: [Plan], report: fn(Plan, Study) fails E) -> Study<Blend> {
   require not plans.is_empty(), every plan in plans { plan.blends_with(plans[0]) }
 
@@ -250,7 +258,7 @@ pub fn weigh<E>(plans: [Plan], report: fn(Plan, Study) fails E) -> Study<Blend> 
   }
 
   empty = Blend.new(plans[0].thresholds)
-  var runs = List<Run>()
+  var series = List<Series>()
   var at_cells = List.filled(plans[0].map.cell_count(), empty)
   var at_places = List.filled(plans[0].places.size, empty)
   for done, plan in plans {
@@ -270,12 +278,12 @@ pub fn weigh<E>(plans: [Plan], report: fn(Plan, Study) fails E) -> Study<Blend> 
 
     own = carry_out(plan)
     report(plan, own)
-    runs.extend(own.runs)
+    series.extend(own.series)
     blend_in(edit at_cells, own.cells, plan.eruption.given_weight())
     blend_in(edit at_places, own.places, plan.eruption.given_weight())
   }
 
-  Study { runs, cells: at_cells, places: at_places }
+  Study { series, cells: at_cells, places: at_places }
 }
 
 spec fn is_part(part: blend.Part, plan: Plan, own: Exposure) -> Bool {

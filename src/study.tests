@@ -5,6 +5,8 @@ import ./map_size
 import ./places
 import ./samples
 
+fn Study.runs(self) -> List<Run> { @series.flat_map(own => own.runs) }
+
 fn outcomes(found: Study, threshold: Size) -> List<Text> {
   found.places.map(place => {
     tally = place.odds.tallies[threshold]
@@ -31,7 +33,7 @@ test "a run that's cut short clears no town" {
 
 test "the loads on the map add up to the erupted mass, when it all lands there" {
   found = carry_out(samples.plan(1000))
-  expect found.runs.all(run => run.landed == 1000)
+  expect found.runs().all(run => run.landed == 1000)
   mass = found.cells.sum(cell => (cell.mean_load().value else 0.0) * 1e8)
   expect mass.is_near(1e10, 1.0)
 }
@@ -59,7 +61,7 @@ test "a seed repeats a study, and two runs of one date differ" {
   plan = Plan { ..samples.plan(200), profiles: samples.profiles("a,0,30,270") }
   expect carry_out(plan) == carry_out(plan)
   expect carry_out(plan) != carry_out(Plan { ..plan, seed: 2 })
-  expect Set.of(carry_out(plan).runs.map(run => run.landed)).size > 1
+  expect Set.of(carry_out(plan).runs().map(run => run.landed)).size > 1
 }
 
 type Parcels = Int where 1 <= it <= 150
@@ -164,8 +166,8 @@ fn expect_model_results(
 
 fn expect_model_study(plan: Plan) -> Study {
   found = carry_out(plan)
-  runs = found.runs.map(run => model_fates(plan, run))
-  for at, run in found.runs {
+  runs = found.runs().map(run => model_fates(plan, run))
+  for at, run in found.runs() {
     expect run.airborne == runs[at].count(fate => fate is :airborne)
     expect run.off_map == runs[at].count(fate => fate is :off_map)
   }
@@ -253,7 +255,7 @@ test "the first ash arrives as early everywhere, however long the eruption goes 
 
 test "a study with every fate and every status matches the slow model" {
   found = expect_model_study(mixed_plan(1, 150, 5, 40, [40_000, 2000, 12_000]))
-  expect found.runs.any(run => run.airborne > 0) and found.runs.any(run => run.off_map > 0)
+  expect found.runs().any(run => run.airborne > 0) and found.runs().any(run => run.off_map > 0)
   statuses = found.places.flat_map(place => place.odds.tallies.map(tally => tally.status()))
   expect Set.of(statuses).size == 3
 }
@@ -361,11 +363,11 @@ test "a weighted study matches a slow model" (
   var reported = List<Study>()
   found = weigh(plans, (_, own) => reported.push(own))
   expect reported == plans.map(alone => carry_out(alone))
-  expect found.runs == reported.flat_map(own => own.runs)
-  expect Set.of(reported.map(own => own.runs.map(run => run.profile))).size == 1
+  expect found.series == reported.flat_map(own => own.series)
+  expect Set.of(reported.map(own => own.runs().map(run => run.profile))).size == 1
 
   fates =
-    List.filled_by(plans.size, at => reported[at].runs.map(run => model_fates(plans[at], run)))
+    List.filled_by(plans.size, at => reported[at].runs().map(run => model_fates(plans[at], run)))
   exposures = reported.map(own => own.cells + own.places)
   for index, blended in found.cells + found.places {
     cells: List<Size> = if index < 16 { [index] } else { plan.places[index - 16].cells }

@@ -4,17 +4,19 @@ import ./exposure { Estimate, Figures }
 import ./map_size
 import ./odds { Tally }
 import ./places { Place }
-import ./study { Plan, Run, Study }
+import ./study { Plan, Run, Series, Study }
 import ./tables { threshold_text }
 
 // There's a plan for each eruption.
 pub fn text(plans: [Plan], found: Study<any Figures>) -> Text {
   notes = caveats(plans, found).map(note => "- {note}\n").join("")
   table_of_places = if plans[0].places.is_empty() { "" } else { "{chances(plans[0], found)}\n" }
-  "{overview(plans, found)}\n{accounts(plans, found.runs)}\n{table_of_places}{notes}"
+  "{overview(plans, found)}\n{accounts(plans[0], found.series)}\n{table_of_places}{notes}"
 }
 
-fn dates_used(found: Study<any Figures>) -> Size { Set.of(found.runs.map(run => run.profile)).size }
+fn dates_used(series: [Series]) -> Size {
+  Set.of(series.flat_map(own => own.runs.map(run => run.profile))).size
+}
 
 // Says how many eruptions, runs and parcels a study has.
 pub fn size_text(plans: [Plan]) -> Text {
@@ -25,20 +27,19 @@ pub fn size_text(plans: [Plan]) -> Text {
 
 fn overview(plans: [Plan], found: Study<any Figures>) -> Text {
   plan = plans[0]
-  dates = "{dates_used(found)} of {plan.profiles.size.with_noun("date", "dates")}"
+  dates = "{dates_used(found.series)} of {plan.profiles.size.with_noun("date", "dates")}"
   "{size_text(plans)}, on {dates}, with seed {plan.seed} and cells of {plan.scale.cell_size} m."
 }
 
 // A line for each eruption, which accounts for all of its parcels.
-fn accounts(plans: [Plan], runs: [Run]) -> Text {
-  if plans is [lone] { return account(lone, runs) }
+fn accounts(plan: Plan, series: [Series]) -> Text {
+  if series is [lone] { return account(plan, lone.runs) }
 
-  total_weight = plans.sum(plan => plan.eruption.given_weight().units)
+  total_weight = series.sum(own => own.eruption.given_weight().units)
   var lines = ""
-  for at, own_runs in runs.chunks(plans[0].runs) {
-    source = plans[at].eruption
-    share = odds.percent(source.given_weight().units, total_weight)
-    lines.add("{source.given_name()} ({share}%): {account(plans[at], own_runs)}")
+  for own in series {
+    share = odds.percent(own.eruption.given_weight().units, total_weight)
+    lines.add("{own.eruption.given_name()} ({share}%): {account(plan, own.runs)}")
   }
 
   lines
@@ -101,7 +102,7 @@ fn plume_top(plan: Plan) -> F64 {
 }
 
 fn caveats(plans: [Plan], found: Study<any Figures>) -> List<Text> {
-  tried = dates_used(found).with_noun("date", "dates")
+  tried = dates_used(found.series).with_noun("date", "dates")
   var notes: List<Text> = [
     "Clear means that no run was over the load. Weather unlike the {tried} tried still could.",
   ]
@@ -124,7 +125,7 @@ fn caveats(plans: [Plan], found: Study<any Figures>) -> List<Text> {
     }
   }
 
-  unfinished = found.runs.count(run => run.airborne > 0)
+  unfinished = found.series.sum(own => own.runs.count(run => run.airborne > 0))
   if unfinished > 0 {
     runs = unfinished.with_noun("run", "runs")
     notes.push("{runs} ended with ash in the air, which adds doubt. More --hours will let it land.")

@@ -2,7 +2,7 @@
 import csv
 import ./exposure { Figures, Measure }
 import ./loads { Threshold }
-import ./study { Plan, Study }
+import ./study { Plan, Series, Study }
 
 pub fn threshold_text(threshold: Threshold) -> Text { threshold.text().without_trailing_zeros() }
 
@@ -64,24 +64,25 @@ pub fn measures(plan: Plan, found: Study<any Figures>) -> Text {
   writer.take_text()
 }
 
-// A row for each run, which accounts for all of its parcels. There's a plan for each eruption.
-pub fn runs(plans: [Plan], found: Study<any Figures>) -> Text {
-  is_weighted = plans.size > 1
+// A row for each run, which accounts for all of its parcels.
+pub fn runs(plan: Plan, series: [Series]) -> Text {
+  is_weighted = series.size > 1
   header = "run date released landed airborne off_map"
   var writer = table_with(if is_weighted { "eruption {header}" } else { header })
-  for index, run in found.runs {
-    plan = plans[index / plans[0].runs]
-    var row: List<Text> = [
-      "{index % plan.runs + 1}",
-      plan.profiles[run.profile].date,
-      "{plan.scale.parcels}",
-      "{run.landed}",
-      "{run.airborne}",
-      "{run.off_map}",
-    ]
+  for own in series {
+    for index, run in own.runs {
+      var row: List<Text> = [
+        "{index + 1}",
+        plan.profiles[run.profile].date,
+        "{plan.scale.parcels}",
+        "{run.landed}",
+        "{run.airborne}",
+        "{run.off_map}",
+      ]
 
-    if is_weighted { row.insert(0, plan.eruption.given_name()) }
-    writer.write_row(row)
+      if is_weighted { row.insert(0, own.eruption.given_name()) }
+      writer.write_row(row)
+    }
   }
 
   writer.take_text()

@@ -40,7 +40,7 @@ test "each load and arrival time says whether it's uncertain" {
 }
 
 test "each run's row accounts for its parcels" {
-  expect runs([samples.plan(1000)], samples.results()) == """
+  expect runs(samples.plan(1000), samples.results().series) == """
     run,date,released,landed,airborne,off_map
     1,a,1000,600,0,400
     2,b,1000,600,0,400
@@ -79,7 +79,7 @@ test "a blend's tables have the combined figures" {
 }
 
 test "several eruptions' runs are listed in turn, each numbered from 1" {
-  rows = runs(samples.weighted_plans(), samples.weighted_results()).lines().map(row => "{row}")
+  rows = runs(samples.plan(1000), samples.weighted_results().series).lines().map(row => "{row}")
   expect rows.size == 9 and rows[0] == "eruption,run,date,released,landed,airborne,off_map"
   expect rows[4..6] == ["rare,4,d,1000,8,0,992", "Usual,1,a,1000,0,0,1000"]
 }
