@@ -6,7 +6,7 @@ import system
 import ./eruption { Eruption, Hours }
 import ./exposure { Figures }
 import ./input { BadInput }
-import ./loads { CellSize, ParcelCount, Scale, Threshold }
+import ./loads { CellSize, ParcelCount, Threshold }
 import ./map_size
 import ./picture
 import ./places
@@ -70,14 +70,14 @@ spec fn obeys(plan: Plan, options: Options) -> Bool {
   plan.seed == options.seed
     and identical(plan.hours, options.hours)
     and plan.runs == (options.runs else min(plan.profiles.size, 200))
-    and plan.scale.parcels == options.parcels
-    and (if options.cell is some(size) { plan.scale.cell_size == size })
+    and plan.parcels == options.parcels
+    and (if options.cell is some(size) { plan.cell_size == size })
     and (every threshold in asked { plan.thresholds.has(threshold) })
     and (every threshold in plan.thresholds { asked.has(threshold) })
 }
 
 // No study is carried out but the one that the command line asks for.
-claim before study.carry_out(plan) {
+claim before study.carry_out(plan, _) {
   any cli.read<Options>(_, _, _, _, _) returned options { obeys(plan, options) }
 }
 
@@ -99,14 +99,11 @@ fn read_eruptions(files: [cli.File]) -> List<Eruption> {
   sources
 }
 
-// Returns a plan for each eruption.
-fn read_plans(options: Options) -> List<Plan> {
-  claim if succeeds {
-    every plan in result { obeys(plan, options) }
-  }
+// It takes the eruptions only to see that their vents are on the terrain.
+fn read_plan(options: Options, sources: [Eruption]) -> Plan {
+  claim if succeeds { obeys(result, options) }
 
-  sources = read_eruptions(options.eruptions)
-  land = Frozen.of(load(options.terrain, text => terrain.parse(text)))
+  land = load(options.terrain, text => terrain.parse(text))
   if sources.find_where(source => not land.grid.holds(source.vent())) is some(at) {
     fail fault_in(options.eruptions[at], "the vent is outside the terrain")
   }
@@ -120,32 +117,28 @@ fn read_plans(options: Options) -> List<Plan> {
 
   var thresholds = options.thresholds.sorted()
   thresholds.dedup()
-  sources.map(source => {
-    mass = source.mass_kg.round().to_int() else panic("a mass is within its range")
-    Plan {
-      runs: options.runs else min(profiles.size, usual_max_runs),
-      eruption: source,
-      terrain: land,
-      profiles,
-      places: listed,
-      map,
-      scale: Scale { mass, parcels: options.parcels, cell_size },
-      thresholds: if thresholds.is_empty() { usual_thresholds } else { thresholds },
-      hours: options.hours,
-      seed: options.seed,
-    }
-  })
+  Plan {
+    terrain: land,
+    profiles,
+    places: listed,
+    map,
+    cell_size,
+    thresholds: if thresholds.is_empty() { usual_thresholds } else { thresholds },
+    runs: options.runs else min(profiles.size, usual_max_runs),
+    parcels: options.parcels,
+    hours: options.hours,
+    seed: options.seed,
+  }
 }
 
 // Returns the summary. Each file's name begins with `prefix`.
 fn write_results(
-  plans: [Plan],
+  plan: Plan,
   found: Study<any Figures>,
   prefix: Str,
   edit folder: TreeWriter,
 ) -> Text {
-  plan = plans[0]
-  report = summary.text(plans, found)
+  report = summary.text(plan, found)
   folder.add_file("{prefix}summary.txt", fill: add => add(report))
   folder.add_file("{prefix}odds.csv", fill: add => add(tables.odds(plan, found)))
   folder.add_file("{prefix}places.csv", fill: add => add(tables.measures(plan, found)))
@@ -155,30 +148,30 @@ fn write_results(
     stem = "{prefix}{subject.file_stem()}"
     folder.add_file("{stem}.asc", fill: add => add(raster.values()))
     folder.add_file("{stem}.uncertain.asc", fill: add => add(raster.uncertainty()))
-    folder.add_file("{stem}.svg", fill: add => add(picture.draw(plans, raster)))
+    folder.add_file("{stem}.svg", fill: add => add(picture.draw(plan, found.series, raster)))
   }
 
   report
 }
 
 // Returns the summary.
-fn carry_out_and_write(plans: [Plan], edit folder: TreeWriter) -> Text {
-  if plans is [lone] {
-    return write_results(plans, study.carry_out(lone), "", edit folder)
+fn carry_out_and_write(plan: Plan, sources: [Eruption], edit folder: TreeWriter) -> Text {
+  if sources is [lone] {
+    return write_results(plan, study.carry_out(plan, lone), "", edit folder)
   }
 
-  combined = study.weigh(plans, (plan, own) => {
-    name = plan.eruption.given_name()
+  combined = study.weigh(plan, sources, (source, own) => {
+    name = source.given_name()
     folder.add_folder(name)
-    _ = write_results([plan], own, "{name}/", edit folder)
+    _ = write_results(plan, own, "{name}/", edit folder)
   })
 
-  write_results(plans, combined, "", edit folder)
+  write_results(plan, combined, "", edit folder)
 }
 
 // Returns the summary. The folder appears whole or not at all, and never replaces anything, so it
 // can't hold a mixture of two studies. It's begun first, so that a bad name doesn't waste a study.
-fn study_into(out: Path, plans: [Plan]) -> Text {
+fn study_into(out: Path, plan: Plan, sources: [Eruption]) -> Text {
   options = system.TreeOptions {
     max_total_bytes: system.no_limit,
     mode: 0o666,
@@ -187,7 +180,7 @@ fn study_into(out: Path, plans: [Plan]) -> Text {
 
   var report = ""
   file_trees.save_tree_with(out, options, (edit folder) => {
-    report = carry_out_and_write(plans, edit folder)
+    report = carry_out_and_write(plan, sources, edit folder)
   })
 
   report
@@ -200,8 +193,9 @@ fn report_error(exit_code: u8, message: Str) -> u8 {
 fn main() -> u8 {
   options = cli.read<Options>("ashfall") catch e { return cli.report(e) }
   if repeated_input() is some(option) { return report_error(2, "{option} can only be given once") }
-  plans = read_plans(options) catch e { return report_error(2, e.reason) }
-  report = study_into(options.out.path(), plans) catch e {
+  sources = read_eruptions(options.eruptions) catch e { return report_error(2, e.reason) }
+  plan = read_plan(options, sources) catch e { return report_error(2, e.reason) }
+  report = study_into(options.out.path(), plan, sources) catch e {
     return report_error(3, "can't save the results in {options.out.text()}: {e}")
   }
 

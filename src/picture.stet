@@ -4,7 +4,7 @@ import ./grid { Grid, Point }
 import ./legend { Legend }
 import ./places { Place }
 import ./rasters { Raster }
-import ./study { Plan }
+import ./study { Plan, Series }
 import ./summary
 import ./terrain { Terrain }
 
@@ -57,9 +57,7 @@ fn Frame.outline(self, grid: Grid, is_chosen: fn(Size) -> Bool) -> Text {
   path
 }
 
-// There's a plan for each eruption.
-pub fn draw(plans: [Plan], raster: Raster) -> Text {
-  plan = plans[0]
+pub fn draw(plan: Plan, series: [Series], raster: Raster) -> Text {
   frame = Frame.new(raster.grid)
   key = Legend.new(raster.subject)
   width = frame.width() + legend_width + 3.0 * margin
@@ -70,12 +68,12 @@ pub fn draw(plans: [Plan], raster: Raster) -> Text {
     <defs><pattern id="hatch" width="6" height="6" patternUnits="userSpaceOnUse" patternTransform="rotate(45)"><rect width="1.2" height="6" fill="#444444"></rect><rect x="1.2" width="1" height="6" fill="#ffffff"></rect></pattern></defs>
     <rect width="{page_width}" height="{page_height}" fill="#ffffff"></rect>
     <text x="{margin}" y="30" font-size="20" font-weight="bold">{key.title}</text>
-    <text x="{margin}" y="50" fill="#555555">{summary.size_text(plans)}, seed {plan.seed}, cells of {plan.scale.cell_size} m. North is up.</text>
+    <text x="{margin}" y="50" fill="#555555">{summary.size_text(plan, series)}, seed {plan.seed}, cells of {plan.cell_size} m. North is up.</text>
     <g transform="translate({margin} {title_height})">
     {relief(frame, plan.terrain)}
     {ash(frame, raster, key)}
     <rect width="{frame.width()}" height="{frame.height()}" fill="none" stroke="#555555"></rect>
-    {landmarks(frame, plans)}
+    {landmarks(frame, plan.places, series.map(own => own.eruption.vent()))}
     </g>
     <g transform="translate({frame.width() + 2.0 * margin} {title_height})">
     {swatches(key)}
@@ -131,9 +129,9 @@ fn ash(frame: Frame, raster: Raster, key: Legend) -> Html {
 }
 
 // Each mark has a white edge, so that it shows on any color.
-fn landmarks(frame: Frame, plans: [Plan]) -> List<Html> {
+fn landmarks(frame: Frame, listed: [Place], vents: [Point]) -> List<Html> {
   var lines = List<Html>(), marks = List<Html>()
-  for place in plans[0].places {
+  for place in listed {
     match place.kind {
       :road => {
         for line in place.lines { lines.push(road(line.map(point => frame.pixel(point)))) }
@@ -147,8 +145,8 @@ fn landmarks(frame: Frame, plans: [Plan]) -> List<Html> {
     }
   }
 
-  for plan in plans {
-    (x, y) = frame.pixel(plan.eruption.vent())
+  for vent in vents {
+    (x, y) = frame.pixel(vent)
     marks.push("<path d='M{x} {y}m0 -9l8 14h-16Z' fill='#ffffff' stroke='#000000'></path>")
   }
 

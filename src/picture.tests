@@ -2,7 +2,8 @@ import ./places
 import ./samples
 
 fn draw_sample(plan: Plan) -> Text {
-  draw([plan], Raster.new(plan, samples.results(), :chance(0, 1)))
+  found = samples.results()
+  draw(plan, found.series, Raster.new(plan, found, :chance(0, 1)))
 }
 
 test "a town's cell is colored by its chance, or hatched if that's uncertain" {
@@ -39,7 +40,8 @@ test "on a lopsided map, everything is in its place, and a colored cell can be h
   var plan = samples.lopsided_plan()
   parts = "name,x_m,y_m\nA,-7000,0\nA,-4000,0\nB,0,0\nB,0,3000\nA,2000,0\nA,5000,0\nA,5000,9000"
   plan.places += places.parse_roads(parts, plan.map)
-  svg = draw([plan], Raster.new(plan, samples.lopsided_results(), :chance(0, 5)))
+  found = samples.lopsided_results()
+  svg = draw(plan, found.series, Raster.new(plan, found, :chance(0, 5)))
   expect svg.contains(">Chance of over 5 kg/m² of ash<")
   expect svg.contains("<circle cx='80' cy='80'")      // Upton
   expect svg.contains("<circle cx='720' cy='453.3'")  // Downham
@@ -53,8 +55,8 @@ test "on a lopsided map, everything is in its place, and a colored cell can be h
 }
 
 test "a picture of several eruptions marks every vent" {
-  plans = samples.weighted_plans()
-  svg = draw(plans, Raster.new(plans[0], samples.weighted_results(), :chance(0, 1)))
+  (plan, found) = (samples.plan(1000), samples.weighted_results())
+  svg = draw(plan, found.series, Raster.new(plan, found, :chance(0, 1)))
   expect svg.contains("<path d='M400 360m") and svg.contains("<path d='M760 360m")
   expect svg.contains(">2 eruptions, each with 4 runs of 1,000 parcels, seed 1,")
 }

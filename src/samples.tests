@@ -4,7 +4,7 @@ import ./deposit { Deposit }
 import ./eruption { Eruption, Grain }
 import ./exposure { Exposure }
 import ./grid { Grid }
-import ./loads { ParcelCount, Scale }
+import ./loads { ParcelCount }
 import ./map_size
 import ./places
 import ./study { Plan, Run, Series, Study }
@@ -40,22 +40,25 @@ pub fn blast() -> Eruption {
   }
 }
 
-// The blast, on three dates with a west wind and one with an east wind. No date blows it north.
+// The blast that goes with `plan`, whose vent is between Westby and Eastby.
+pub fn source() -> Eruption { Eruption { ..blast(), vent_y_m: 5000.0 } }
+
+// Three dates with a west wind and one with an east wind. No date blows ash north.
 pub fn plan(parcels: ParcelCount) -> Plan {
   map = map_size.map_over(plain().grid, 10_000) catch e { panic("{e.reason}") }
   towns = "name,x_m,y_m\nEastby,15000,5000\nWestby,-15000,5000\nNorthby,5000,45000"
   roads = "name,x_m,y_m\nCrossing,-15000,5000\nCrossing,15000,5000"
   Plan {
-    eruption: Eruption { ..blast(), vent_y_m: 5000.0 },
-    terrain: Frozen.of(plain()),
+    terrain: plain(),
     profiles: profiles("a,0,12,270\nb,0,12,270\nc,0,12,270\nd,0,12,90"),
     places: (places.parse_towns(towns, map) + places.parse_roads(roads, map)) catch e {
       panic("{e.reason}")
     },
     map,
-    scale: Scale { mass: 10_000_000_000, parcels, cell_size: 10_000 },
+    cell_size: 10_000,
     thresholds: [1, 200],
     runs: 4,
+    parcels,
     hours: 48.0,
     seed: 1,
   }
@@ -65,7 +68,7 @@ pub fn plan(parcels: ParcelCount) -> Plan {
 // flights. Each parcel is 0.1 kg/m2. Eastby gets 600 on three dates, and Westby gets 8 on the last.
 pub fn results() -> Study {
   given = plan(1000)
-  unexposed = Exposure.new(given.scale, given.thresholds)
+  unexposed = Exposure.new(given.scale_for(source()), given.thresholds)
   var cells = List.filled(100, unexposed), at_places = List.filled(4, unexposed), runs = List<Run>()
   for profile in 0..4 {
     (town, landed, time) = if profile < 3 { (0, 600, 930.0) } else { (1, 8, 4000.0) }
@@ -76,7 +79,7 @@ pub fn results() -> Study {
     runs.push(Run { profile, seed: 0, landed, airborne: 0, off_map: 1000 - landed })
   }
 
-  Study { series: [Series { eruption: given.eruption, runs }], cells, places: at_places }
+  Study { series: [Series { eruption: source(), runs }], cells, places: at_places }
 }
 
 // A plan whose map isn't square and isn't centered, so that a swapped axis shows. Upton is in the
@@ -97,7 +100,8 @@ pub fn lopsided_plan() -> Plan {
 // 5 kg/m2 is 50 parcels, so 45 and 55 leave a run unsettled.
 pub fn lopsided_results() -> Study {
   given = lopsided_plan()
-  var cells = List.filled(6, Exposure.new(given.scale, given.thresholds)), runs = List<Run>()
+  var cells = List.filled(6, Exposure.new(given.scale_for(source()), given.thresholds))
+  var runs = List<Run>()
   counts = [(300, 100), (300, 55), (300, 55), (55, 45), (45, 45)]
   for number in 0..21 {
     (upton, downham) = counts.get(number) else (0, 0)
@@ -111,31 +115,21 @@ pub fn lopsided_results() -> Study {
     runs.push(Run { profile: number % 4, seed: 0, landed, airborne, off_map })
   }
 
-  Study { series: [Series { eruption: given.eruption, runs }], places: [cells[0], cells[5]], cells }
+  Study { series: [Series { eruption: source(), runs }], places: [cells[0], cells[5]], cells }
 }
 
-// `plan(1000)` with a share of a quarter, and an eruption like it that's 45 km to the east.
-pub fn weighted_plans() -> List<Plan> {
-  given = plan(1000)
-  rare = Eruption { ..given.eruption, name: "rare", weight: 1 }
-  usual = Eruption { ..given.eruption, name: "Usual", weight: 3, vent_x_m: 45_000.0 }
-  [Plan { ..given, eruption: rare }, Plan { ..given, eruption: usual }]
-}
-
-// Their results. The first has `results()`, and all of the second's ash left the map.
+// Results for `plan(1000)` with two eruptions. The first has a share of a quarter and `results()`.
+// The second is 45 km to the east, and all of its ash left the map.
 pub fn weighted_results() -> Study<Blend> {
   (given, found) = (plan(1000), results())
-  (plans, runs) = (weighted_plans(), found.series[0].runs)
-  var missed = Exposure.new(given.scale, given.thresholds)
+  rare = Eruption { ..source(), name: "rare", weight: 1 }
+  usual = Eruption { ..source(), name: "Usual", weight: 3, vent_x_m: 45_000.0 }
+  runs = found.series[0].runs
+  lost = runs.map(run => Run { ..run, landed: 0, off_map: 1000 })
+  var missed = Exposure.new(given.scale_for(usual), given.thresholds)
   for _ in runs { missed.record(Deposit.new(1), [0]) }
   Study {
-    series: [
-      Series { eruption: plans[0].eruption, runs },
-      Series {
-        eruption: plans[1].eruption,
-        runs: runs.map(run => Run { ..run, landed: 0, off_map: 1000 }),
-      },
-    ],
+    series: [Series { eruption: rare, runs }, Series { eruption: usual, runs: lost }],
     cells: found.cells.map(own => one_to_three(own, missed)),
     places: found.places.map(own => one_to_three(own, missed)),
   }

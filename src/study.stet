@@ -6,31 +6,39 @@ import ./eruption { Eruption, Hours, Weight }
 import ./exposure { Exposure }
 import ./flight { Sky }
 import ./grid { Grid }
-import ./loads { CellSize, Scale, Threshold }
+import ./loads { CellSize, ParcelCount, Scale, Threshold }
 import ./places { Place }
 import ./terrain { Terrain }
 import ./winds { Profile }
 
 pub type RunCount = Int where 1 <= it <= 1_000_000
 
-// All that one eruption's study depends on.
+// All that a study depends on besides its eruptions, which share it.
 pub data Plan {
-  eruption: Eruption,
-  terrain: Frozen<Terrain>,  // The plans of several eruptions share it, since it may be large.
+  terrain: Terrain,
   profiles: List<Profile>,
   places: List<Place>,
   map: Grid,
-  scale: Scale,
+  cell_size: CellSize,
   thresholds: List<Threshold>,
-  runs: RunCount,
+  runs: RunCount,        // of each eruption
+  parcels: ParcelCount,  // in each run
   hours: Hours,
   seed: Int,
-} where map.cell_size == F64(scale.cell_size)
+} where map.cell_size == F64(cell_size)
+
+// Every eruption has as many parcels, so a larger one's are heavier.
+pub fn Plan.scale_for(self, source: Eruption) -> Scale {
+  claim result.parcels == @parcels and result.cell_size == @cell_size
+
+  mass = source.mass_kg.round().to_int() else panic("a mass is within its range")
+  Scale { mass, parcels: @parcels, cell_size: @cell_size }
+}
 
 // Flies the parcels of one run. `profile` is an index into the plan's.
-fn Plan.drop_ash(self, profile: Size, seed: u64) -> Deposit {
-  sky = Sky.new(@eruption, @terrain, @map, @profiles[profile], @hours)
-  deposit.drop_parcels(sky, @scale.parcels, seed)
+fn Plan.drop_ash(self, source: Eruption, profile: Size, seed: u64) -> Deposit {
+  sky = Sky.new(source, @terrain, @map, @profiles[profile], @hours)
+  deposit.drop_parcels(sky, @parcels, seed)
 }
 
 // One run's weather, the seed of its turbulence, and the fates of its parcels.
@@ -53,11 +61,9 @@ spec fn off_map_at(place: Place, off_map: Size) -> Int {
   if place.is_cut { off_map } else { 0 }
 }
 
-pub fn carry_out(plan: Plan) -> Study uses nothing {
+pub fn carry_out(plan: Plan, source: Eruption) -> Study uses nothing {
   claim lone_runs(result).size == plan.runs
-  claim every run in lone_runs(result) {
-    run.landed + run.airborne + run.off_map == plan.scale.parcels
-  }
+  claim every run in lone_runs(result) { run.landed + run.airborne + run.off_map == plan.parcels }
 
   // No date is used twice until all have been used once.
   claim every later, run in lone_runs(result) {
@@ -68,7 +74,7 @@ pub fn carry_out(plan: Plan) -> Study uses nothing {
 
   // A run's counts are those of the ash that fell in its own weather.
   claim every run in lone_runs(result) {
-    fallen = plan.drop_ash(run.profile, run.seed)
+    fallen = plan.drop_ash(source, run.profile, run.seed)
     run.landed == fallen.landed.sum()
       and run.airborne == fallen.airborne
       and run.off_map == fallen.off_map
@@ -78,18 +84,20 @@ pub fn carry_out(plan: Plan) -> Study uses nothing {
   claim result.cells.size == plan.map.columns * plan.map.rows
   claim result.places.size == plan.places.size
   claim every at_cell in result.cells {
-    at_cell.is_judged_by(plan.scale, plan.thresholds) and at_cell.doses.size == plan.runs
+    at_cell.is_judged_by(plan.scale_for(source), plan.thresholds)
+      and at_cell.doses.size == plan.runs
   }
 
   claim every at_place in result.places {
-    at_place.is_judged_by(plan.scale, plan.thresholds) and at_place.doses.size == plan.runs
+    at_place.is_judged_by(plan.scale_for(source), plan.thresholds)
+      and at_place.doses.size == plan.runs
   }
 
   // That dose has the count in its own cells, and the ash that its run left in the air. A cut
   // road's has the ash off the map too.
   claim every number, run in lone_runs(result) {
     every cell, at_cell in result.cells {
-      at_cell.doses[number].landed == plan.drop_ash(run.profile, run.seed).count_in(cell)
+      at_cell.doses[number].landed == plan.drop_ash(source, run.profile, run.seed).count_in(cell)
         and at_cell.doses[number].airborne == run.airborne
         and at_cell.doses[number].off_map == 0
     }
@@ -98,13 +106,15 @@ pub fn carry_out(plan: Plan) -> Study uses nothing {
   claim every number, run in lone_runs(result) {
     every index, at_place in result.places {
       cells = plan.places[index].cells
-      at_place.doses[number].landed == plan.drop_ash(run.profile, run.seed).worst_count(cells)
+      at_place.doses[number].landed
+          == plan.drop_ash(source, run.profile, run.seed).worst_count(cells)
         and at_place.doses[number].airborne == run.airborne
         and at_place.doses[number].off_map == off_map_at(plan.places[index], run.off_map)
     }
   }
 
-  unexposed = Exposure.new(plan.scale, plan.thresholds)
+  scale = plan.scale_for(source)
+  unexposed = Exposure.new(scale, plan.thresholds)
   var runs = List<Run>()
   var at_cells = List.filled(plan.map.cell_count(), unexposed)
   var at_places = List.filled(plan.places.size, unexposed)
@@ -115,16 +125,16 @@ pub fn carry_out(plan: Plan) -> Study uses nothing {
     invariant at_cells.size == plan.map.columns * plan.map.rows
       and at_places.size == plan.places.size
     invariant every at_cell in at_cells {
-      at_cell.is_judged_by(plan.scale, plan.thresholds) and at_cell.doses.size == done
+      at_cell.is_judged_by(scale, plan.thresholds) and at_cell.doses.size == done
     }
 
     invariant every at_place in at_places {
-      at_place.is_judged_by(plan.scale, plan.thresholds) and at_place.doses.size == done
+      at_place.is_judged_by(scale, plan.thresholds) and at_place.doses.size == done
     }
 
     invariant every number, run in runs {
       every cell, at_cell in at_cells {
-        at_cell.doses[number].landed == plan.drop_ash(run.profile, run.seed).count_in(cell)
+        at_cell.doses[number].landed == plan.drop_ash(source, run.profile, run.seed).count_in(cell)
           and at_cell.doses[number].airborne == run.airborne
           and at_cell.doses[number].off_map == 0
       }
@@ -133,14 +143,15 @@ pub fn carry_out(plan: Plan) -> Study uses nothing {
     invariant every number, run in runs {
       every index, at_place in at_places {
         cells = plan.places[index].cells
-        at_place.doses[number].landed == plan.drop_ash(run.profile, run.seed).worst_count(cells)
+        at_place.doses[number].landed
+            == plan.drop_ash(source, run.profile, run.seed).worst_count(cells)
           and at_place.doses[number].airborne == run.airborne
           and at_place.doses[number].off_map == off_map_at(plan.places[index], run.off_map)
       }
     }
 
     seed = rng.next()
-    fallen = plan.drop_ash(profile, seed)
+    fallen = plan.drop_ash(source, profile, seed)
     record_at_cells(edit at_cells, fallen)
     record_at_places(edit at_places, plan.places, fallen)
     runs.push(Run {
@@ -152,7 +163,7 @@ pub fn carry_out(plan: Plan) -> Study uses nothing {
     })
   }
 
-  Study { series: [Series { eruption: plan.eruption, runs }], cells: at_cells, places: at_places }
+  Study { series: [Series { eruption: source, runs }], cells: at_cells, places: at_places }
 }
 
 fn record_at_cells(edit at_cells: List<Exposure>, fallen: Deposit) {
@@ -184,14 +195,14 @@ fn record_at_places(edit at_places: List<Exposure>, places: [Place], fallen: Dep
 
 // Nobody is told that a place is clear if any run could have put any part of it over the threshold,
 // with all of the ash that was still in the air and four more parcels.
-pub proof fn no_place_at_risk_is_clear(plan: Plan, index: Size, at: Size) {
+pub proof fn no_place_at_risk_is_clear(plan: Plan, source: Eruption, index: Size, at: Size) {
   require index < plan.places.size, at < plan.thresholds.size
 
-  claim if carry_out(plan) returns found {
+  claim if carry_out(plan, source) returns found {
     every run in lone_runs(found) {
-      fallen = plan.drop_ash(run.profile, run.seed)
+      fallen = plan.drop_ash(source, run.profile, run.seed)
       most = fallen.worst_count(plan.places[index].cells) + run.airborne + 4
-      if plan.scale.is_over(most, plan.thresholds[at]) {
+      if plan.scale_for(source).is_over(most, plan.thresholds[at]) {
         found.places[index].odds.tallies[at].status() != :clear
       }
     }
@@ -199,14 +210,14 @@ pub proof fn no_place_at_risk_is_clear(plan: Plan, index: Size, at: Size) {
 }
 
 // Nor that a cut road is, if the ash that left the map could have done so too.
-pub proof fn no_cut_road_at_risk_is_clear(plan: Plan, index: Size, at: Size) {
+pub proof fn no_cut_road_at_risk_is_clear(plan: Plan, source: Eruption, index: Size, at: Size) {
   require index < plan.places.size, at < plan.thresholds.size, plan.places[index].is_cut
 
-  claim if carry_out(plan) returns found {
+  claim if carry_out(plan, source) returns found {
     every run in lone_runs(found) {
-      fallen = plan.drop_ash(run.profile, run.seed)
+      fallen = plan.drop_ash(source, run.profile, run.seed)
       most = fallen.worst_count(plan.places[index].cells) + run.airborne + run.off_map + 4
-      if plan.scale.is_over(most, plan.thresholds[at]) {
+      if plan.scale_for(source).is_over(most, plan.thresholds[at]) {
         found.places[index].odds.tallies[at].status() != :clear
       }
     }
@@ -214,80 +225,76 @@ pub proof fn no_cut_road_at_risk_is_clear(plan: Plan, index: Size, at: Size) {
 }
 
 // Each cell of a map is judged as a town is.
-pub proof fn no_cell_at_risk_is_clear(plan: Plan, cell: Size, at: Size) {
+pub proof fn no_cell_at_risk_is_clear(plan: Plan, source: Eruption, cell: Size, at: Size) {
   require cell < plan.map.columns * plan.map.rows, at < plan.thresholds.size
 
-  claim if carry_out(plan) returns found {
+  claim if carry_out(plan, source) returns found {
     every run in lone_runs(found) {
-      most = plan.drop_ash(run.profile, run.seed).count_in(cell) + run.airborne + 4
-      if plan.scale.is_over(most, plan.thresholds[at]) {
+      most = plan.drop_ash(source, run.profile, run.seed).count_in(cell) + run.airborne + 4
+      if plan.scale_for(source).is_over(most, plan.thresholds[at]) {
         found.cells[cell].odds.tallies[at].status() != :clear
       }
     }
   }
 }
 
-fn Plan.blends_with(self, other: Plan) -> Bool {
-  @runs == other.runs
-    and @scale.parcels == other.scale.parcels
-    and @thresholds == other.thresholds
-    and @map == other.map
-    and @places.size == other.places.size
-}
-
-// Carries out plans that differ only in their eruptions, and blends their results. Each own study
-// is shown to `report` and then dropped, since it may take gigabytes.
-pub fn weigh<E>(plans: [Plan], report: fn(Plan, Study) fails E) -> Study<Blend> {
-  require not plans.is_empty(), every plan in plans { plan.blends_with(plans[0]) }
+// Carries out the plan for each eruption, and blends their results. Each own study is shown to
+// `report` and then dropped, since it may take gigabytes.
+pub fn weigh<E>(
+  plan: Plan,
+  sources: [Eruption],
+  report: fn(Eruption, Study) fails E,
+) -> Study<Blend> {
+  require not sources.is_empty()
 
   // Each cell and place blends every eruption once, with its weight and what it gives alone there.
   claim if succeeds {
     every cell, blended in result.cells {
-      blended.parts.size == plans.size and every at, plan in plans {
-        is_part(blended.parts[at], plan, carry_out(plan).cells[cell])
+      blended.parts.size == sources.size and every at, source in sources {
+        is_part(blended.parts[at], source, carry_out(plan, source).cells[cell])
       }
     }
   }
 
   claim if succeeds {
     every index, blended in result.places {
-      blended.parts.size == plans.size and every at, plan in plans {
-        is_part(blended.parts[at], plan, carry_out(plan).places[index])
+      blended.parts.size == sources.size and every at, source in sources {
+        is_part(blended.parts[at], source, carry_out(plan, source).places[index])
       }
     }
   }
 
-  empty = Blend.new(plans[0].thresholds)
+  empty = Blend.new(plan.thresholds)
   var series = List<Series>()
-  var at_cells = List.filled(plans[0].map.cell_count(), empty)
-  var at_places = List.filled(plans[0].places.size, empty)
-  for done, plan in plans {
-    invariant at_cells.size == plans[0].map.columns * plans[0].map.rows
-      and at_places.size == plans[0].places.size
+  var at_cells = List.filled(plan.map.cell_count(), empty)
+  var at_places = List.filled(plan.places.size, empty)
+  for done, source in sources {
+    invariant at_cells.size == plan.map.columns * plan.map.rows
+      and at_places.size == plan.places.size
     invariant every cell, blended in at_cells {
       blended.parts.size == done and every at in 0..done {
-        is_part(blended.parts[at], plans[at], carry_out(plans[at]).cells[cell])
+        is_part(blended.parts[at], sources[at], carry_out(plan, sources[at]).cells[cell])
       }
     }
 
     invariant every index, blended in at_places {
       blended.parts.size == done and every at in 0..done {
-        is_part(blended.parts[at], plans[at], carry_out(plans[at]).places[index])
+        is_part(blended.parts[at], sources[at], carry_out(plan, sources[at]).places[index])
       }
     }
 
-    own = carry_out(plan)
-    report(plan, own)
+    own = carry_out(plan, source)
+    report(source, own)
     series.extend(own.series)
-    blend_in(edit at_cells, own.cells, plan.eruption.given_weight())
-    blend_in(edit at_places, own.places, plan.eruption.given_weight())
+    blend_in(edit at_cells, own.cells, source.given_weight())
+    blend_in(edit at_places, own.places, source.given_weight())
   }
 
   Study { series, cells: at_cells, places: at_places }
 }
 
-spec fn is_part(part: blend.Part, plan: Plan, own: Exposure) -> Bool {
-  plan.eruption.weight == part.weight and identical(part.own, own)
+spec fn is_part(part: blend.Part, source: Eruption, own: Exposure) -> Bool {
+  source.weight == part.weight and identical(part.own, own)
 }
 
 fn blend_in(edit blends: List<Blend>, own: [Exposure], weight: Weight) {

@@ -7,6 +7,8 @@ import ./samples
 
 fn Study.runs(self) -> List<Run> { @series.flat_map(own => own.runs) }
 
+fn study_blast(plan: Plan) -> Study { carry_out(plan, samples.source()) }
+
 fn outcomes(found: Study, threshold: Size) -> List<Text> {
   found.places.map(place => {
     tally = place.odds.tallies[threshold]
@@ -15,7 +17,7 @@ fn outcomes(found: Study, threshold: Size) -> List<Text> {
 }
 
 test "a town's chance is how often the wind blows its way, and a road's is for any part of it" {
-  found = carry_out(Plan { ..samples.plan(1000), seed: each(1, 2, -3) })
+  found = study_blast(Plan { ..samples.plan(1000), seed: each(1, 2, -3) })
   expect outcomes(found, 0) == ["75.0 exposed", "25.0 exposed", "0.0 clear", "100.0 exposed"]
 
   // All of the ash in one cell would be 100 kg/m2.
@@ -23,16 +25,16 @@ test "a town's chance is how often the wind blows its way, and a road's is for a
 }
 
 test "with too few parcels, a town that got none is uncertain" {
-  expect outcomes(carry_out(samples.plan(100)), 0)[2] == "0.0 uncertain"
+  expect outcomes(study_blast(samples.plan(100)), 0)[2] == "0.0 uncertain"
 }
 
 test "a run that's cut short clears no town" {
-  found = carry_out(Plan { ..samples.plan(1000), hours: 0.01 })
+  found = study_blast(Plan { ..samples.plan(1000), hours: 0.01 })
   expect outcomes(found, 0)[..3].all(outcome => outcome == "0.0 uncertain")
 }
 
 test "the loads on the map add up to the erupted mass, when it all lands there" {
-  found = carry_out(samples.plan(1000))
+  found = study_blast(samples.plan(1000))
   expect found.runs().all(run => run.landed == 1000)
   mass = found.cells.sum(cell => (cell.mean_load().value else 0.0) * 1e8)
   expect mass.is_near(1e10, 1.0)
@@ -40,28 +42,27 @@ test "the loads on the map add up to the erupted mass, when it all lands there" 
 
 test "a town has the results of the cell that it's in" {
   plan = samples.plan(200)
-  found = carry_out(plan)
+  found = study_blast(plan)
   expect found.places[0] == found.cells[plan.places[0].cells[0]]
 }
 
 test "ash can't arrive sooner than the wind could bring it" {
   // Eastby's cell begins 10 km from the vent. At 12 m/s that's 14 minutes, less the plume's width.
-  minutes = carry_out(samples.plan(1000)).places[0].earliest_arrival().value else panic("no ash")
+  minutes = study_blast(samples.plan(1000)).places[0].earliest_arrival().value else panic("no ash")
   expect 11.0 <= minutes <= 14.0
 }
 
 test "a month-long eruption's first ash takes only as long as the wind needs to bring it" {
-  plan = samples.plan(1000)
-  month = Plan { ..plan, eruption: Eruption { ..plan.eruption, duration_hours: 720.0 } }
-  arrival = carry_out(month).places[0].earliest_arrival()
+  month = Eruption { ..samples.source(), duration_hours: 720.0 }
+  arrival = carry_out(samples.plan(1000), month).places[0].earliest_arrival()
   expect not arrival.is_uncertain and 11.0 <= (arrival.value else panic("no ash")) <= 14.0
 }
 
 test "a seed repeats a study, and two runs of one date differ" {
   plan = Plan { ..samples.plan(200), profiles: samples.profiles("a,0,30,270") }
-  expect carry_out(plan) == carry_out(plan)
-  expect carry_out(plan) != carry_out(Plan { ..plan, seed: 2 })
-  expect Set.of(carry_out(plan).runs().map(run => run.landed)).size > 1
+  expect study_blast(plan) == study_blast(plan)
+  expect study_blast(plan) != study_blast(Plan { ..plan, seed: 2 })
+  expect Set.of(study_blast(plan).runs().map(run => run.landed)).size > 1
 }
 
 type Parcels = Int where 1 <= it <= 150
@@ -69,38 +70,45 @@ type Runs = Int where 1 <= it <= 5
 type Minutes = Int where 0 <= it <= 90
 type Grams = Int where 1 <= it <= 60_000
 
-// A small study in which parcels meet all three fates. Its map, of 4 by 4 cells, overhangs the
+// An eruption of stones and sand. All of it in one of `mixed_plan`'s cells would be 100 kg/m2,
+// divided by `lighter`.
+fn mixed_eruption(lighter: Int = 1) -> Eruption {
+  stones = Grain { diameter_mm: 2.0, density_kg_m3: 2000.0, percent: 50.0 }
+  Eruption {
+    ..samples.blast(),
+    mass_kg: F64(90_000_000_000 / lighter),
+    duration_hours: 0.5,
+    grains: [stones, Grain { ..stones, diameter_mm: 0.25 }],
+    horizontal_diffusion_m2_s: 20_000.0,
+  }
+}
+
+// A small study in which its parcels meet all three fates. Its map, of 4 by 4 cells, overhangs the
 // terrain, and its thresholds are unsorted and may be equal. Of its two cut roads, one passes the
 // vent, and the other is far from any ash.
 fn mixed_plan(seed: Int, parcels: Parcels, runs: Runs, minutes: Minutes, grams: [Grams]) -> Plan {
   map = map_size.map_over(samples.plain().grid, 30_000)
-  stones = Grain { diameter_mm: 2.0, density_kg_m3: 2000.0, percent: 50.0 }
   towns = "name,x_m,y_m\nVent,0,0\nEast,20000,0\nOuter,65000,0"
   roads = "name,x_m,y_m\nLong,-45000,0\nLong,65000,0\nBent,20000,0\nBent,20000,30000\nBent,0,30000"
   cut_roads = "Through,-60000,0\nThrough,90000,0\nRemote,-45000,65000\nRemote,-45000,90000"
   Plan {
-    eruption: Eruption {
-      ..samples.blast(),
-      duration_hours: 0.5,
-      grains: [stones, Grain { ..stones, diameter_mm: 0.25 }],
-      horizontal_diffusion_m2_s: 20_000.0,
-    },
-    terrain: Frozen.of(samples.plain()),
+    terrain: samples.plain(),
     profiles: samples.profiles("a,0,25,270\nb,0,20,90\nc,0,5,270\nc,5000,20,200"),
     places: places.parse_towns(towns, map) + places.parse_roads("{roads}\n{cut_roads}", map),
     map,
-    scale: Scale { mass: 90_000_000_000, parcels, cell_size: 30_000 },  // 100 kg/m2 in all
+    cell_size: 30_000,
     thresholds: grams.map(count => Threshold.units(count)),
     runs,
+    parcels,
     hours: F64(minutes) / 60.0,
     seed,
   }
 }
 
 // The slow and obvious run, which keeps every parcel's fate.
-fn model_fates(plan: Plan, run: Run) -> List<Fate> {
-  sky = Sky.new(plan.eruption, plan.terrain, plan.map, plan.profiles[run.profile], plan.hours)
-  List.filled_by(plan.scale.parcels, parcel => {
+fn model_fates(plan: Plan, source: Eruption, run: Run) -> List<Fate> {
+  sky = Sky.new(source, plan.terrain, plan.map, plan.profiles[run.profile], plan.hours)
+  List.filled_by(plan.parcels, parcel => {
     var rng = random.stream(run.seed, parcel)
     sky.release_and_fly(edit rng)
   })
@@ -115,6 +123,7 @@ fn model_doubt(fates: [Fate], is_cut: Bool) -> Int {
 fn expect_model_results(
   found: Exposure,
   plan: Plan,
+  source: Eruption,
   runs: [List<Fate>],
   cells: [Size],
   is_cut: Bool,
@@ -126,13 +135,13 @@ fn expect_model_results(
   reaches = List.filled_by(runs.size, at => landed[at] + model_doubt(runs[at], is_cut))
   fewest = landed.map(count => F64(count + 1) - (2.0 * F64(count + 1).sqrt()).ceil())
   most = reaches.map(reach => F64(reach + 2) + (2.0 * F64(reach + 1).sqrt()).ceil())
-  all_grams = F64(plan.scale.mass) / 900_000.0  // on a square meter, if it all fell in one cell
+  all_grams = source.mass_kg / 900_000.0  // on a square meter, if it all fell in one cell
 
   // A place that got no ash is judged by 1 kg/m2 too.
-  var is_all_clear = most.all(count => count <= F64(1000 * plan.scale.parcels) / all_grams)
+  var is_all_clear = most.all(count => count <= F64(1000 * plan.parcels) / all_grams)
   expect found.odds.tallies.map(tally => tally.threshold) == plan.thresholds
   for tally in found.odds.tallies {
-    limit = F64(tally.threshold.units * plan.scale.parcels) / all_grams
+    limit = F64(tally.threshold.units * plan.parcels) / all_grams
     surely = fewest.count(count => count > limit)
     over = landed.count(count => F64(count) > limit)
     maybe = most.count(count => count > limit)
@@ -142,7 +151,7 @@ fn expect_model_results(
   }
 
   (total, worst) = (landed.sum(), landed.max() else 0)
-  per_parcel = all_grams / 1000.0 / F64(plan.scale.parcels)
+  per_parcel = all_grams / 1000.0 / F64(plan.parcels)
   expect (found.mean_load().value else -1.0).is_near(F64(total) * per_parcel / F64(runs.size), 1e-9)
   expect (found.worst_load().value else -1.0).is_near(F64(worst) * per_parcel, 1e-9)
 
@@ -164,20 +173,20 @@ fn expect_model_results(
   }
 }
 
-fn expect_model_study(plan: Plan) -> Study {
-  found = carry_out(plan)
-  runs = found.runs().map(run => model_fates(plan, run))
+fn expect_model_study(plan: Plan, source: Eruption) -> Study {
+  found = carry_out(plan, source)
+  runs = found.runs().map(run => model_fates(plan, source, run))
   for at, run in found.runs() {
     expect run.airborne == runs[at].count(fate => fate is :airborne)
     expect run.off_map == runs[at].count(fate => fate is :off_map)
   }
 
   for cell in 0..16 {
-    expect_model_results(found.cells[cell], plan, runs, [cell], is_cut: false)
+    expect_model_results(found.cells[cell], plan, source, runs, [cell], is_cut: false)
   }
 
   for at, place in plan.places {
-    expect_model_results(found.places[at], plan, runs, place.cells, place.is_cut)
+    expect_model_results(found.places[at], plan, source, runs, place.cells, place.is_cut)
   }
 
   found
@@ -192,8 +201,7 @@ test "a study matches a slow model" (
 ) {
   // Only the lighter eruption has parcels that are small enough to clear a place of 1 kg/m2.
   plan = mixed_plan(seed, parcels, runs, minutes, grams)
-  mass = plan.scale.mass / each(1, 20)
-  _ = expect_model_study(Plan { ..plan, scale: Scale { ..plan.scale, mass } })
+  _ = expect_model_study(plan, mixed_eruption(lighter: each(1, 20)))
 }
 
 test "whatever the hours and thresholds, a firm load is near to what the usual hours give" (
@@ -204,9 +212,9 @@ test "whatever the hours and thresholds, a firm load is near to what the usual h
   grams: Grams,
 ) {
   plan = mixed_plan(seed, parcels, runs, minutes, [grams])
-  scale = Scale { ..plan.scale, mass: plan.scale.mass / each(1, 20) }
-  short = carry_out(Plan { ..plan, scale })
-  usual = carry_out(Plan { ..plan, scale, hours: 48.0 })
+  source = mixed_eruption(lighter: each(1, 20))
+  short = carry_out(plan, source)
+  usual = carry_out(Plan { ..plan, hours: 48.0 }, source)
   in_full = usual.cells + usual.places
   for at, cut_short in short.cells + short.places {
     for measure in [Measure.mean_load_kg_m2, :worst_load_kg_m2] {
@@ -232,8 +240,9 @@ test "no road is clear of a load that a wider map shows it getting" (
   plan = Plan { ..mixed_plan(seed, parcels, runs, 0, grams), hours: 48.0 }
   (narrow, wider) = (Grid { ..plan.map, columns: 2 }, Grid { ..plan.map, columns: 5 })
   road = "name,x_m,y_m\nA,-45000,65000\nA,{east}e3,65000\nA,{east}e3,-45000"
-  cut = carry_out(Plan { ..plan, map: narrow, places: places.parse_roads(road, narrow) })
-  whole = carry_out(Plan { ..plan, map: wider, places: places.parse_roads(road, wider) })
+  source = mixed_eruption()
+  cut = carry_out(Plan { ..plan, map: narrow, places: places.parse_roads(road, narrow) }, source)
+  whole = carry_out(Plan { ..plan, map: wider, places: places.parse_roads(road, wider) }, source)
   for at, tally in whole.places[0].odds.tallies {
     if tally.surely_over > 0 { expect cut.places[0].odds.tallies[at].status() != :clear }
   }
@@ -247,48 +256,51 @@ test "the first ash arrives as early everywhere, however long the eruption goes 
   duration_hours: Hours,
 ) {
   plan = Plan { ..mixed_plan(seed, parcels, runs, 0, [1000]), hours: 48.0 }
-  blast = carry_out(Plan { ..plan, eruption: Eruption { ..plan.eruption, duration_hours: 0.0 } })
-  long = carry_out(Plan { ..plan, eruption: Eruption { ..plan.eruption, duration_hours } })
+  blast = carry_out(plan, Eruption { ..mixed_eruption(), duration_hours: 0.0 })
+  long = carry_out(plan, Eruption { ..mixed_eruption(), duration_hours })
   expect (long.cells + long.places).map(exposure => exposure.earliest_arrival())
     == (blast.cells + blast.places).map(exposure => exposure.earliest_arrival())
 }
 
 test "a study with every fate and every status matches the slow model" {
-  found = expect_model_study(mixed_plan(1, 150, 5, 40, [40_000, 2000, 12_000]))
+  found = expect_model_study(mixed_plan(1, 150, 5, 40, [40_000, 2000, 12_000]), mixed_eruption())
   expect found.runs().any(run => run.airborne > 0) and found.runs().any(run => run.off_map > 0)
   statuses = found.places.flat_map(place => place.odds.tallies.map(tally => tally.status()))
   expect Set.of(statuses).size == 3
 }
 
-// How one of several eruptions differs from `mixed_plan`'s. Its mass is halved `halvings` times.
+// How one of several eruptions differs from `mixed_eruption`. Its mass is halved `halvings` times.
 data Variation { weight: Thousandths, halvings: Halvings, vent_km: VentKilometers }
 type Thousandths = Int where 1 <= it <= 1000
 type Halvings = Int where 0 <= it <= 8
 type VentKilometers = Int where -45 <= it <= 45
 type Variations = List<Variation> where 2 <= it.size <= 4
 
-fn varied(plan: Plan, variations: [Variation], weight_factor: Thousandths = 1) -> List<Plan> {
-  variations.map(variation => Plan {
-    ..plan,
-    eruption: Eruption {
-      ..plan.eruption,
-      weight: Weight.units(variation.weight * weight_factor),
-      vent_x_m: F64(variation.vent_km * 1000),
-    },
-    scale: Scale { ..plan.scale, mass: plan.scale.mass >> variation.halvings },
+fn varied(variations: [Variation], weight_factor: Thousandths = 1) -> List<Eruption> {
+  variations.map(variation => Eruption {
+    ..mixed_eruption(lighter: 1 << variation.halvings),
+    weight: Weight.units(variation.weight * weight_factor),
+    vent_x_m: F64(variation.vent_km * 1000),
   })
 }
 
 // One eruption at one place. `landed` and `reaches` have a count for each run.
 data Part { weight: Int, mass: i128, own: Exposure, landed: List<Int>, reaches: List<Int> }
 
-fn model_part(plan: Plan, own: Exposure, runs: [List<Fate>], cells: [Size], is_cut: Bool) -> Part {
+fn model_part(
+  source: Eruption,
+  own: Exposure,
+  runs: [List<Fate>],
+  cells: [Size],
+  is_cut: Bool,
+) -> Part {
   landed: List<Int> = runs.map(fates => {
     cells.map(cell => fates.count(fate => fate is :landed(at, _) and at == cell)).max() else 0
   })
 
   reaches = List.filled_by(runs.size, at => landed[at] + model_doubt(runs[at], is_cut))
-  Part { weight: plan.eruption.given_weight().units, mass: plan.scale.mass, own, landed, reaches }
+  mass = source.mass_kg.to_int() else panic("a mass is within its range")
+  Part { weight: source.given_weight().units, mass, own, landed, reaches }
 }
 
 // This and the next work out a place's combined figures by the rules in README.md.
@@ -359,22 +371,21 @@ test "a weighted study matches a slow model" (
   variations: Variations,
 ) {
   plan = mixed_plan(seed, parcels, runs, minutes, grams)
-  plans = varied(plan, variations)
+  sources = varied(variations)
   var reported = List<Study>()
-  found = weigh(plans, (_, own) => reported.push(own))
-  expect reported == plans.map(alone => carry_out(alone))
+  found = weigh(plan, sources, (_, own) => reported.push(own))
+  expect reported == sources.map(alone => carry_out(plan, alone))
   expect found.series == reported.flat_map(own => own.series)
   expect Set.of(reported.map(own => own.runs().map(run => run.profile))).size == 1
 
-  fates =
-    List.filled_by(plans.size, at => reported[at].runs().map(run => model_fates(plans[at], run)))
+  fates = found.series.map(own => own.runs.map(run => model_fates(plan, own.eruption, run)))
   exposures = reported.map(own => own.cells + own.places)
   for index, blended in found.cells + found.places {
     cells: List<Size> = if index < 16 { [index] } else { plan.places[index - 16].cells }
     is_cut = index >= 16 and plan.places[index - 16].is_cut
     parts = List.filled_by(
-      plans.size,
-      at => model_part(plans[at], exposures[at][index], fates[at], cells, is_cut),
+      sources.size,
+      at => model_part(sources[at], exposures[at][index], fates[at], cells, is_cut),
     )
     expect_model_chances(blended, plan, parts)
     expect_model_measures(blended, parts)
@@ -401,9 +412,10 @@ test "reordering the eruptions, or scaling their weights, changes nothing that's
   factor: Thousandths,
 ) {
   plan = mixed_plan(seed, parcels, runs, minutes, [1000, 10_000])
-  var others = varied(plan, variations, factor), rng = random.new(seed)
+  var others = varied(variations, factor), rng = random.new(seed)
   rng.shuffle(edit others)
-  expect shown(weigh(others, (_, _) => {})) == shown(weigh(varied(plan, variations), (_, _) => {}))
+  expect shown(weigh(plan, others, (_, _) => {}))
+    == shown(weigh(plan, varied(variations), (_, _) => {}))
 }
 
 test "weighing an eruption against itself gives its own chances and marks" (
@@ -415,9 +427,9 @@ test "weighing an eruption against itself gives its own chances and marks" (
   weight: Thousandths,
 ) {
   plan = mixed_plan(seed, parcels, runs, minutes, [1000, 10_000])
-  twins = varied(plan, [variation, Variation { ..variation, weight }])
-  alone = shown(carry_out(twins[0]))
-  for at, (chances, estimates) in shown(weigh(twins, (_, _) => {})) {
+  twins = varied([variation, Variation { ..variation, weight }])
+  alone = shown(carry_out(plan, twins[0]))
+  for at, (chances, estimates) in shown(weigh(plan, twins, (_, _) => {})) {
     expect chances == alone[at].0
     expect estimates.map(one => one.is_uncertain) == alone[at].1.map(one => one.is_uncertain)
   }

@@ -1,5 +1,6 @@
 // A study's main results and its caveats, for a person to read.
 import unicode
+import ./eruption { Eruption }
 import ./exposure { Estimate, Figures }
 import ./map_size
 import ./odds { Tally }
@@ -7,11 +8,10 @@ import ./places { Place }
 import ./study { Plan, Run, Series, Study }
 import ./tables { threshold_text }
 
-// There's a plan for each eruption.
-pub fn text(plans: [Plan], found: Study<any Figures>) -> Text {
-  notes = caveats(plans, found).map(note => "- {note}\n").join("")
-  table_of_places = if plans[0].places.is_empty() { "" } else { "{chances(plans[0], found)}\n" }
-  "{overview(plans, found)}\n{accounts(plans[0], found.series)}\n{table_of_places}{notes}"
+pub fn text(plan: Plan, found: Study<any Figures>) -> Text {
+  notes = caveats(plan, found).map(note => "- {note}\n").join("")
+  table_of_places = if plan.places.is_empty() { "" } else { "{chances(plan, found)}\n" }
+  "{overview(plan, found.series)}\n{accounts(plan, found.series)}\n{table_of_places}{notes}"
 }
 
 fn dates_used(series: [Series]) -> Size {
@@ -19,16 +19,15 @@ fn dates_used(series: [Series]) -> Size {
 }
 
 // Says how many eruptions, runs and parcels a study has.
-pub fn size_text(plans: [Plan]) -> Text {
-  eruptions = if plans.size > 1 { "{plans.size} eruptions, each with " } else { "" }
-  runs = plans[0].runs.with_noun("run", "runs")
-  "{eruptions}{runs} of {plans[0].scale.parcels.with_noun("parcel", "parcels")}"
+pub fn size_text(plan: Plan, series: [Series]) -> Text {
+  eruptions = if series.size > 1 { "{series.size} eruptions, each with " } else { "" }
+  runs = plan.runs.with_noun("run", "runs")
+  "{eruptions}{runs} of {plan.parcels.with_noun("parcel", "parcels")}"
 }
 
-fn overview(plans: [Plan], found: Study<any Figures>) -> Text {
-  plan = plans[0]
-  dates = "{dates_used(found.series)} of {plan.profiles.size.with_noun("date", "dates")}"
-  "{size_text(plans)}, on {dates}, with seed {plan.seed} and cells of {plan.scale.cell_size} m."
+fn overview(plan: Plan, series: [Series]) -> Text {
+  dates = "{dates_used(series)} of {plan.profiles.size.with_noun("date", "dates")}"
+  "{size_text(plan, series)}, on {dates}, with seed {plan.seed} and cells of {plan.cell_size} m."
 }
 
 // A line for each eruption, which accounts for all of its parcels.
@@ -46,7 +45,7 @@ fn accounts(plan: Plan, series: [Series]) -> Text {
 }
 
 fn account(plan: Plan, runs: [Run]) -> Text {
-  released = (plan.runs * plan.scale.parcels).with_commas()
+  released = (plan.runs * plan.parcels).with_commas()
   landed = runs.sum(run => run.landed).with_commas()
   airborne = runs.sum(run => run.airborne).with_commas()
   off_map = runs.sum(run => run.off_map).with_commas()
@@ -97,17 +96,17 @@ fn arrival_text(arrival: Estimate) -> Text {
   if arrival.is_uncertain { "uncertain, {time}" } else { time }
 }
 
-fn plume_top(plan: Plan) -> F64 {
-  plan.terrain.elevation(plan.eruption.vent()) + plan.eruption.plume_height_m
+fn plume_top(plan: Plan, source: Eruption) -> F64 {
+  plan.terrain.elevation(source.vent()) + source.plume_height_m
 }
 
-fn caveats(plans: [Plan], found: Study<any Figures>) -> List<Text> {
+fn caveats(plan: Plan, found: Study<any Figures>) -> List<Text> {
   tried = dates_used(found.series).with_noun("date", "dates")
   var notes: List<Text> = [
     "Clear means that no run was over the load. Weather unlike the {tried} tried still could.",
   ]
 
-  size = plans[0].scale.cell_size
+  size = plan.cell_size
   if size > map_size.max_fine_cell_size {
     notes.push("Cells of {size} m can hide a narrow plume, so a place may get more than is shown.")
   }
@@ -116,10 +115,10 @@ fn caveats(plans: [Plan], found: Study<any Figures>) -> List<Text> {
     notes.push("Uncertain means that too few parcels landed to tell. More --parcels will help.")
   }
 
-  heaviest = plans.max_by(plan => plan.scale.mass) else panic("a study has an eruption")
-  for threshold in heaviest.thresholds {
-    needed = heaviest.scale.parcels_to_clear(threshold)
-    if needed > heaviest.scale.parcels {
+  heaviest = found.series.max_by(own => own.eruption.mass_kg) else panic("a study has an eruption")
+  for threshold in plan.thresholds {
+    needed = plan.scale_for(heaviest.eruption).parcels_to_clear(threshold)
+    if needed > plan.parcels {
       load = threshold_text(threshold)
       notes.push("Nowhere can be clear of {load} kg/m2 without --parcels {needed}.")
     }
@@ -131,17 +130,18 @@ fn caveats(plans: [Plan], found: Study<any Figures>) -> List<Text> {
     notes.push("{runs} ended with ash in the air, which adds doubt. More --hours will let it land.")
   }
 
-  low = plans[0].profiles.count(profile => plans.any(plan => profile.top() < plume_top(plan)))
+  tops = found.series.map(own => plume_top(plan, own.eruption))
+  low = plan.profiles.count(profile => tops.any(top => profile.top() < top))
   if low > 0 {
     dates = low.with_noun("date", "dates")
     notes.push("On {dates} the winds stop below the plume's top. The highest is used above that.")
   }
 
-  if plans.size > 1 {
+  if found.series.size > 1 {
     notes.push("The chances are weighted, and assume that one of these eruptions happens.")
   }
 
-  if plans[0].places.any(place => place.is_cut) {
+  if plan.places.any(place => place.is_cut) {
     remedy = "which needs a wider terrain, not more --parcels"
     notes.push(
       "A cut road runs off the map. Any ash that leaves the map adds doubt to it, {remedy}."

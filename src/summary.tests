@@ -4,7 +4,7 @@ import ./odds { Odds }
 import ./samples
 
 test "the summary has the counts, the chances and the caveats" {
-  expect text([samples.plan(1000)], samples.results()) == """
+  expect text(samples.plan(1000), samples.results()) == """
     4 runs of 1,000 parcels, on 4 of 4 dates, with seed 1 and cells of 10000 m.
     4,000 released = 1,808 landed + 0 airborne + 2,192 off the map.
 
@@ -24,8 +24,8 @@ test "the summary has the counts, the chances and the caveats" {
 
 test "a study that's too small or too short says what it needs" {
   plan = Plan { ..samples.plan(100), hours: 0.01, profiles: samples.profiles("a,5000,12,270") }
-  found = study.carry_out(plan)
-  expect caveats([plan], found)[3..] == [
+  found = study.carry_out(plan, samples.source())
+  expect caveats(plan, found)[3..] == [
     "Nowhere can be clear of 1 kg/m2 without --parcels 400.",
     "4 runs ended with ash in the air, which adds doubt. More --hours will let it land.",
   ]
@@ -36,11 +36,11 @@ test "a study that's too small or too short says what it needs" {
 
 test "a study with no towns or roads has no table" {
   plan = Plan { ..samples.plan(10), places: [] }
-  expect text([plan], study.carry_out(plan)).lines()[3].starts_with("- Clear means")
+  expect text(plan, study.carry_out(plan, samples.source())).lines()[3].starts_with("- Clear means")
 }
 
 test "a firm chance is shown without a narrow range, and one airborne parcel is reported" {
-  expect text([samples.lopsided_plan()], samples.lopsided_results()).lines()[..6] == [
+  expect text(samples.lopsided_plan(), samples.lopsided_results()).lines()[..6] == [
     "21 runs of 1,000 parcels, on 4 of 4 dates, with seed 1 and cells of 10000 m.",
     "21,000 released = 1,300 landed + 1 airborne + 19,699 off the map.",
     "",
@@ -49,7 +49,7 @@ test "a firm chance is shown without a narrow range, and one airborne parcel is 
     "Downham                uncertain, 4.8-23.8%  clear     1 h 0 min",
   ]
 
-  expect caveats([samples.lopsided_plan()], samples.lopsided_results())
+  expect caveats(samples.lopsided_plan(), samples.lopsided_results())
     .has("1 run ended with ash in the air, which adds doubt. More --hours will let it land.")
 }
 
@@ -77,14 +77,14 @@ test "a chance is shown alone only if it could at most be double" (
 
 test "more parcels are advised only until there are enough" {
   parcels = each(399, 400)
-  notes = caveats([samples.plan(parcels)], samples.results())
+  notes = caveats(samples.plan(parcels), samples.results())
   expect notes.any(note => note.starts_with("Nowhere can be clear")) == (parcels == 399)
 }
 
 fn notes_with_cells(cell_size: CellSize, parcels: ParcelCount) -> List<Text> {
   plan = samples.plan(parcels)
   map = Grid { ..plan.map, cell_size: F64(cell_size) }
-  caveats([Plan { ..plan, map, scale: Scale { ..plan.scale, cell_size } }], samples.results())
+  caveats(Plan { ..plan, map, cell_size }, samples.results())
 }
 
 test "all cells of over 2,000 m get a warning, and nothing else speaks of cells" (
@@ -100,12 +100,12 @@ test "all cells of over 2,000 m get a warning, and nothing else speaks of cells"
 
 test "the plume's top is measured from the vent's height, to see if the winds reach it" {
   profiles = samples.profiles("a,5999,12,270\nb,6000,12,270")
-  plan = Plan { ..samples.plan(1000), terrain: Frozen.of(samples.ground(_ => 1000)), profiles }
-  expect caveats([plan], samples.results()).last()?.starts_with("On 1 date the winds stop") == true
+  plan = Plan { ..samples.plan(1000), terrain: samples.ground(_ => 1000), profiles }
+  expect caveats(plan, samples.results()).last()?.starts_with("On 1 date the winds stop") == true
 }
 
 test "a weighted summary has a line for each eruption, and goes by the combined figures" {
-  expect text(samples.weighted_plans(), samples.weighted_results()) == """
+  expect text(samples.plan(1000), samples.weighted_results()) == """
     2 eruptions, each with 4 runs of 1,000 parcels, on 4 of 4 dates, with seed 1 and cells of 10000 m.
     rare (25.0%): 4,000 released = 1,808 landed + 0 airborne + 2,192 off the map.
     Usual (75.0%): 4,000 released = 0 landed + 0 airborne + 4,000 off the map.
@@ -127,16 +127,17 @@ test "a weighted summary has a line for each eruption, and goes by the combined 
 
 test "the notes go by the heaviest eruption, and by the highest top rather than the tallest plume" {
   // The first is the heavier and the taller, but the second's vent is on a mountain.
-  var plans = samples.weighted_plans().map(plan => Plan {
-    ..plan,
-    terrain: Frozen.of(samples.ground(east => if east < 20 { 0 } else { 2000 })),
+  plan = Plan {
+    ..samples.plan(1000),
+    terrain: samples.ground(east => if east < 20 { 0 } else { 2000 }),
     profiles: samples.profiles("a,6500,12,270\nb,7000,12,270"),
-  })
+  }
 
-  plans[0].scale.mass *= 3
-  plans[0].eruption.plume_height_m = 6000.0
-  if each(false, true) { plans.reverse() }
-  expect caveats(plans, samples.weighted_results())[3..5] == [
+  var found = samples.weighted_results()
+  found.series[0].eruption.mass_kg *= 3.0
+  found.series[0].eruption.plume_height_m = 6000.0
+  if each(false, true) { found.series.reverse() }
+  expect caveats(plan, found)[3..5] == [
     "Nowhere can be clear of 1 kg/m2 without --parcels 1200.",
     "On 1 date the winds stop below the plume's top. The highest is used above that.",
   ]

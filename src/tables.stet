@@ -74,7 +74,7 @@ pub fn runs(plan: Plan, series: [Series]) -> Text {
       var row: List<Text> = [
         "{index + 1}",
         plan.profiles[run.profile].date,
-        "{plan.scale.parcels}",
+        "{plan.parcels}",
         "{run.landed}",
         "{run.airborne}",
         "{run.off_map}",
