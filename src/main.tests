@@ -1,38 +1,34 @@
 // These tests run the real main on a simulated machine.
 import server/scenarios { CommandResult, check_all_or_nothing, read_file, run_command, write_file }
-
-const eruption_json = """
-  \{
-    "vent_x_m": 15000, "vent_y_m": 5000, "mass_kg": 1e9, "plume_height_m": 3000, "duration_hours": 1,
-    "grains": [\{"diameter_mm": 0.5, "density_kg_m3": 2000, "percent": 100}]
-  }
-  """
-
-const terrain_asc = "ncols 4\nnrows 1\nxllcorner 0\nyllcorner 0\ncellsize 10000\n0 500 0 0\n"
-const winds_header = "date,height_m,speed_m_s,from_degrees\n"
-const winds_csv = "{winds_header}west,9000,12,270\neast,9000,12,90\n"
-
-const files = "--eruption e.json --terrain t.asc --winds w.csv --towns towns.csv"
-const small = "{files} --cell 10000 --parcels 200"
-
-fn with_tool(scene: fn()) {
-  scenarios.run(
-    main,
-    autostart: false,
-    files: [
-      ("e.json", eruption_json),
-      ("t.asc", terrain_asc),
-      ("w.csv", winds_csv),
-      ("towns.csv", "name,x_m,y_m\nEastby,25000,5000\n"),
-      ("roads.csv", "name,x_m,y_m\nCoast,5000,5000\nCoast,35000,5000\n"),
-    ],
-    scene,
-  )
+import ./command/inputs {
+  Ground, Source, level_ground, winds_csv, write_eruption, write_roads, write_terrain, write_towns,
+  write_winds,
 }
 
-test "a study saves its tables and maps, and prints its summary" with scenarios {
+const files = "--eruption e.json --terrain t.asc --winds w.csv --towns towns.csv"
+const quick = "{files} --cell 10000 --parcels 200"
+
+// An hour's eruption on a coast of 40 by 10 km.
+const coastal = Source { vent: (15_000, 5000), mass: 1e9, height: 3000, grains: [(0.5, 2000)] }
+const coast = Ground { rows: [[0, 500, 0, 0]], cell_size: 10_000 }
+const coast_winds = "west,9000,12,270\neast,9000,12,90"
+
+fn with_coast(scene: fn()) {
   with_tool(() => {
-    result = run_command("{small} --roads roads.csv --out o")
+    write_eruption(coastal)
+    write_terrain(coast)
+    write_winds(coast_winds)
+    write_towns("Eastby,25000,5000")
+    write_roads("Coast,5000,5000\nCoast,35000,5000")
+    scene()
+  })
+}
+
+fn with_tool(scene: fn()) { scenarios.run(main, autostart: false, scene) }
+
+test "a study saves its tables and maps, and prints its summary" with scenarios {
+  with_coast(() => {
+    result = run_command("{quick} --roads roads.csv --out o")
     expect result == CommandResult { stdout: read_file("o/summary.txt") else "no summary" }
     expect result.stdout.starts_with("2 runs of 200 parcels, on 2 of 2 dates")
     expect read_file("o/odds.csv")?.lines().filter(line => line.contains(",1,"))
@@ -53,23 +49,21 @@ fn run_rows(options: Str, out: Str = "o") -> List<Text> {
 }
 
 test "--seed chooses the dates and the turbulence, and is 1 if it's left out" with scenarios {
-  with_tool(() => {
-    expect run_rows("{small} --seed 1", "first") == run_rows(small, "usual")
+  with_coast(() => {
+    expect run_rows("{quick} --seed 1", "first") == run_rows(quick, "usual")
 
     // With one date, only the parcels' own random numbers are left to differ.
-    write_file("w.csv", "{winds_header}west,9000,30,270\n")
-    expect run_rows("{small} --seed 1", "one") != run_rows("{small} --seed -7", "other")
+    write_winds("west,9000,30,270")
+    expect run_rows("{quick} --seed 1", "one") != run_rows("{quick} --seed -7", "other")
     expect read_file("other/summary.txt")?.contains("with seed -7 ") == true
 
     // With no wind, every parcel lands, so only the dates are left to differ.
-    write_file("w.csv", calm_dates(20))
-    expect run_rows("{small} --runs 3", "calm") != run_rows("{small} --runs 3 --seed 2", "calm2")
+    write_winds(calm_dates(20))
+    expect run_rows("{quick} --runs 3", "calm") != run_rows("{quick} --runs 3 --seed 2", "calm2")
   })
 }
 
-fn calm_dates(count: Size) -> Text {
-  "{winds_header}{List.filled_by(count, day => "{day},9000,0,0\n").join("")}"
-}
+fn calm_dates(count: Size) -> Text { List.filled_by(count, day => "{day},9000,0,0").join("\n") }
 
 test "--runs sets the number of runs, even to more or fewer than the dates" with scenarios {
   (runs, overview) = each(
@@ -77,29 +71,29 @@ test "--runs sets the number of runs, even to more or fewer than the dates" with
     (5, "5 runs of 200 parcels, on 2 of 2 dates"),
   )
 
-  with_tool(() => {
-    expect run_rows("{small} --runs {runs}").size == runs
+  with_coast(() => {
+    expect run_rows("{quick} --runs {runs}").size == runs
     expect read_file("o/summary.txt")?.starts_with(overview) == true
   })
 }
 
 test "--hours counts from the end of the eruption" with scenarios {
-  with_tool(() => {
+  with_coast(() => {
     // The eruption lasts an hour, and its ash takes about a quarter of an hour to fall.
-    write_file("w.csv", calm_dates(1))
-    expect run_rows("{small} --hours 0.5", "long") == ["1,0,200,200,0,0"]
+    write_winds(calm_dates(1))
+    expect run_rows("{quick} --hours 0.5", "long") == ["1,0,200,200,0,0"]
 
-    airborne = run_rows("{small} --hours 0", "short")[0].split(',').get(4)?.to_int() else -1
+    airborne = run_rows("{quick} --hours 0", "short")[0].split(',').get(4)?.to_int() else -1
     expect 25 <= airborne <= 75
   })
 }
 
 test "--hours is 48 if it's left out" with scenarios {
-  with_tool(() => {
+  with_coast(() => {
     // Some of this dust lands in each hour around the 48th.
-    write_file("e.json", eruption_json.replace("0.5,", "0.025,"))
-    write_file("t.asc", "ncols 1\nnrows 1\nxllcenter 0\nyllcenter 0\ncellsize 1000000\n0\n")
-    write_file("w.csv", calm_dates(1))
+    write_eruption(Source { ..coastal, grains: [(0.025, 2000)] })
+    write_terrain(Ground { rows: [[0]], cell_size: 1_000_000, west: -5e5, south: -5e5 })
+    write_winds(calm_dates(1))
     dust = "{files} --cell 1000000 --parcels 500"
     usual = run_rows(dust)
     for hours in [47, 48, 49] {
@@ -109,10 +103,10 @@ test "--hours is 48 if it's left out" with scenarios {
 }
 
 test "each row of runs.csv has the date whose wind that run met" with scenarios {
-  with_tool(() => {
+  with_coast(() => {
     // In whatever order these are dealt, two rounds of them aren't in sorted order.
-    write_file("w.csv", "{winds_header}calm,9000,0,0\ngale,9000,100,0\n")
-    rows = run_rows("{small} --runs 4").map(row => row.split(',').list())
+    write_winds("calm,9000,0,0\ngale,9000,100,0")
+    rows = run_rows("{quick} --runs 4").map(row => row.split(',').list())
     expect rows.map(row => row[0]) == ["1", "2", "3", "4"]
     expect rows.count(row => row[1] == "calm") == 2
     for row in rows {
@@ -125,55 +119,57 @@ test "each row of runs.csv has the date whose wind that run met" with scenarios 
 const overhanging = "{files} --cell 30000 --parcels 200"
 
 test "ash that lands past the terrain's edge, but within the map's, is on the map" with scenarios {
-  with_tool(() => {
+  with_coast(() => {
     // This wind carries most of the ash 5 to 20 km north, and the terrain ends after 5.
-    write_file("w.csv", "{winds_header}south,9000,15,180\n")
+    write_winds("south,9000,15,180")
     expect run_rows(overhanging) == ["1,south,200,200,0,0"]
   })
 }
 
 test "places may be anywhere on the map, but the vent has to be on the terrain" with scenarios {
-  with_tool(() => {
-    write_file("towns.csv", "name,x_m,y_m\nOuter,59999,29999\n")
-    write_file("roads.csv", "name,x_m,y_m\nSpur,5000,5000\nSpur,5000,29999\n")
+  with_coast(() => {
+    write_towns("Outer,59999,29999")
+    write_roads("Spur,5000,5000\nSpur,5000,29999")
     expect run_command("{overhanging} --roads roads.csv --out o").exit_code == 0
 
-    write_file("towns.csv", "name,x_m,y_m\nOuter,60000,29999\n")
+    write_towns("Outer,60000,29999")
     expect run_command("{overhanging} --out p").stderr.contains("Outer is off the map")
 
-    write_file("e.json", eruption_json.replace("15000", "45000"))
+    write_eruption(Source { ..coastal, vent: (45_000, 5000) })
     expect run_command("{overhanging} --out p").stderr.contains("the vent is outside the terrain")
   })
 }
 
 test "a town isn't clear while ash beyond the map's edge is on its way back" with scenarios {
-  with_tool(() => {
+  with_coast(() => {
     // The upper wind takes the ash off the map's west edge, and the lower one returns it.
-    blast = eruption_json.replace(`"duration_hours": 1`, `"duration_hours": 0, "suzuki": 30`)
-    write_file("e.json", blast)
-    write_file("w.csv", "{winds_header}a,1500,60,270\na,1600,60,90\n")
-    write_file("towns.csv", "name,x_m,y_m\nHome,15000,5000\n")
+    write_eruption(Source { ..coastal, hours: 0.0, suzuki: 30 })
+    write_winds("a,1500,60,270\na,1600,60,90")
+    write_towns("Home,15000,5000")
     for (hours, status) in [("48", "exposed"), ("0.1", "uncertain")] {
-      _ = run_command("{small} --hours {hours} --out o{hours}")
+      _ = run_command("{quick} --hours {hours} --out o{hours}")
       expect read_file("o{hours}/odds.csv")?.contains("town,Home,1,{status},") == true
     }
   })
 }
 
 test "a town isn't clear while turbulence may bring ash back from beyond the edge" with scenarios {
-  with_tool(() => {
+  with_coast(() => {
     // The low wind takes the ash off the map's east edge, and some mixes up into one that returns
     // it.
-    write_file(
-      "e.json",
-      """
-        \{"vent_x_m": 39900, "vent_y_m": 5000, "mass_kg": 1e11, "plume_height_m": 1000, "suzuki": 100,
-        "duration_hours": 0, "horizontal_diffusion_m2_s": 100, "vertical_diffusion_m2_s": 200,
-        "grains": [\{"diameter_mm": 0.08, "density_kg_m3": 2000, "percent": 100}]}
-        """,
-    )
-    write_file("w.csv", "{winds_header}a,1800,6,270\na,1900,30,90\n")
-    write_file("towns.csv", "name,x_m,y_m\nHome,35000,5000\n")
+    write_eruption(Source {
+      vent: (39_900, 5000),
+      mass: 1e11,
+      height: 1000,
+      hours: 0.0,
+      grains: [(0.08, 2000)],
+      suzuki: 100,
+      horizontal_diffusion: 100,
+      vertical_diffusion: 200,
+    })
+
+    write_winds("a,1800,6,270\na,1900,30,90")
+    write_towns("Home,35000,5000")
     options = "{files} --cell 10000 --parcels 6000 --threshold 5"
     for (hours, status) in [("48", "exposed"), ("0.05", "uncertain")] {
       expect run_command("{options} --hours {hours} --out o{hours}").exit_code == 0
@@ -183,36 +179,37 @@ test "a town isn't clear while turbulence may bring ash back from beyond the edg
 }
 
 test "a hole in the terrain, at the vent or at a town, doesn't clear the town" with scenarios {
-  header = "ncols 5\nnrows 3\nxllcorner 0\nyllcorner -10000\ncellsize 10000\nNODATA_value -9999\n"
-  plateau = "3000 3000 3000 3000 3000\n"
-  holed = each("3000 -9999 3000 3000 3000\n", "3000 3000 3000 -9999 3000\n")
-  with_tool(() => {
-    write_file("t.asc", "{header}{plateau}{holed}{plateau}")
-    write_file("w.csv", "{winds_header}west,9000,24,270\n")
-    write_file("towns.csv", "name,x_m,y_m\nHighby,35000,5000\n")
-    expect run_command("{small} --out o").exit_code == 0
+  hole = each(1, 3)
+  with_coast(() => {
+    var ground = Ground { ..level_ground(5, 3, 3000), cell_size: 10_000, south: -10_000.0 }
+    ground.rows[1][hole] = -9999
+    write_terrain(ground)
+    write_winds("west,9000,24,270")
+    write_towns("Highby,35000,5000")
+    expect run_command("{quick} --out o").exit_code == 0
     expect read_file("o/odds.csv")?.lines().get(1) == "town,Highby,1,exposed,100.0,100.0,100.0"
   })
 }
 
 // A small blast of fine sand with no turbulence, from 1,300 m along a strip of 16 by 3 km.
-const puff_json = """
-  \{
-    "vent_x_m": 1300, "vent_y_m": 1500, "mass_kg": 2e8, "plume_height_m": 1000, "duration_hours": 0,
-    "horizontal_diffusion_m2_s": 0, "vertical_diffusion_m2_s": 0,
-    "grains": [\{"diameter_mm": 0.25, "density_kg_m3": 1900, "percent": 100}]
-  }
-  """
+const puff = Source {
+  vent: (1300, 1500),
+  mass: 2e8,
+  height: 1000,
+  hours: 0.0,
+  grains: [(0.25, 1900)],
+  horizontal_diffusion: 0,
+  vertical_diffusion: 0,
+}
 
 // Writes the files for that blast in a west wind. The strip's ground is at 800 m, except for some
 // of its kilometers.
 fn write_puff(towns: Str, kilometers: [Size] = [], elevation: Int = 800) {
-  row = List.filled_by(16, at => "{if kilometers.has(at) { elevation } else { 800 }} ").join("")
-  header = "ncols 16\nnrows 3\nxllcorner 0\nyllcorner 0\ncellsize 1000\nNODATA_value -9999\n"
-  write_file("e.json", puff_json)
-  write_file("t.asc", "{header}{"{row}\n".repeat(3)}")
-  write_file("w.csv", "{winds_header}a,5000,10,270\n")
-  write_file("towns.csv", "name,x_m,y_m\n{towns}\n")
+  row: List<Int> = List.filled_by(16, at => if kilometers.has(at) { elevation } else { 800 })
+  write_eruption(puff)
+  write_terrain(Ground { rows: List.filled(3, row) })
+  write_winds("a,5000,10,270")
+  write_towns(towns)
 }
 
 test "a town in a valley gets ash, and the far rim doesn't get its share" with scenarios {
@@ -263,9 +260,8 @@ test "a town gets ash at the foot of high ground that was clipped off" with scen
 // The same blast in the middle of a plateau that's 600 km across.
 fn write_wide_puff() {
   write_puff("Dale,306500,301000")
-  write_file("e.json", puff_json.replace("1300", "301300").replace("1500", "301000"))
-  header = "ncols 6\nnrows 6\nxllcorner 0\nyllcorner 0\ncellsize 100000\nNODATA_value -9999\n"
-  write_file("t.asc", "{header}{"800 800 800 800 800 800\n".repeat(6)}")
+  write_eruption(Source { ..puff, vent: (301_300, 301_000) })
+  write_terrain(Ground { ..level_ground(6, 6, 800), cell_size: 100_000 })
 }
 
 test "a wide terrain's usual cells don't hide the plume" with scenarios {
@@ -334,7 +330,7 @@ test "a town isn't told that no ash comes, when there are too few parcels to tel
 test "a load isn't firm while most of the ash is still falling" with scenarios {
   with_tool(() => {
     write_puff("Dale,6500,1500")
-    write_file("e.json", puff_json.replace(`"duration_hours": 0`, `"duration_hours": 0.15`))
+    write_eruption(Source { ..puff, hours: 0.15 })
     expect run_command("{files} --out o --cell 1000 --hours 0").stdout.lines()[1..] == [
       "100,000 released = 19,795 landed + 80,205 airborne + 0 off the map.",
       "",
@@ -363,8 +359,8 @@ test "a load isn't firm while most of the ash is still falling" with scenarios {
 test "the summary shows how high a firm chance's range goes, if that's far" with scenarios {
   with_tool(() => {
     write_puff("Dale,6500,1500\nBrow,8500,1500")
-    winds = List.filled_by(20, at => "d{at + 1},5000,{[10, 12, 12].get(at) else 2},270\n")
-    write_file("w.csv", "{winds_header}{winds.join("")}")
+    winds = List.filled_by(20, at => "d{at + 1},5000,{[10, 12, 12].get(at) else 2},270")
+    write_winds(winds.join("\n"))
     options = "--cell 1000 --parcels 1000 --threshold 25"
     expect run_command("{files} --out o {options}").stdout.lines()[3..] == [
       "Chance of a load over  25 kg/m2           Earliest ash",
@@ -379,8 +375,8 @@ test "the summary shows how high a firm chance's range goes, if that's far" with
 }
 
 test "thresholds are sorted, and each is used once" with scenarios {
-  with_tool(() => {
-    _ = run_command("{small} --threshold 20 --threshold 0.5 --threshold 20.0 --out o")
+  with_coast(() => {
+    _ = run_command("{quick} --threshold 20 --threshold 0.5 --threshold 20.0 --out o")
     rows = (read_file("o/odds.csv") else "").lines()[1..]
     expect rows.map(row => row.split(',').get(2) else "") == ["0.5", "20"]
   })
@@ -388,15 +384,19 @@ test "thresholds are sorted, and each is used once" with scenarios {
 
 test "bad input is refused before anything is saved" with scenarios {
   (name, text, reason) = each(
-    ("t.asc", "{terrain_asc}7", "expected 4 elevations, but found 5"),
-    ("w.csv", "{winds_csv}a,1,2,400", "from_degrees: must be 0 to 360, on line 4"),
+    ("t.asc", "{coast.asc()}7", "expected 4 elevations, but found 5"),
+    ("w.csv", winds_csv("{coast_winds}\na,1,2,400"), "from_degrees: must be 0 to 360, on line 4"),
     ("towns.csv", "name,x_m,y_m\nFar,0,-1", "Far is off the map at 0, -1"),
-    ("e.json", eruption_json.replace("15000", "40000"), "the vent is outside the terrain"),
+    (
+      "e.json",
+      Source { ..coastal, vent: (40_000, 5000) }.json(),
+      "the vent is outside the terrain",
+    ),
   )
 
-  with_tool(() => {
+  with_coast(() => {
     write_file(name, text)
-    expect run_command("{small} --out o")
+    expect run_command("{quick} --out o")
       == CommandResult { exit_code: 2, stderr: "ashfall: {name}: {reason}\n" }
     expect read_file("o/summary.txt") is none
   })
@@ -413,74 +413,54 @@ test "a bad option is refused, and named" with scenarios {
     ("--roads missing.csv", "missing.csv: no such file"),
   )
 
-  with_tool(() => {
+  with_coast(() => {
     result = run_command("{files} --out o {option}")
     expect result.exit_code == 2 and result.stdout == "" and result.stderr.contains(named)
   })
 }
 
 test "results never replace earlier ones, or an input" with scenarios {
-  with_tool(() => {
-    expect run_command("{small} --out o").exit_code == 0
+  with_coast(() => {
+    expect run_command("{quick} --out o").exit_code == 0
     before = read_file("o/summary.txt")
-    expect run_command("{small} --seed 2 --out {each("o", "t.asc", ".")}").exit_code == 3
-    expect read_file("o/summary.txt") == before and read_file("t.asc") == terrain_asc
+    expect run_command("{quick} --seed 2 --out {each("o", "t.asc", ".")}").exit_code == 3
+    expect read_file("o/summary.txt") == before and read_file("t.asc") == coast.asc()
   })
 }
 
 test "whatever fails, the results are all there or not there at all" with scenarios {
   set_time_limit(120s)
-  with_tool(() => check_all_or_nothing("{files} --cell 10000 --parcels 2 --threshold 1 --out o"))
+  with_coast(() => check_all_or_nothing("{files} --cell 10000 --parcels 2 --threshold 1 --out o"))
 }
 
-// An eruption of coarse sand on a plateau. `label` has the fields for its name and weight.
-data Sand {
-  label: Text,
-  mass: F64 = 2e7,
-  height: Int = 800,
-  vent: (Int, Int) = (6500, 4500),
-  hours: F64 = 1.0,
+// Two eruptions of coarse sand on a plateau of 20 by 9 km.
+const small = Source {
+  name: "small",
+  weight: 3.0,
+  vent: (6500, 4500),
+  mass: 2e7,
+  height: 800,
+  grains: [(0.5, 1600)],
+  horizontal_diffusion: 100,
+  vertical_diffusion: 0,
 }
 
-fn label(name: Str, weight: Str) -> Text { "\"name\": \"{name}\", \"weight\": {weight}," }
+const large = Source { ..small, name: "large", weight: 1.0, mass: 4e8, height: 2500 }
 
-fn large_sand(weight: Str) -> Sand {
-  Sand { label: label("large", weight), mass: 4e8, height: 2500 }
-}
-
-fn write_sand(file: Str, sand: Sand) {
-  write_file(file, """
-    \{{sand.label} "vent_x_m": {sand.vent.0}, "vent_y_m": {sand.vent.1}, "mass_kg": {sand.mass},
-    "plume_height_m": {sand.height}, "duration_hours": {sand.hours},
-    "horizontal_diffusion_m2_s": 100, "vertical_diffusion_m2_s": 0,
-    "grains": [\{"diameter_mm": 0.5, "density_kg_m3": 1600, "percent": 100}]}
-    """)
-}
-
-const plateau_towns =
-  "name,x_m,y_m\nMill,8500,4500\nDale,14500,4500\nWest,2500,4500\nMoor,18500,8500\n"
+const plateau_towns = "Mill,8500,4500\nDale,14500,4500\nWest,2500,4500\nMoor,18500,8500"
 
 const on_plateau = "--terrain t.asc --winds w.csv --towns towns.csv --cell 1000"
 const two_loads = "{on_plateau} --threshold 1 --threshold 10"
 const pair = "--eruption small.json --eruption large.json"
 
-fn write_level_ground(columns: Size, rows: Size, elevation: Int, west: F64 = 0.0) {
-  header = "ncols {columns}\nnrows {rows}\nxllcorner {west}\nyllcorner 0\ncellsize 1000\n"
-  row = "{elevation} ".repeat(columns)
-  write_file("t.asc", "{header}NODATA_value -9999\n{"{row}\n".repeat(rows)}")
-}
-
 fn with_plateau(scene: fn()) {
   with_tool(() => {
-    write_level_ground(20, 9, 800)
-    write_file(
-      "w.csv",
-      "{winds_header}jan,5000,10,270\napr,5000,7,270\njul,5000,5,90\noct,5000,12,270\n",
-    )
-    write_file("towns.csv", plateau_towns)
-    write_file("roads.csv", "name,x_m,y_m\nPass,7500,1500\nPass,7500,7500\n")
-    write_sand("small.json", Sand { label: label("small", "3") })
-    write_sand("large.json", large_sand("1"))
+    write_terrain(level_ground(20, 9, 800))
+    write_winds("jan,5000,10,270\napr,5000,7,270\njul,5000,5,90\noct,5000,12,270")
+    write_towns(plateau_towns)
+    write_roads("Pass,7500,1500\nPass,7500,7500")
+    write_eruption(small, "small.json")
+    write_eruption(large, "large.json")
     scene()
   })
 }
@@ -511,8 +491,8 @@ test "two eruptions are weighed by their shares" with scenarios {
 
 test "the order and the scale of the weights change only the order of the lines" with scenarios {
   with_plateau(() => {
-    write_sand("small.json", Sand { label: label("small", "0.3") })
-    write_sand("large.json", large_sand("0.1"))
+    write_eruption(Source { ..small, weight: 0.3 }, "small.json")
+    write_eruption(Source { ..large, weight: 0.1 }, "large.json")
     swapped = "--eruption large.json --eruption small.json"
     expect run_command("{swapped} {two_loads} --roads roads.csv --parcels 4000 --out o")
       == CommandResult {
@@ -538,8 +518,8 @@ test "the order and the scale of the weights change only the order of the lines"
 
 test "a town isn't clear of an eruption that has a millionth of the weight" with scenarios {
   with_plateau(() => {
-    write_sand("small.json", Sand { label: label("small", "1000") })
-    write_sand("large.json", large_sand("0.001"))
+    write_eruption(Source { ..small, weight: 1000.0 }, "small.json")
+    write_eruption(Source { ..large, weight: 0.001 }, "large.json")
     expect run_command("{pair} {two_loads} --parcels 4000 --out o") == CommandResult {
       stdout: """
         2 eruptions, each with 4 runs of 4,000 parcels, on 4 of 4 dates, with seed 1 and cells of 1000 m.
@@ -562,9 +542,9 @@ test "a town isn't clear of an eruption that has a millionth of the weight" with
 
 test "a rare eruption's heavy parcels add doubt by its share" with scenarios {
   with_plateau(() => {
-    write_sand("small.json", Sand { label: label("small", "0.9"), vent: (6500, 1500) })
-    write_sand("large.json", Sand { label: label("huge", "0.1"), mass: 4e9, height: 4000 })
-    write_file("towns.csv", "{plateau_towns}Ford,8500,1500\nEdge,8500,2500\n")
+    write_eruption(Source { ..small, weight: 0.9, vent: (6500, 1500) }, "small.json")
+    write_eruption(Source { ..large.named("huge", 0.1), mass: 4e9, height: 4000 }, "large.json")
+    write_towns("{plateau_towns}\nFord,8500,1500\nEdge,8500,2500")
     expect run_command("{pair} {two_loads} --parcels 1000 --out o") == CommandResult {
       stdout: """
         2 eruptions, each with 4 runs of 1,000 parcels, on 4 of 4 dates, with seed 1 and cells of 1000 m.
@@ -594,14 +574,11 @@ const trio = "--eruption small.json --eruption East_flank-2.json --eruption larg
 const cut_short = "{on_plateau} --threshold 10 --hours 0.05 --runs 3 --seed 7"
 
 fn write_trio() {
-  write_sand("small.json", Sand { label: label("small", "4") })
-  flank = Sand { label: label("East_flank-2", "2"), vent: (12_500, 4500), hours: 0.1 }
-  write_sand("East_flank-2.json", flank)
-  write_sand("large.json", Sand { ..large_sand("1"), hours: 2.0 })
-  write_file(
-    "w.csv",
-    "{winds_header}jan,3000,10,270\napr,1000,7,270\njul,5000,5,90\noct,3300,12,270\n",
-  )
+  write_eruption(Source { ..small, weight: 4.0 }, "small.json")
+  flank = Source { ..small.named("East_flank-2", 2.0), vent: (12_500, 4500), hours: 0.1 }
+  write_eruption(flank, "East_flank-2.json")
+  write_eruption(Source { ..large, hours: 2.0 }, "large.json")
+  write_winds("jan,3000,10,270\napr,1000,7,270\njul,5000,5,90\noct,3300,12,270")
 }
 
 test "three eruptions that are cut short have their mean and worst loads judged apart"
@@ -682,11 +659,8 @@ test "a lone eruption's name and weight change nothing" with scenarios {
         """,
     }
 
-    write_sand("large.json", Sand {
-      ..large_sand("1"),
-      label: each("", `"name": "a",`, `"weight": 7,`),
-    })
-
+    (name, weight): (Text?, F64?) = each((none, none), ("a", none), (none, 7.0))
+    write_eruption(Source { ..large, name, weight }, "large.json")
     expect run_command("{lone} --out p").exit_code == 0
     expect results_in("o", [1, 10]) == results_in("p", [1, 10])
     expect read_file("o/large/summary.txt") is none
@@ -694,16 +668,16 @@ test "a lone eruption's name and weight change nothing" with scenarios {
 }
 
 test "an eruption that can't be weighed is refused, whether it's first or last" with scenarios {
-  (sand, reason) = each(
-    (Sand { label: `"name": "small",` }, "each of several eruptions needs a weight"),
-    (Sand { label: `"weight": 3,` }, "each of several eruptions needs a name"),
-    (Sand { label: label("small", "0") }, `"weight": must be 0.001 to 1000`),
-    (Sand { label: label("small", "3"), vent: (20_000, 0) }, "the vent is outside the terrain"),
+  (source, reason) = each(
+    (Source { ..small, weight: none }, "each of several eruptions needs a weight"),
+    (Source { ..small, name: none }, "each of several eruptions needs a name"),
+    (Source { ..small, weight: 0.0 }, `"weight": must be 0.001 to 1000`),
+    (Source { ..small, vent: (20_000, 0) }, "the vent is outside the terrain"),
   )
 
   eruptions = each(pair, "--eruption large.json --eruption small.json")
   with_plateau(() => {
-    write_sand("small.json", sand)
+    write_eruption(source, "small.json")
     expect run_command("{eruptions} {on_plateau} --parcels 100 --out o")
       == CommandResult { exit_code: 2, stderr: "ashfall: small.json: {reason}\n" }
     expect read_file("o/summary.txt") is none
@@ -713,7 +687,7 @@ test "an eruption that can't be weighed is refused, whether it's first or last" 
 test "a name that's repeated in any case is the later file's fault" with scenarios {
   name = each("small", "Small")
   with_plateau(() => {
-    write_sand("third.json", Sand { label: label(name, "1") })
+    write_eruption(small.named(name, 1.0), "third.json")
     expect run_command("{pair} --eruption third.json {on_plateau} --out o") == CommandResult {
       exit_code: 2,
       stderr: "ashfall: third.json: an earlier eruption has the name {name} too, ignoring case\n",
@@ -723,9 +697,7 @@ test "a name that's repeated in any case is the later file's fault" with scenari
 
 test "a study has from one to twenty eruptions" with scenarios {
   with_plateau(() => {
-    for at in 1..=21 {
-      write_sand("{at}.json", Sand { label: label("{at}", "1000") })
-    }
+    for at in 1..=21 { write_eruption(small.named("{at}", 1000.0), "{at}.json") }
 
     twenty = List.filled_by(20, at => "--eruption {at + 1}.json").join(" ")
     options = "{on_plateau} --parcels 1 --runs 1 --threshold 1 --out o"
@@ -742,9 +714,9 @@ test "a study has from one to twenty eruptions" with scenarios {
 
 test "whatever fails, the subfolders too are all there or not there at all" with scenarios {
   set_time_limit(120s)
-  with_tool(() => {
-    write_sand("small.json", Sand { label: label("small", "3") })
-    write_sand("large.json", large_sand("1"))
+  with_coast(() => {
+    write_eruption(small, "small.json")
+    write_eruption(large, "large.json")
     options = "--terrain t.asc --winds w.csv --cell 10000 --parcels 2 --threshold 1"
     check_all_or_nothing("{pair} {options} --out o")
   })
@@ -755,8 +727,8 @@ fn study_roads(
   rows: Str,
   options: Str = "--eruption small.json --towns towns.csv",
 ) -> CommandResult {
-  write_file("towns.csv", "name,x_m,y_m\nMill,8500,4500\n")
-  write_file("roads.csv", "name,x_m,y_m\n{rows}\n")
+  write_towns("Mill,8500,4500")
+  write_roads(rows)
   sizes = "--cell 1000 --parcels 4000 --threshold 1 --threshold 10"
   run_command("{options} --terrain t.asc --winds w.csv --roads roads.csv {sizes} --out o")
 }
@@ -824,7 +796,7 @@ test "a road may leave the map and come back" with scenarios {
 
 test "a part of a road may lie wholly off the map, with several eruptions too" with scenarios {
   with_plateau(() => {
-    write_sand("large.json", Sand { label: label("large", "1"), mass: 2e8, height: 1600 })
+    write_eruption(Source { ..large, mass: 2e8, height: 1600 }, "large.json")
     rows = "Coast,25000,1000\nCoast,30000,8000\nLane,7500,1500\nLane,7500,7500\nCoast,11500,4500\nCoast,26000,4500"
     expect study_roads(rows, "{pair} --towns towns.csv") == CommandResult {
       stdout: """
@@ -884,7 +856,7 @@ test "a road with nothing on the map is refused, and named" with scenarios {
 
 test "a town off the map is refused, though a road may run off it" with scenarios {
   with_plateau(() => {
-    write_file("far.csv", "name,x_m,y_m\nMill,8500,4500\nFarhaven,21000,4500\n")
+    write_towns("Mill,8500,4500\nFarhaven,21000,4500", "far.csv")
     expect study_roads("Pass,7500,-3000\nPass,7500,12000", "--eruption small.json --towns far.csv")
       == CommandResult {
         exit_code: 2,
@@ -897,8 +869,8 @@ const pass_and_lane = "Pass,7500,-3000\nPass,7500,12000\nLane,7500,1500\nLane,75
 
 test "a road isn't clear while ash buries it beyond the map's edge" with scenarios {
   with_plateau(() => {
-    write_level_ground(10, 9, 800)
-    write_file("farm.csv", "name,x_m,y_m\nFarm,1500,8500\n")
+    write_terrain(level_ground(10, 9, 800))
+    write_towns("Farm,1500,8500", "farm.csv")
     rows = "Ring,1500,500\nRing,12500,500\nRing,12500,8500\n{pass_and_lane}"
     expect study_roads(rows, "--eruption large.json --towns farm.csv") == CommandResult {
       stdout: """
@@ -929,8 +901,8 @@ test "a road isn't clear while ash buries it beyond the map's edge" with scenari
 
 test "a rare eruption's ash off the map adds doubt to a cut road by its share" with scenarios {
   with_plateau(() => {
-    write_sand("small.json", Sand { label: label("small", "19") })
-    write_file("farm.csv", "name,x_m,y_m\nFarm,1500,8500\n")
+    write_eruption(Source { ..small, weight: 19.0 }, "small.json")
+    write_towns("Farm,1500,8500", "farm.csv")
     rows = "Shore,-5000,0\nShore,25000,0\n{pass_and_lane}"
     expect study_roads(rows, "{pair} --towns farm.csv --threshold 100") == CommandResult {
       stdout: """
@@ -956,10 +928,10 @@ test "a rare eruption's ash off the map adds doubt to a cut road by its share" w
 
 test "a second file of winds doesn't replace the first" with scenarios {
   with_plateau(() => {
-    write_level_ground(10, 9, 800)
-    write_file("towns.csv", "name,x_m,y_m\nMill,8500,4500\n")
-    write_file("w.csv", "{winds_header}jan,5000,10,270\napr,5000,7,270\n")
-    write_file("w2.csv", "{winds_header}jul,5000,5,90\n")
+    write_terrain(level_ground(10, 9, 800))
+    write_towns("Mill,8500,4500")
+    write_winds("jan,5000,10,270\napr,5000,7,270")
+    write_winds("jul,5000,5,90", "w2.csv")
     expect run_command("--eruption large.json {two_loads} --winds w2.csv --parcels 4000 --out o")
       == CommandResult { exit_code: 2, stderr: "ashfall: --winds can only be given once\n" }
   })
@@ -967,9 +939,9 @@ test "a second file of winds doesn't replace the first" with scenarios {
 
 test "every input file that's named is read, or else its option is refused" with scenarios {
   (joiner, is_first) = (each(" ", "="), each(true, false))
-  with_tool(() => {
-    write_sand("e.json", large_sand("1"))
-    usual = "{small} --roads roads.csv --out o"
+  with_coast(() => {
+    write_eruption(large)
+    usual = "{quick} --roads roads.csv --out o"
     inputs = run_command("--help").stdout.lines().filter(line => line.contains(" PATH "))
     expect inputs.size >= 5
     for line in inputs {
@@ -989,8 +961,8 @@ test "every input file that's named is read, or else its option is refused" with
 }
 
 test "the last of a repeated number, or of a repeated --out, is used" with scenarios {
-  with_tool(() => {
-    expect run_rows("{small} --runs 1 --runs 3 --out unused").size == 3
+  with_coast(() => {
+    expect run_rows("{quick} --runs 1 --runs 3 --out unused").size == 3
   })
 }
 
@@ -1001,7 +973,7 @@ test "a road with a coordinate that stands for no data is refused, and named" wi
   )
 
   with_plateau(() => {
-    write_level_ground(10, 9, 800)
+    write_terrain(level_ground(10, 9, 800))
     rows = "Lane,7500,1500\nLane,7500,7500\nSpur,1500,500\nSpur,{point}\nSpur,1500,8500"
     expect study_roads(rows, "--eruption large.json")
       == CommandResult { exit_code: 2, stderr: "ashfall: roads.csv: Spur {reason}\n" }
@@ -1009,36 +981,33 @@ test "a road with a coordinate that stands for no data is refused, and named" wi
   })
 }
 
-// Writes the files for an eruption that buries just its vent's cell, on a map whose west edge has
-// decimals.
-fn write_spot(columns: Size, vent_x: Int, towns: Str) {
-  write_file(
-    "e.json",
-    """
-      \{"vent_x_m": {vent_x}, "vent_y_m": 5500, "mass_kg": 1e9, "plume_height_m": 500,
-      "duration_hours": 1, "horizontal_diffusion_m2_s": 0,
-      "grains": [\{"diameter_mm": 8, "density_kg_m3": 1500, "percent": 100}]}
-      """,
-  )
-  write_level_ground(columns, 10, 0, west: 400_000.2)
-  write_file("w.csv", "{winds_header}d,5000,0,0\n")
-  write_file("towns.csv", "name,x_m,y_m\n{towns}\n")
+// An eruption that buries just its vent's cell, in a dead calm.
+const spot = Source {
+  vent: (530_500, 5500),
+  mass: 1e9,
+  height: 500,
+  grains: [(8.0, 1500)],
+  horizontal_diffusion: 0,
+}
+
+// Writes the files for that eruption, on a map whose west edge has decimals.
+fn write_spot(columns: Size, towns: Str) {
+  write_eruption(spot)
+  write_terrain(Ground { ..level_ground(columns, 10, 0), west: 400_000.2 })
+  write_winds("d,5000,0,0")
+  write_towns(towns)
 }
 
 test "a place on a buried cell's side or corner is buried only if the cell holds it"
     with scenarios {
   with_tool(() => {
-    write_spot(140, 530_500, "Side,530000.2,5500\nShort,530000.199,5500\nPast,531000.2,5500")
-    write_file(
-      "roads.csv",
-      """
-        name,x_m,y_m
-        Along,530000.2,1000\nAlong,530000.2,9000
-        Down,527100.2,7900\nDown,531900.2,3100
-        Up,531900.2,3100\nUp,527100.2,7900
-        Miss,528100.2,8900\nMiss,532900.2,4100
-        """,
-    )
+    write_spot(140, "Side,530000.2,5500\nShort,530000.199,5500\nPast,531000.2,5500")
+    write_roads("""
+      Along,530000.2,1000\nAlong,530000.2,9000
+      Down,527100.2,7900\nDown,531900.2,3100
+      Up,531900.2,3100\nUp,527100.2,7900
+      Miss,528100.2,8900\nMiss,532900.2,4100
+      """)
     expect run_command("{files} --roads roads.csv --cell 1000 --out o") == CommandResult {
       stdout: """
         1 run of 100,000 parcels, on 1 of 1 date, with seed 1 and cells of 1000 m.
@@ -1062,7 +1031,7 @@ test "a place on a buried cell's side or corner is buried only if the cell holds
 
 test "the grid of arrivals has a marked 0 where a few parcels came at once" with scenarios {
   with_tool(() => {
-    write_spot(140, 530_500, "Side,530000.2,5500")
+    write_spot(140, "Side,530000.2,5500")
     expect run_command("{files} --cell 1000 --parcels 5 --out o").exit_code == 0
 
     // These are the vent's cell, and the one to its west.
@@ -1075,7 +1044,8 @@ test "the grid of arrivals has a marked 0 where a few parcels came at once" with
 
 test "a town on the east edge is refused, though the edge has decimals" with scenarios {
   with_tool(() => {
-    write_spot(130, 528_500, "Brink,530000.2,5500")
+    write_spot(130, "Brink,530000.2,5500")
+    write_eruption(Source { ..spot, vent: (528_500, 5500) })
     expect run_command("{files} --cell 1000 --out o") == CommandResult {
       exit_code: 2,
       stderr: "ashfall: towns.csv: Brink is off the map at 530000.2, 5500\n",
@@ -1087,18 +1057,11 @@ test "very fine ash that the wind takes away leaves a town clear in the usual ho
     with scenarios {
   hours = each("", " --hours 500")
   with_tool(() => {
-    write_file(
-      "e.json",
-      """
-        \{"vent_x_m": 60000, "vent_y_m": 50000, "mass_kg": 4e9, "plume_height_m": 9000,
-        "duration_hours": 1, "grains": [\{"diameter_mm": 2, "density_kg_m3": 1600, "percent": 50},
-        \{"diameter_mm": 0.002, "density_kg_m3": 2500, "percent": 50}]}
-        """,
-    )
-    header = "ncols 12\nnrows 10\nxllcorner 0\nyllcorner 0\ncellsize 10000\nNODATA_value -9999\n"
-    write_file("t.asc", "{header}{"{"0 ".repeat(12)}\n".repeat(10)}")
-    write_file("w.csv", "{winds_header}d,4500,10,135\nd,5000,10,270\n")
-    write_file("towns.csv", "name,x_m,y_m\nFarm,18500,500\n")
+    grains: List<(F64, Int)> = [(2.0, 1600), (0.002, 2500)]
+    write_eruption(Source { vent: (60_000, 50_000), mass: 4e9, height: 9000, grains })
+    write_terrain(Ground { ..level_ground(12, 10, 0), cell_size: 10_000 })
+    write_winds("d,4500,10,135\nd,5000,10,270")
+    write_towns("Farm,18500,500")
     expect run_command("{files} --cell 2000 --parcels 10000 --out o{hours}") == CommandResult {
       stdout: """
         1 run of 10,000 parcels, on 1 of 1 date, with seed 1 and cells of 2000 m.
