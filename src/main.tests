@@ -1,30 +1,17 @@
-// These tests run the real main on a simulated machine.
-import server/scenarios { CommandResult, check_all_or_nothing, read_file, run_command, write_file }
+// These tests run the real main on a simulated machine, and look at how it saves its results. Those
+// of its other subjects are in command/.
+import server/scenarios { CommandResult, check_all_or_nothing, read_file, run_command }
 import ./command/inputs {
-  Ground, Source, level_ground, winds_csv, write_eruption, write_roads, write_terrain, write_towns,
+  Ground, Source, level_ground, write_eruption, write_roads, write_terrain, write_towns,
   write_winds,
 }
-
-const files = "--eruption e.json --terrain t.asc --winds w.csv --towns towns.csv"
-const quick = "{files} --cell 10000 --parcels 200"
-
-// An hour's eruption on a coast of 40 by 10 km.
-const coastal = Source { vent: (15_000, 5000), mass: 1e9, height: 3000, grains: [(0.5, 2000)] }
-const coast = Ground { rows: [[0, 500, 0, 0]], cell_size: 10_000 }
-const coast_winds = "west,9000,12,270\neast,9000,12,90"
-
-fn with_coast(scene: fn()) {
-  with_tool(() => {
-    write_eruption(coastal)
-    write_terrain(coast)
-    write_winds(coast_winds)
-    write_towns("Eastby,25000,5000")
-    write_roads("Coast,5000,5000\nCoast,35000,5000")
-    scene()
-  })
+import ./command/scenes {
+  coast, coastal, files, large, on_plateau, overhanging, pair, plateau_towns, puff, quick, run_rows,
+  small, study_roads, two_loads, with_coast, with_plateau, write_puff, write_spot,
 }
 
-fn with_tool(scene: fn()) { scenarios.run(main, autostart: false, scene) }
+// Runs a scene on an empty disk.
+pub fn with_tool(scene: fn()) { scenarios.run(main, autostart: false, scene) }
 
 test "a study saves its tables and maps, and prints its summary" with scenarios {
   with_coast(() => {
@@ -42,101 +29,11 @@ test "a study saves its tables and maps, and prints its summary" with scenarios 
   })
 }
 
-// Runs a study into a folder, and returns the rows of its runs.csv without the header.
-fn run_rows(options: Str, out: Str = "o") -> List<Text> {
-  expect run_command("{options} --out {out}").exit_code == 0
-  (read_file("{out}/runs.csv") else "").lines()[1..].map(row => "{row}")
-}
-
-test "--seed chooses the dates and the turbulence, and is 1 if it's left out" with scenarios {
-  with_coast(() => {
-    expect run_rows("{quick} --seed 1", "first") == run_rows(quick, "usual")
-
-    // With one date, only the parcels' own random numbers are left to differ.
-    write_winds("west,9000,30,270")
-    expect run_rows("{quick} --seed 1", "one") != run_rows("{quick} --seed -7", "other")
-    expect read_file("other/summary.txt")?.contains("with seed -7 ") == true
-
-    // With no wind, every parcel lands, so only the dates are left to differ.
-    write_winds(calm_dates(20))
-    expect run_rows("{quick} --runs 3", "calm") != run_rows("{quick} --runs 3 --seed 2", "calm2")
-  })
-}
-
-fn calm_dates(count: Size) -> Text { List.filled_by(count, day => "{day},9000,0,0").join("\n") }
-
-test "--runs sets the number of runs, even to more or fewer than the dates" with scenarios {
-  (runs, overview) = each(
-    (1, "1 run of 200 parcels, on 1 of 2 dates"),
-    (5, "5 runs of 200 parcels, on 2 of 2 dates"),
-  )
-
-  with_coast(() => {
-    expect run_rows("{quick} --runs {runs}").size == runs
-    expect read_file("o/summary.txt")?.starts_with(overview) == true
-  })
-}
-
-test "--hours counts from the end of the eruption" with scenarios {
-  with_coast(() => {
-    // The eruption lasts an hour, and its ash takes about a quarter of an hour to fall.
-    write_winds(calm_dates(1))
-    expect run_rows("{quick} --hours 0.5", "long") == ["1,0,200,200,0,0"]
-
-    airborne = run_rows("{quick} --hours 0", "short")[0].split(',').get(4)?.to_int() else -1
-    expect 25 <= airborne <= 75
-  })
-}
-
-test "--hours is 48 if it's left out" with scenarios {
-  with_coast(() => {
-    // Some of this dust lands in each hour around the 48th.
-    write_eruption(Source { ..coastal, grains: [(0.025, 2000)] })
-    write_terrain(Ground { rows: [[0]], cell_size: 1_000_000, west: -5e5, south: -5e5 })
-    write_winds(calm_dates(1))
-    dust = "{files} --cell 1000000 --parcels 500"
-    usual = run_rows(dust)
-    for hours in [47, 48, 49] {
-      expect (run_rows("{dust} --hours {hours}", "o{hours}") == usual) == (hours == 48)
-    }
-  })
-}
-
-test "each row of runs.csv has the date whose wind that run met" with scenarios {
-  with_coast(() => {
-    // In whatever order these are dealt, two rounds of them aren't in sorted order.
-    write_winds("calm,9000,0,0\ngale,9000,100,0")
-    rows = run_rows("{quick} --runs 4").map(row => row.split(',').list())
-    expect rows.map(row => row[0]) == ["1", "2", "3", "4"]
-    expect rows.count(row => row[1] == "calm") == 2
-    for row in rows {
-      expect if row[1] == "calm" { row[3] == "200" } else { (row[5].to_int() else 0) > 190 }
-    }
-  })
-}
-
-// These cells make a map of 60 by 30 km, from a terrain of 40 by 10 km.
-const overhanging = "{files} --cell 30000 --parcels 200"
-
 test "ash that lands past the terrain's edge, but within the map's, is on the map" with scenarios {
   with_coast(() => {
     // This wind carries most of the ash 5 to 20 km north, and the terrain ends after 5.
     write_winds("south,9000,15,180")
     expect run_rows(overhanging) == ["1,south,200,200,0,0"]
-  })
-}
-
-test "places may be anywhere on the map, but the vent has to be on the terrain" with scenarios {
-  with_coast(() => {
-    write_towns("Outer,59999,29999")
-    write_roads("Spur,5000,5000\nSpur,5000,29999")
-    expect run_command("{overhanging} --roads roads.csv --out o").exit_code == 0
-
-    write_towns("Outer,60000,29999")
-    expect run_command("{overhanging} --out p").stderr.contains("Outer is off the map")
-
-    write_eruption(Source { ..coastal, vent: (45_000, 5000) })
-    expect run_command("{overhanging} --out p").stderr.contains("the vent is outside the terrain")
   })
 }
 
@@ -189,27 +86,6 @@ test "a hole in the terrain, at the vent or at a town, doesn't clear the town" w
     expect run_command("{quick} --out o").exit_code == 0
     expect read_file("o/odds.csv")?.lines().get(1) == "town,Highby,1,exposed,100.0,100.0,100.0"
   })
-}
-
-// A small blast of fine sand with no turbulence, from 1,300 m along a strip of 16 by 3 km.
-const puff = Source {
-  vent: (1300, 1500),
-  mass: 2e8,
-  height: 1000,
-  hours: 0.0,
-  grains: [(0.25, 1900)],
-  horizontal_diffusion: 0,
-  vertical_diffusion: 0,
-}
-
-// Writes the files for that blast in a west wind. The strip's ground is at 800 m, except for some
-// of its kilometers.
-fn write_puff(towns: Str, kilometers: [Size] = [], elevation: Int = 800) {
-  row: List<Int> = List.filled_by(16, at => if kilometers.has(at) { elevation } else { 800 })
-  write_eruption(puff)
-  write_terrain(Ground { rows: List.filled(3, row) })
-  write_winds("a,5000,10,270")
-  write_towns(towns)
 }
 
 test "a town in a valley gets ash, and the far rim doesn't get its share" with scenarios {
@@ -374,51 +250,6 @@ test "the summary shows how high a firm chance's range goes, if that's far" with
   })
 }
 
-test "thresholds are sorted, and each is used once" with scenarios {
-  with_coast(() => {
-    _ = run_command("{quick} --threshold 20 --threshold 0.5 --threshold 20.0 --out o")
-    rows = (read_file("o/odds.csv") else "").lines()[1..]
-    expect rows.map(row => row.split(',').get(2) else "") == ["0.5", "20"]
-  })
-}
-
-test "bad input is refused before anything is saved" with scenarios {
-  (name, text, reason) = each(
-    ("t.asc", "{coast.asc()}7", "expected 4 elevations, but found 5"),
-    ("w.csv", winds_csv("{coast_winds}\na,1,2,400"), "from_degrees: must be 0 to 360, on line 4"),
-    ("towns.csv", "name,x_m,y_m\nFar,0,-1", "Far is off the map at 0, -1"),
-    (
-      "e.json",
-      Source { ..coastal, vent: (40_000, 5000) }.json(),
-      "the vent is outside the terrain",
-    ),
-  )
-
-  with_coast(() => {
-    write_file(name, text)
-    expect run_command("{quick} --out o")
-      == CommandResult { exit_code: 2, stderr: "ashfall: {name}: {reason}\n" }
-    expect read_file("o/summary.txt") is none
-  })
-}
-
-test "a bad option is refused, and named" with scenarios {
-  (option, named) = each(
-    ("--runs 0", "--runs"),
-    ("--parcels 0", "--parcels"),
-    ("--threshold 0", "--threshold"),
-    ("--threshold 0.0015", "--threshold"),
-    ("--hours nan", "--hours"),
-    ("--cell 2", "cells of 2 m"),
-    ("--roads missing.csv", "missing.csv: no such file"),
-  )
-
-  with_coast(() => {
-    result = run_command("{files} --out o {option}")
-    expect result.exit_code == 2 and result.stdout == "" and result.stderr.contains(named)
-  })
-}
-
 test "results never replace earlier ones, or an input" with scenarios {
   with_coast(() => {
     expect run_command("{quick} --out o").exit_code == 0
@@ -431,38 +262,6 @@ test "results never replace earlier ones, or an input" with scenarios {
 test "whatever fails, the results are all there or not there at all" with scenarios {
   set_time_limit(120s)
   with_coast(() => check_all_or_nothing("{files} --cell 10000 --parcels 2 --threshold 1 --out o"))
-}
-
-// Two eruptions of coarse sand on a plateau of 20 by 9 km.
-const small = Source {
-  name: "small",
-  weight: 3.0,
-  vent: (6500, 4500),
-  mass: 2e7,
-  height: 800,
-  grains: [(0.5, 1600)],
-  horizontal_diffusion: 100,
-  vertical_diffusion: 0,
-}
-
-const large = Source { ..small, name: "large", weight: 1.0, mass: 4e8, height: 2500 }
-
-const plateau_towns = "Mill,8500,4500\nDale,14500,4500\nWest,2500,4500\nMoor,18500,8500"
-
-const on_plateau = "--terrain t.asc --winds w.csv --towns towns.csv --cell 1000"
-const two_loads = "{on_plateau} --threshold 1 --threshold 10"
-const pair = "--eruption small.json --eruption large.json"
-
-fn with_plateau(scene: fn()) {
-  with_tool(() => {
-    write_terrain(level_ground(20, 9, 800))
-    write_winds("jan,5000,10,270\napr,5000,7,270\njul,5000,5,90\noct,5000,12,270")
-    write_towns(plateau_towns)
-    write_roads("Pass,7500,1500\nPass,7500,7500")
-    write_eruption(small, "small.json")
-    write_eruption(large, "large.json")
-    scene()
-  })
 }
 
 test "two eruptions are weighed by their shares" with scenarios {
@@ -667,51 +466,6 @@ test "a lone eruption's name and weight change nothing" with scenarios {
   })
 }
 
-test "an eruption that can't be weighed is refused, whether it's first or last" with scenarios {
-  (source, reason) = each(
-    (Source { ..small, weight: none }, "each of several eruptions needs a weight"),
-    (Source { ..small, name: none }, "each of several eruptions needs a name"),
-    (Source { ..small, weight: 0.0 }, `"weight": must be 0.001 to 1000`),
-    (Source { ..small, vent: (20_000, 0) }, "the vent is outside the terrain"),
-  )
-
-  eruptions = each(pair, "--eruption large.json --eruption small.json")
-  with_plateau(() => {
-    write_eruption(source, "small.json")
-    expect run_command("{eruptions} {on_plateau} --parcels 100 --out o")
-      == CommandResult { exit_code: 2, stderr: "ashfall: small.json: {reason}\n" }
-    expect read_file("o/summary.txt") is none
-  })
-}
-
-test "a name that's repeated in any case is the later file's fault" with scenarios {
-  name = each("small", "Small")
-  with_plateau(() => {
-    write_eruption(small.named(name, 1.0), "third.json")
-    expect run_command("{pair} --eruption third.json {on_plateau} --out o") == CommandResult {
-      exit_code: 2,
-      stderr: "ashfall: third.json: an earlier eruption has the name {name} too, ignoring case\n",
-    }
-  })
-}
-
-test "a study has from one to twenty eruptions" with scenarios {
-  with_plateau(() => {
-    for at in 1..=21 { write_eruption(small.named("{at}", 1000.0), "{at}.json") }
-
-    twenty = List.filled_by(20, at => "--eruption {at + 1}.json").join(" ")
-    options = "{on_plateau} --parcels 1 --runs 1 --threshold 1 --out o"
-    expect run_command(options)
-      == CommandResult { exit_code: 2, stderr: "ashfall: --eruption is needed (see --help)\n" }
-    expect run_command("{twenty} --eruption 21.json {options}") == CommandResult {
-      exit_code: 2,
-      stderr: "ashfall: 21.json: a study can have 20 eruptions at most\n",
-    }
-
-    expect run_command("{twenty} {options}").stdout.lines()[20].starts_with("20 (5.0%): 1 released")
-  })
-}
-
 test "whatever fails, the subfolders too are all there or not there at all" with scenarios {
   set_time_limit(120s)
   with_coast(() => {
@@ -720,17 +474,6 @@ test "whatever fails, the subfolders too are all there or not there at all" with
     options = "--terrain t.asc --winds w.csv --cell 10000 --parcels 2 --threshold 1"
     check_all_or_nothing("{pair} {options} --out o")
   })
-}
-
-// Studies the roads in these rows on the plateau, whose only town is Mill.
-fn study_roads(
-  rows: Str,
-  options: Str = "--eruption small.json --towns towns.csv",
-) -> CommandResult {
-  write_towns("Mill,8500,4500")
-  write_roads(rows)
-  sizes = "--cell 1000 --parcels 4000 --threshold 1 --threshold 10"
-  run_command("{options} --terrain t.asc --winds w.csv --roads roads.csv {sizes} --out o")
 }
 
 test "a road may run past the map's edge at both ends" with scenarios {
@@ -838,33 +581,6 @@ test "a road along the south edge is on the map" with scenarios {
   })
 }
 
-test "a road with nothing on the map is refused, and named" with scenarios {
-  (name, rows) = each(
-    ("Bypass", "Lane,7500,1500\nLane,7500,7500\nBypass,-3000,7000\nBypass,2000,13000"),
-    ("Ridgeway", "Ridgeway,-5000,9000\nRidgeway,25000,9000"),
-  )
-
-  with_plateau(() => {
-    expect study_roads(rows) == CommandResult {
-      exit_code: 2,
-      stderr: "ashfall: roads.csv: no part of {name} is on the map\n",
-    }
-
-    expect read_file("o/summary.txt") is none
-  })
-}
-
-test "a town off the map is refused, though a road may run off it" with scenarios {
-  with_plateau(() => {
-    write_towns("Mill,8500,4500\nFarhaven,21000,4500", "far.csv")
-    expect study_roads("Pass,7500,-3000\nPass,7500,12000", "--eruption small.json --towns far.csv")
-      == CommandResult {
-        exit_code: 2,
-        stderr: "ashfall: far.csv: Farhaven is off the map at 21000, 4500\n",
-      }
-  })
-}
-
 const pass_and_lane = "Pass,7500,-3000\nPass,7500,12000\nLane,7500,1500\nLane,7500,7500"
 
 test "a road isn't clear while ash buries it beyond the map's edge" with scenarios {
@@ -926,78 +642,6 @@ test "a rare eruption's ash off the map adds doubt to a cut road by its share" w
   })
 }
 
-test "a second file of winds doesn't replace the first" with scenarios {
-  with_plateau(() => {
-    write_terrain(level_ground(10, 9, 800))
-    write_towns("Mill,8500,4500")
-    write_winds("jan,5000,10,270\napr,5000,7,270")
-    write_winds("jul,5000,5,90", "w2.csv")
-    expect run_command("--eruption large.json {two_loads} --winds w2.csv --parcels 4000 --out o")
-      == CommandResult { exit_code: 2, stderr: "ashfall: --winds can only be given once\n" }
-  })
-}
-
-test "every input file that's named is read, or else its option is refused" with scenarios {
-  (joiner, is_first) = (each(" ", "="), each(true, false))
-  with_coast(() => {
-    write_eruption(large)
-    usual = "{quick} --roads roads.csv --out o"
-    inputs = run_command("--help").stdout.lines().filter(line => line.contains(" PATH "))
-    expect inputs.size >= 5
-    for line in inputs {
-      option = line.words().list()[0]
-      extra = "{option}{joiner}missing"
-      reason = if line.contains("(can be repeated)") {
-        "missing: no such file or folder"
-      } else {
-        "{option} can only be given once"
-      }
-
-      expect run_command(if is_first { "{extra} {usual}" } else { "{usual} {extra}" })
-        == CommandResult { exit_code: 2, stderr: "ashfall: {reason}\n" }
-      expect read_file("o/summary.txt") is none
-    }
-  })
-}
-
-test "the last of a repeated number, or of a repeated --out, is used" with scenarios {
-  with_coast(() => {
-    expect run_rows("{quick} --runs 1 --runs 3 --out unused").size == 3
-  })
-}
-
-test "a road with a coordinate that stands for no data is refused, and named" with scenarios {
-  (point, reason) = each(
-    ("-9999,-9999", "has a point off the map with -9999, which stands for no data"),
-    ("-3.4e38,4500", "has a coordinate that isn't within 1e8 m of 0"),
-  )
-
-  with_plateau(() => {
-    write_terrain(level_ground(10, 9, 800))
-    rows = "Lane,7500,1500\nLane,7500,7500\nSpur,1500,500\nSpur,{point}\nSpur,1500,8500"
-    expect study_roads(rows, "--eruption large.json")
-      == CommandResult { exit_code: 2, stderr: "ashfall: roads.csv: Spur {reason}\n" }
-    expect read_file("o/summary.txt") is none
-  })
-}
-
-// An eruption that buries just its vent's cell, in a dead calm.
-const spot = Source {
-  vent: (530_500, 5500),
-  mass: 1e9,
-  height: 500,
-  grains: [(8.0, 1500)],
-  horizontal_diffusion: 0,
-}
-
-// Writes the files for that eruption, on a map whose west edge has decimals.
-fn write_spot(columns: Size, towns: Str) {
-  write_eruption(spot)
-  write_terrain(Ground { ..level_ground(columns, 10, 0), west: 400_000.2 })
-  write_winds("d,5000,0,0")
-  write_towns(towns)
-}
-
 test "a place on a buried cell's side or corner is buried only if the cell holds it"
     with scenarios {
   with_tool(() => {
@@ -1038,17 +682,6 @@ test "the grid of arrivals has a marked 0 where a few parcels came at once" with
     for (ending, cells) in [("asc", "-9999 0"), ("uncertain.asc", "1 1")] {
       grid = read_file("o/earliest_arrival_minutes.{ending}") else ""
       expect grid.lines()[10].words().list()[129..131].join(" ") == cells
-    }
-  })
-}
-
-test "a town on the east edge is refused, though the edge has decimals" with scenarios {
-  with_tool(() => {
-    write_spot(130, "Brink,530000.2,5500")
-    write_eruption(Source { ..spot, vent: (528_500, 5500) })
-    expect run_command("{files} --cell 1000 --out o") == CommandResult {
-      exit_code: 2,
-      stderr: "ashfall: towns.csv: Brink is off the map at 530000.2, 5500\n",
     }
   })
 }
