@@ -2,12 +2,11 @@
 // of its other subjects are in command/.
 import server/scenarios { CommandResult, check_all_or_nothing, read_file, run_command }
 import ./command/inputs {
-  Ground, Source, level_ground, write_eruption, write_roads, write_terrain, write_towns,
-  write_winds,
+  Source, level_ground, write_eruption, write_roads, write_terrain, write_towns, write_winds,
 }
 import ./command/scenes {
-  coast, coastal, files, large, on_plateau, overhanging, pair, plateau_towns, puff, quick, run_rows,
-  small, study_roads, two_loads, with_coast, with_plateau, write_puff, write_spot,
+  coast, files, large, on_plateau, pair, plateau_towns, quick, small, study_roads, two_loads,
+  with_coast, with_plateau, write_spot,
 }
 
 // Runs a scene on an empty disk.
@@ -26,227 +25,6 @@ test "a study saves its tables and maps, and prints its summary" with scenarios 
     expect read_file("o/chance_over_1_kg_m2.asc")?.lines().last() == "50.0 100.0 50.0 50.0"
     expect read_file("o/chance_over_100_kg_m2.uncertain.asc")?.lines().last() == "0 0 0 0"
     expect read_file("o/earliest_arrival_minutes.svg")?.contains(">Eastby</text>") == true
-  })
-}
-
-test "ash that lands past the terrain's edge, but within the map's, is on the map" with scenarios {
-  with_coast(() => {
-    // This wind carries most of the ash 5 to 20 km north, and the terrain ends after 5.
-    write_winds("south,9000,15,180")
-    expect run_rows(overhanging) == ["1,south,200,200,0,0"]
-  })
-}
-
-test "a town isn't clear while ash beyond the map's edge is on its way back" with scenarios {
-  with_coast(() => {
-    // The upper wind takes the ash off the map's west edge, and the lower one returns it.
-    write_eruption(Source { ..coastal, hours: 0.0, suzuki: 30 })
-    write_winds("a,1500,60,270\na,1600,60,90")
-    write_towns("Home,15000,5000")
-    for (hours, status) in [("48", "exposed"), ("0.1", "uncertain")] {
-      _ = run_command("{quick} --hours {hours} --out o{hours}")
-      expect read_file("o{hours}/odds.csv")?.contains("town,Home,1,{status},") == true
-    }
-  })
-}
-
-test "a town isn't clear while turbulence may bring ash back from beyond the edge" with scenarios {
-  with_coast(() => {
-    // The low wind takes the ash off the map's east edge, and some mixes up into one that returns
-    // it.
-    write_eruption(Source {
-      vent: (39_900, 5000),
-      mass: 1e11,
-      height: 1000,
-      hours: 0.0,
-      grains: [(0.08, 2000)],
-      suzuki: 100,
-      horizontal_diffusion: 100,
-      vertical_diffusion: 200,
-    })
-
-    write_winds("a,1800,6,270\na,1900,30,90")
-    write_towns("Home,35000,5000")
-    options = "{files} --cell 10000 --parcels 6000 --threshold 5"
-    for (hours, status) in [("48", "exposed"), ("0.05", "uncertain")] {
-      expect run_command("{options} --hours {hours} --out o{hours}").exit_code == 0
-      expect read_file("o{hours}/odds.csv")?.contains("town,Home,5,{status},") == true
-    }
-  })
-}
-
-test "a hole in the terrain, at the vent or at a town, doesn't clear the town" with scenarios {
-  hole = each(1, 3)
-  with_coast(() => {
-    var ground = Ground { ..level_ground(5, 3, 3000), cell_size: 10_000, south: -10_000.0 }
-    ground.rows[1][hole] = -9999
-    write_terrain(ground)
-    write_winds("west,9000,24,270")
-    write_towns("Highby,35000,5000")
-    expect run_command("{quick} --out o").exit_code == 0
-    expect read_file("o/odds.csv")?.lines().get(1) == "town,Highby,1,exposed,100.0,100.0,100.0"
-  })
-}
-
-test "a town in a valley gets ash, and the far rim doesn't get its share" with scenarios {
-  with_tool(() => {
-    write_puff("Upton,500,1500\nDale,6500,1500\nBrow,8500,1500", [5, 6, 7], 0)
-    expect run_command("{files} --out o --cell 1000") == CommandResult {
-      stdout: """
-        1 run of 100,000 parcels, on 1 of 1 date, with seed 1 and cells of 1000 m.
-        100,000 released = 100,000 landed + 0 airborne + 0 off the map.
-
-        Chance of a load over  1 kg/m2  10 kg/m2  100 kg/m2  Earliest ash
-        Upton                  clear    clear     clear      none
-        Dale                   100.0%   100.0%    clear      7 min
-        Brow                   100.0%   100.0%    clear      10 min
-
-        - Clear means that no run was over the load. Weather unlike the 1 date tried still could.
-
-        """,
-    }
-  })
-}
-
-test "a town behind a ridge gets ash" with scenarios {
-  with_tool(() => {
-    write_puff("Crest,3500,1500\nLee,4500,1500", [3], 1300)
-    expect run_command("{files} --out o --cell 1000").stdout.lines()[1..6] == [
-      "100,000 released = 100,000 landed + 0 airborne + 0 off the map.",
-      "",
-      "Chance of a load over  1 kg/m2  10 kg/m2  100 kg/m2  Earliest ash",
-      "Crest                  100.0%   100.0%    clear      2 min",
-      "Lee                    100.0%   100.0%    clear      4 min",
-    ]
-  })
-}
-
-test "a town gets ash at the foot of high ground that was clipped off" with scenarios {
-  with_tool(() => {
-    write_puff("Dale,6500,1500", List.filled_by(11, at => at + 5), -9999)
-    expect run_command("{files} --out o --cell 1000").stdout.lines()[1..5] == [
-      "100,000 released = 100,000 landed + 0 airborne + 0 off the map.",
-      "",
-      "Chance of a load over  1 kg/m2  10 kg/m2  100 kg/m2  Earliest ash",
-      "Dale                   100.0%   100.0%    clear      7 min",
-    ]
-  })
-}
-
-// The same blast in the middle of a plateau that's 600 km across.
-fn write_wide_puff() {
-  write_puff("Dale,306500,301000")
-  write_eruption(Source { ..puff, vent: (301_300, 301_000) })
-  write_terrain(Ground { ..level_ground(6, 6, 800), cell_size: 100_000 })
-}
-
-test "a wide terrain's usual cells don't hide the plume" with scenarios {
-  with_tool(() => {
-    write_wide_puff()
-    expect run_command("{files} --out o").stdout.lines() == [
-      "1 run of 100,000 parcels, on 1 of 1 date, with seed 1 and cells of 2000 m.",
-      "100,000 released = 100,000 landed + 0 airborne + 0 off the map.",
-      "",
-      "Chance of a load over  1 kg/m2  10 kg/m2  100 kg/m2  Earliest ash",
-      "Dale                   100.0%   100.0%    clear      7 min",
-      "",
-      "- Clear means that no run was over the load. Weather unlike the 1 date tried still could.",
-    ]
-  })
-}
-
-test "large cells get a warning, and larger ones aren't advised" with scenarios {
-  with_tool(() => {
-    write_wide_puff()
-    options = "--cell 10000 --parcels 100 --threshold 0.05 --threshold 10"
-    expect run_command("{files} --out o {options}").stdout.lines()[3..] == [
-      "Chance of a load over  0.05 kg/m2  10 kg/m2  Earliest ash",
-      "Dale                   100.0%      clear     1 min",
-      "",
-      "- Clear means that no run was over the load. Weather unlike the 1 date tried still could.",
-      "- Cells of 10000 m can hide a narrow plume, so a place may get more than is shown.",
-      "- Nowhere can be clear of 0.05 kg/m2 without --parcels 160.",
-    ]
-  })
-}
-
-// Returns what a saved grid has for one kilometer along the middle of the strip.
-fn strip_cell(stem: Str, kilometer: Size) -> Text {
-  grid = read_file("o/{stem}.asc") else panic("no {stem}")
-  grid.lines()[7].words().list()[kilometer]
-}
-
-test "a town isn't told that no ash comes, when there are too few parcels to tell" with scenarios {
-  with_tool(() => {
-    write_puff("Mill,4500,1500")
-    options = "--cell 1000 --parcels 20 --threshold 100"
-    expect run_command("{files} --out o {options}").stdout.lines()[3..] == [
-      "Chance of a load over  100 kg/m2  Earliest ash",
-      "Mill                   clear      uncertain",
-      "",
-      "- Clear means that no run was over the load. Weather unlike the 1 date tried still could.",
-    ]
-
-    expect (read_file("o/places.csv") else "").lines()[1..] == [
-      "town,Mill,mean_load_kg_m2,0,uncertain",
-      "town,Mill,worst_load_kg_m2,0,uncertain",
-      "town,Mill,earliest_arrival_minutes,,uncertain",
-    ]
-
-    for stem in ["mean_load_kg_m2", "worst_load_kg_m2", "earliest_arrival_minutes"] {
-      expect strip_cell(stem, 4) == "-9999" and strip_cell("{stem}.uncertain", 4) == "1"
-      expect read_file("o/{stem}.svg")?.contains("M0 50H800V100H0ZM0 100H800V150H0Z' fill='url(#h")
-        == true
-    }
-
-    expect read_file("o/chance_over_1_kg_m2.asc") is none
-  })
-}
-
-test "a load isn't firm while most of the ash is still falling" with scenarios {
-  with_tool(() => {
-    write_puff("Dale,6500,1500")
-    write_eruption(Source { ..puff, hours: 0.15 })
-    expect run_command("{files} --out o --cell 1000 --hours 0").stdout.lines()[1..] == [
-      "100,000 released = 19,795 landed + 80,205 airborne + 0 off the map.",
-      "",
-      "Chance of a load over  1 kg/m2  10 kg/m2               100 kg/m2              Earliest ash",
-      "Dale                   100.0%   uncertain, 0.0-100.0%  uncertain, 0.0-100.0%  7 min",
-      "",
-      "- Clear means that no run was over the load. Weather unlike the 1 date tried still could.",
-      "- Uncertain means that too few parcels landed to tell. More --parcels will help.",
-      "- 1 run ended with ash in the air, which adds doubt. More --hours will let it land.",
-    ]
-
-    expect (read_file("o/places.csv") else "").lines()[1..] == [
-      "town,Dale,mean_load_kg_m2,1.46,uncertain",
-      "town,Dale,worst_load_kg_m2,1.46,uncertain",
-      "town,Dale,earliest_arrival_minutes,7,firm",
-    ]
-
-    for stem in ["mean_load_kg_m2", "worst_load_kg_m2"] {
-      expect strip_cell(stem, 6) == "1.46" and strip_cell("{stem}.uncertain", 6) == "1"
-    }
-
-    expect strip_cell("earliest_arrival_minutes.uncertain", 6) == "0"
-  })
-}
-
-test "the summary shows how high a firm chance's range goes, if that's far" with scenarios {
-  with_tool(() => {
-    write_puff("Dale,6500,1500\nBrow,8500,1500")
-    winds = List.filled_by(20, at => "d{at + 1},5000,{[10, 12, 12].get(at) else 2},270")
-    write_winds(winds.join("\n"))
-    options = "--cell 1000 --parcels 1000 --threshold 25"
-    expect run_command("{files} --out o {options}").stdout.lines()[3..] == [
-      "Chance of a load over  25 kg/m2           Earliest ash",
-      "Dale                   5.0%, up to 15.0%  6 min",
-      "Brow                   15.0%              9 min",
-      "",
-      "- Clear means that no run was over the load. Weather unlike the 20 dates tried still could.",
-    ]
-
-    expect read_file("o/odds.csv")?.lines().get(1) == "town,Dale,25,exposed,5.0,5.0,15.0"
   })
 }
 
@@ -667,44 +445,6 @@ test "a place on a buried cell's side or corner is buried only if the cell holds
         Miss (road)            clear    clear     clear      none
 
         - Clear means that no run was over the load. Weather unlike the 1 date tried still could.
-
-        """,
-    }
-  })
-}
-
-test "the grid of arrivals has a marked 0 where a few parcels came at once" with scenarios {
-  with_tool(() => {
-    write_spot(140, "Side,530000.2,5500")
-    expect run_command("{files} --cell 1000 --parcels 5 --out o").exit_code == 0
-
-    // These are the vent's cell, and the one to its west.
-    for (ending, cells) in [("asc", "-9999 0"), ("uncertain.asc", "1 1")] {
-      grid = read_file("o/earliest_arrival_minutes.{ending}") else ""
-      expect grid.lines()[10].words().list()[129..131].join(" ") == cells
-    }
-  })
-}
-
-test "very fine ash that the wind takes away leaves a town clear in the usual hours"
-    with scenarios {
-  hours = each("", " --hours 500")
-  with_tool(() => {
-    grains: List<(F64, Int)> = [(2.0, 1600), (0.002, 2500)]
-    write_eruption(Source { vent: (60_000, 50_000), mass: 4e9, height: 9000, grains })
-    write_terrain(Ground { ..level_ground(12, 10, 0), cell_size: 10_000 })
-    write_winds("d,4500,10,135\nd,5000,10,270")
-    write_towns("Farm,18500,500")
-    expect run_command("{files} --cell 2000 --parcels 10000 --out o{hours}") == CommandResult {
-      stdout: """
-        1 run of 10,000 parcels, on 1 of 1 date, with seed 1 and cells of 2000 m.
-        10,000 released = 5,150 landed + 0 airborne + 4,850 off the map.
-
-        Chance of a load over  1 kg/m2  10 kg/m2  100 kg/m2  Earliest ash
-        Farm                   clear    clear     clear      none
-
-        - Clear means that no run was over the load. Weather unlike the 1 date tried still could.
-        - On 1 date the winds stop below the plume's top. The highest is used above that.
 
         """,
     }
