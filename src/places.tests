@@ -1,4 +1,4 @@
-import ./squares { meets_square }
+import ./squares { Squares }
 
 const map = Grid { west: 0.0, south: 0.0, cell_size: 10.0, columns: 4, rows: 2 }
 
@@ -151,20 +151,6 @@ type Meters = Int where 1 <= it <= 5000
 
 fn Distance.millimeters(self, side: Meters) -> Int { @halves * side * 500 + @nudge }
 
-// The cells of a map of 4 by 4 that hold any of a line, whose points are in millimeters.
-fn model_cells(line: [(Int, Int)], side: Int) -> List<Size> {
-  var met = List<Size>()
-  for cell in 0..16 {
-    for at in 1..line.size {
-      if meets_square(line[at - 1], line[at], cell % 4 * side, (3 - cell / 4) * side, side) {
-        met.push_unique(cell)
-      }
-    }
-  }
-
-  met
-}
-
 test "every place gets exactly the cells that hold it, whichever way a road is listed" (
   corner: [(Millimeters, Blur); 2],
   side: Meters,
@@ -172,6 +158,7 @@ test "every place gets exactly the cells that hold it, whichever way a road is l
 ) {
   edges = corner.map(((edge, blur)) => F64(edge * 10 + blur) / 10_000.0)
   on = Grid { west: edges[0], south: edges[1], cell_size: F64(side), columns: 4, rows: 4 }
+  model = Squares { west: 0, south: 0, side: side * 1000, columns: 4, rows: 4 }  // in millimeters
   line = points.map(((x, y)) => (x.millimeters(side), y.millimeters(side)))
   var rows = List<Text>(), is_cut = false
   for at, (x, y) in line {
@@ -179,7 +166,7 @@ test "every place gets exactly the cells that hold it, whichever way a road is l
     north = (corner[1].0 + y) * 10 + points[at].1.blur
     rows.push("A,{east}e-4,{north}e-4\n")
 
-    (town, holding) = ("name,x_m,y_m\n{rows[at]}", model_cells([(x, y), (x, y)], side * 1000))
+    (town, holding) = ("name,x_m,y_m\n{rows[at]}", model.cells_of([(x, y), (x, y)]))
     if holding.is_empty() {
       expect parse_towns(town, on) fails BadInput { .. }
       is_cut = true
@@ -188,7 +175,7 @@ test "every place gets exactly the cells that hold it, whichever way a road is l
     }
   }
 
-  expected = model_cells(line, side * 1000)
+  expected = model.cells_of(line)
   for listed in [rows.join(""), rows.reversed().join("")] {
     if expected.is_empty() {
       expect first_road(listed, on) fails BadInput { .. }

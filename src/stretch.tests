@@ -1,4 +1,4 @@
-import ./squares { meets_square }
+import ./squares { Squares }
 
 const four_by_three = Grid { west: 0.0, south: 0.0, cell_size: 10.0, columns: 4, rows: 3 }
 
@@ -53,15 +53,7 @@ test "an edge is where the decimals put it" {
 }
 
 const lopsided = Grid { west: -5.0, south: -2.0, cell_size: 3.0, columns: 4, rows: 3 }
-
-fn model_cells(from: (Int, Int), to: (Int, Int)) -> List<Size> {
-  var met = List<Size>()
-  for cell in 0..12 {
-    if meets_square(from, to, -5 + cell % 4 * 3, 4 - cell / 4 * 3, 3) { met.push(cell) }
-  }
-
-  met
-}
+const model = Squares { west: -5, south: -2, side: 3, columns: 4, rows: 3 }
 
 fn found_cells(from: (Int, Int), to: (Int, Int)) -> List<Size> {
   cells((F64(from.0), F64(from.1)), (F64(to.0), F64(to.1)), lopsided).sorted()
@@ -74,7 +66,7 @@ test "every stretch between points on, beside and beyond the cells' sides has th
   }
 
   for from in points {
-    for to in points { expect found_cells(from, to) == model_cells(from, to) }
+    for to in points { expect found_cells(from, to) == model.cells_of([from, to]) }
   }
 }
 
@@ -88,7 +80,7 @@ test "a line has the model's cells, however far it goes on" (
 ) {
   (near, far) = (20, 70_000_000_000_001)
   expect found_cells((x - far * east, y - far * north), (x + far * east, y + far * north))
-    == model_cells((x - near * east, y - near * north), (x + near * east, y + near * north))
+    == model.cells_of([(x - near * east, y - near * north), (x + near * east, y + near * north)])
 }
 
 test "a line has every cell that a walk along it steps in, and no more than it must" (

@@ -114,9 +114,18 @@ fn model_fates(plan: Plan, source: Eruption, run: Run) -> List<Fate> {
   })
 }
 
-// How many of a run's parcels add doubt to a place.
-fn model_doubt(fates: [Fate], is_cut: Bool) -> Int {
-  fates.count(fate => fate is :airborne or (is_cut and fate is :off_map))
+// Returns two counts for each run: the parcels in a place's worst cell, and those together with the
+// ones that add doubt to it.
+fn model_counts(runs: [List<Fate>], cells: [Size], is_cut: Bool) -> (List<Int>, List<Int>) {
+  landed: List<Int> = runs.map(fates => {
+    cells.map(cell => fates.count(fate => fate is :landed(at, _) and at == cell)).max() else 0
+  })
+
+  reaches = List.filled_by(runs.size, at => {
+    landed[at] + runs[at].count(fate => fate is :airborne or (is_cut and fate is :off_map))
+  })
+
+  (landed, reaches)
 }
 
 // Works out a place's results from the fates, by the rules in NOTES.md and README.md.
@@ -128,11 +137,7 @@ fn expect_model_results(
   cells: [Size],
   is_cut: Bool,
 ) {
-  landed = runs.map(fates => {
-    cells.map(cell => fates.count(fate => fate is :landed(at, _) and at == cell)).max() else 0
-  })
-
-  reaches = List.filled_by(runs.size, at => landed[at] + model_doubt(runs[at], is_cut))
+  (landed, reaches) = model_counts(runs, cells, is_cut)
   fewest = landed.map(count => F64(count + 1) - (2.0 * F64(count + 1).sqrt()).ceil())
   most = reaches.map(reach => F64(reach + 2) + (2.0 * F64(reach + 1).sqrt()).ceil())
   all_grams = source.mass_kg / 900_000.0  // on a square meter, if it all fell in one cell
@@ -294,11 +299,7 @@ fn model_part(
   cells: [Size],
   is_cut: Bool,
 ) -> Part {
-  landed: List<Int> = runs.map(fates => {
-    cells.map(cell => fates.count(fate => fate is :landed(at, _) and at == cell)).max() else 0
-  })
-
-  reaches = List.filled_by(runs.size, at => landed[at] + model_doubt(runs[at], is_cut))
+  (landed, reaches) = model_counts(runs, cells, is_cut)
   mass = source.mass_kg.to_int() else panic("a mass is within its range")
   Part { weight: source.given_weight().units, mass, own, landed, reaches }
 }
