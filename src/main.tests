@@ -1,8 +1,11 @@
 // These tests run the real main on a simulated machine, and look at how it saves its results. Those
 // of its other subjects are in command/.
-import server/scenarios { CommandResult, check_all_or_nothing, read_file, run_command }
+import server/scenarios { CommandResult, check_all_or_nothing, read_file, run_command, write_file }
 import ./command/inputs { write_eruption }
-import ./command/scenes { coast, files, large, pair, quick, small, with_coast }
+import ./command/scenes {
+  coast, files, large, on_plateau, pair, quick, run_without_writing, small, with_coast,
+  with_plateau,
+}
 
 // Runs a scene on an empty disk.
 pub fn with_tool(scene: fn()) { scenarios.run(main, autostart: false, scene) }
@@ -29,6 +32,17 @@ test "results never replace earlier ones, or an input" with scenarios {
     before = read_file("o/summary.txt")
     expect run_command("{quick} --seed 2 --out {each("o", "t.asc", ".")}").exit_code == 3
     expect read_file("o/summary.txt") == before and read_file("t.asc") == coast.asc()
+  })
+}
+
+test "a folder that holds any file is refused, and left as it was" with scenarios {
+  with_plateau(() => {
+    write_file("o/keep.txt", "earlier results\n")
+    expect run_without_writing("--eruption large.json {on_plateau} --parcels 100 --out o")
+      == CommandResult {
+        exit_code: 3,
+        stderr: "ashfall: can't save the results in o: it already exists\n",
+      }
   })
 }
 

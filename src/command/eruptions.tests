@@ -1,6 +1,6 @@
 // Several eruptions in one study.
 import server/scenarios { CommandResult, read_file, run_command }
-import ./inputs { Source, write_eruption, write_towns, write_winds }
+import ./inputs { Source, write_eruption, write_roads, write_towns, write_winds }
 import ./scenes { large, on_plateau, pair, plateau_towns, small, two_loads, with_plateau }
 
 test "two eruptions are weighed by their shares" with scenarios {
@@ -152,6 +152,41 @@ test "three eruptions that are cut short have their mean and worst loads judged 
       "town,Dale,mean_load_kg_m2,5.39,uncertain",
       "town,Dale,worst_load_kg_m2,35.3,firm",
     ]
+  })
+}
+
+test "a summary that has every note gives them in order" with scenarios {
+  with_plateau(() => {
+    far = Source { ..large.named("far", 0.5), vent: (12_500, 4500), mass: 6e10, height: 5000 }
+    write_eruption(Source { ..small.named("near", 2.5), mass: 3e7 }, "small.json")
+    write_eruption(far, "large.json")
+    write_towns("Mill,8500,4500\nMoor,500,8500")
+    write_roads("Pass,7500,-3000\nPass,7500,12000\nLane,15500,1500\nLane,15500,7500")
+    inputs = "{pair} --terrain t.asc --winds w.csv --towns towns.csv --roads roads.csv"
+    sizes = "--cell 3000 --parcels 2000 --hours 0.1 --threshold 1 --threshold 50"
+    expect run_command("{inputs} {sizes} --out o") == CommandResult {
+      stdout: """
+        2 eruptions, each with 4 runs of 2,000 parcels, on 4 of 4 dates, with seed 1 and cells of 3000 m.
+        near (83.3%): 8,000 released = 7,999 landed + 1 airborne + 0 off the map.
+        far (16.7%): 8,000 released = 2,711 landed + 1,453 airborne + 3,836 off the map.
+
+        Chance of a load over  1 kg/m2                50 kg/m2              Earliest ash
+        Mill                   uncertain, 66.7-79.2%  uncertain, 4.2-16.7%  0 min
+        Moor                   uncertain, 4.2-16.7%   uncertain, 0.0-16.7%  uncertain, 29 min
+        Pass (cut road)        uncertain, 66.7-79.2%  uncertain, 4.2-16.7%  uncertain, 0 min
+        Lane (road)            12.5%                  12.5%                 3 min
+
+        - Clear means that no run was over the load. Weather unlike the 4 dates tried still could.
+        - Cells of 3000 m can hide a narrow plume, so a place may get more than is shown.
+        - Uncertain means that too few parcels landed to tell. More --parcels will help.
+        - Nowhere can be clear of 1 kg/m2 without --parcels 26667.
+        - 5 runs ended with ash in the air, which adds doubt. More --hours will let it land.
+        - On 4 dates the winds stop below the plume's top. The highest is used above that.
+        - The chances are weighted, and assume that one of these eruptions happens.
+        - A cut road runs off the map. Any ash that leaves the map adds doubt to it, which needs a wider terrain, not more --parcels.
+
+        """,
+    }
   })
 }
 

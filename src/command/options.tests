@@ -1,7 +1,7 @@
 // What the options do, and the dates that the runs get.
-import server/scenarios { read_file, run_command }
+import server/scenarios { CommandResult, read_file, run_command }
 import ./inputs { Ground, Source, write_eruption, write_terrain, write_winds }
-import ./scenes { coastal, files, quick, run_rows, with_coast }
+import ./scenes { coastal, files, quick, run_rows, small, with_coast, with_plateau }
 
 test "--seed chooses the dates and the turbulence, and is 1 if it's left out" with scenarios {
   with_coast(() => {
@@ -81,5 +81,23 @@ test "thresholds are sorted, and each is used once" with scenarios {
 test "the last of a repeated number, or of a repeated --out, is used" with scenarios {
   with_coast(() => {
     expect run_rows("{quick} --runs 1 --runs 3 --out unused").size == 3
+  })
+}
+
+test "a study with no places goes by the last --runs and --seed, and has no table" with scenarios {
+  with_plateau(() => {
+    write_eruption(Source { ..small.named("near", 2.5), mass: 3e7 })
+    options = "--runs 1 --seed 3 --parcels 500 --runs 6 --seed -7"
+    expect run_command("--eruption e.json --terrain t.asc --winds w.csv --out o {options}")
+      == CommandResult {
+        stdout: """
+          6 runs of 500 parcels, on 4 of 4 dates, with seed -7 and cells of 200 m.
+          3,000 released = 3,000 landed + 0 airborne + 0 off the map.
+
+          - Clear means that no run was over the load. Weather unlike the 4 dates tried still could.
+          - Nowhere can be clear of 1 kg/m2 without --parcels 3000.
+
+          """,
+      }
   })
 }

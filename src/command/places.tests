@@ -1,8 +1,11 @@
 // The cells that towns and roads get, and the doubt in a cut road.
 import server/scenarios { CommandResult, read_file, run_command }
 import ../main { with_tool }
-import ./inputs { Source, level_ground, write_eruption, write_roads, write_terrain, write_towns }
-import ./scenes { files, large, pair, small, study_roads, with_plateau, write_spot }
+import ./inputs {
+  Ground, Source, level_ground, write_eruption, write_roads, write_terrain, write_towns,
+  write_winds,
+}
+import ./scenes { files, large, pair, small, spot, study_roads, with_plateau, write_spot }
 
 test "a place on a buried cell's side or corner is buried only if the cell holds it"
     with scenarios {
@@ -32,6 +35,45 @@ test "a place on a buried cell's side or corner is buried only if the cell holds
 
         """,
     }
+  })
+}
+
+test "west of 0, half a millimeter rounds away from 0, and -9999 on the map is real"
+    with scenarios {
+  with_tool(() => {
+    write_eruption(Source { ..spot, vent: (-9500, 500) })
+    write_terrain(Ground { ..level_ground(14, 6, 0), west: -12_000.0, south: -3000.0 })
+    write_winds("d,5000,0,0")
+    write_towns("""
+      Inside,-10000.0004,500\nOutside,-10000.0005,500
+      Under,-9500,999.9994\nAbove,-9500,999.9995
+      """)
+    write_roads("""
+      Real,-9999,-2500\nReal,-9999,2500
+      Apart,-11500,500\nApart,-10500,500
+      Spur,1500,500\nSpur,2500,500
+      Apart,-8500,500\nApart,-7500,500
+      """)
+    expect run_command("{files} --roads roads.csv --cell 1000 --parcels 20000 --out o")
+      == CommandResult {
+        stdout: """
+          1 run of 20,000 parcels, on 1 of 1 date, with seed 1 and cells of 1000 m.
+          20,000 released = 20,000 landed + 0 airborne + 0 off the map.
+
+          Chance of a load over  1 kg/m2  10 kg/m2  100 kg/m2  Earliest ash
+          Inside                 100.0%   100.0%    100.0%     0 min
+          Outside                clear    clear     clear      none
+          Under                  100.0%   100.0%    100.0%     0 min
+          Above                  clear    clear     clear      none
+          Real (road)            100.0%   100.0%    100.0%     0 min
+          Apart (road)           clear    clear     clear      none
+          Spur (cut road)        clear    clear     clear      none
+
+          - Clear means that no run was over the load. Weather unlike the 1 date tried still could.
+          - A cut road runs off the map. Any ash that leaves the map adds doubt to it, which needs a wider terrain, not more --parcels.
+
+          """,
+      }
   })
 }
 

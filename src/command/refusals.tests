@@ -6,8 +6,8 @@ import ./inputs {
   write_winds,
 }
 import ./scenes {
-  coast, coast_winds, coastal, files, large, on_plateau, overhanging, pair, quick, small, spot,
-  study_roads, two_loads, with_coast, with_plateau, write_spot,
+  coast, coast_winds, coastal, files, large, on_plateau, overhanging, pair, quick,
+  run_without_writing, small, spot, study_roads, two_loads, with_coast, with_plateau, write_spot,
 }
 
 test "a bad option is refused, and named" with scenarios {
@@ -24,6 +24,16 @@ test "a bad option is refused, and named" with scenarios {
   with_coast(() => {
     result = run_command("{files} --out o {option}")
     expect result.exit_code == 2 and result.stdout == "" and result.stderr.contains(named)
+  })
+}
+
+test "a map of over 4,000,000 cells is refused, and nothing is written" with scenarios {
+  with_plateau(() => {
+    options = "--eruption large.json --terrain t.asc --winds w.csv --cell 6 --parcels 100"
+    expect run_without_writing("{options} --out o") == CommandResult {
+      exit_code: 2,
+      stderr: "ashfall: cells of 6 m make a map of over 4000000 cells\n",
+    }
   })
 }
 
@@ -137,6 +147,19 @@ test "places may be anywhere on the map, but the vent has to be on the terrain" 
 
     write_eruption(Source { ..coastal, vent: (45_000, 5000) })
     expect run_command("{overhanging} --out p").stderr.contains("the vent is outside the terrain")
+  })
+}
+
+test "a later eruption's vent past the terrain is refused, and nothing is written" with scenarios {
+  with_plateau(() => {
+    // The terrain ends at 20 km, and the map at 21.
+    write_eruption(Source { ..large, vent: (20_500, 4500) }, "far.json")
+    options = "--terrain t.asc --winds w.csv --cell 3000 --parcels 100"
+    expect run_without_writing("--eruption small.json --eruption far.json {options} --out o")
+      == CommandResult {
+        exit_code: 2,
+        stderr: "ashfall: far.json: the vent is outside the terrain\n",
+      }
   })
 }
 

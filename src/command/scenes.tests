@@ -1,5 +1,5 @@
 // The places that the command's tests study: a coast, a strip, a plateau and one buried cell.
-import server/scenarios { CommandResult, read_file, run_command }
+import server/scenarios { CommandResult, main_host, read_file, run_command }
 import ../main { with_tool }
 import ./inputs {
   Ground, Source, level_ground, write_eruption, write_roads, write_terrain, write_towns,
@@ -12,6 +12,14 @@ pub const files = "--eruption e.json --terrain t.asc --winds w.csv --towns towns
 pub fn run_rows(options: Str, out: Str = "o") -> List<Text> {
   expect run_command("{options} --out {out}").exit_code == 0
   (read_file("{out}/runs.csv") else "").lines()[1..].map(row => "{row}")
+}
+
+// Runs a command that mustn't add, change or remove any file or folder.
+pub fn run_without_writing(options: Str) -> CommandResult {
+  before = main_host().edit_disk(disk => (disk.files, disk.folders))
+  result = run_command(options)
+  expect main_host().edit_disk(disk => (disk.files, disk.folders)) == before
+  result
 }
 
 // An hour's eruption on a coast of 40 by 10 km.
