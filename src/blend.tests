@@ -1,4 +1,5 @@
 import ./deposit { Deposit }
+import ./dose { Dose }
 import ./loads { Scale }
 
 // One eruption's results at a town. Each run has its landed parcels, and then its airborne ones.
@@ -8,7 +9,7 @@ fn own(grams_per_parcel: Int, runs: [(Size, Size)], seconds: F64 = 60.0) -> Expo
     var run = Deposit.new(1)
     for _ in 0..landed { run.record(:landed(0, seconds)) }
     for _ in 0..airborne { run.record(:airborne) }
-    town.record(run, [0])
+    town.record(Dose.at_cell(run, 0))
   }
 
   town

@@ -1,16 +1,11 @@
 // All that the runs have shown about one cell, town or road.
-import ./deposit { Deposit }
+import ./deposit
+import ./dose { Dose }
 import ./loads { Scale, Threshold, enough_parcels, negligible_load }
 import ./odds { Odds, Tally }
 
 // A number for a table or a map, which always comes with whether it can be trusted.
 pub data Estimate { value: F64?, is_uncertain: Bool }
-
-// What one run did to one place: the parcels in its worst cell, and those that might be on it too.
-// `off_map` is 0 unless the place is a cut road, since no other has any part out there.
-pub data Dose { landed: Size, airborne: Size, off_map: Size }
-
-spec fn Dose.reach(self) -> Int { @landed + @airborne + @off_map }
 
 pub type Exposure {
   pub readonly odds: Odds,
@@ -49,7 +44,7 @@ pub type Exposure {
   claim every dose in @doses { dose.landed <= @worst_parcels }
   claim @worst_parcels <= @total_parcels
   claim @worst_parcels == 0 or any dose in @doses { dose.landed == @worst_parcels }
-  claim @total_reach == @total_parcels + @doses.sum(dose => dose.airborne + dose.off_map)
+  claim @total_reach == @doses.sum(dose => dose.reach())
   claim every dose in @doses { dose.reach() <= @worst_reach }
   claim @worst_reach == 0 or any dose in @doses { dose.reach() == @worst_reach }
   claim (@first_landing is none) == (@total_parcels == 0)
@@ -83,52 +78,29 @@ pub fn Exposure.new(scale: Scale, thresholds: [Threshold]) -> Exposure {
 }
 
 // Whether this is `before` with one more dose, and the same scale and thresholds.
-pub spec fn Exposure.follows(
-  self,
-  before: Exposure,
-  landed: Int,
-  airborne: Int,
-  off_map: Int,
-) -> Bool {
+pub spec fn Exposure.follows(self, before: Exposure, dose: Dose) -> Bool {
   @doses.size == before.doses.size + 1
     and before.doses.is_prefix_of(@doses)
-    and @doses[before.doses.size].landed == landed
-    and @doses[before.doses.size].airborne == airborne
-    and @doses[before.doses.size].off_map == off_map
+    and identical(@doses[before.doses.size], dose)
     and @odds.scale == before.odds.scale
     and @odds.tallies.size == before.odds.tallies.size
     and every at, tally in @odds.tallies { tally.threshold == before.odds.tallies[at].threshold }
 }
 
-// Adds a run. A place that lies in several cells has the load of its worst one, and the arrival
-// time of its earliest.
-pub fn Exposure.record(edit self, run: Deposit, cells: [Size], is_cut: Bool = false) {
-  claim @follows(
-    old self,
-    run.worst_count(cells),
-    run.airborne,
-    if is_cut { run.off_map } else { 0 },
-  )
+// Adds a run.
+pub fn Exposure.record(edit self, dose: Dose) {
+  claim @follows(old self, dose)
 
-  var landed: Size = 0
-  for at, cell in cells {
-    invariant landed == run.worst_count(cells[..at])
-    invariant (@first_landing is none) == (@total_parcels + landed == 0)
-
-    landed = max(landed, run.landed[cell])
-    @first_landing = deposit.earlier(@first_landing, run.first_landing[cell])
-  }
-
-  off_map = if is_cut { run.off_map } else { 0 }
-  elsewhere = run.airborne + off_map
-  @odds.record(landed, elsewhere)
+  reach = dose.landed + dose.elsewhere()
+  @odds.record(dose.landed, dose.elsewhere())
   @runs += 1
-  @total_parcels += landed
-  @worst_parcels = max(@worst_parcels, landed)
-  @total_reach += landed + elsewhere
-  @worst_reach = max(@worst_reach, landed + elsewhere)
-  if off_map > 0 { @may_get_ash_off_map = true }
-  @doses = proof_only(@doses + [Dose { landed, airborne: run.airborne, off_map }])
+  @total_parcels += dose.landed
+  @worst_parcels = max(@worst_parcels, dose.landed)
+  @total_reach += reach
+  @worst_reach = max(@worst_reach, reach)
+  @first_landing = deposit.earlier(@first_landing, dose.first_landing)
+  if dose.off_map > 0 { @may_get_ash_off_map = true }
+  @doses = proof_only(@doses + [dose])
 }
 
 // An estimate that rests on no parcels at all is firm only if the place is clear of every
@@ -171,7 +143,7 @@ spec fn Exposure.is_too_few(self, parcels: Int) -> Bool {
 
 // Whether a load above 0 would more than double, were all the parcels of each dose to land here.
 spec fn Exposure.could_more_than_double_mean(self) -> Bool {
-  0 < 2 * @total_parcels < @total_parcels + @doses.sum(dose => dose.airborne + dose.off_map)
+  0 < 2 * @total_parcels < @doses.sum(dose => dose.reach())
 }
 
 spec fn Exposure.could_more_than_double_worst(self) -> Bool {
@@ -195,7 +167,7 @@ pub spec fn Exposure.is_uncertain(self, measure: Measure) -> Bool {
 // the ash that might be there and four more parcels. That holds whatever the thresholds are.
 pub proof fn no_ash_is_firm_only_if_little_could_fall(place: Exposure, dose: Dose) {
   require place.doses.has(dose), place.total_parcels == 0
-  require place.odds.scale.is_over(dose.airborne + dose.off_map + 4, 1)
+  require place.odds.scale.is_over(dose.reach() + 4, 1)
 
   claim place.mean_load().is_uncertain and place.worst_load().is_uncertain
   claim place.earliest_arrival().is_uncertain

@@ -1,6 +1,7 @@
 // Inputs that several modules' tests share.
 import ./blend { Blend }
 import ./deposit { Deposit }
+import ./dose { Dose }
 import ./eruption { Eruption, Grain }
 import ./exposure { Exposure }
 import ./grid { Grid }
@@ -74,8 +75,8 @@ pub fn results() -> Study {
     (town, landed, time) = if profile < 3 { (0, 600, 930.0) } else { (1, 8, 4000.0) }
     var fallen = Deposit.new(100)
     for _ in 0..landed { fallen.record(:landed(given.places[town].cells[0], time)) }
-    for cell, edit at_cell in cells { at_cell.record(fallen, [cell]) }
-    for at, edit at_place in at_places { at_place.record(fallen, given.places[at].cells) }
+    for cell, edit at_cell in cells { at_cell.record(Dose.at_cell(fallen, cell)) }
+    for at, edit at_place in at_places { at_place.record(Dose.at_place(fallen, given.places[at])) }
     runs.push(Run { profile, seed: 0, landed, airborne: 0, off_map: 1000 - landed })
   }
 
@@ -110,7 +111,7 @@ pub fn lopsided_results() -> Study {
     for _ in 0..upton { fallen.record(:landed(0, 3599.0)) }
     for _ in 0..downham { fallen.record(:landed(5, 3600.0)) }
     for _ in 0..airborne { fallen.record(:airborne) }
-    for cell, edit at_cell in cells { at_cell.record(fallen, [cell]) }
+    for cell, edit at_cell in cells { at_cell.record(Dose.at_cell(fallen, cell)) }
     off_map = 1000 - landed - airborne
     runs.push(Run { profile: number % 4, seed: 0, landed, airborne, off_map })
   }
@@ -127,7 +128,7 @@ pub fn weighted_results() -> Study<Blend> {
   runs = found.series[0].runs
   lost = runs.map(run => Run { ..run, landed: 0, off_map: 1000 })
   var missed = Exposure.new(given.scale_for(usual), given.thresholds)
-  for _ in runs { missed.record(Deposit.new(1), [0]) }
+  for _ in runs { missed.record(Dose.at_cell(Deposit.new(1), 0)) }
   Study {
     series: [Series { eruption: rare, runs }, Series { eruption: usual, runs: lost }],
     cells: found.cells.map(own => one_to_three(own, missed)),

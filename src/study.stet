@@ -2,6 +2,7 @@
 import random
 import ./blend { Blend }
 import ./deposit { Deposit }
+import ./dose { Dose }
 import ./eruption { Eruption, Hours, Weight }
 import ./exposure { Exposure }
 import ./flight { Sky }
@@ -56,11 +57,6 @@ spec fn lone_runs(found: Study) -> [Run] {
   if found.series is [lone] { lone.runs } else { [] }
 }
 
-// How many of the parcels that are off the map might be on a place.
-spec fn off_map_at(place: Place, off_map: Size) -> Int {
-  if place.is_cut { off_map } else { 0 }
-}
-
 pub fn carry_out(plan: Plan, source: Eruption) -> Study uses nothing {
   claim lone_runs(result).size == plan.runs
   claim every run in lone_runs(result) { run.landed + run.airborne + run.off_map == plan.parcels }
@@ -93,23 +89,17 @@ pub fn carry_out(plan: Plan, source: Eruption) -> Study uses nothing {
       and at_place.doses.size == plan.runs
   }
 
-  // That dose has the count in its own cells, and the ash that its run left in the air. A cut
-  // road's has the ash off the map too.
+  // That dose is what the run's ash did there.
   claim every number, run in lone_runs(result) {
     every cell, at_cell in result.cells {
-      at_cell.doses[number].landed == plan.drop_ash(source, run.profile, run.seed).count_in(cell)
-        and at_cell.doses[number].airborne == run.airborne
-        and at_cell.doses[number].off_map == 0
+      at_cell.doses[number].is_of_cell(plan.drop_ash(source, run.profile, run.seed), cell)
     }
   }
 
   claim every number, run in lone_runs(result) {
     every index, at_place in result.places {
-      cells = plan.places[index].cells
-      at_place.doses[number].landed
-          == plan.drop_ash(source, run.profile, run.seed).worst_count(cells)
-        and at_place.doses[number].airborne == run.airborne
-        and at_place.doses[number].off_map == off_map_at(plan.places[index], run.off_map)
+      place = plan.places[index]
+      at_place.doses[number].is_of_place(plan.drop_ash(source, run.profile, run.seed), place)
     }
   }
 
@@ -134,19 +124,14 @@ pub fn carry_out(plan: Plan, source: Eruption) -> Study uses nothing {
 
     invariant every number, run in runs {
       every cell, at_cell in at_cells {
-        at_cell.doses[number].landed == plan.drop_ash(source, run.profile, run.seed).count_in(cell)
-          and at_cell.doses[number].airborne == run.airborne
-          and at_cell.doses[number].off_map == 0
+        at_cell.doses[number].is_of_cell(plan.drop_ash(source, run.profile, run.seed), cell)
       }
     }
 
     invariant every number, run in runs {
       every index, at_place in at_places {
-        cells = plan.places[index].cells
-        at_place.doses[number].landed
-            == plan.drop_ash(source, run.profile, run.seed).worst_count(cells)
-          and at_place.doses[number].airborne == run.airborne
-          and at_place.doses[number].off_map == off_map_at(plan.places[index], run.off_map)
+        place = plan.places[index]
+        at_place.doses[number].is_of_place(plan.drop_ash(source, run.profile, run.seed), place)
       }
     }
 
@@ -169,10 +154,12 @@ pub fn carry_out(plan: Plan, source: Eruption) -> Study uses nothing {
 fn record_at_cells(edit at_cells: List<Exposure>, fallen: Deposit) {
   claim at_cells.size == (old at_cells).size
   claim every cell, at_cell in at_cells {
-    at_cell.follows((old at_cells)[cell], fallen.count_in(cell), fallen.airborne, 0)
+    before = (old at_cells)[cell]
+    dose = at_cell.doses[before.doses.size]
+    at_cell.follows(before, dose) and dose.is_of_cell(fallen, cell)
   }
 
-  for cell, edit at_cell in at_cells { at_cell.record(fallen, [cell]) }
+  for cell, edit at_cell in at_cells { at_cell.record(Dose.at_cell(fallen, cell)) }
 }
 
 fn record_at_places(edit at_places: List<Exposure>, places: [Place], fallen: Deposit) {
@@ -180,17 +167,12 @@ fn record_at_places(edit at_places: List<Exposure>, places: [Place], fallen: Dep
 
   claim at_places.size == (old at_places).size
   claim every index, at_place in at_places {
-    at_place.follows(
-      (old at_places)[index],
-      fallen.worst_count(places[index].cells),
-      fallen.airborne,
-      off_map_at(places[index], fallen.off_map),
-    )
+    before = (old at_places)[index]
+    dose = at_place.doses[before.doses.size]
+    at_place.follows(before, dose) and dose.is_of_place(fallen, places[index])
   }
 
-  for index, edit at_place in at_places {
-    at_place.record(fallen, places[index].cells, places[index].is_cut)
-  }
+  for index, edit at_place in at_places { at_place.record(Dose.at_place(fallen, places[index])) }
 }
 
 // Nobody is told that a place is clear if any run could have put any part of it over the threshold,
