@@ -13,7 +13,11 @@ part proofs/blend
 // fairly, since every eruption has the same number of parcels.
 data Amount {
   landed: i128 = 0,
-  reach: i128 = 0,  // with the airborne parcels, and ten more for each eruption that's uncertain
+
+  // The most that it could be. That's with the parcels that are airborne, or for a cut road off the
+  // map, and ten more for each eruption whose own figure is uncertain.
+  ceiling: i128 = 0,
+
   is_any_uncertain: Bool = false,
 }
 
@@ -21,7 +25,7 @@ fn Amount.of_one(parcels: Size, reach: Size, is_uncertain: Bool, per_parcel: i12
   unseen = if is_uncertain { enough_parcels } else { 0 }
   Amount {
     landed: per_parcel * parcels,
-    reach: per_parcel * (reach + unseen),
+    ceiling: per_parcel * (reach + unseen),
     is_any_uncertain: is_uncertain,
   }
 }
@@ -29,7 +33,7 @@ fn Amount.of_one(parcels: Size, reach: Size, is_uncertain: Bool, per_parcel: i12
 fn Amount.plus(self, other: Amount) -> Amount {
   Amount {
     landed: @landed + other.landed,
-    reach: @reach + other.reach,
+    ceiling: @ceiling + other.ceiling,
     is_any_uncertain: @is_any_uncertain or other.is_any_uncertain,
   }
 }
@@ -37,13 +41,13 @@ fn Amount.plus(self, other: Amount) -> Amount {
 fn Amount.or_greater(self, other: Amount) -> Amount {
   Amount {
     landed: max(@landed, other.landed),
-    reach: max(@reach, other.reach),
+    ceiling: max(@ceiling, other.ceiling),
     is_any_uncertain: @is_any_uncertain or other.is_any_uncertain,
   }
 }
 
 fn Amount.is_uncertain(self) -> Bool {
-  if @landed == 0 { @is_any_uncertain } else { @reach > 2 * @landed }
+  if @landed == 0 { @is_any_uncertain } else { @ceiling > 2 * @landed }
 }
 
 // One eruption's own results at a place.
@@ -58,18 +62,18 @@ spec fn Part.maybe_over(self, at: Int) -> Int { @own.odds.tallies.get(at)?.maybe
 spec fn Part.total(self) -> Int { @own.odds.scale.mass * @own.total_parcels }
 spec fn Part.worst(self) -> Int { @own.odds.scale.mass * @own.worst_parcels }
 
-spec fn Part.total_reach(self) -> Int {
+spec fn Part.total_ceiling(self) -> Int {
   @own.odds.scale.mass * (@own.total_reach + 10 * Int(@own.is_uncertain(:mean_load_kg_m2)))
 }
 
-spec fn Part.worst_reach(self) -> Int {
+spec fn Part.worst_ceiling(self) -> Int {
   @own.odds.scale.mass * (@own.worst_reach + 10 * Int(@own.is_uncertain(:worst_load_kg_m2)))
 }
 
 spec fn total(parts: [Part]) -> Int { parts.sum(part => part.weight.units * part.total()) }
 
-spec fn total_reach(parts: [Part]) -> Int {
-  parts.sum(part => part.weight.units * part.total_reach())
+spec fn total_ceiling(parts: [Part]) -> Int {
+  parts.sum(part => part.weight.units * part.total_ceiling())
 }
 
 spec fn is_any_uncertain(parts: [Part], measure: Measure) -> Bool {
@@ -100,12 +104,12 @@ pub type Blend {
       and tally.maybe_over == @parts.sum(part => part.weight.units * part.maybe_over(at))
   }
   claim @mean.landed == total(@parts)
-  claim @mean.reach == total_reach(@parts)
+  claim @mean.ceiling == total_ceiling(@parts)
   claim every part in @parts {
-    part.worst() <= @worst.landed and part.worst_reach() <= @worst.reach
+    part.worst() <= @worst.landed and part.worst_ceiling() <= @worst.ceiling
   }
   claim @worst.landed == 0 or any part in @parts { part.worst() == @worst.landed }
-  claim @worst.reach == 0 or any part in @parts { part.worst_reach() == @worst.reach }
+  claim @worst.ceiling == 0 or any part in @parts { part.worst_ceiling() == @worst.ceiling }
   claim @mean.is_any_uncertain == is_any_uncertain(@parts, :mean_load_kg_m2)
   claim @worst.is_any_uncertain == is_any_uncertain(@parts, :worst_load_kg_m2)
   claim @arrival.is_uncertain == is_any_uncertain(@parts, :earliest_arrival_minutes)
@@ -145,13 +149,13 @@ pub fn Blend.add(edit self, own: Exposure, weight: Weight) {
 // A load of 0 goes by the eruptions' own marks, and any other by whether it could more than double.
 spec fn is_mean_uncertain(parts: [Part]) -> Bool {
   if total(parts) == 0 { return is_any_uncertain(parts, :mean_load_kg_m2) }
-  total_reach(parts) > 2 * total(parts)
+  total_ceiling(parts) > 2 * total(parts)
 }
 
 spec fn is_worst_uncertain(parts: [Part]) -> Bool {
   if parts.all(part => part.worst() == 0) { return is_any_uncertain(parts, :worst_load_kg_m2) }
   any doubtful in parts {
-    every part in parts { doubtful.worst_reach() > 2 * part.worst() }
+    every part in parts { doubtful.worst_ceiling() > 2 * part.worst() }
   }
 }
 

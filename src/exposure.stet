@@ -104,26 +104,20 @@ pub fn Exposure.record(edit self, dose: Dose) {
 }
 
 // An estimate that rests on no parcels at all is firm only if the place is clear of every
-// threshold, and of a negligible load.
-fn Exposure.estimate(self, value: F64?, parcels: Size) -> Estimate {
+// threshold, and of a negligible load. Any other needs enough parcels, and mustn't be one that the
+// ash elsewhere could upset, by more than doubling a load or by arriving sooner.
+fn Exposure.estimate(self, value: F64?, parcels: Size, could_be_upset: Bool) -> Estimate {
   claim if 1 <= parcels <= 9 { result.is_uncertain }
-  claim if parcels >= 10 { not result.is_uncertain }
+  claim if parcels >= 10 { result.is_uncertain == could_be_upset }
   claim if parcels == 0 { result.is_uncertain == @is_too_few(0) }
 
   is_firm = if parcels == 0 {
     @odds.tallies.all(tally => tally.status() == :clear) and @is_clear_of(negligible_load)
   } else {
-    parcels >= enough_parcels
+    parcels >= enough_parcels and not could_be_upset
   }
 
   Estimate { value, is_uncertain: not is_firm }
-}
-
-// A load above 0 is also uncertain if the ash that might be here could more than double it.
-// `reach` is its parcels with those counted in.
-fn Exposure.load_estimate(self, load: F64, parcels: Size, reach: Size) -> Estimate {
-  if 0 < 2 * parcels < reach { return Estimate { value: load, is_uncertain: true } }
-  @estimate(load, parcels)
 }
 
 // Whether no run may have been over a load, which needn't be one of the thresholds.
@@ -178,14 +172,16 @@ pub fn Exposure.mean_load(self) -> Estimate {
   claim if 1 <= @total_parcels <= 9 { result.is_uncertain }
   claim result.is_uncertain == @is_uncertain(:mean_load_kg_m2)
 
-  @load_estimate(@odds.scale.load(@total_parcels) / F64(@runs), @total_parcels, @total_reach)
+  load = @odds.scale.load(@total_parcels) / F64(@runs)
+  @estimate(load, @total_parcels, could_be_upset: @total_reach > 2 * @total_parcels)
 }
 
 pub fn Exposure.worst_load(self) -> Estimate {
   claim if 1 <= @worst_parcels <= 9 { result.is_uncertain }
   claim result.is_uncertain == @is_uncertain(:worst_load_kg_m2)
 
-  @load_estimate(@odds.scale.load(@worst_parcels), @worst_parcels, @worst_reach)
+  load = @odds.scale.load(@worst_parcels)
+  @estimate(load, @worst_parcels, could_be_upset: @worst_reach > 2 * @worst_parcels)
 }
 
 // In whole minutes since the eruption began. It's rounded down, to err on the early side.
@@ -195,11 +191,7 @@ pub fn Exposure.earliest_arrival(self) -> Estimate {
   claim (result.value is none) == (@total_parcels == 0)
 
   minutes = @first_landing.map(seconds => (seconds / 60.0).floor())
-  if minutes is not none and @may_get_ash_off_map {
-    return Estimate { value: minutes, is_uncertain: true }
-  }
-
-  @estimate(minutes, @total_parcels)
+  @estimate(minutes, @total_parcels, could_be_upset: @may_get_ash_off_map)
 }
 
 // The cases' names are used in the results.

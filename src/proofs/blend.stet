@@ -46,11 +46,11 @@ pub proof fn higher_threshold_never_shows_higher_chance(place: Blend, low: Size,
 proof fn few_parcels_could_double(parts: [Part]) {
   require every part in parts { part.own.total_parcels <= 9 }
 
-  claim total_reach(parts) * 9 >= total(parts) * 19
+  claim total_ceiling(parts) * 9 >= total(parts) * 19
 
   last = parts.last() else return
   few_parcels_could_double(parts[..parts.size - 1])
-  prove last.total_reach() * 9 >= last.total() * 19
+  prove last.total_ceiling() * 9 >= last.total() * 19
 }
 
 // Blending can't make a firm load out of eruptions that each landed fewer than ten parcels.
@@ -66,7 +66,7 @@ pub proof fn few_parcels_never_make_a_firm_load(place: Blend) {
   }
 
   prove every part in place.parts {
-    if 0 < part.own.worst_parcels <= 9 { 0 < 2 * part.worst() < part.worst_reach() }
+    if 0 < part.own.worst_parcels <= 9 { 0 < 2 * part.worst() < part.worst_ceiling() }
   }
 }
 
@@ -121,16 +121,16 @@ pub proof fn scale_changes_no_chance(one: Blend, other: Blend, up: Int, down: In
 
 proof fn doubling_scales(
   total: Int,
-  reach: Int,
+  ceiling: Int,
   scaled_total: Int,
-  scaled_reach: Int,
+  scaled_ceiling: Int,
   up: Int,
   down: Int,
 ) {
-  require up > 0, down > 0, total * up == scaled_total * down, reach * up == scaled_reach * down
+  require up > 0, down > 0, total * up == scaled_total * down, ceiling * up == scaled_ceiling * down
 
   claim (total == 0) == (scaled_total == 0)
-  claim (reach > 2 * total) == (scaled_reach > 2 * scaled_total)
+  claim (ceiling > 2 * total) == (scaled_ceiling > 2 * scaled_total)
 }
 
 proof fn worst_load_ignores_weights(parts: [Part], others: [Part]) {
@@ -147,8 +147,15 @@ pub proof fn scale_changes_no_mark(parts: [Part], scaled: [Part], up: Int, down:
   claim has_the_same_marks(parts, scaled)
 
   sums_scale(parts, scaled, up, down, part => part.total())
-  sums_scale(parts, scaled, up, down, part => part.total_reach())
-  doubling_scales(total(parts), total_reach(parts), total(scaled), total_reach(scaled), up, down)
+  sums_scale(parts, scaled, up, down, part => part.total_ceiling())
+  doubling_scales(
+    total(parts),
+    total_ceiling(parts),
+    total(scaled),
+    total_ceiling(scaled),
+    up,
+    down,
+  )
   worst_load_ignores_weights(parts, scaled)
   worst_load_ignores_weights(scaled, parts)
 }
