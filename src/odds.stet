@@ -41,7 +41,6 @@ proof fn equal_shares_round_alike(count: Size, runs: Size, other_count: Size, ot
 // eruptions, each run counts as many times as its eruption's weight, so the shares stay exact.
 pub type Tally {
   pub readonly threshold: Threshold,
-  limit: i128 = 0,  // A blend has no use for this.
   pub readonly runs: Size = 0,
   pub readonly surely_over: Size = 0,
   pub readonly over: Size = 0,
@@ -49,7 +48,6 @@ pub type Tally {
 }
   claim @surely_over <= @over <= @maybe_over <= @runs
 
-// A blend's tally, before any eruption is in it.
 pub fn Tally.new(threshold: Threshold) -> Tally { Tally { threshold } }
 
 // Returns this tally with one eruption's runs added to it, each `weight` times.
@@ -128,8 +126,15 @@ pub proof fn only_proportions_show(tally: Tally, scaled: Tally, up: Int, down: I
 }
 
 // A place's tallies, with one for each threshold.
-pub type Odds { pub readonly scale: Scale, pub readonly tallies: List<Tally> }
-  claim every tally in @tallies { tally.limit == @scale.limit(tally.threshold) }
+pub type Odds {
+  pub readonly scale: Scale,
+  pub readonly tallies: List<Tally>,
+
+  // For each tally, the most parcels that aren't over its threshold. A map's cells all share it.
+  limits: Frozen<List<i128>>,
+}
+  claim @limits.size == @tallies.size
+  claim every at, tally in @tallies { @limits[at] == @scale.limit(tally.threshold) }
   claim every low in @tallies {
     every high in @tallies {
       low.runs == high.runs
@@ -147,7 +152,8 @@ pub fn Odds.new(scale: Scale, thresholds: [Threshold]) -> Odds {
 
   Odds {
     scale,
-    tallies: thresholds.map(threshold => Tally { threshold, limit: scale.limit(threshold) }),
+    tallies: thresholds.map(threshold => Tally.new(threshold)),
+    limits: Frozen.of(thresholds.map(threshold => scale.limit(threshold))),
   }
 }
 
@@ -191,28 +197,28 @@ pub fn Odds.record(edit self, landed: Size, elsewhere: Size) {
   most = loads.most_plausible(landed + elsewhere)
 
   // A higher threshold has a higher limit, so a count that's over it is over the lower ones too.
-  prove every low in @tallies {
-    every high in @tallies {
-      if low.threshold <= high.threshold { low.limit <= high.limit }
+  prove every at, low in @tallies {
+    every other, high in @tallies {
+      if low.threshold <= high.threshold { @limits[at] <= @limits[other] }
     }
   }
 
   // One lemma gives both ends: the low one for what landed, and the high one with what's elsewhere.
-  prove every tally in @tallies {
-    (fewest > tally.limit) == @scale.is_surely_over(landed, tally.threshold)
-      and (most > tally.limit) == @scale.may_be_over(landed + elsewhere, tally.threshold)
+  prove every at, tally in @tallies {
+    (fewest > @limits[at]) == @scale.is_surely_over(landed, tally.threshold)
+      and (most > @limits[at]) == @scale.may_be_over(landed + elsewhere, tally.threshold)
   } by {
     loads.range_follows_the_rules(@scale, landed, tally.threshold)
     loads.range_follows_the_rules(@scale, landed + elsewhere, tally.threshold)  // the high end
   }
 
-  for edit tally in @tallies {
+  for at, edit tally in @tallies {
     tally = Tally {
       ..tally,
       runs: tally.runs + 1,
-      surely_over: tally.surely_over + Int(fewest > tally.limit),
-      over: tally.over + Int(landed > tally.limit),
-      maybe_over: tally.maybe_over + Int(most > tally.limit),
+      surely_over: tally.surely_over + Int(fewest > @limits[at]),
+      over: tally.over + Int(landed > @limits[at]),
+      maybe_over: tally.maybe_over + Int(most > @limits[at]),
     }
   }
 }
