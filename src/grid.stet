@@ -1,5 +1,6 @@
 // A rectangle of square cells. Cells are numbered along each row from the northwest corner, which
-// is the order of an ESRI ASCII grid.
+// is the order of an ESRI ASCII grid. It works in floats, which suits flights and pictures. Towns
+// and roads are placed by exact_grid.stet.
 
 pub data Point { x: F64, y: F64 }
 
@@ -9,6 +10,11 @@ pub data Grid { west: F64, south: F64, cell_size: F64, columns: Size, rows: Size
 pub fn Grid.cell_count(self) -> Size { @columns * @rows }
 pub fn Grid.width(self) -> F64 { F64(@columns) * @cell_size }
 pub fn Grid.height(self) -> F64 { F64(@rows) * @cell_size }
+
+// The column is counted from the west, and the row from the south.
+pub fn Grid.cell_number(self, column: Size, from_south: Size) -> Size {
+  (@rows - 1 - from_south) * @columns + column
+}
 
 // The west and south edges are inside the grid, and the other two are outside.
 pub fn Grid.holds(self, point: Point) -> Bool {
@@ -50,7 +56,7 @@ pub fn Grid.nearest_cell(self, point: Point) -> Size {
 
   column = ((point.x - @west) / @cell_size).to_int_clamped(0, @columns - 1)
   from_south = ((point.y - @south) / @cell_size).to_int_clamped(0, @rows - 1)
-  (@rows - 1 - from_south) * @columns + column
+  @cell_number(column, from_south)
 }
 
 // Returns the cells to the west, east, north and south. The cell itself stands in for any that
@@ -72,25 +78,4 @@ pub fn Grid.center(self, cell: Size) -> Point {
     x: @west + (F64(cell % @columns) + 0.5) * @cell_size,
     y: @south + (F64(@rows - cell / @columns) - 0.5) * @cell_size,
   }
-}
-
-// Towns and roads are placed in whole millimeters, since a float can't say which side of a cell's
-// edge they're on. It goes by the decimal digits, as whoever wrote them meant.
-pub fn millimeters(meters: F64) -> Int {
-  (Meters.from_float(meters, :half_up) else panic("a coordinate is within its range")).units
-}
-
-type Meters = Decimal(3)
-
-// Returns how many millimeters a point is east and north of the southwest corner.
-pub fn Grid.offset(self, point: Point) -> (Int, Int) {
-  (millimeters(point.x) - millimeters(@west), millimeters(point.y) - millimeters(@south))
-}
-
-// Returns the cell that holds a point of a town or a road, or none if it's outside the grid.
-pub fn Grid.exact_cell(self, point: Point) -> Size? {
-  ((east, north), side) = (@offset(point), millimeters(@cell_size))
-  (column, from_south) = (east.floor_div(side), north.floor_div(side))
-  if not (0 <= column < @columns and 0 <= from_south < @rows) { return none }
-  (@rows - 1 - from_south) * @columns + column
 }

@@ -33,14 +33,4 @@ expect three_by_two.gap_to(Point { x: 110.0, y: -40.0 }) == 0.0
 expect three_by_two.gap_to(Point { x: 90.0, y: -25.0 }) == 10.0
 expect three_by_two.gap_to(Point { x: 135.0, y: -70.0 }) == 20.0
 
-test millimeters {
-  0.0004    => 0
-  0.0005    => 1
-  -0.0005   => -1
-  1.0005    => 1001
-  530_000.2 => 530_000_200
-  5e-324    => 0
-  -1e8      => -100_000_000_000
-}
-
 expect three_by_two.center(2) == Point { x: 125.0, y: -35.0 }

@@ -1,5 +1,6 @@
 // Towns and roads, and the cells of the map that each one lies in.
 import csv
+import ./exact_grid { ExactGrid }
 import ./grid { Grid, Point }
 import ./input { BadInput, Coordinate, Name }
 import ./stretch
@@ -39,13 +40,13 @@ AnyNumber is Shown, FromText {
 const no_data = -9999.0
 
 // A stand-in for a missing coordinate would bend the road away from the ash that falls on it.
-fn RoadRow.point(self, map: Grid) -> Point {
+fn RoadRow.point(self, map: ExactGrid) -> Point {
   point = Point { x: @x_m.value, y: @y_m.value }
   if Coordinate.of(point.x) is none or Coordinate.of(point.y) is none {
     fail BadInput { reason: "{@name} has a coordinate that isn't within 1e8 m of 0" }
   }
 
-  if (point.x == no_data or point.y == no_data) and map.exact_cell(point) is none {
+  if (point.x == no_data or point.y == no_data) and map.cell_of(point) is none {
     fail BadInput { reason: "{@name} has a point off the map with -9999, which stands for no data" }
   }
 
@@ -53,10 +54,11 @@ fn RoadRow.point(self, map: Grid) -> Point {
 }
 
 // No load is worked out beyond the map, and a town there mustn't look as if it gets none.
-pub fn parse_towns(text: Str, map: Grid) -> List<Place> {
+pub fn parse_towns(text: Str, grid: Grid) -> List<Place> {
+  map = ExactGrid.new(grid)
   input.read_rows<TownRow>(text).map(row => {
     point = Point { x: row.x_m, y: row.y_m }
-    cell = map.exact_cell(point)
+    cell = map.cell_of(point)
       else fail BadInput { reason: "{row.name} is off the map at {row.x_m}, {row.y_m}" }
     Place { kind: :town, name: row.name, lines: [[point]], cells: [cell] }
   })
@@ -64,7 +66,8 @@ pub fn parse_towns(text: Str, map: Grid) -> List<Place> {
 
 // Neighboring rows with one name are a line. If the name comes again later, that's another part of
 // the same road.
-pub fn parse_roads(text: Str, map: Grid) -> List<Place> {
+pub fn parse_roads(text: Str, grid: Grid) -> List<Place> {
+  map = ExactGrid.new(grid)
   rows = input.read_rows<RoadRow>(text)
   var lines_by_name = Map<Text, List<List<Point>>>()
   for part in rows.chunks_by(row => row.name[..]) {
@@ -80,7 +83,7 @@ pub fn parse_roads(text: Str, map: Grid) -> List<Place> {
 }
 
 // Keeps what the map holds of a road.
-fn road_on_map(name: Str, parts: [List<Point>], map: Grid) -> Place {
+fn road_on_map(name: Str, parts: [List<Point>], map: ExactGrid) -> Place {
   var lines = List<List<Point>>(), cells = Set<Size>()
   for part in parts {
     for at in 1..part.size {
@@ -92,7 +95,7 @@ fn road_on_map(name: Str, parts: [List<Point>], map: Grid) -> Place {
   }
 
   if cells.is_empty() { fail BadInput { reason: "no part of {name} is on the map" } }
-  is_cut = parts.any(part => part.any(point => map.exact_cell(point) is none))
+  is_cut = parts.any(part => part.any(point => map.cell_of(point) is none))
   Place {
     kind: :road,
     name,

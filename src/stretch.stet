@@ -5,15 +5,16 @@
 // A stretch is divided into equal steps, so fine that it meets each side of a cell at an even step.
 // That leaves an odd step between any two sides, so each cell that it passes through holds a step.
 import big { Integer }
-import ./grid { Grid, Point }
+import ./exact_grid { ExactGrid }
+import ./grid { Point }
 
 // The part of a stretch that's on the map, and its cells in order. An end may be on any edge.
 pub data Piece { from: Point, to: Point, cells: List<Size> }
 
 // Returns none if the map holds no point of the stretch.
-pub fn on_map(map: Grid, from: Point, to: Point) -> Piece? {
+pub fn on_map(map: ExactGrid, from: Point, to: Point) -> Piece? {
   // Most stretches stay in one cell, and need no search.
-  (first, last) = (map.exact_cell(from), map.exact_cell(to))
+  (first, last) = (map.cell_of(from), map.cell_of(to))
   if first is some(cell) and last == cell { return Piece { from, to, cells: [cell] } }
 
   stretch = Stretch.new(map, from, to)
@@ -22,8 +23,8 @@ pub fn on_map(map: Grid, from: Point, to: Point) -> Piece? {
 
   // An odd step here is just past an edge or the stretch's end, so the cut is at the step before.
   Piece {
-    from: if first is none { stretch.point_at(map, even_step(steps.first)) } else { from },
-    to: if last is none { stretch.point_at(map, even_step(steps.end)) } else { to },
+    from: if first is none { stretch.point_at(even_step(steps.first)) } else { from },
+    to: if last is none { stretch.point_at(even_step(steps.end)) } else { to },
     cells: stretch.cells_at(steps),
   }
 }
@@ -34,8 +35,8 @@ data Steps { first: Integer, end: Integer }
 spec fn Steps.has(self, step: Integer) -> Bool { @first.value() <= step.value() < @end.value() }
 
 // A stretch's course east or north. At step n it's `start + n * pace` from the map's west or south
-// edge, and the map has `count` cells of `side` that way.
-data Axis { start: Integer, pace: Integer, side: Integer, count: Size }
+// edge, and a cell is `side` long.
+data Axis { start: Integer, pace: Integer, side: Integer }
 
 // Whether a step's column or row is at least `low` and below `high`.
 spec fn Axis.is_between(self, step: Integer, low: Int, high: Int) -> Bool {
@@ -83,9 +84,9 @@ fn Axis.narrow(self, steps: Steps, low: Int, high: Int) -> Steps {
 }
 
 // Its ends are at step 0 and at `last_step`.
-data Stretch { east: Axis, north: Axis, last_step: Integer }
+data Stretch { map: ExactGrid, east: Axis, north: Axis, last_step: Integer }
 
-fn Stretch.new(map: Grid, from: Point, to: Point) -> Stretch {
+fn Stretch.new(map: ExactGrid, from: Point, to: Point) -> Stretch {
   ((from_x, from_y), (to_x, to_y)) = (map.offset(from), map.offset(to))
   (east, north) = (Integer.from_int(to_x - from_x), Integer.from_int(to_y - from_y))
 
@@ -94,16 +95,17 @@ fn Stretch.new(map: Grid, from: Point, to: Point) -> Stretch {
   if not north.is_zero() { last_step = last_step.mul(north.abs()) }
 
   // Lengths are multiplied by the number of steps, so that each step is a whole number long.
-  side = last_step.mul_int(grid.millimeters(map.cell_size))
+  side = last_step.mul_int(map.side)
   Stretch {
-    east: Axis { start: last_step.mul_int(from_x), pace: east, side, count: map.columns },
-    north: Axis { start: last_step.mul_int(from_y), pace: north, side, count: map.rows },
+    map,
+    east: Axis { start: last_step.mul_int(from_x), pace: east, side },
+    north: Axis { start: last_step.mul_int(from_y), pace: north, side },
     last_step,
   }
 }
 
 spec fn Stretch.is_on_map(self, step: Integer) -> Bool {
-  @east.is_between(step, 0, @east.count) and @north.is_between(step, 0, @north.count)
+  @east.is_between(step, 0, @map.columns()) and @north.is_between(step, 0, @map.rows())
 }
 
 spec fn Stretch.is_in(self, step: Integer, column: Int, from_south: Int) -> Bool {
@@ -111,7 +113,7 @@ spec fn Stretch.is_in(self, step: Integer, column: Int, from_south: Int) -> Bool
 }
 
 spec fn Stretch.cell_number(self, column: Int, from_south: Int) -> Int {
-  (@north.count - 1 - from_south) * @east.count + column
+  (@map.rows() - 1 - from_south) * @map.columns() + column
 }
 
 spec fn Stretch.visits(self, steps: Steps, cell: Int) -> Bool {
@@ -128,7 +130,7 @@ fn Stretch.steps_on_map(self) -> Steps {
   }
 
   all = Steps { first: Integer.from_int(0), end: @last_step.add_int(1) }
-  @north.narrow(@east.narrow(all, 0, @east.count), 0, @north.count)
+  @north.narrow(@east.narrow(all, 0, @map.columns()), 0, @map.rows())
 }
 
 // Returns the cells of some steps that are on the map.
@@ -156,7 +158,7 @@ fn Stretch.cells_at(self, steps: Steps) -> List<Size> {
 
     (column, from_south) = (@east.index_at(left.first), @north.index_at(left.first))
     prove steps.has(left.first) and @is_in(left.first, column, from_south)
-    cells.push((@north.count - 1 - from_south) * @east.count + column)
+    cells.push(@map.cell_number(column, from_south))
     in_cell = @north.narrow(@east.narrow(left, column, column + 1), from_south, from_south + 1)
     prove in_cell.has(left.first)
     left = Steps { ..left, first: in_cell.end }
@@ -165,11 +167,8 @@ fn Stretch.cells_at(self, steps: Steps) -> List<Size> {
   cells
 }
 
-fn Stretch.point_at(self, map: Grid, step: Integer) -> Point {
-  Point {
-    x: map.west + @east.cells_from_edge(step) * map.cell_size,
-    y: map.south + @north.cells_from_edge(step) * map.cell_size,
-  }
+fn Stretch.point_at(self, step: Integer) -> Point {
+  @map.point_at(@east.cells_from_edge(step), @north.cells_from_edge(step))
 }
 
 fn Axis.cells_from_edge(self, step: Integer) -> F64 {

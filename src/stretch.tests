@@ -1,9 +1,10 @@
+import ./grid { Grid }
 import ./squares { Squares }
 
 const four_by_three = Grid { west: 0.0, south: 0.0, cell_size: 10.0, columns: 4, rows: 3 }
 
 fn piece(from: (F64, F64), to: (F64, F64), map: Grid = four_by_three) -> Piece? {
-  on_map(map, Point { x: from.0, y: from.1 }, Point { x: to.0, y: to.1 })
+  on_map(ExactGrid.new(map), Point { x: from.0, y: from.1 }, Point { x: to.0, y: to.1 })
 }
 
 fn cells(from: (F64, F64), to: (F64, F64), map: Grid = four_by_three) -> List<Size> {
