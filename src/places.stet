@@ -3,11 +3,12 @@ import csv
 import ./exact_grid { ExactGrid }
 import ./grid { Grid, Point }
 import ./input { BadInput, Coordinate, Name }
-import ./stretch
+import ./stretch { Piece }
 
 pub type Kind = town | road
 
-// A town is one line of one point. A road has a line for each unbroken length that's on the map.
+// A town is one line of one point. A whole road has a line for each part, and a cut road has one
+// for each unbroken length that's on the map.
 pub data Place {
   kind: Kind,
   name: Text,
@@ -84,23 +85,26 @@ pub fn parse_roads(text: Str, grid: Grid) -> List<Place> {
 
 // Keeps what the map holds of a road.
 fn road_on_map(name: Str, parts: [List<Point>], map: ExactGrid) -> Place {
-  var lines = List<List<Point>>(), cells = Set<Size>()
+  is_cut = parts.any(part => part.any(point => map.cell_of(point) is none))
+
+  // A whole road's lines are its parts. Building them from pieces, as a cut road's are, would join
+  // two parts that meet, and so move the name that goes beside the first.
+  var lines = if is_cut { List<List<Point>>() } else { copy parts }
+  var cells = Set<Size>()
   for part in parts {
     for at in 1..part.size {
       piece = stretch.on_map(map, part[at - 1], part[at]) else continue
       cells.extend(piece.cells)
-      if lines.last()?.last() != piece.from { lines.push([piece.from]) }
-      lines[lines.size - 1].push(piece.to)
+      if is_cut { add_piece(edit lines, piece) }
     }
   }
 
   if cells.is_empty() { fail BadInput { reason: "no part of {name} is on the map" } }
-  is_cut = parts.any(part => part.any(point => map.cell_of(point) is none))
-  Place {
-    kind: :road,
-    name,
-    lines: if is_cut { lines } else { parts },
-    cells: cells.keys(),
-    is_cut,
-  }
+  Place { kind: :road, name, lines, cells: cells.keys(), is_cut }
+}
+
+// A piece goes on from the last line if it starts where that ends, and otherwise begins another.
+fn add_piece(edit lines: List<List<Point>>, piece: Piece) {
+  if lines.last()?.last() != piece.from { lines.push([piece.from]) }
+  lines[lines.size - 1].push(piece.to)
 }

@@ -45,6 +45,12 @@ test "a cut road's line is unbroken where it bends on the map" {
   expect road.outline() == ["1.0001,5 5.0001,5 15.0001,5 16.0001,5 40,5"]
 }
 
+test "parts that meet end to start are drawn as one line only if the road is cut" {
+  rows = "A,5,5\nA,15,5\nB,1,1\nB,2,2\nA,15,5\nA,25,5"
+  expect first_road(rows).outline() == ["5,5 15,5", "15,5 25,5"]
+  expect first_road("{rows}\nA,50,5").outline() == ["5,5 15,5 25,5 40,5"]
+}
+
 test "a part of a road may be wholly off the map, but not all of its parts" {
   outside = "A,50,5\nA,60,5\nB,1,1\nB,2,2\nA,-5,18\nA,5,28"
   expect first_road(outside) fails BadInput { reason: "no part of A is on the map" }
