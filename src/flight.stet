@@ -34,8 +34,8 @@ pub type Sky {
   winds: List<Wind>,                 // by layer
   settling_speeds: List<List<F64>>,  // by grain, and then by layer
   top_wind_speed: F64,
-  end_time: F64,
-  watch_end_time: F64,
+  run_end_time: F64,    // Ash that lands after this is in no load.
+  watch_end_time: F64,  // No parcel is flown past this, which is never before the run's end.
 }
 
 // The run goes on for `hours` after the eruption ends, so that every parcel gets released.
@@ -57,7 +57,7 @@ pub fn Sky.new(
     settling_speeds: eruption.grains.map(grain => {
       layers.map(layer => layer.settling_speed(grain.diameter_mm / 1000.0, grain.density_kg_m3))
     }),
-    end_time: (eruption.duration_hours + hours) * 3600.0,
+    run_end_time: (eruption.duration_hours + hours) * 3600.0,
     watch_end_time: (eruption.duration_hours + max(hours, min_watch_hours)) * 3600.0,
   }
 }
@@ -87,20 +87,30 @@ fn follow_ground(height: F64, from: F64, to: F64) -> F64 {
   to + after * following_depth
 }
 
-// A parcel is followed past the map's edge, since wind or turbulence may bring it back. It's off
-// the map only if it lands there, or is still there when the watch ends and not on its way back.
-fn Sky.fly(self, released: Parcel, edit rng: random.Rng) -> Fate {
-  var parcel = released, ground = @terrain.elevation(released.position), step_seconds = 0.0
-  loop {
-    if parcel.height <= ground {
-      if not @map.holds(parcel.position) { return :off_map }
-      if parcel.time > @end_time { return :airborne }
-      return :landed(@map.nearest_cell(parcel.position), parcel.time - released.time)
-    }
+// Why a parcel is followed no farther.
+type Stop = on_ground | over_map_after_run | watch_ended
 
-    if parcel.time >= @watch_end_time {
-      return if @may_return(parcel) { :airborne } else { :off_map }
-    }
+// Ash counts as landed only if it's down on the map when the run ends. Any that could still land
+// there later is airborne, and the rest is off the map.
+fn Sky.fly(self, released: Parcel, edit rng: random.Rng) -> Fate {
+  var parcel = released
+  match @follow(edit parcel, edit rng) {
+    :on_ground if not @map.holds(parcel.position) => :off_map
+    :on_ground if parcel.time > @run_end_time => :airborne
+    :on_ground => :landed(@map.nearest_cell(parcel.position), parcel.time - released.time)
+    :over_map_after_run => :airborne
+    :watch_ended if @may_return(parcel) => :airborne
+    :watch_ended => :off_map
+  }
+}
+
+// Moves a parcel on until its fate can be told. That may be past the map's edge and after the run,
+// since wind or turbulence may bring it back.
+fn Sky.follow(self, edit parcel: Parcel, edit rng: random.Rng) -> Stop {
+  var ground = @terrain.elevation(parcel.position), step_seconds = 0.0
+  loop {
+    if parcel.height <= ground { return :on_ground }
+    if parcel.time >= @watch_end_time { return :watch_ended }
 
     // The last step's vertical mixing comes after the test for landing, and bounces off the
     // ground. So ash lands only by settling, at a rate that no step size affects.
@@ -108,7 +118,10 @@ fn Sky.fly(self, released: Parcel, edit rng: random.Rng) -> Fate {
     parcel.height = ground + (parcel.height + mixing * rng.normal() - ground).abs()
     from = parcel.position
     step_seconds = @step(edit parcel, ground, edit rng)
-    if parcel.time > @end_time and @map.holds(from) { return :airborne }
+
+    // The run's end doesn't cut a step short, so this goes by where the step began. The parcel was
+    // over the map as the run ended, or has come back since, even if this step took it away.
+    if parcel.time > @run_end_time and @map.holds(from) { return :over_map_after_run }
 
     next_ground = @terrain.elevation(parcel.position)
     parcel.height = follow_ground(parcel.height, ground, next_ground)
@@ -118,27 +131,50 @@ fn Sky.fly(self, released: Parcel, edit rng: random.Rng) -> Fate {
 
 // Whether the winds below a parcel would carry it over the map as it settles to sea level. This
 // leaves out turbulence, and ground that would catch it first.
-fn Sky.may_return(self, parcel: Parcel) -> Bool {
-  speeds = @settling_speeds[parcel.grain]
-  var from = parcel.position, height = parcel.height
-  while height > 0.0 {
+fn Sky.may_return(self, take parcel: Parcel) -> Bool {
+  while parcel.height > 0.0 {
     // Fine ash drifts so far in one step that each layer's wind can take it onto the map or past
     // it. So a step that could reach the map is taken a layer at a time.
-    var depth = min(max_step_depth, height)
-    reach = @top_wind_speed * depth / speeds[air.layer_at(height - depth)]
-    is_near = @map.gap_to(from) <= reach
-    while depth > 0.0 {
-      drop = if is_near { min(air.drop_to_next_layer(height), depth) } else { depth }
-      layer = air.layer_at(height - drop / 2.0)
-      to = blown(from, @winds[layer], drop / speeds[layer])
-      if @map.meets_line(from, to) { return true }
-      height = follow_ground(height - drop, @terrain.elevation(from), @terrain.elevation(to))
-      from = to
-      depth -= drop
+    depth = min(max_step_depth, parcel.height)
+    crosses_map = if @could_reach_map(parcel, depth) {
+      @sink_by_layers(edit parcel, depth)
+    } else {
+      @sink(edit parcel, depth)
     }
+
+    if crosses_map { return true }
   }
 
   false
+}
+
+// Whether the strongest wind could take a parcel to the map while it sinks this far.
+fn Sky.could_reach_map(self, parcel: Parcel, depth: F64) -> Bool {
+  slowest = @settling_speeds[parcel.grain][air.layer_at(parcel.height - depth)]
+  @map.gap_to(parcel.position) <= @top_wind_speed * depth / slowest
+}
+
+// Sinks a parcel through each layer in turn. It stops and returns true once it crosses the map.
+fn Sky.sink_by_layers(self, edit parcel: Parcel, depth: F64) -> Bool {
+  var remaining = depth
+  while remaining > 0.0 {
+    in_layer = min(air.drop_to_next_layer(parcel.height), remaining)
+    if @sink(edit parcel, in_layer) { return true }
+    remaining -= in_layer
+  }
+
+  false
+}
+
+// Sinks a parcel in the wind that's halfway down, and returns whether it crosses the map.
+fn Sky.sink(self, edit parcel: Parcel, depth: F64) -> Bool {
+  layer = air.layer_at(parcel.height - depth / 2.0)
+  from = parcel.position
+  to = blown(from, @winds[layer], depth / @settling_speeds[parcel.grain][layer])
+  parcel.position = to
+  parcel.height =
+    follow_ground(parcel.height - depth, @terrain.elevation(from), @terrain.elevation(to))
+  @map.meets_line(from, to)
 }
 
 fn blown(from: Point, wind: Wind, seconds: F64) -> Point {
