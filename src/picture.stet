@@ -14,6 +14,9 @@ const margin = 20.0
 const title_height = 64.0
 const legend_width = 190.0
 const legend_height = 290.0
+
+// The room that's allowed for a place's name.
+const label_width = 120.0
 const label_height = 20.0
 
 const sea_color = "#d5e6f0"
@@ -135,14 +138,14 @@ fn landmarks(frame: Frame, listed: [Place], vents: [Point]) -> List<Html> {
     match place.kind {
       :road => {
         for line in place.lines { lines.push(road(line.map(point => frame.pixel(point)))) }
-        marks.push(road_label(frame, place))
       }
       :town => {
         (x, y) = frame.pixel(place.lines[0][0])
         marks.push("<circle cx='{x}' cy='{y}' r='4.5' fill='#000000' stroke='#ffffff'></circle>")
-        marks.push(label(frame, x, y, place.name, "normal"))
       }
     }
+
+    marks.push(label(frame, place))
   }
 
   for vent in vents {
@@ -161,28 +164,36 @@ fn road(pixels: [(F64, F64)]) -> Html {
     """
 }
 
-fn road_label(frame: Frame, place: Place) -> Html {
-  if not place.is_cut {
-    (x, y) = frame.halfway(place.lines[0])
-    return label(frame, x, y, place.name, "italic")
-  }
+// A name goes above its point and to the right, but moves to the left near the legend. What's left
+// of a cut road may only graze the map or hug its edge, so its name keeps to the side that's toward
+// the map's middle, and goes below rather than near the title.
+fn label(frame: Frame, place: Place) -> Html {
+  (x, y) = frame.label_point(place)
+  room_needed = if place.is_cut { frame.width() / 2.0 } else { label_width }
+  (anchor, shift) = if x > frame.width() - room_needed { ("end", -8) } else { ("start", 8) }
+  drop = if place.is_cut and y < label_height { 16 } else { -6 }
+  style = if place.kind == :road { "italic" } else { "normal" }
+  """
+    <text x="{x.round()}" y="{y.round()}" dx="{shift}" dy="{drop}" text-anchor="{anchor}" font-style="{style}" stroke="#ffffff" stroke-width="3" stroke-linejoin="round" paint-order="stroke">{place.name}</text>
 
-  // What's left of this road may only graze the map or hug its edge. So the name goes by its
-  // longest line, on the side that's away from the title and the legend.
-  (x, y) =
-    frame.halfway(place.lines.max_by(line => length_of(line)) else panic("a road has a line"))
-  text_beside(
-    x,
-    y,
-    place.name,
-    "italic",
-    is_left: x > frame.width() / 2.0,
-    is_below: y < label_height,
-  )
+    """
 }
 
-// A road's name goes halfway along a line, since its ends are usually at towns.
-fn Frame.halfway(self, line: [Point]) -> (F64, F64) {
+// A road's name keeps away from its ends, which are usually at towns. A cut road's first line may
+// be a scrap, so it's named beside its longest.
+fn Frame.label_point(self, place: Place) -> (F64, F64) {
+  match place.kind {
+    :town => @pixel(place.lines[0][0])
+    :road if place.is_cut => {
+      longest = place.lines.max_by(line => length_of(line)) else panic("a road has a line")
+      @center_of_middle_stretch(longest)
+    }
+    :road => @center_of_middle_stretch(place.lines[0])
+  }
+}
+
+// The middle stretch goes by the count of a line's points, and not by its length.
+fn Frame.center_of_middle_stretch(self, line: [Point]) -> (F64, F64) {
   (from, to) = (@pixel(line[line.size / 2 - 1]), @pixel(line[line.size / 2]))
   ((from.0 + to.0) / 2.0, (from.1 + to.1) / 2.0)
 }
@@ -194,20 +205,6 @@ fn length_of(line: [Point]) -> F64 {
   }
 
   meters
-}
-
-// A label near the east edge goes to the left of its point, to keep out of the legend.
-fn label(frame: Frame, x: F64, y: F64, name: Str, style: Str) -> Html {
-  text_beside(x, y, name, style, is_left: x > frame.width() - 120.0, is_below: false)
-}
-
-fn text_beside(x: F64, y: F64, name: Str, style: Str, is_left: Bool, is_below: Bool) -> Html {
-  (anchor, shift) = if is_left { ("end", -8) } else { ("start", 8) }
-  drop = if is_below { 16 } else { -6 }
-  """
-    <text x="{x.round()}" y="{y.round()}" dx="{shift}" dy="{drop}" text-anchor="{anchor}" font-style="{style}" stroke="#ffffff" stroke-width="3" stroke-linejoin="round" paint-order="stroke">{name}</text>
-
-    """
 }
 
 fn swatches(key: Legend) -> List<Html> {

@@ -90,6 +90,21 @@ test "a road that's wholly on the map is named above its first part" {
     .contains(`<text x="404" y="4" dx="8" dy="-6" text-anchor="start"`)
 }
 
+test "a name goes to the left within 120 pixels of the east edge, or for a cut road past halfway" {
+  (rows, placed) = each(
+    ("A,35000,0\nA,35000,10000", `x="680" y="360" dx="8"`),
+    ("A,35125,0\nA,35125,10000", `x="681" y="360" dx="-8"`),
+    ("A,0,0\nA,0,-60000", `x="400" y="600" dx="8"`),
+    ("A,125,0\nA,125,-60000", `x="401" y="600" dx="-8"`),
+  )
+
+  expect draw_road(rows).contains("<text {placed}")
+}
+
+test "a road is named beside its middle stretch, however short that is" {
+  expect draw_road("A,-40000,0\nA,20000,0\nA,21000,0\nA,22000,0").contains(`<text x="564" y="400"`)
+}
+
 test "no road is drawn outside the map" (kilometers: List<(i8, i8)>) {
   map = Grid { west: -30_000.3, south: -20_000.7, cell_size: 10_000.0, columns: 8, rows: 5 }
   rows = kilometers.map(((x, y)) => "A,{x}e3,{y}e3\n").join("")
