@@ -35,7 +35,7 @@ pub type Sky {
   settling_speeds: List<List<F64>>,  // by grain, and then by layer
   top_wind_speed: F64,
   run_end_time: F64,    // Ash that lands after this is in no load.
-  watch_end_time: F64,  // No parcel is flown past this, which is never before the run's end.
+  watch_end_time: F64,  // No step begins after this. It's never before the run's end.
 }
 
 // The run goes on for `hours` after the eruption ends, so that every parcel gets released.
@@ -131,7 +131,8 @@ fn Sky.follow(self, edit parcel: Parcel, edit rng: random.Rng) -> Stop {
 
 // Whether the winds below a parcel would carry it over the map as it settles to sea level. This
 // leaves out turbulence, and ground that would catch it first.
-fn Sky.may_return(self, take parcel: Parcel) -> Bool {
+fn Sky.may_return(self, straggler: Parcel) -> Bool {
+  var parcel = straggler
   while parcel.height > 0.0 {
     // Fine ash drifts so far in one step that each layer's wind can take it onto the map or past
     // it. So a step that could reach the map is taken a layer at a time.
