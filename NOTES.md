@@ -42,7 +42,6 @@ There are none.
   1e8 m come before any rounding.
 - A road passes through a cell if the cell holds any point of it. So one that only touches the map's west
   or south edge is accepted.
-- Neighboring rows of a road's name are one line. If the name comes again later, that's another part.
 
 ### Flights
 - Winds are blended between levels. Above or below a profile, its nearest level holds.
@@ -58,8 +57,8 @@ There are none.
 
 ### Results
 - A load that equals a threshold isn't over it.
-- A road's load is that of its worst cell, since one buried stretch closes a road. The worst of many
-  noisy cells errs high, and the range doesn't allow for that.
+- A long road's load errs high, since it's the worst of many noisy cells, and the range doesn't allow
+  for that.
 - An arrival time is the quickest flight to that place in any run, rounded down to a minute, since ash
   leaves from the eruption's first moment. A parcel takes no time to rise up the plume. More parcels can
   make even a firm time earlier.

@@ -1,13 +1,24 @@
 # Volcanic Ash Fall Odds
 
-`ashfall` drops simulated ash through layered winds for many eruption dates, and maps how often each
-town and road would get a troublesome load.
+`ashfall` is a command for those who make preparedness maps. You give it an eruption, a terrain and the
+winds of many dates. It drops simulated ash through those winds, and maps how often each town and road would
+get a troublesome load.
+
+Its results use three words:
+- A **parcel** is an equal share of the erupted mass, which is flown as a single grain would be. Each one
+  ends up landed on the map, still airborne, or off the map.
+- A **run** is one simulation of the eruption, in the winds of one date. A study is made of many runs.
+- A **load** is the mass of ash that lands on each square meter. 1 kg/m² is about 1 mm of ash. The map is
+  divided into square cells. A town has the load of its cell, and a road has that of its worst cell.
+
+## Running a study
+From the top of this project, build the command and run it on the example, whose volcano is made up:
 
     stet build
     tmp/main --eruption example/eruption.json --terrain example/terrain.asc \
       --winds example/winds.csv --towns example/towns.csv --roads example/roads.csv --out results
 
-The example's volcano is made up. It takes about six seconds on four cores, and prints:
+The study takes a few seconds. It saves its tables and maps in results/, and prints:
 
     48 runs of 100,000 parcels, on 48 of 48 dates, with seed 1 and cells of 2000 m.
     4,800,000 released = 3,172,692 landed + 0 airborne + 1,627,308 off the map.
@@ -25,10 +36,15 @@ The example's volcano is made up. It takes about six seconds on four cores, and 
     - Clear means that no run was over the load. Weather unlike the 48 dates tried still could.
     - Uncertain means that too few parcels landed to tell. More --parcels will help.
 
+So Ashford got over 1 kg/m² in 37.5% of the runs, and the quickest ash reached it in 10 minutes. Eastgate's
+chance of that load is given as a range, since too few parcels landed there to settle it.
+
+These options shape a study:
+
 | Option | Meaning | Default |
 |-|-|-|
 | `--out FOLDER` | A new or empty folder for the results | |
-| `--threshold LOAD` | A load in kg/m², to three places. Give it once for each. 1 kg/m² is about 1 mm of ash | 1, 10 and 100 |
+| `--threshold LOAD` | A load in kg/m², to three places. Give it once for each | 1, 10 and 100 |
 | `--runs N` | How many times to simulate each eruption | one for each date, up to 200 |
 | `--parcels N` | Parcels in each run | 100,000 |
 | `--cell METERS` | The side of a map cell | a round size, as below |
@@ -38,24 +54,42 @@ The example's volcano is made up. It takes about six seconds on four cores, and 
 The usual cell is the smallest of 1, 2, 5, 10, 20 m and so on that gives at most 100 cells each way. If
 that would be over 2,000 m, it's the smallest from 2,000 m up that gives at most 500.
 
-It exits with 2 for a bad option or input, and with 3 if the results can't be saved.
+Results never replace anything, so remove results/ before you run the example again. `--out .` and a link to
+an empty folder are refused too.
+
+The command exits with 2 for a bad option or input, and with 3 if the results can't be saved.
+
+## Limits that can mislead
+- A vent in a gap that reaches the terrain's edge is at sea level, with no warning. Its plume may then
+  start too low, so fill such a gap first.
+- Two soundings with one date are merged, unless they share a height, which is refused. Give each sounding
+  its own label.
+- Even the usual cell can hide a small plume, with no warning, since a load is its cell's average. Try a
+  smaller `--cell` for a small eruption.
+- Two parts of a road are joined if their rows are neighbors. Put another road's rows between them, or give
+  them different names.
+- The summary advises more parcels even where the doubt is from ash that's airborne or off the map. That
+  doubt needs more `--hours` or a wider terrain, as the summary's other notes say.
+
+What the simulation itself leaves out is under The model.
 
 ## Inputs
 All positions are meters east (x) and north (y) in one projected system, such as UTM. Towns and
 roads are optional. example/ has a file of each kind. `--terrain`, `--winds`, `--towns` and `--roads` each
 take one file, and are refused if they're given more than once.
 
-- **Eruption**, in JSON: `vent_x_m`, `vent_y_m`, `mass_kg`, `plume_height_m` above the vent,
+- The **eruption** is JSON with `vent_x_m`, `vent_y_m`, `mass_kg`, `plume_height_m` above the vent,
   `duration_hours`, and `grains`, each with a `diameter_mm`, a `density_kg_m3` and a `percent` of the
   mass. You may add `suzuki` (4, and larger puts more ash near the plume's top),
   `horizontal_diffusion_m2_s` (1000) and `vertical_diffusion_m2_s` (10), and a `name` and a `weight`,
   as under Several eruptions.
-- **Terrain**, as an ESRI ASCII grid of elevations in meters. A gap that reaches its edge is taken for
+- The **terrain** is an ESRI ASCII grid of elevations in meters. A gap that reaches its edge is taken for
   the sea, and any other is filled from the nearest ground.
-- **Winds**, in CSV: `date`, `height_m` above sea level, `speed_m_s` and `from_degrees`, clockwise
-  from north. The rows with one date are a profile, and a date may be any label.
-- **Towns**, in CSV: `name`, `x_m`, `y_m`. A town that's off the map is refused.
-- **Roads**, in CSV with the same columns, and a row for each point along the road.
+- The **winds** are CSV with `date`, `height_m` above sea level, `speed_m_s` and `from_degrees`, clockwise
+  from north. The rows with one date are a profile, or sounding, and a date may be any label.
+- The **towns** are CSV with `name`, `x_m` and `y_m`. A town that's off the map is refused.
+- The **roads** are CSV with the same columns, and a row for each point along the road. Neighboring rows
+  with one name are one part of it. If the name comes again later, that's another part.
 
 To find a place's cells, and whether it's on the map, its coordinates and the map's corner are taken to the
 nearest millimeter. From there the answer is exact.
@@ -72,6 +106,8 @@ the rest of it adds doubt, as under Cut roads.
 - Pictures draw only what's on the map, and put the road's name beside that.
 
 ## Results
+The folder of results has these files:
+
 | File | What it has |
 |-|-|
 | summary.txt | What was printed |
@@ -83,12 +119,12 @@ the rest of it adds doubt, as under Cut roads.
 One eruption's chance is the share of its runs that were over the threshold. A count is noisy, so its
 range goes from the runs that were surely over to those that may have been. A run was surely over if
 its n parcels would still be with 2√(n+1) − 1 fewer. It may have been if, with the airborne ones
-counted in n, it would be with 2√(n+1) + 2 more. Both are rounded up. A chance's status is one of:
+counted in n, it would be with 2√(n+1) + 2 more. Both are rounded up. Each chance has a status.
 
-- `clear`: no run may have been over.
-- `exposed`: some run surely was, and the range is ten points wide at most. If the runs that may have
+- It's `clear` if no run may have been over.
+- It's `exposed` if some run surely was, and the range is ten points wide at most. If the runs that may have
   been over are more than twice those that were, the summary shows the top too: `5.0%, up to 15.0%`.
-- `uncertain`: anything else. More parcels will narrow it, unless the doubt is from ash that's airborne or
+- It's `uncertain` otherwise. More parcels will narrow it, unless the doubt is from ash that's airborne or
   off the map.
 
 The range covers only the noise in the parcels. It doesn't cover weather that wasn't tried, or errors
@@ -128,8 +164,9 @@ That prints:
     - The chances are weighted, and assume that one of these eruptions happens.
 
 Each file then needs these two fields. A lone eruption may have them too, and they change nothing.
-- `name`: 1 to 30 ASCII letters, digits, hyphens or underscores, unlike the others even ignoring case.
-- `weight`: a number from 0.001 to 1000, to three places at most. Its share is that over the total.
+- Its `name` has 1 to 30 ASCII letters, digits, hyphens or underscores, and differs from the others even
+  ignoring case.
+- Its `weight` is a number from 0.001 to 1000, to three places at most. Its share is that over the total.
 
 Vents may differ. Every eruption gets all of `--runs` and `--parcels`, on the same dates, and a subfolder
 with its name holds just what it gives alone. runs.csv lists them all, with a first column, `eruption`.
@@ -175,7 +212,7 @@ The proofs are about a study's numbers, and hold for all inputs whenever it fini
 flying the parcels, finding a place's cells and writing the results are only tested. A place is a town or
 a road, and a run's count there is the number of parcels that landed in its worst cell.
 
-Proved of each eruption's own numbers:
+These are proved of each eruption's own numbers:
 - The study has the seed, hours, runs, parcels, cell size and thresholds that the command line gives.
   That the seed and the hours then have the right effect, and that the parcels share the eruption's
   mass, is only tested.
@@ -201,8 +238,8 @@ Proved of each eruption's own numbers:
 - A load of 0, or a missing arrival, is firm exactly where the place is clear of every threshold and of
   1 kg/m². An arrival is missing only if no ash landed there.
 
-Proved of the combined numbers:
-- Every eruption that was read counts once at each place and each cell, with its weight and its own
+These are proved of the combined numbers:
+- Every eruption that's weighed counts once at each place and each cell, with its weight and its own
   numbers there.
 - Each run counts by its eruption's weight toward a chance and each end of its range. The rounding and
   the status are as above, and a map still has a 0 only where it's clear.
@@ -218,27 +255,31 @@ given evenly spaced points along a stretch, the search keeps just those on the m
 cells. That the points match the road and the map, that they skip no cell, and that the road gets the cells
 of all its stretches, is only tested. So is a stretch within one cell, which skips the search.
 
-Only tested:
-- That each eruption's subfolder is what it gives alone, byte for byte, and that all get the same dates.
-- The values of combined loads and arrival times, against a slow model of generated studies.
-- The physics, against the published atmosphere, Stokes's law, the diffusion equation and a slow flight.
-- That ash follows the ground, against a slow flight over generated hills, and that they leave no strip
-  without ash. On level ground, one seed's flights are pinned.
-- That each run flies in its own date's wind, ends `--hours` after the eruption does, and goes by the
-  map's edge, and that ash on its way back to the map counts as airborne. A short run loses no ash that
-  one of 48 hours lands on the map. Ash that the wind takes away is off the map, however fine it is.
-- That a count's range covers the exact 95% Poisson interval, for counts below 300. For a road, that's
-  the range of its worst cell alone.
-- The values of loads and arrival times, against a slow model of generated studies, and that a longer
-  eruption's first ash comes no later. Going on to 48 hours never more than doubles a firm load, or takes
-  a firm 0 over 1 kg/m².
-- The heights that a terrain's gaps get, on generated grids.
-- Finding the cells of a town or a road, and whether a road is cut, against a slow model: along edges,
+These are only tested:
+- Each eruption's subfolder is what it gives alone, byte for byte. All eruptions get the same dates, and
+  the summary and runs.csv list each one's own runs.
+- The values of loads and arrival times, for one eruption or several, match a slow model of generated
+  studies. A longer eruption's first ash comes no later. Going on to 48 hours never more than doubles a firm
+  load, or takes a firm 0 over 1 kg/m².
+- The physics matches the published atmosphere, Stokes's law, the diffusion equation and a slow flight.
+- Ash follows the ground as a slow flight over generated hills does, and they leave no strip without ash.
+  On level ground, one seed's flights are pinned.
+- Each run flies in its own date's wind, ends `--hours` after the eruption does, and goes by the map's edge.
+  Ash on its way back to the map counts as airborne. A short run loses no ash that one of 48 hours lands on
+  the map. Ash that the wind takes away is off the map, however fine it is.
+- A count's range covers the exact 95% Poisson interval, for counts below 300. For a road, that's the range
+  of its worst cell alone.
+- A terrain's gaps get the right heights, on generated grids.
+- The cells of a town or a road, and whether a road is cut, match a slow model. That's tried along edges,
   through corners, a millimeter to either side, with far ends, and with a road listed both ways.
-- Reading the inputs and the options' defaults, and that the summary, tables, grids and pictures show
-  the right numbers, marks and warnings.
-- That a seed repeats a study, and that the results' folder is whole or absent after a crash.
+- The inputs and the options' defaults are read rightly, and the summary, tables, grids and pictures show
+  the right numbers, marks and warnings. Both examples on this page print what's shown.
+- A seed repeats a study, and the results' folder is whole or absent after a crash.
 
-Checked as it runs:
-- The range of each number in the inputs and options, as it's read.
-- Indexes and overflows that the compiler hasn't ruled out. A failure there stops the program.
+These are checked as the program runs:
+- Each number in the inputs and options is checked against its range as it's read.
+- So is any index or sum that the compiler hasn't shown to be in range. A failure there stops the program.
+
+To check it all, run `stet prove --thorough` and then `stet test --thorough --scripts`. A module's tests are
+beside it in src/. Those of the whole command are in src/main.tests and, by subject, in src/command/. The
+scripts in test/ run the built program at full size.

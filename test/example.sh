@@ -1,11 +1,15 @@
 #!/bin/sh
-# Runs the example study at its full size, and checks the rules against the files that it writes.
+# Runs the example study at its full size, and checks that it prints what README.md shows, and that
+# the files it writes keep the rules.
 set -eu
 
 example=$(dirname "$0")/../example
 "$PROGRAM" --eruption "$example/eruption.json" --terrain "$example/terrain.asc" \
   --winds "$example/winds.csv" --towns "$example/towns.csv" --roads "$example/roads.csv" \
   --out results > printed
+
+sed -n '/^    48 runs of/,/^    - Uncertain means/p' "$example/../README.md" | sed 's/^    //' |
+  diff - printed
 
 fail() { echo "$1"; cat printed; exit 1; }
 
