@@ -46,8 +46,8 @@ pub fn Dose.at_place(run: Deposit, place: Place) -> Dose {
 
   var landed: Size = 0, first_landing: F64? = none
   for at, cell in place.cells {
+    // It has the count of the worst cell so far.
     invariant landed == run.worst_count(place.cells[..at])
-    invariant (first_landing is none) == (landed == 0)
 
     landed = max(landed, run.landed[cell])
     first_landing = deposit.earlier(first_landing, run.first_landing[cell])

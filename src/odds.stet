@@ -208,7 +208,7 @@ pub fn Odds.record(edit self, landed: Size, elsewhere: Size) {
     (fewest > @limits[at]) == @scale.is_surely_over(landed, tally.threshold)
       and (most > @limits[at]) == @scale.may_be_over(landed + elsewhere, tally.threshold)
   } by {
-    loads.range_follows_the_rules(@scale, landed, tally.threshold)
+    loads.range_follows_the_rules(@scale, landed, tally.threshold)              // the low end
     loads.range_follows_the_rules(@scale, landed + elsewhere, tally.threshold)  // the high end
   }
 

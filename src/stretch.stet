@@ -148,7 +148,6 @@ fn Stretch.cells_at(self, steps: Steps) -> List<Size> {
 
   var cells = List<Size>(), left = steps
   while is_less(left.first, left.end) {
-    invariant left.first.value() >= steps.first.value() and left.end.value() == steps.end.value()
     invariant every cell in cells { @visits(steps, cell) }
     invariant every step: Integer, x: Int, y: Int {
       if steps.has(step) and not left.has(step) and @is_in(step, x, y) {

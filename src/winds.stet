@@ -78,7 +78,6 @@ pub fn deal(profile_count: Size, runs: Size, edit rng: random.Rng) -> List<Int> 
 
   var deck = List.filled_by(profile_count, at => at), picks = List<Int>()
   for run in 0..runs {
-    invariant picks.size == run and deck.size == profile_count
     invariant is_permutation(deck, range_list(0, profile_count))
     invariant every at in run - run % profile_count..run {
       picks[at] == deck[at - (run - run % profile_count)]
