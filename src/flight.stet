@@ -105,8 +105,8 @@ fn Sky.fly(self, released: Parcel, edit rng: random.Rng) -> Fate {
 }
 
 // Moves a parcel on until its fate can be told. That may be past the map's edge and after the run,
-// since wind or turbulence may bring it back.
-fn Sky.follow(self, edit parcel: Parcel, edit rng: random.Rng) -> Stop {
+// since wind or turbulence may bring it back. It's inline for speed.
+inline fn Sky.follow(self, edit parcel: Parcel, edit rng: random.Rng) -> Stop {
   var ground = @terrain.elevation(parcel.position), step_seconds = 0.0
   loop {
     if parcel.height <= ground { return :on_ground }
@@ -167,8 +167,9 @@ fn Sky.sink_by_layers(self, edit parcel: Parcel, depth: F64) -> Bool {
   false
 }
 
-// Sinks a parcel in the wind that's halfway down, and returns whether it crosses the map.
-fn Sky.sink(self, edit parcel: Parcel, depth: F64) -> Bool {
+// Sinks a parcel in the wind that's halfway down, and returns whether it crosses the map. It's
+// inline since a call for each step adds 5% to the work of flying very fine ash.
+inline fn Sky.sink(self, edit parcel: Parcel, depth: F64) -> Bool {
   layer = air.layer_at(parcel.height - depth / 2.0)
   from = parcel.position
   to = blown(from, @winds[layer], depth / @settling_speeds[parcel.grain][layer])
